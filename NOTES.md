@@ -1,0 +1,14 @@
+# Notes
+
+## Open questions about the spec
+- **Which layouts?** The spec names none. The package has the sixteen usual 8-bit ones, in 4:2:0, 4:2:2 and 4:4:4. "Shared among four pixels" is read as a 2x2 block, so there's no 4:1:1.
+- **Which valid crop is nearest?** An edge that splits a sample is one pixel from a valid place on either side. The offer moves it outward, so that it holds every pixel that was asked for.
+- **Where does a shared sample sit?** It's taken to cover its pixels evenly, so resampling is a plain repeat or a plain average, with no filter for color siting or interlacing.
+
+## Rules that must always hold
+1. Every pixel keeps its brightness.
+2. When only the order of the samples changes, every pixel keeps its exact color. A repeated sample is exact too, and an averaged one is the rounded mean of just the samples that it replaces.
+3. A crop that would split a shared color sample is refused, and I'm offered the nearest one that wouldn't. No other crop inside the frame is refused.
+4. Row padding, and whatever is outside my crop, never shows up in my picture.
+5. I get a view when the existing bytes will do, and a view always has the layout and spacing that I asked for.
+6. Bytes that don't match their description are refused, and not read as a wrong picture.
