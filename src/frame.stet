@@ -1,0 +1,149 @@
+// A picture in bytes that someone else owns.
+
+import ./layout { Layout }
+import ./plane { Plane }
+
+pub type Frame {
+  pub readonly layout: Layout,
+  pub readonly width: Size,
+  pub readonly height: Size,
+  pub readonly planes: List<Plane>,  // These are in the layout's order, so yv12 has V before U.
+}
+
+// One plane as a camera hands it over. The stride is the number of bytes from the start of one row
+// to the start of the next.
+pub data PlaneBytes { bytes: [u8], stride: Int }
+
+pub data Pixel { y: u8, u: u8, v: u8 }
+
+pub type FrameError =
+  | no_pixels
+  | too_large
+  | stride_too_small(plane: Int, row_size: Int)
+  | wrong_size(least: Int, most: Int)
+  | wrong_plane_count(expected: Int)
+  | plane_too_short(plane: Int)
+
+FrameError is Shown {
+  fn text(self) -> Text {
+    match self {
+      :no_pixels => "a frame's width and height must be at least 1"
+      :too_large => "a frame of that size and stride can't fit in memory"
+      :stride_too_small(plane, row_size) => "plane {plane} needs a stride of at least {row_size}"
+      :wrong_size(least, most) if least == most => "that frame takes exactly {least} bytes"
+      :wrong_size(least, most) => "that frame takes from {least} to {most} bytes"
+      :wrong_plane_count(expected) => "that layout has {expected.with_noun("plane", "planes")}"
+      :plane_too_short(plane) => "plane {plane} ends before its last row does"
+    }
+  }
+}
+
+// A frame whose planes follow each other in one buffer. `stride` is the first plane's, and the
+// others' are in proportion, as in Video4Linux. Leave it out if the rows have no padding.
+pub fn Frame.new(bytes: [u8], layout: Layout, width: Int, height: Int, stride: Int? = none) -> Frame
+    fails FrameError {
+  (columns, rows) = dimensions(width, height)
+  first_row_size = layout.row_size(0, columns)
+  first_stride = checked_stride(stride else first_row_size, 0, first_row_size)
+  strides = List.filled_by(layout.weave.plane_count, plane => {
+    plane_stride(layout, plane, columns, first_stride)
+  })
+
+  var most: Size = 0
+  for plane, each in strides {
+    most = Size.of(i128(most) + i128(each) * layout.row_count(plane, rows)) else fail :too_large
+  }
+
+  // Spare bytes usually mean padding that wasn't declared, which would be read as picture.
+  last = strides.size - 1
+  least = most - (strides[last] - layout.row_size(last, columns))
+  if not (least <= bytes.size <= most) { fail :wrong_size(least, most) }
+
+  Frame.stacked(bytes, layout, columns, rows, strides)
+}
+
+// A frame with a buffer and a stride for each plane, given in the layout's order. Any bytes after
+// a plane's last row are ignored.
+pub fn Frame.from_planes(given: [PlaneBytes], layout: Layout, width: Int, height: Int) -> Frame
+    fails FrameError {
+  (columns, rows) = dimensions(width, height)
+  if given.size != layout.weave.plane_count { fail :wrong_plane_count(layout.weave.plane_count) }
+
+  var planes = List<Plane>()
+  for index, each in given {
+    row_size = layout.row_size(index, columns)
+    stride = checked_stride(each.stride, index, row_size)
+    plane = Plane.inside(each.bytes, 0, stride, row_size, layout.row_count(index, rows))
+      else fail :plane_too_short(index)
+    planes.push(plane)
+  }
+
+  Frame { layout, width: columns, height: rows, planes }
+}
+
+// Lays the planes out one after another. The caller has made sure that they fit.
+internal fn Frame.stacked(
+  bytes: [u8],
+  layout: Layout,
+  width: Size,
+  height: Size,
+  strides: [Size],
+) -> Frame {
+  from bytes
+
+  var planes = List<Plane>(), start = 0
+  for index, stride in strides {
+    row_count = layout.row_count(index, height)
+    plane = Plane.inside(bytes, start, stride, layout.row_size(index, width), row_count)
+      else panic("the buffer was sized for these planes")
+    planes.push(plane)
+    start += stride * row_count
+  }
+
+  Frame { layout, width, height, planes }
+}
+
+fn dimensions(width: Int, height: Int) -> (Size, Size) fails FrameError {
+  if width < 1 or height < 1 { fail :no_pixels }
+  (Size.of(width) else fail :too_large, Size.of(height) else fail :too_large)
+}
+
+fn checked_stride(stride: Int, plane: Int, row_size: Int) -> Size fails FrameError {
+  if stride < row_size { fail :stride_too_small(plane, row_size) }
+  Size.of(stride) else fail :too_large
+}
+
+// A plane's stride in a frame that only gives the first plane's.
+fn plane_stride(layout: Layout, plane: Size, width: Size, first: Size) -> Size fails FrameError {
+  if plane == 0 { return first }
+
+  colors_per_sample = if layout.weave is :semi_planar { 2 } else { 1 }
+  in_proportion = (first * colors_per_sample).ceil_div(layout.sharing.across)
+
+  // With an odd width, a row of color pairs is a byte longer than a row of brightness.
+  Size.of(max(in_proportion, layout.row_size(plane, width))) else fail :too_large
+}
+
+// One pixel's brightness and color, or none if it's outside the frame. To read many, use the
+// planes' rows.
+pub fn Frame.pixel(self, x: Int, y: Int) -> Pixel? {
+  if not (0 <= x < @width and 0 <= y < @height) { return none }
+
+  row = @planes[0].row(y)
+  column = x / @layout.sharing.across
+  color_y = y / @layout.sharing.down
+  (brightness, first, second) = match @layout.weave {
+    :brightness_first => (row[2 * x], row[4 * column + 1], row[4 * column + 3])
+    :color_first => (row[2 * x + 1], row[4 * column], row[4 * column + 2])
+    :semi_planar => {
+      pairs = @planes[1].row(color_y)
+      (row[x], pairs[2 * column], pairs[2 * column + 1])
+    }
+    :planar => (row[x], @planes[1].row(color_y)[column], @planes[2].row(color_y)[column])
+  }
+
+  match @layout.order {
+    :uv => Pixel { y: brightness, u: first, v: second }
+    :vu => Pixel { y: brightness, u: second, v: first }
+  }
+}

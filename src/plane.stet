@@ -1,0 +1,45 @@
+// Rows of samples inside a buffer. This is the only module that sees a source's row padding.
+
+// Row y is the `row_size` bytes of the buffer that begin at `start + y * stride`.
+pub type Plane {
+  buffer: [u8],
+  pub readonly start: Size,
+  pub readonly stride: Size,
+  pub readonly row_size: Size,
+  pub readonly row_count: Size,
+} where fits(buffer.size, start, stride, row_size, row_count)
+
+// Whether the rows stay apart, and inside the buffer. The last one needs no padding.
+fn fits(buffer_size: Size, start: Size, stride: Size, row_size: Size, row_count: Size) -> Bool {
+  1 <= row_size <= stride
+    and row_count >= 1
+    and i128(start) + i128(row_count - 1) * i128(stride) + i128(row_size) <= i128(buffer_size)
+}
+
+// Returns none if the rows would overlap or run past the end of the buffer.
+internal fn Plane.inside(
+  buffer: [u8],
+  start: Size,
+  stride: Size,
+  row_size: Size,
+  row_count: Size,
+) -> Plane? {
+  if not fits(buffer.size, start, stride, row_size, row_count) { return none }
+  Plane { buffer, start, stride, row_size, row_count }
+}
+
+// One row's samples, without its padding.
+pub fn Plane.row(self, y: Size) -> [u8] {
+  require y < @row_count
+  claim never panics
+  claim result.size == @row_size
+
+  at = @start + y * @stride
+  @buffer[at..at + @row_size]
+}
+
+// Everything from the first sample to the last, for code that steps by `stride` itself. Unlike
+// `row`, this includes whatever is between the rows.
+pub fn Plane.strided_bytes(self) -> [u8] {
+  @buffer[@start..@start + (@row_count - 1) * @stride + @row_size]
+}

@@ -1,0 +1,106 @@
+// A slow, plain model of pictures and layouts. It takes only the layouts' names from the package.
+
+import random
+import repack { Frame, Layout, Pixel, PlaneBytes }
+
+// A grid of samples for each of Y, U and V. One color sample covers `across` by `down` pixels.
+pub data Picture { across: Int, down: Int, y: Grid, u: Grid, v: Grid }
+pub type Grid = List<List<u8>>
+
+// Each layout's sharing, and the repeating pattern of samples in each of its planes.
+pub table definition(layout: Layout) -> (Int, Int, Str) {
+  :yuyv => (2, 1, "YUYV")
+  :yvyu => (2, 1, "YVYU")
+  :uyvy => (2, 1, "UYVY")
+  :vyuy => (2, 1, "VYUY")
+  :nv12 => (2, 2, "Y UV")
+  :nv21 => (2, 2, "Y VU")
+  :nv16 => (2, 1, "Y UV")
+  :nv61 => (2, 1, "Y VU")
+  :nv24 => (1, 1, "Y UV")
+  :nv42 => (1, 1, "Y VU")
+  :i420 => (2, 2, "Y U V")
+  :yv12 => (2, 2, "Y V U")
+  :i422 => (2, 1, "Y U V")
+  :yv16 => (2, 1, "Y V U")
+  :i444 => (1, 1, "Y U V")
+  :yv24 => (1, 1, "Y V U")
+}
+
+pub fn random_picture(layout: Layout, width: Int, height: Int, seed: Int) -> Picture {
+  (across, down, _) = definition(layout)
+  var rng = random.new(seed)
+  y = random_grid(width, height, edit rng)
+  u = random_grid(width.ceil_div(across), height.ceil_div(down), edit rng)
+  v = random_grid(width.ceil_div(across), height.ceil_div(down), edit rng)
+  Picture { across, down, y, u, v }
+}
+
+fn random_grid(width: Int, height: Int, edit rng: random.Rng) -> Grid {
+  List.filled_by(height, _ => List.filled_by(width, _ => u8(rng.below(256))))
+}
+
+pub fn Picture.width(self) -> Int { @y[0].size }
+pub fn Picture.height(self) -> Int { @y.size }
+
+pub fn Picture.pixel(self, x: Int, y: Int) -> Pixel {
+  Pixel { y: @y[y][x], u: @u[y / @down][x / @across], v: @v[y / @down][x / @across] }
+}
+
+// The rows of each plane. A packed row of odd width ends with its last brightness again.
+pub fn Picture.planes(self, layout: Layout) -> List<Grid> {
+  definition(layout).2.words().map(pattern => {
+    if pattern == "Y" { return copy @y }
+
+    List.filled_by(@u.size, y => {
+      var row = List<u8>(), x = 0
+      for column in 0..@u[y].size {
+        for letter in pattern.bytes {
+          row.push(match letter {
+            'U' => @u[y][column]
+            'V' => @v[y][column]
+            else => @y[y][min(x, @width() - 1)]
+          })
+
+          if letter == 'Y' { x += 1 }
+        }
+      }
+
+      row
+    })
+  })
+}
+
+pub fn Picture.tight_bytes(self, layout: Layout) -> List<u8> {
+  @planes(layout).flat_map(rows => rows.flat_map(row => copy row))
+}
+
+// A picture as a camera would hand it over, with a buffer for each plane.
+pub data Capture { layout: Layout, width: Int, height: Int, buffers: Grid, strides: List<Int> }
+
+// Puts `padding` bytes of `filler` between the rows.
+pub fn Picture.captured(self, layout: Layout, padding: Int, filler: u8) -> Capture {
+  planes = @planes(layout)
+  Capture {
+    layout,
+    width: @width(),
+    height: @height(),
+    buffers: planes.map(rows => rows.join(List.filled(padding, filler))),
+    strides: planes.map(rows => rows[0].size + padding),
+  }
+}
+
+pub fn Capture.frame(self) -> Frame {
+  var planes = List<PlaneBytes>()
+  for index, bytes in @buffers { planes.push(PlaneBytes { bytes, stride: @strides[index] }) }
+  Frame.from_planes(planes, @layout, @width, @height)
+}
+
+// Whether the frame has the picture's size, and every one of its pixels.
+pub fn shows(frame: Frame, picture: Picture) -> Bool {
+  frame.width == picture.width()
+    and frame.height == picture.height()
+    and every y in 0..frame.height {
+      every x in 0..frame.width { frame.pixel(x, y) == picture.pixel(x, y) }
+    }
+}
