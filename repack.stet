@@ -2,6 +2,7 @@
 
 pub module
 
+import ./src/crop
 import ./src/frame
 import ./src/layout
 import ./src/plane
@@ -18,3 +19,6 @@ pub type FrameError = frame.FrameError
 pub type Pixel = frame.Pixel
 pub type Plane = plane.Plane
 pub type PlaneBytes = frame.PlaneBytes
+
+pub type Crop = crop.Crop
+pub type CropError = crop.CropError

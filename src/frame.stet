@@ -1,5 +1,6 @@
 // A picture in bytes that someone else owns.
 
+import ./crop { Crop, CropError }
 import ./layout { Layout }
 import ./plane { Plane }
 
@@ -146,4 +147,29 @@ pub fn Frame.pixel(self, x: Int, y: Int) -> Pixel? {
     :uv => Pixel { y: brightness, u: first, v: second }
     :vu => Pixel { y: brightness, u: second, v: first }
   }
+}
+
+// The crop that keeps every pixel.
+pub fn Frame.whole(self) -> Crop { Crop { x: 0, y: 0, width: @width, height: @height } }
+
+// A view of part of the frame. No samples are copied.
+pub fn Frame.cropped(self, crop: Crop) -> Frame fails CropError {
+  claim fails == (crop.refusal(@width, @height, @layout.sharing) is not none)
+
+  if crop.refusal(@width, @height, @layout.sharing) is some(reason) { fail reason }
+
+  // The corner is on the edge of a sample, so what's left of it and above it is a whole frame too.
+  var planes = List<Plane>()
+  for index, plane in @planes {
+    planes.push(
+      plane.window(
+        left: @layout.row_size(index, crop.x),
+        top: @layout.row_count(index, crop.y),
+        row_size: @layout.row_size(index, crop.width),
+        row_count: @layout.row_count(index, crop.height),
+      )
+    )
+  }
+
+  Frame { layout: @layout, width: crop.width, height: crop.height, planes }
 }

@@ -43,3 +43,12 @@ pub fn Plane.row(self, y: Size) -> [u8] {
 pub fn Plane.strided_bytes(self) -> [u8] {
   @buffer[@start..@start + (@row_count - 1) * @stride + @row_size]
 }
+
+// A rectangle of this plane, in the same buffer. `left` and `row_size` count bytes.
+internal fn Plane.window(self, left: Size, top: Size, row_size: Size, row_count: Size) -> Plane {
+  require row_size >= 1, left + row_size <= @row_size
+  require row_count >= 1, top + row_count <= @row_count
+  claim every y in 0..row_count { result.row(y) == @row(top + y)[left..left + row_size] }
+
+  Plane { ..self, start: @start + top * @stride + left, row_size, row_count }
+}

@@ -1,7 +1,7 @@
 // A slow, plain model of pictures and layouts. It takes only the layouts' names from the package.
 
 import random
-import repack { Frame, Layout, Pixel, PlaneBytes }
+import repack { Crop, Frame, Layout, Pixel, PlaneBytes }
 
 // A grid of samples for each of Y, U and V. One color sample covers `across` by `down` pixels.
 pub data Picture { across: Int, down: Int, y: Grid, u: Grid, v: Grid }
@@ -45,6 +45,51 @@ pub fn Picture.height(self) -> Int { @y.size }
 
 pub fn Picture.pixel(self, x: Int, y: Int) -> Pixel {
   Pixel { y: @y[y][x], u: @u[y / @down][x / @across], v: @v[y / @down][x / @across] }
+}
+
+// Whether some color sample has one pixel inside the crop and another outside it.
+pub fn Picture.is_split_by(self, crop: Crop) -> Bool {
+  var inside = Set<(Int, Int)>(), outside = Set<(Int, Int)>()
+  for y in 0..@height() {
+    for x in 0..@width() {
+      is_inside = crop.x <= x < crop.x + crop.width and crop.y <= y < crop.y + crop.height
+      edit samples = if is_inside { inside } else { outside }
+      samples.add((x / @across, y / @down))
+    }
+  }
+
+  inside.has_any(outside)
+}
+
+pub fn Picture.cropped(self, crop: Crop) -> Picture {
+  Picture {
+    ..self,
+    y: cropped_grid(@y, crop, 1, 1),
+    u: cropped_grid(@u, crop, @across, @down),
+    v: cropped_grid(@v, crop, @across, @down),
+  }
+}
+
+fn cropped_grid(grid: Grid, crop: Crop, across: Int, down: Int) -> Grid {
+  grid[crop.y / down..=(crop.y + crop.height - 1) / down].map(
+    row => copy row[crop.x / across..=(crop.x + crop.width - 1) / across]
+  )
+}
+
+// Every rectangle inside a frame of this size.
+pub fn all_crops(width: Int, height: Int) -> List<Crop> {
+  var crops = List<Crop>()
+  for x in 0..width {
+    for y in 0..height {
+      for right in x + 1..=width {
+        for bottom in y + 1..=height {
+          crops.push(Crop { x, y, width: right - x, height: bottom - y })
+        }
+      }
+    }
+  }
+
+  crops
 }
 
 // The rows of each plane. A packed row of odd width ends with its last brightness again.
