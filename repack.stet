@@ -6,6 +6,7 @@ import ./src/crop
 import ./src/frame
 import ./src/layout
 import ./src/plane
+import ./src/target
 
 pub type Span = layout.Span
 
@@ -22,3 +23,7 @@ pub type PlaneBytes = frame.PlaneBytes
 
 pub type Crop = crop.Crop
 pub type CropError = crop.CropError
+
+pub type Target = target.Target
+pub type Spacing = target.Spacing
+pub type Alignment = target.Alignment

@@ -2,13 +2,15 @@
 
 import ./crop { Crop, CropError }
 import ./layout { Layout }
-import ./plane { Plane }
+import ./plane { Plane, unbroken_bytes }
+import ./target { Spacing, Target }
 
 pub type Frame {
   pub readonly layout: Layout,
   pub readonly width: Size,
   pub readonly height: Size,
   pub readonly planes: List<Plane>,  // These are in the layout's order, so yv12 has V before U.
+  is_one_buffer: Bool,
 }
 
 // One plane as a camera hands it over. The stride is the number of bytes from the start of one row
@@ -79,7 +81,7 @@ pub fn Frame.from_planes(given: [PlaneBytes], layout: Layout, width: Int, height
     planes.push(plane)
   }
 
-  Frame { layout, width: columns, height: rows, planes }
+  Frame { layout, width: columns, height: rows, planes, is_one_buffer: given.size == 1 }
 }
 
 // Lays the planes out one after another. The caller has made sure that they fit.
@@ -101,7 +103,7 @@ internal fn Frame.stacked(
     start += stride * row_count
   }
 
-  Frame { layout, width, height, planes }
+  Frame { layout, width, height, planes, is_one_buffer: true }
 }
 
 fn dimensions(width: Int, height: Int) -> (Size, Size) fails FrameError {
@@ -171,5 +173,40 @@ pub fn Frame.cropped(self, crop: Crop) -> Frame fails CropError {
     )
   }
 
-  Frame { layout: @layout, width: crop.width, height: crop.height, planes }
+  Frame { ..self, width: crop.width, height: crop.height, planes }
 }
+
+// The whole frame as one run of bytes with no padding, or none if it isn't stored that way.
+pub fn Frame.tight_bytes(self) -> [u8]? {
+  if @is_one_buffer { unbroken_bytes(@planes) } else { none }
+}
+
+// The same bytes as a frame that meets the target, or none if samples would have to move.
+pub fn Frame.view_as(self, target: Target) -> Frame? {
+  claim if result is some(view) {
+    view.layout == target.layout and view.width == @width and view.height == @height
+  }
+
+  wanted = target.layout
+  if wanted.weave != @layout.weave or wanted.sharing != @layout.sharing { return none }
+
+  var view = Frame { ..self, layout: wanted }
+  if wanted.order != @layout.order {
+    if wanted.weave is not :planar { return none }
+    view.planes.swap(1, 2)
+  }
+
+  if view.has_spacing(target.spacing) { view } else { none }
+}
+
+fn Frame.has_spacing(self, spacing: Spacing) -> Bool {
+  match spacing {
+    :strided => true
+    :aligned(alignment) => @planes.all(plane => plane.is_aligned(alignment))
+    :tight => @tight_bytes() is not none and not @has_spare_brightness()
+  }
+}
+
+// A packed row of odd width has a place for one more pixel's brightness. What a camera left there
+// is padding, and tight bytes are passed on whole, so they mustn't include it.
+fn Frame.has_spare_brightness(self) -> Bool { @layout.weave.is_packed and @width % 2 == 1 }

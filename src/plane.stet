@@ -52,3 +52,24 @@ internal fn Plane.window(self, left: Size, top: Size, row_size: Size, row_count:
 
   Plane { ..self, start: @start + top * @stride + left, row_size, row_count }
 }
+
+internal fn Plane.is_unpadded(self) -> Bool { @row_count == 1 or @stride == @row_size }
+
+// Whether each row starts at a multiple of `alignment` bytes into the buffer.
+internal fn Plane.is_aligned(self, alignment: Size) -> Bool {
+  require alignment >= 1
+
+  @start % alignment == 0 and (@row_count == 1 or @stride % alignment == 0)
+}
+
+// The samples of planes that share a buffer, if they follow each other with nothing in between.
+internal fn unbroken_bytes(planes: [Plane]) -> [u8]? {
+  first = try planes.first()
+  var end = Int(first.start)
+  for plane in planes {
+    if plane.start != end or not plane.is_unpadded() { return none }
+    end += plane.row_size * plane.row_count
+  }
+
+  first.buffer[first.start..end]
+}

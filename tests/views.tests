@@ -1,0 +1,74 @@
+import repack { Crop, Frame, Layout, PlaneBytes, Spacing, Target }
+import ./model
+
+const whole = Crop { x: 0, y: 0, width: 8, height: 4 }
+const lower = Crop { x: 0, y: 2, width: 8, height: 2 }
+const right = Crop { x: 4, y: 0, width: 4, height: 4 }
+const one_row = Crop { x: 4, y: 1, width: 2, height: 1 }
+
+// Whether a view will do for a crop of an 8x4 frame, whose buffer has `size` bytes.
+fn has_view(
+  layout: Layout,
+  stride: Int,
+  size: Int,
+  crop: Crop,
+  to: Layout,
+  spacing: Spacing,
+) -> Bool {
+  bytes = List.filled(size, u8(0))
+  frame = Frame.new(bytes, layout, 8, 4, stride)
+  frame.cropped(crop).view_as(Target { layout: to, spacing }) is not none
+}
+
+test has_view {
+  :nv12, 8, 48, whole, :nv12, :tight         => true
+  :nv12, 16, 96, whole, :nv12, :tight        => false
+  :nv12, 16, 96, right, :nv12, :strided      => true
+  :nv12, 8, 48, lower, :nv12, :tight         => false
+  :yuyv, 16, 64, lower, :yuyv, :tight        => true
+  :yuyv, 16, 64, right, :yuyv, :tight        => false
+  :yuyv, 20, 80, one_row, :yuyv, :tight      => true
+  :i420, 8, 48, whole, :yv12, :strided       => true
+  :i420, 8, 48, whole, :yv12, :tight         => false
+  :nv12, 16, 96, lower, :nv12, :aligned(16)  => true
+  :nv12, 16, 96, right, :nv12, :aligned(16)  => false
+  :nv12, 16, 96, right, :nv12, :aligned(4)   => true
+  :i420, 16, 96, whole, :i420, :aligned(16)  => false
+  :yuyv, 20, 80, one_row, :yuyv, :aligned(7) => true
+}
+
+test "with any stride, a view does for the same layout or for swapped color planes" {
+  (source, wanted) = (each(Layout.all), each(Layout.all))
+  picture = model.random_picture(source, 5, 3, 1)
+  capture = picture.captured(source, 2, 0xee)
+  swaps = [(Layout.i420, Layout.yv12), (:i422, :yv16), (:i444, :yv24)]
+
+  view = capture.frame().view_as(Target { layout: wanted, spacing: :strided })
+  expect (view is not none)
+    == (source == wanted or swaps.has((source, wanted)) or swaps.has((wanted, source)))
+  if view is some(frame) {
+    expect frame.layout == wanted and model.shows(frame, picture)
+  }
+}
+
+test "a tight view is just the crop's bytes" {
+  bytes = List.filled_by(12, i => u8(i))
+  middle = Frame.new(bytes, :uyvy, 2, 3).cropped(Crop { x: 0, y: 1, width: 2, height: 1 })
+  expect (try middle.view_as(Target { layout: :uyvy })).tight_bytes() == bytes[4..8]
+}
+
+test "separate buffers are never taken for one" {
+  bytes = List.filled(64, u8(0))
+  planes = [PlaneBytes { bytes, stride: 2 }, PlaneBytes { bytes, stride: 8 }]
+
+  // The crop's brightness ends 8 bytes into its buffer, and its color starts 8 bytes into another.
+  frame = Frame.from_planes(planes, :nv12, 2, 4).cropped(Crop { x: 0, y: 2, width: 2, height: 2 })
+  expect frame.tight_bytes() is none
+}
+
+test "the spare byte of an odd packed row isn't passed on in a tight view" {
+  bytes: List<u8> = [10, 20, 0xee, 30]
+  frame = Frame.new(bytes, :yuyv, 1, 1)
+  expect frame.view_as(Target { layout: :yuyv }) is none
+  expect frame.view_as(Target { layout: :yuyv, spacing: :strided }) is not none
+}
