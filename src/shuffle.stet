@@ -1,0 +1,54 @@
+// Vector loops that move one row's samples without changing them.
+//
+// Each is a plain counted loop with constant offsets and no guards, which is what lets the compiler
+// turn it into shuffles. So positions are size parameters, and not arguments.
+
+must not panic
+
+// ABAB to AA and BB.
+internal simd fn split(pairs: [u8], edit first: [u8], edit second: [u8]) {
+  require first.size == second.size, pairs.size == 2 * first.size
+  claim every i in 0..first.size { first[i] == pairs[2 * i] and second[i] == pairs[2 * i + 1] }
+
+  for i in 0..first.size {
+    first[i] = pairs[2 * i]
+    second[i] = pairs[2 * i + 1]
+  }
+}
+
+// AA and BB to ABAB.
+internal simd fn weave(first: [u8], second: [u8], edit pairs: [u8]) {
+  require first.size == second.size, pairs.size == 2 * first.size
+  claim every i in 0..first.size { pairs[2 * i] == first[i] and pairs[2 * i + 1] == second[i] }
+
+  for i in 0..first.size {
+    pairs[2 * i] = first[i]
+    pairs[2 * i + 1] = second[i]
+  }
+}
+
+// ABAB to AA if `at` is 0, or to BB if it's 1.
+internal simd fn every_other<at>(pairs: [u8], edit out: [u8]) {
+  require at < 2, 2 * out.size <= pairs.size
+  claim every i in 0..out.size { out[i] == pairs[2 * i + at] }
+
+  for i in 0..out.size { out[i] = pairs[2 * i + at] }
+}
+
+// Fills each group of four bytes from positions a, b, c and d of the same group in `quads`.
+internal simd fn reorder<a, b, c, d>(quads: [u8], edit out: [u8]) {
+  require a < 4, b < 4, c < 4, d < 4, out.size == quads.size, out.size % 4 == 0
+  claim every i in 0..out.size / 4 {
+    out[4 * i] == quads[4 * i + a]
+      and out[4 * i + 1] == quads[4 * i + b]
+      and out[4 * i + 2] == quads[4 * i + c]
+      and out[4 * i + 3] == quads[4 * i + d]
+  }
+
+  for i in 0..out.size / 4 {
+    out[4 * i] = quads[4 * i + a]
+    out[4 * i + 1] = quads[4 * i + b]
+    out[4 * i + 2] = quads[4 * i + c]
+    out[4 * i + 3] = quads[4 * i + d]
+  }
+}
