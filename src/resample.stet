@@ -1,0 +1,128 @@
+// Vector loops that read one row's color samples, and copy, repeat or average them.
+//
+// A source row is made of groups of `step` bytes, and each group holds one color sample. If `step`
+// is 1, the row is from a plane of one color, and so is the output. Otherwise each group has both
+// colors, at positions `a` and `b`, and the output alternates between them in that order.
+
+must not panic
+
+import ./layout { Sharing }
+
+// What happens to the color samples of a row. Repeating down is just reading a row twice.
+internal type Scale = keep | repeat_across | average_down | average_blocks
+
+internal fn Scale.between(source: Sharing, target: Sharing) -> Scale {
+  if target.across < source.across { return :repeat_across }
+  if target.across > source.across { return :average_blocks }
+  if target.down > source.down { :average_down } else { :keep }
+}
+
+// Makes one row of color. `bottom` is the row under `top` if the two are averaged, and otherwise
+// it's `top` again.
+internal fn resample<step, a, b>(scale: Scale, top: [u8], bottom: [u8], edit out: [u8]) {
+  require is_group(step, a, b), top.size == bottom.size
+  require out.size % colors(step) == 0, suits(scale, top.size / step, out.size / colors(step))
+
+  match scale {
+    :keep => keep<step, a, b>(top, edit out)
+    :repeat_across => repeat_across<step, a, b>(top, edit out)
+    :average_down => average_down<step, a, b>(top, bottom, edit out)
+    :average_blocks => average_blocks<step, a, b>(top, bottom, edit out)
+  }
+}
+
+inline fn is_group(step: Int, a: Int, b: Int) -> Bool {
+  (step == 1 or step == 2 or step == 4) and 0 <= a < step and 0 <= b < step
+}
+
+// How many colors a group holds.
+inline fn colors(step: Int) -> Int {
+  if step == 1 { 1 } else { 2 }
+}
+
+// Whether a scale turns a row of `source` samples into one of `target` samples.
+inline fn suits(scale: Scale, source: Size, target: Size) -> Bool {
+  match scale {
+    :keep | :average_down => target == source
+    :repeat_across => source == (target + 1) / 2
+    :average_blocks => target == (source + 1) / 2
+  }
+}
+
+simd fn keep<step, a, b>(row: [u8], edit out: [u8]) {
+  require is_group(step, a, b), out.size / colors(step) <= row.size / step
+
+  for i in 0..out.size / colors(step) { store<step, a, b>(edit out, i, at => row[step * i + at]) }
+}
+
+simd fn repeat_across<step, a, b>(row: [u8], edit out: [u8]) {
+  require is_group(step, a, b), (out.size / colors(step) + 1) / 2 <= row.size / step
+
+  count = out.size / colors(step)
+  for i in 0..count / 2 {
+    store<step, a, b>(edit out, 2 * i, at => row[step * i + at])
+    store<step, a, b>(edit out, 2 * i + 1, at => row[step * i + at])
+  }
+
+  if count % 2 == 1 {
+    store<step, a, b>(edit out, count - 1, at => row[step * (count / 2) + at])
+  }
+}
+
+simd fn average_down<step, a, b>(top: [u8], bottom: [u8], edit out: [u8]) {
+  require is_group(step, a, b), top.size == bottom.size, out.size / colors(step) <= top.size / step
+
+  for i in 0..out.size / colors(step) {
+    store<step, a, b>(edit out, i, at => mean_of_two(top[step * i + at], bottom[step * i + at]))
+  }
+}
+
+// Averages each 2x2 block. If the rows are the same one, that's the mean of each pair in it.
+simd fn average_blocks<step, a, b>(top: [u8], bottom: [u8], edit out: [u8]) {
+  require is_group(step, a, b), top.size == bottom.size
+  require (top.size / step + 1) / 2 <= out.size / colors(step)
+
+  count = top.size / step
+  for i in 0..count / 2 {
+    store<step, a, b>(edit out, i, at => {
+      left = 2 * step * i + at
+      mean_of_four(top[left], top[left + step], bottom[left], bottom[left + step])
+    })
+  }
+
+  // An odd last column has no neighbor. The bytes after it are padding, or outside the crop.
+  if count % 2 == 1 {
+    last = step * (count - 1)
+    store<step, a, b>(edit out, count / 2, at => mean_of_two(top[last + at], bottom[last + at]))
+  }
+}
+
+// Writes the output's sample i. `color` is given each color's position in a group.
+inline fn store<step, a, b>(edit out: [u8], i: Size, color: fn(Size) -> u8) {
+  if step == 1 {
+    out[i] = color(a)
+  } else {
+    out[2 * i] = color(a)
+    out[2 * i + 1] = color(b)
+  }
+}
+
+inline fn mean_of_two(a: u8, b: u8) -> u8 {
+  claim is_rounded_mean(result, Int(a) + b, 2)
+  claim min(a, b) <= result <= max(a, b)
+
+  u8((u16(a) + b + 1) >> 1)
+}
+
+// This rounds once. Averaging two averages would round up twice, and tint the picture.
+inline fn mean_of_four(a: u8, b: u8, c: u8, d: u8) -> u8 {
+  claim is_rounded_mean(result, Int(a) + b + c + d, 4)
+  claim min(min(a, b), min(c, d)) <= result <= max(max(a, b), max(c, d))
+
+  u8((u16(a) + b + c + d + 2) >> 2)
+}
+
+// Whether `mean` is the whole number nearest to sum / count, or the larger if there's a tie.
+spec fn is_rounded_mean(mean: Int, sum: Int, count: Int) -> Bool {
+  -count < 2 * (mean * count - sum) <= count
+}
