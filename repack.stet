@@ -5,6 +5,7 @@ pub module
 import ./src/crop
 import ./src/frame
 import ./src/layout
+import ./src/owned
 import ./src/plane
 import ./src/target
 
@@ -17,6 +18,7 @@ pub type ColorOrder = layout.ColorOrder
 
 pub type Frame = frame.Frame
 pub type FrameError = frame.FrameError
+pub type OwnedFrame = owned.OwnedFrame
 pub type Pixel = frame.Pixel
 pub type Plane = plane.Plane
 pub type PlaneBytes = frame.PlaneBytes

@@ -92,6 +92,29 @@ pub fn all_crops(width: Int, height: Int) -> List<Crop> {
   crops
 }
 
+// The same picture with a layout's sharing. Each new sample is the mean of the old ones that its
+// pixels had, and a half is rounded up.
+pub fn Picture.resampled(self, layout: Layout) -> Picture {
+  (across, down, _) = definition(layout)
+  Picture { across, down, y: @y, u: @regrid(@u, across, down), v: @regrid(@v, across, down) }
+}
+
+fn Picture.regrid(self, grid: Grid, across: Int, down: Int) -> Grid {
+  List.filled_by(@height().ceil_div(down), row => {
+    List.filled_by(@width().ceil_div(across), column => {
+      var sum = 0.0, count = 0.0
+      for y in row * down..min((row + 1) * down, @height()) {
+        for x in column * across..min((column + 1) * across, @width()) {
+          sum += F64(grid[y / @down][x / @across])
+          count += 1.0
+        }
+      }
+
+      u8((sum / count).round().to_int() else panic("a mean is finite"))
+    })
+  })
+}
+
 // The rows of each plane. A packed row of odd width ends with its last brightness again.
 pub fn Picture.planes(self, layout: Layout) -> List<Grid> {
   definition(layout).2.words().map(pattern => {
@@ -116,16 +139,32 @@ pub fn Picture.planes(self, layout: Layout) -> List<Grid> {
   })
 }
 
-pub fn Picture.tight_bytes(self, layout: Layout) -> List<u8> {
-  @planes(layout).flat_map(rows => rows.flat_map(row => copy row))
+pub fn Picture.tight_bytes(self, layout: Layout) -> List<u8> { @aligned_bytes(layout, 1) }
+
+// Every row of every plane, with zeros up to the next multiple of `alignment`.
+pub fn Picture.aligned_bytes(self, layout: Layout, alignment: Int) -> List<u8> {
+  var bytes = List<u8>()
+  for rows in @planes(layout) {
+    for row in rows {
+      bytes.extend(row)
+      while bytes.size % alignment != 0 { bytes.push(0) }
+    }
+  }
+
+  bytes
 }
 
 // A picture as a camera would hand it over, with a buffer for each plane.
 pub data Capture { layout: Layout, width: Int, height: Int, buffers: Grid, strides: List<Int> }
 
-// Puts `padding` bytes of `filler` between the rows.
+// Puts `padding` bytes of `filler` between the rows, and one in an odd packed row's spare place.
 pub fn Picture.captured(self, layout: Layout, padding: Int, filler: u8) -> Capture {
-  planes = @planes(layout)
+  var planes = @planes(layout)
+  if planes.size == 1 and @width() % 2 == 1 {
+    spare = definition(layout).2.find_last('Y') else panic("a packed layout has brightness")
+    for edit row in planes[0] { row[row.size - 4 + spare] = filler }
+  }
+
   Capture {
     layout,
     width: @width(),

@@ -1,0 +1,53 @@
+import repack { Frame, Layout, OwnedFrame, Target }
+import ./model
+
+fn copied(bytes: [u8], layout: Layout, width: Int, height: Int, to: Layout) -> List<u8> {
+  OwnedFrame(Frame(bytes, layout, width, height), Target { layout: to }).into_bytes()
+}
+
+// These were worked out by hand.
+test copied {
+  [1, 10, 2, 20, 3, 30, 4, 41], :yuyv, 2, 2, :nv12      => [1, 2, 3, 4, 20, 31]
+  [1, 10, 2, 20, 3, 30, 4, 41], :yuyv, 2, 2, :yv16      => [1, 2, 3, 4, 20, 41, 10, 30]
+  [1, 10, 2, 20], :yuyv, 2, 1, :vyuy                    => [20, 1, 10, 2]
+  [1, 10, 99, 20], :yuyv, 1, 1, :uyvy                   => [10, 1, 20, 1]
+  [1, 2, 3, 4, 10, 20], :i420, 2, 2, :uyvy              => [10, 1, 20, 2, 10, 3, 20, 4]
+  [1, 2, 3, 4, 10, 20], :nv21, 2, 2, :i444              => [1, 2, 3, 4, 20, 20, 20, 20, 10, 10, 10, 10]
+  [1, 2, 3, 10, 11, 50, 20, 30, 60], :i444, 3, 1, :nv12 => [1, 2, 3, 11, 25, 50, 60]
+}
+
+test "every pair of layouts agrees with the model" {
+  source = each(Layout.all)
+  (width, height) = each((1, 1), (2, 2), (3, 3), (4, 5), (7, 2))
+  picture = model.random_picture(source, width, height, width)
+  capture = picture.captured(source, 3, 0xee)
+  for layout in Layout.all {
+    expected = picture.resampled(layout)
+    owned = OwnedFrame(capture.frame(), Target { layout })
+    expect model.shows(owned.frame(), expected)
+    expect owned.into_bytes() == expected.tight_bytes(layout)
+  }
+}
+
+test "a copy's padding is zero, whatever was in the buffer" {
+  (source, layout) = (each(Layout.yuyv, :nv12, :i444), each(Layout.all))
+  alignment: u32 = each(3, 16)
+  picture = model.random_picture(source, 5, 3, 1)
+  capture = picture.captured(source, 11, 0xee)
+  used = List.filled(each(20, 500), u8(0xdd))
+
+  owned = OwnedFrame(capture.frame(), Target { layout, spacing: :aligned(alignment) }, used)
+  expected = picture.resampled(layout)
+  expect model.shows(owned.frame(), expected)
+  expect owned.into_bytes() == expected.aligned_bytes(layout, alignment)
+}
+
+test "a layout with at least as much color gives the original back" {
+  (source, layout) = (each(Layout.all), each(Layout.all))
+  if layout.sharing.across > source.sharing.across or layout.sharing.down > source.sharing.down {
+    return
+  }
+
+  original = model.random_picture(source, 7, 5, 4).tight_bytes(source)
+  expect copied(copied(original, source, 7, 5, layout), layout, 7, 5, source) == original
+}
