@@ -1,4 +1,4 @@
-import repack { Frame, Layout, Pixel, PlaneBytes }
+import repack { Frame, FrameError, Layout, Pixel, PlaneBytes }
 import ./model
 
 fn counting(size: Int) -> List<u8> { List.filled_by(size, i => u8.wrap(i)) }
@@ -119,4 +119,11 @@ test "any description is refused, or can be read to its last pixel" (
   bytes = counting(size)
   frame = Frame.new(bytes, layout, width, height, stride) catch _ { return }
   expect frame.pixel(width - 1, height - 1) is not none
+}
+
+test "a refusal says what would have been accepted" {
+  expect "{FrameError.wrong_size(12, 12)}" == "that frame takes exactly 12 bytes"
+  expect "{FrameError.wrong_size(20, 24)}" == "that frame takes from 20 to 24 bytes"
+  expect "{FrameError.stride_too_small(1, 4)}" == "plane 1 needs a stride of at least 4"
+  expect "{FrameError.wrong_plane_count(1)}" == "that layout has 1 plane"
 }
