@@ -12,3 +12,14 @@
 4. Row padding, and whatever is outside my crop, never shows up in my picture.
 5. I get a view when the existing bytes will do, and a view always has the layout and spacing that I asked for.
 6. Bytes that don't match their description are refused, and not read as a wrong picture.
+
+## Other rules that a user would notice
+- Only the source's sharing limits a crop. The target's samples are laid out from the crop's corner.
+- A crop may end on an odd column or row if the frame ends there too.
+- A crop that's empty or reaches outside the frame is refused with no offer.
+- At an odd right or bottom edge, an average is of just the samples that are there.
+- A packed row of odd width has a spare brightness byte. A copy repeats the last pixel's there. A view's rows keep the camera's, so such a frame is always copied for a tight target.
+- A copy's padding is zero, and a copy for a strided target has none.
+- In one buffer, the color planes' strides are in proportion to the first plane's, rounded up. The very last row may lack its padding.
+- A frame that's made from several planes is always copied for a tight target, even if they happen to be adjacent.
+- Strides can't be negative, so a bottom-up frame is refused.
