@@ -159,7 +159,19 @@ pub fn Frame.cropped(self, crop: Crop) -> Frame fails CropError {
   claim fails == (crop.refusal(@width, @height, @layout.sharing) is not none)
 
   if crop.refusal(@width, @height, @layout.sharing) is some(reason) { fail reason }
+  @window(crop)
+}
 
+// One of the bands of `height` rows that make up the frame. The last may be shorter. The height is
+// even, so no color sample is split.
+internal fn Frame.band(self, number: Size, height: Size) -> Frame {
+  require height >= 2, height % 2 == 0, number * height < @height
+
+  top = number * height
+  @window(Crop { x: 0, y: top, width: @width, height: min(height, @height - top) })
+}
+
+fn Frame.window(self, crop: Crop) -> Frame {
   // The corner is on the edge of a sample, so what's left of it and above it is a whole frame too.
   var planes = List<Plane>()
   for index, plane in @planes {

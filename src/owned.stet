@@ -2,7 +2,9 @@
 //
 // A copy goes down the source once, and does a row's brightness and color together, so each byte
 // comes from memory once. Anything that takes two steps passes through one row of scratch space.
+// A large frame is cut into bands, since one core can't use all of the memory's bandwidth.
 
+import parallel
 import ./colors { ColorReader }
 import ./frame { Frame }
 import ./layout { Layout }
@@ -34,15 +36,7 @@ pub fn OwnedFrame.new(source: Frame, target: Target, take buffer: List<u8> = [])
   bytes.truncate(size)
   bytes.grow_to(size, 0)
 
-  if not layout.weave.is_packed {
-    write_planes(source, layout, places, edit bytes)
-  } else if source.layout.weave.is_packed {
-    reorder_packed(source, layout, places[0], edit bytes)
-  } else {
-    write_packed(source, layout, places[0], edit bytes)
-  }
-
-  for place in places { clear_padding(place, edit bytes) }
+  write_bands(source, layout, places, band_height(source.height, size), edit bytes)
 
   strides = places.map(place => place.stride)
   OwnedFrame { bytes, layout, width: source.width, height: source.height, strides }
@@ -71,40 +65,88 @@ fn places_for(target: Target, width: Size, height: Size) -> List<Place> {
   places
 }
 
+// A copy smaller than this fits in one core's cache. Other cores would make it sooner, but the
+// caller would lose that time again as it fetched their parts.
+const least_shared_size = 2 * 1024 * 1024
+
+// About how many bytes a core writes before it takes more work.
+const band_size = 64 * 1024
+
+// How many rows of pixels go in a band, for a copy of `size` bytes.
+fn band_height(height: Size, size: Size) -> Size {
+  count = if size < least_shared_size { 1 } else { size / band_size }
+  height.ceil_div(count).round_up(2)
+}
+
+// Cuts the frame into bands of `height` rows, and has all the cores write them. Each band has its
+// own part of each plane.
+fn write_bands(source: Frame, layout: Layout, places: [Place], height: Size, edit out: [u8]) {
+  count = source.height.ceil_div(height)
+  first_size = places[0].stride * height
+  color_size = places[places.size - 1].stride * (height / layout.sharing.down)
+  out.edit_split(places[0].end(), (first, colors) => match layout.weave {
+    :brightness_first | :color_first => parallel.each_index(count, k => {
+      edit rows = first.chunk_up_to(k, first_size)
+      write_packed(source.band(k, height), layout, places[0], edit rows)
+    })
+    :semi_planar => parallel.each_index(count, k => {
+      edit rows = first.chunk_up_to(k, first_size)
+      edit pairs = colors.chunk_up_to(k, color_size)
+      var no_plane = List<u8>()
+      write_planes(source.band(k, height), layout, places, edit rows, edit pairs, edit no_plane)
+    })
+    :planar => colors.edit_split(colors.size / 2, (second, third) => {
+      parallel.each_index(count, k => {
+        edit rows = first.chunk_up_to(k, first_size)
+        edit one = second.chunk_up_to(k, color_size)
+        edit other = third.chunk_up_to(k, color_size)
+        write_planes(source.band(k, height), layout, places, edit rows, edit one, edit other)
+      })
+    })
+  })
+}
+
 // A buffer that's used again still has an earlier frame in it.
 fn clear_padding(place: Place, edit out: [u8]) {
   if place.stride == place.row_size { return }
 
-  for y in 0..place.row_count {
-    out[place.row_start(y) + place.row_size..place.row_start(y + 1)].fill(0)
-  }
+  for at in 0..out.size by place.stride { out[at + place.row_size..at + place.stride].fill(0) }
 }
 
 // Writes a planar or a semi-planar target.
-fn write_planes(source: Frame, layout: Layout, places: [Place], edit out: [u8]) {
+fn write_planes(
+  source: Frame,
+  layout: Layout,
+  places: [Place],
+  edit brightness: [u8],
+  edit first: [u8],
+  edit second: [u8],
+) {
   colors = ColorReader(source, layout)
   down = layout.sharing.down
   size = places[1].row_size
   var scratch = List.filled(2 * source.width.ceil_div(layout.sharing.across), u8(0))
-  for color_y in 0..places[1].row_count {
+  for color_y in 0..layout.row_count(1, source.height) {
     for y in color_y * down..min((color_y + 1) * down, source.height) {
-      at = places[0].row_start(y)
-      read_brightness(source, y, edit out[at..at + source.width])
+      read_brightness(source, y, edit brightness[y * places[0].stride..][..source.width])
     }
 
-    first = places[1].row_start(color_y)
+    at = color_y * places[1].stride
     if layout.weave is :planar {
-      second = places[2].row_start(color_y)
       colors.read_apart(
         color_y,
-        edit out[..second][first..first + size],
-        edit out[second..][..size],
+        edit first[at..at + size],
+        edit second[at..at + size],
         edit scratch,
       )
     } else {
-      colors.read_pairs(color_y, edit out[first..first + size], edit scratch)
+      colors.read_pairs(color_y, edit first[at..at + size], edit scratch)
     }
   }
+
+  clear_padding(places[0], edit brightness)
+  clear_padding(places[1], edit first)
+  clear_padding(places[1], edit second)
 }
 
 fn read_brightness(source: Frame, y: Size, edit out: [u8]) {
@@ -116,8 +158,18 @@ fn read_brightness(source: Frame, y: Size, edit out: [u8]) {
   }
 }
 
-// Writes a packed target from a planar or a semi-planar source.
 fn write_packed(source: Frame, layout: Layout, place: Place, edit out: [u8]) {
+  if source.layout.weave.is_packed {
+    reorder_packed(source, layout, place, edit out)
+  } else {
+    pack_planes(source, layout, place, edit out)
+  }
+
+  clear_padding(place, edit out)
+}
+
+// Writes a packed target from a planar or a semi-planar source.
+fn pack_planes(source: Frame, layout: Layout, place: Place, edit out: [u8]) {
   colors = ColorReader(source, layout)
   even = source.width - source.width % 2
   var pairs = List.filled(place.row_size / 2, u8(0)), scratch = List.filled(pairs.size, u8(0))

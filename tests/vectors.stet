@@ -66,6 +66,11 @@ fn main() {
     }
   }
 
+  // These are large enough to be cut into bands, on several cores. The last band is short and odd.
+  for source in Layout.all {
+    for target in Layout.all { compare(noise, source, target, 1301, 1103) }
+  }
+
   for (source, target) in [(Layout.yuyv, Layout.nv12), (:nv42, :i420), (:i420, :uyvy)] {
     compare(noise, source, target, 7680, 4320)
   }

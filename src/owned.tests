@@ -1,0 +1,30 @@
+import random
+import ./frame { PlaneBytes }
+
+test band_height {
+  1, 3             => 2
+  720, 1_382_400   => 720
+  721, 1_384_960   => 722
+  1080, 3_110_400  => 24
+  2160, 12_441_600 => 12
+  3, 30_000_000    => 2
+}
+
+test "a frame that's written in bands is the same as one that's written whole" {
+  (source, layout) = (each(Layout.all), each(Layout.all))
+  var rng = random.new(1)
+  noise = rng.bytes(200)
+  var planes = List<PlaneBytes>()
+  for plane in 0..source.weave.plane_count {
+    planes.push(PlaneBytes { bytes: noise[plane..], stride: 17 })
+  }
+
+  target = Target { layout, spacing: :aligned(8) }
+  for (height, band) in [(7, 2), (6, 4), (8, 4)] {
+    frame = Frame.from_planes(planes, source, 5, height)
+    whole = OwnedFrame(frame, target).into_bytes()
+    var banded = List.filled(whole.size, u8(0xdd))
+    write_bands(frame, layout, places_for(target, 5, height), band, edit banded)
+    expect banded == whole
+  }
+}
