@@ -1,14 +1,13 @@
 // Copies a frame into another layout.
 //
-// A copy goes down the source once, and does a row's brightness and color together, so each byte
-// comes from memory once. Anything that takes two steps passes through one row of scratch space.
 // A large frame is cut into bands, since one core can't use all of the memory's bandwidth.
+// strips.stet writes each band, unless its bytes only have to be reordered.
 
 import parallel
-import ./colors { ColorReader }
 import ./frame { Frame }
 import ./layout { Layout }
 import ./shuffle
+import ./strips { Job }
 import ./target { Target }
 
 // A frame that has its own bytes.
@@ -87,20 +86,21 @@ fn write_bands(source: Frame, layout: Layout, places: [Place], height: Size, edi
   out.edit_split(places[0].end(), (first, colors) => match layout.weave {
     :brightness_first | :color_first => parallel.each_index(count, k => {
       edit rows = first.chunk_up_to(k, first_size)
-      write_packed(source.band(k, height), layout, places[0], edit rows)
+      var no_second = List<u8>(), no_third = List<u8>()
+      write_band(source.band(k, height), layout, places, edit rows, edit no_second, edit no_third)
     })
     :semi_planar => parallel.each_index(count, k => {
       edit rows = first.chunk_up_to(k, first_size)
       edit pairs = colors.chunk_up_to(k, color_size)
-      var no_plane = List<u8>()
-      write_planes(source.band(k, height), layout, places, edit rows, edit pairs, edit no_plane)
+      var no_third = List<u8>()
+      write_band(source.band(k, height), layout, places, edit rows, edit pairs, edit no_third)
     })
     :planar => colors.edit_split(colors.size / 2, (second, third) => {
       parallel.each_index(count, k => {
         edit rows = first.chunk_up_to(k, first_size)
         edit one = second.chunk_up_to(k, color_size)
         edit other = third.chunk_up_to(k, color_size)
-        write_planes(source.band(k, height), layout, places, edit rows, edit one, edit other)
+        write_band(source.band(k, height), layout, places, edit rows, edit one, edit other)
       })
     })
   })
@@ -113,85 +113,27 @@ fn clear_padding(place: Place, edit out: [u8]) {
   for at in 0..out.size by place.stride { out[at + place.row_size..at + place.stride].fill(0) }
 }
 
-// Writes a planar or a semi-planar target.
-fn write_planes(
-  source: Frame,
+// The three planes are just the band's part of each, and are empty if the layout has fewer.
+fn write_band(
+  band: Frame,
   layout: Layout,
   places: [Place],
-  edit brightness: [u8],
   edit first: [u8],
   edit second: [u8],
+  edit third: [u8],
 ) {
-  colors = ColorReader(source, layout)
-  down = layout.sharing.down
-  size = places[1].row_size
-  var scratch = List.filled(2 * source.width.ceil_div(layout.sharing.across), u8(0))
-  for color_y in 0..layout.row_count(1, source.height) {
-    for y in color_y * down..min((color_y + 1) * down, source.height) {
-      read_brightness(source, y, edit brightness[y * places[0].stride..][..source.width])
-    }
-
-    at = color_y * places[1].stride
-    if layout.weave is :planar {
-      colors.read_apart(
-        color_y,
-        edit first[at..at + size],
-        edit second[at..at + size],
-        edit scratch,
-      )
-    } else {
-      colors.read_pairs(color_y, edit first[at..at + size], edit scratch)
-    }
-  }
-
-  clear_padding(places[0], edit brightness)
-  clear_padding(places[1], edit first)
-  clear_padding(places[1], edit second)
-}
-
-fn read_brightness(source: Frame, y: Size, edit out: [u8]) {
-  row = source.planes[0].row(y)
-  match source.layout.weave {
-    :planar | :semi_planar => out.copy_from(row)
-    :brightness_first => shuffle.every_other<0>(row, edit out)
-    :color_first => shuffle.every_other<1>(row, edit out)
-  }
-}
-
-fn write_packed(source: Frame, layout: Layout, place: Place, edit out: [u8]) {
-  if source.layout.weave.is_packed {
-    reorder_packed(source, layout, place, edit out)
+  colors = places[places.size - 1]
+  if band.layout.weave.is_packed and layout.weave.is_packed {
+    reorder_packed(band, layout, places[0], edit first)
   } else {
-    pack_planes(source, layout, place, edit out)
+    job = Job { source: band, layout, stride: places[0].stride, color_stride: colors.stride }
+    write = strips.writer(band.layout, layout)
+    write(job, edit first, edit second, edit third)
   }
 
-  clear_padding(place, edit out)
-}
-
-// Writes a packed target from a planar or a semi-planar source.
-fn pack_planes(source: Frame, layout: Layout, place: Place, edit out: [u8]) {
-  colors = ColorReader(source, layout)
-  even = source.width - source.width % 2
-  var pairs = List.filled(place.row_size / 2, u8(0)), scratch = List.filled(pairs.size, u8(0))
-  for y in 0..source.height {
-    // Two rows that share their color are packed from the same pairs.
-    if y % source.layout.sharing.down == 0 { colors.read_pairs(y, edit pairs, edit scratch) }
-
-    brightness = source.planes[0].row(y)
-    edit row = out[place.row_start(y)..place.row_start(y) + place.row_size]
-    pack(layout, brightness[..even], pairs[..even], edit row[..2 * even])
-    if even < source.width {
-      pack(layout, [brightness[even], brightness[even]], pairs[even..], edit row[2 * even..])
-    }
-  }
-}
-
-fn pack(layout: Layout, brightness: [u8], pairs: [u8], edit out: [u8]) {
-  if layout.weave is :brightness_first {
-    shuffle.weave(brightness, pairs, edit out)
-  } else {
-    shuffle.weave(pairs, brightness, edit out)
-  }
+  clear_padding(places[0], edit first)
+  clear_padding(colors, edit second)
+  clear_padding(colors, edit third)
 }
 
 // Writes a packed target from a packed source.

@@ -6,20 +6,20 @@
 
 must not panic
 
-import ./layout { Sharing }
-
 // What happens to the color samples of a row. Repeating down is just reading a row twice.
 internal type Scale = keep | repeat_across | average_down | average_blocks
 
-internal fn Scale.between(source: Sharing, target: Sharing) -> Scale {
-  if target.across < source.across { return :repeat_across }
-  if target.across > source.across { return :average_blocks }
-  if target.down > source.down { :average_down } else { :keep }
+// The scale from samples that are `from` pixels wide to ones that are `across` by `down`. If the
+// source's rows share a sample too, it's averaged with itself, which leaves it as it is.
+internal inline fn Scale.between(from: Size, across: Size, down: Size) -> Scale {
+  if across < from { return :repeat_across }
+  if across > from { return :average_blocks }
+  if down == 2 { :average_down } else { :keep }
 }
 
 // Makes one row of color. `bottom` is the row under `top` if the two are averaged, and otherwise
 // it's `top` again.
-internal fn resample<step, a, b>(scale: Scale, top: [u8], bottom: [u8], edit out: [u8]) {
+internal inline fn resample<step, a, b>(scale: Scale, top: [u8], bottom: [u8], edit out: [u8]) {
   require is_group(step, a, b), top.size == bottom.size
   require out.size % colors(step) == 0, suits(scale, top.size / step, out.size / colors(step))
 
@@ -31,7 +31,7 @@ internal fn resample<step, a, b>(scale: Scale, top: [u8], bottom: [u8], edit out
   }
 }
 
-inline fn is_group(step: Int, a: Int, b: Int) -> Bool {
+internal inline fn is_group(step: Int, a: Int, b: Int) -> Bool {
   (step == 1 or step == 2 or step == 4) and 0 <= a < step and 0 <= b < step
 }
 
@@ -49,13 +49,13 @@ inline fn suits(scale: Scale, source: Size, target: Size) -> Bool {
   }
 }
 
-simd fn keep<step, a, b>(row: [u8], edit out: [u8]) {
+inline fn keep<step, a, b>(row: [u8], edit out: [u8]) {
   require is_group(step, a, b), out.size / colors(step) <= row.size / step
 
   for i in 0..out.size / colors(step) { store<step, a, b>(edit out, i, at => row[step * i + at]) }
 }
 
-simd fn repeat_across<step, a, b>(row: [u8], edit out: [u8]) {
+inline fn repeat_across<step, a, b>(row: [u8], edit out: [u8]) {
   require is_group(step, a, b), (out.size / colors(step) + 1) / 2 <= row.size / step
 
   count = out.size / colors(step)
@@ -69,7 +69,7 @@ simd fn repeat_across<step, a, b>(row: [u8], edit out: [u8]) {
   }
 }
 
-simd fn average_down<step, a, b>(top: [u8], bottom: [u8], edit out: [u8]) {
+inline fn average_down<step, a, b>(top: [u8], bottom: [u8], edit out: [u8]) {
   require is_group(step, a, b), top.size == bottom.size, out.size / colors(step) <= top.size / step
 
   for i in 0..out.size / colors(step) {
@@ -78,7 +78,7 @@ simd fn average_down<step, a, b>(top: [u8], bottom: [u8], edit out: [u8]) {
 }
 
 // Averages each 2x2 block. If the rows are the same one, that's the mean of each pair in it.
-simd fn average_blocks<step, a, b>(top: [u8], bottom: [u8], edit out: [u8]) {
+inline fn average_blocks<step, a, b>(top: [u8], bottom: [u8], edit out: [u8]) {
   require is_group(step, a, b), top.size == bottom.size
   require (top.size / step + 1) / 2 <= out.size / colors(step)
 

@@ -1,12 +1,21 @@
 // Vector loops that move one row's samples without changing them.
 //
 // Each is a plain counted loop with constant offsets and no guards, which is what lets the compiler
-// turn it into shuffles. So positions are size parameters, and not arguments.
+// turn it into shuffles. So positions are size parameters, and not arguments. The inline ones are
+// called from strips.stet with a constant count, and there each is only a few instructions.
 
 must not panic
 
+// Unlike `copy_from`, this doesn't become a call, and can stay in registers.
+internal inline fn move(samples: [u8], edit out: [u8]) {
+  require out.size == samples.size
+  claim every i in 0..out.size { out[i] == samples[i] }
+
+  for i in 0..out.size { out[i] = samples[i] }
+}
+
 // ABAB to AA and BB.
-internal simd fn split(pairs: [u8], edit first: [u8], edit second: [u8]) {
+internal inline fn split(pairs: [u8], edit first: [u8], edit second: [u8]) {
   require first.size == second.size, pairs.size == 2 * first.size
   claim every i in 0..first.size { first[i] == pairs[2 * i] and second[i] == pairs[2 * i + 1] }
 
@@ -17,7 +26,7 @@ internal simd fn split(pairs: [u8], edit first: [u8], edit second: [u8]) {
 }
 
 // AA and BB to ABAB.
-internal simd fn weave(first: [u8], second: [u8], edit pairs: [u8]) {
+internal inline fn weave(first: [u8], second: [u8], edit pairs: [u8]) {
   require first.size == second.size, pairs.size == 2 * first.size
   claim every i in 0..first.size { pairs[2 * i] == first[i] and pairs[2 * i + 1] == second[i] }
 
@@ -28,7 +37,7 @@ internal simd fn weave(first: [u8], second: [u8], edit pairs: [u8]) {
 }
 
 // ABAB to AA if `at` is 0, or to BB if it's 1.
-internal simd fn every_other<at>(pairs: [u8], edit out: [u8]) {
+internal inline fn every_other<at>(pairs: [u8], edit out: [u8]) {
   require at < 2, 2 * out.size <= pairs.size
   claim every i in 0..out.size { out[i] == pairs[2 * i + at] }
 

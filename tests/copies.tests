@@ -29,6 +29,24 @@ test "every pair of layouts agrees with the model" {
   }
 }
 
+test "every pair agrees with the model on each side of a strip's width" {
+  (source, width) = (each(Layout.all), each(15, 16, 19, 63, 64, 67))
+  picture = model.random_picture(source, width, 3, width)
+  capture = picture.captured(source, 3, 0xee)
+  for layout in Layout.all {
+    owned = OwnedFrame(capture.frame(), Target { layout, spacing: :aligned(32) })
+    expect owned.into_bytes() == picture.resampled(layout).aligned_bytes(layout, 32)
+  }
+}
+
+test "a single row may have any stride, though rows that far on are prefetched" {
+  picture = model.random_picture(:nv16, 67, 1, 1)
+  capture = model.Capture { ..picture.captured(:nv16, 0, 0), strides: [1 << 56, 1 << 56] }
+  layout = each(Layout.all)
+  expect OwnedFrame(capture.frame(), Target { layout }).into_bytes()
+    == picture.resampled(layout).tight_bytes(layout)
+}
+
 test "a copy's padding is zero, whatever was in the buffer" {
   (source, layout) = (each(Layout.yuyv, :nv12, :i444), each(Layout.all))
   alignment: u32 = each(3, 16)
