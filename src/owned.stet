@@ -64,9 +64,9 @@ fn places_for(target: Target, width: Size, height: Size) -> List<Place> {
   places
 }
 
-// A copy smaller than this fits in one core's cache. Other cores would make it sooner, but the
-// caller would lose that time again as it fetched their parts.
-const least_shared_size = 2 * 1024 * 1024
+// A copy smaller than this fits in one core's cache along with its source. Other cores would make
+// it sooner, but the caller would lose that time again as it woke them and fetched their parts.
+const least_shared_size = 1024 * 1024
 
 // About how many bytes a core writes before it takes more work.
 const band_size = 64 * 1024

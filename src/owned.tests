@@ -3,8 +3,9 @@ import ./frame { PlaneBytes }
 
 test band_height {
   1, 3             => 2
-  720, 1_382_400   => 720
-  721, 1_384_960   => 722
+  480, 921_600     => 480
+  481, 923_520     => 482
+  720, 1_382_400   => 36
   1080, 3_110_400  => 24
   2160, 12_441_600 => 12
   3, 30_000_000    => 2
