@@ -40,8 +40,6 @@ internal fn writer(source: Layout, target: Layout) -> Writer {
 }
 
 fn writer_from<step, a, b, span>(target: Layout) -> Writer {
-  require is_group(step, a, b)
-
   match (target.weave, target.sharing) {
     (:planar, :one_pixel) => write<step, a, b, span, planar, 1, 1>
     (:planar, :two_pixels) => write<step, a, b, span, planar, 2, 1>
@@ -60,7 +58,8 @@ fn write<step, a, b, span, weave, across, down>(
   edit second: [u8],
   edit third: [u8],
 ) {
-  require is_group(step, a, b)
+  // A stored function's `require` is checked for every size, so this can't be one.
+  if not is_group(step, a, b) { panic("`writer` only names real layouts") }
 
   if step == 4 and weave >= brightness_first {
     panic("a packed frame is only reordered for a packed target")
