@@ -48,9 +48,9 @@ pub fn Frame.new(bytes: [u8], layout: Layout, width: Int, height: Int, stride: I
   (columns, rows) = dimensions(width, height)
   first_row_size = layout.row_size(0, columns)
   first_stride = checked_stride(stride else first_row_size, 0, first_row_size)
-  strides = List.filled_by(layout.weave.plane_count, plane => {
-    plane_stride(layout, plane, columns, first_stride)
-  })
+  color_stride = plane_stride(layout, layout.weave.plane_count - 1, columns, first_stride)
+  all_strides: [Size; 3] = [first_stride, color_stride, color_stride]
+  strides = all_strides[..layout.weave.plane_count]
 
   var most: Size = 0
   for plane, each in strides {

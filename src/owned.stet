@@ -16,52 +16,67 @@ pub type OwnedFrame {
   layout: Layout,
   width: Size,
   height: Size,
-  strides: List<Size>,
+  stride: Size,
+  color_stride: Size,
 }
 
-// Where one plane goes in the buffer.
-data Place { start: Size, stride: Size, row_size: Size, row_count: Size }
+// The rows of one plane of a copy.
+data Place { stride: Size, row_size: Size, row_count: Size }
 
-fn Place.row_start(self, y: Size) -> Int { @start + y * @stride }
-fn Place.end(self) -> Int { @row_start(@row_count) }
+fn Place.size(self) -> Int { @stride * @row_count }
+
+// A copy's first plane, and each of its color planes. A packed layout has only the first.
+data Places { first: Place, color: Place }
 
 // Copies a frame into the target's layout, even if a view would do. Any padding in the copy is
 // zero. To save an allocation, pass the bytes of an earlier one as `buffer`.
 pub fn OwnedFrame.new(source: Frame, target: Target, take buffer: List<u8> = []) -> OwnedFrame {
   layout = target.layout
   places = places_for(target, source.width, source.height)
-  size = places[places.size - 1].end()
+  size = places.first.size() + (layout.weave.plane_count - 1) * places.color.size()
   var bytes = buffer
   bytes.truncate(size)
   bytes.grow_to(size, 0)
 
-  write_bands(source, layout, places, band_height(source.height, size), edit bytes)
+  if size < least_shared_size {
+    write_whole(source, layout, places, edit bytes)
+  } else {
+    write_bands(source, layout, places, band_height(source.height, size), edit bytes)
+  }
 
-  strides = places.map(place => place.stride)
-  OwnedFrame { bytes, layout, width: source.width, height: source.height, strides }
+  OwnedFrame {
+    bytes,
+    layout,
+    width: source.width,
+    height: source.height,
+    stride: places.first.stride,
+    color_stride: places.color.stride,
+  }
 }
 
-pub fn OwnedFrame.frame(self) -> Frame { Frame.stacked(@bytes, @layout, @width, @height, @strides) }
+pub fn OwnedFrame.frame(self) -> Frame {
+  strides: [Size; 3] = [@stride, @color_stride, @color_stride]
+  Frame.stacked(@bytes, @layout, @width, @height, strides[..@layout.weave.plane_count])
+}
 
 // Every row of every plane, in order.
 pub fn OwnedFrame.into_bytes(take self) -> List<u8> { take @bytes }
 
-fn places_for(target: Target, width: Size, height: Size) -> List<Place> {
-  alignment = match target.spacing {
-    :aligned(bytes) => Int(bytes)
-    :tight | :strided => 1
+fn places_for(target: Target, width: Size, height: Size) -> Places {
+  Places {
+    first: place_for(target, 0, width, height),
+    color: place_for(target, target.layout.weave.plane_count - 1, width, height),
+  }
+}
+
+fn place_for(target: Target, plane: Size, width: Size, height: Size) -> Place {
+  row_size = target.layout.row_size(plane, width)
+  stride = match target.spacing {
+    :aligned(bytes) => row_size.round_up(Int(bytes))
+    :tight | :strided => row_size
   }
 
-  var places = List<Place>(), start = 0
-  for plane in 0..target.layout.weave.plane_count {
-    row_size = target.layout.row_size(plane, width)
-    row_count = target.layout.row_count(plane, height)
-    place = Place { start, stride: row_size.round_up(alignment), row_size, row_count }
-    places.push(place)
-    start = place.end()
-  }
-
-  places
+  Place { stride, row_size, row_count: target.layout.row_count(plane, height) }
 }
 
 // A copy smaller than this fits in one core's cache along with its source. Other cores would make
@@ -73,17 +88,24 @@ const band_size = 64 * 1024
 
 // How many rows of pixels go in a band, for a copy of `size` bytes.
 fn band_height(height: Size, size: Size) -> Size {
-  count = if size < least_shared_size { 1 } else { size / band_size }
-  height.ceil_div(count).round_up(2)
+  require size >= band_size
+
+  height.ceil_div(size / band_size).round_up(2)
+}
+
+fn write_whole(source: Frame, layout: Layout, places: Places, edit out: [u8]) {
+  second = places.first.size()
+  third = if layout.weave is :planar { second + places.color.size() } else { out.size }
+  write_band(source, layout, places, edit out[..second], edit out[second..third], edit out[third..])
 }
 
 // Cuts the frame into bands of `height` rows, and has all the cores write them. Each band has its
 // own part of each plane.
-fn write_bands(source: Frame, layout: Layout, places: [Place], height: Size, edit out: [u8]) {
+fn write_bands(source: Frame, layout: Layout, places: Places, height: Size, edit out: [u8]) {
   count = source.height.ceil_div(height)
-  first_size = places[0].stride * height
-  color_size = places[places.size - 1].stride * (height / layout.sharing.down)
-  out.edit_split(places[0].end(), (first, colors) => match layout.weave {
+  first_size = places.first.stride * height
+  color_size = places.color.stride * (height / layout.sharing.down)
+  out.edit_split(places.first.size(), (first, colors) => match layout.weave {
     :brightness_first | :color_first => parallel.each_index(count, k => {
       edit rows = first.chunk_up_to(k, first_size)
       var no_second = List<u8>(), no_third = List<u8>()
@@ -117,23 +139,28 @@ fn clear_padding(place: Place, edit out: [u8]) {
 fn write_band(
   band: Frame,
   layout: Layout,
-  places: [Place],
+  places: Places,
   edit first: [u8],
   edit second: [u8],
   edit third: [u8],
 ) {
-  colors = places[places.size - 1]
   if band.layout.weave.is_packed and layout.weave.is_packed {
-    reorder_packed(band, layout, places[0], edit first)
+    reorder_packed(band, layout, places.first, edit first)
   } else {
-    job = Job { source: band, layout, stride: places[0].stride, color_stride: colors.stride }
+    job = Job {
+      source: band,
+      layout,
+      stride: places.first.stride,
+      color_stride: places.color.stride,
+    }
+
     write = strips.writer(band.layout, layout)
     write(job, edit first, edit second, edit third)
   }
 
-  clear_padding(places[0], edit first)
-  clear_padding(colors, edit second)
-  clear_padding(colors, edit third)
+  clear_padding(places.first, edit first)
+  clear_padding(places.color, edit second)
+  clear_padding(places.color, edit third)
 }
 
 // Writes a packed target from a packed source.
@@ -143,7 +170,7 @@ fn reorder_packed(source: Frame, layout: Layout, place: Place, edit out: [u8]) {
   swaps_colors = source.layout.order != layout.order
   for y in 0..source.height {
     quads = source.planes[0].row(y)
-    edit row = out[place.row_start(y)..place.row_start(y) + place.row_size]
+    edit row = out[y * place.stride..][..place.row_size]
     match (moves_brightness, swaps_colors, is_brightness_first) {
       (false, false, _) => row.copy_from(quads)
       (false, true, true) => shuffle.reorder<0, 3, 2, 1>(quads, edit row)   // yuyv to yvyu

@@ -2,9 +2,8 @@ import random
 import ./frame { PlaneBytes }
 
 test band_height {
-  1, 3             => 2
-  480, 921_600     => 480
-  481, 923_520     => 482
+  1, 1_048_576     => 2
+  1103, 2_153_707  => 36
   720, 1_382_400   => 36
   1080, 3_110_400  => 24
   2160, 12_441_600 => 12
