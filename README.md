@@ -71,15 +71,26 @@ A view needs the source's own layout, or a planar one with its color planes swap
 | `plane.strided_bytes()`, `plane.stride` | Give a plane to code that steps over the padding itself |
 
 ## Speed
-On one core of a Xeon with AVX2, a `Repacker` turns a 1920x1080 frame from `yuyv` to `nv12` in 0.4 ms, which is as long as it takes to copy the source. Other pairs take about 0.2 to 0.8 ms. To time them all, run `stet build bench/main.stet -o tmp/bench && tmp/bench`.
+A copy of 1 MiB or more is written by all the cores that the program may use, which `STET_CORES` limits. A smaller one stays on the caller's core. The bytes are the same either way.
+
+On a Xeon with AVX-512, a `Repacker` turns a 1920x1080 frame from `yuyv` to `nv12` in 0.3 ms on one core, which is as long as it takes to copy the source. On four it takes 0.05 ms if the frame is in their caches, and 0.2 ms if it has just arrived.
+
+| To time | Run |
+|-|-|
+| Every pair of layouts | `stet build bench/main.stet -o tmp/bench && tmp/bench` |
+| A minute from each of three cameras, with each frame repacked four ways and every result read | `stet build bench/cameras.stet -o tmp/cameras && tmp/cameras` |
+
+The second takes about 12 s on those four cores, and 5 s of that is the benchmark's own reading. Its peak is 204 MiB, of which the cameras' buffers are 167 and the results are 34.
+
+Each kind of conversion is compiled into a loop of its own. So `stet add` takes about a minute, the first build after it takes some seconds, and a program grows by about 2 MB.
 
 ## What's proved, and what's tested
 Proved, for every input:
 - A crop passes the check exactly when it has pixels, is inside the frame and splits no shared sample. The crop that the check offers is valid and holds the one that was asked for, and no valid crop has a nearer edge.
 - A window cut from a plane has exactly the bytes of that rectangle in its rows. Working out the window for a crop is only tested.
-- The loops that split, weave and reorder a row put each byte in its place, unchanged.
+- The loops that copy, split, weave and reorder a run of samples put each byte in its place, unchanged. Cutting a frame into those runs, and choosing a loop for them, is only tested.
 - The mean of two or four samples is correctly rounded, and is never outside their range. Choosing which samples to average or repeat is only tested.
 
-Only tested: that whole frames keep their brightness and color, that padding stays out, when a view is chosen, and which descriptions are refused. All 256 pairs of layouts are compared with a plain model. The optimized vector code is compared with a plain version at every width up to 520, and for three of the pairs on an 8K frame.
+Only tested: that whole frames keep their brightness and color, that padding stays out, when a view is chosen, and which descriptions are refused. All 256 pairs of layouts are compared with a plain model. The optimized vector code, with and without AVX-512, is compared with a plain version at every width up to 520, on a frame that's large enough for several cores, and for three of the pairs on an 8K frame.
 
 Checked at run time: that a plane's rows fit its buffer, and that each loop gets rows of the right sizes. Asking a plane for a row that it doesn't have panics.
