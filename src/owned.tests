@@ -1,4 +1,5 @@
 import random
+import /tests/model
 import ./frame { PlaneBytes }
 
 test band_height {
@@ -26,5 +27,18 @@ test "a frame that's written in bands is the same as one that's written whole" {
     var banded = List.filled(whole.size, u8(0xdd))
     write_bands(frame, layout, places_for(target, 5, height), band, edit banded)
     expect banded == whole
+  }
+}
+
+test "bands of strips agree with the model, and leave nothing of what was in the buffer" {
+  (source, width) = (each(Layout.all), each(19, 67))
+  picture = model.random_picture(source, width, 7, width)
+  capture = picture.captured(source, 3, 0xee)
+  for layout in Layout.all {
+    expected = picture.resampled(layout).aligned_bytes(layout, 32)
+    places = places_for(Target { layout, spacing: :aligned(32) }, width, 7)
+    var banded = List.filled(expected.size, u8(0xdd))
+    write_bands(capture.frame(), layout, places, 4, edit banded)
+    expect banded == expected
   }
 }

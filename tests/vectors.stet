@@ -2,7 +2,7 @@
 // is compared with a plain version that works from single pixels. test/vectors.sh runs this.
 
 import random
-import repack { Crop, Frame, Layout, Pixel, PlaneBytes, Repacker, Target }
+import repack { Crop, Frame, Layout, OwnedFrame, Pixel, PlaneBytes, Repacker, Spacing, Target }
 
 // A frame whose samples and padding are all noise.
 fn noisy_frame(noise: [u8], layout: Layout, width: Size, height: Size) -> Frame {
@@ -39,15 +39,39 @@ fn source_pixel(source: Frame, area: Crop, x: Int, y: Int) -> Pixel {
   source.pixel(area.x + x, area.y + y) else panic("the crop is inside the frame")
 }
 
+// Every row of every plane, with zeros up to the next multiple of `alignment`.
+fn padded_rows(frame: Frame, alignment: Int) -> List<u8> {
+  var bytes = List<u8>()
+  for plane in frame.planes {
+    for y in 0..plane.row_count {
+      bytes.extend(plane.row(y))
+      bytes.grow_to(bytes.size.round_up(alignment), 0)
+    }
+  }
+
+  bytes
+}
+
+// Whether copies into a buffer that's full of something else have just the rows of `expected`.
+fn overwrites_all(source: Frame, expected: Frame) -> Bool {
+  [(Spacing.tight, 1), (:aligned(7), 7), (:aligned(64), 64)].all(((spacing, alignment)) => {
+    wanted = padded_rows(expected, alignment)
+    used = List.filled(wanted.size + 9, u8(0xdd))
+    OwnedFrame(source, Target { layout: expected.layout, spacing }, used).into_bytes() == wanted
+  })
+}
+
 // Converts all but the first two rows and columns of a frame.
 fn compare(noise: [u8], source: Layout, target: Layout, width: Size, height: Size) {
   frame = noisy_frame(noise, source, width + 2, height + 2)
   area = Crop { x: 2, y: 2, width, height }
   var repacker = Repacker(Target { layout: target })
   agrees = repacker.convert(frame, area, result => {
-    every y in 0..height {
+    has_pixels = every y in 0..height {
       every x in 0..width { result.pixel(x, y) == plain_pixel(frame, area, target, x, y) }
     }
+
+    has_pixels and overwrites_all(frame.cropped(area), result)
   })
 
   if not agrees {
