@@ -12,6 +12,18 @@ pub type Frame {
   pub readonly planes: List<Plane>,  // These are in the layout's order, so yv12 has V before U.
   is_one_buffer: Bool,
 }
+  // Its planes are the ones that its layout and size call for.
+  claim @width >= 1, @height >= 1, @planes.size == @layout.weave.plane_count
+  claim every index, plane in @planes { is_sized(plane, @layout, index, @width, @height) }
+  claim if @is_one_buffer {
+    every plane in @planes { plane.shares_buffer(@planes[0]) }
+  }
+
+spec fn is_sized(plane: Plane, layout: Layout, index: Size, width: Size, height: Size) -> Bool {
+  index < layout.weave.plane_count
+    and plane.row_size == layout.row_size(index, width)
+    and plane.row_count == layout.row_count(index, height)
+}
 
 // One plane as a camera hands it over. The stride is the number of bytes from the start of one row
 // to the start of the next.
@@ -45,6 +57,14 @@ FrameError is Shown {
 // others' are in proportion, as in Video4Linux. Leave it out if the rows have no padding.
 pub fn Frame.new(bytes: [u8], layout: Layout, width: Int, height: Int, stride: Int? = none) -> Frame
     fails FrameError {
+  claim succeeds == describes(bytes.size, layout, width, height, stride)
+  claim if succeeds {
+    result.has_shape(layout, width, height) and every index, plane in result.planes {
+      start = described_start(layout, index, width, height, stride)
+      plane.lies_in(bytes, start, described_stride(layout, index, width, stride))
+    }
+  }
+
   (columns, rows) = dimensions(width, height)
   first_row_size = layout.row_size(0, columns)
   first_stride = checked_stride(stride else first_row_size, 0, first_row_size)
@@ -54,6 +74,8 @@ pub fn Frame.new(bytes: [u8], layout: Layout, width: Int, height: Int, stride: I
 
   var most: Size = 0
   for plane, each in strides {
+    invariant most == described_start(layout, plane, width, height, stride)
+
     most = Size.of(i128(most) + i128(each) * layout.row_count(plane, rows)) else fail :too_large
   }
 
@@ -65,15 +87,76 @@ pub fn Frame.new(bytes: [u8], layout: Layout, width: Int, height: Int, stride: I
   Frame.stacked(bytes, layout, columns, rows, strides)
 }
 
+// Whether `size` bytes hold each row of such a frame, and no more than the last one's padding.
+spec fn describes(size: Int, layout: Layout, width: Int, height: Int, stride: Int?) -> Bool {
+  if not (is_dimension(width) and is_dimension(height)) { return false }
+
+  last = layout.weave.plane_count - 1
+  end = described_start(layout, last + 1, width, height, stride)
+  last_padding = described_stride(layout, last, width, stride) - layout.row_size(last, width)
+  described_stride(layout, 0, width, stride) >= layout.row_size(0, width)
+    and is_dimension(end)
+    and end - last_padding <= size <= end
+}
+
+spec fn is_dimension(n: Int) -> Bool { 1 <= n <= Size.largest() }
+
+spec fn described_stride(layout: Layout, plane: Int, width: Size, given: Int?) -> Int {
+  first = given else layout.row_size(0, width)
+  if plane == 0 or layout.weave.is_packed { return first }
+
+  in_proportion = match (layout.weave, layout.sharing) {
+    (:planar, :one_pixel) => first
+    (:planar, _) => (first + 1) / 2
+    (_, :one_pixel) => 2 * first
+    else => first
+  }
+
+  max(in_proportion, layout.row_size(1, width))
+}
+
+// How many bytes the planes before this one take.
+spec fn described_start(layout: Layout, plane: Int, width: Size, height: Size, given: Int?) -> Int {
+  if plane == 0 { return 0 }
+
+  first = described_stride(layout, 0, width, given) * height
+  if plane == 1 or layout.weave.is_packed { return first }
+
+  color = described_stride(layout, 1, width, given) * layout.row_count(1, height)
+  if plane == 2 { first + color } else { first + 2 * color }
+}
+
+internal spec fn Frame.has_shape(self, layout: Layout, width: Int, height: Int) -> Bool {
+  @layout == layout and @width == width and @height == height
+}
+
 // A frame with a buffer and a stride for each plane, given in the layout's order. Any bytes after
 // a plane's last row are ignored.
 pub fn Frame.from_planes(given: [PlaneBytes], layout: Layout, width: Int, height: Int) -> Frame
     fails FrameError {
+  claim succeeds
+    == (is_dimension(width)
+      and is_dimension(height)
+      and given.size == layout.weave.plane_count
+      and every index, each in given { each.holds(layout, index, width, height) })
+  claim if succeeds {
+    result.has_shape(layout, width, height)
+      and every index, each in given { result.planes[index].lies_in(each.bytes, 0, each.stride) }
+  }
+
   (columns, rows) = dimensions(width, height)
   if given.size != layout.weave.plane_count { fail :wrong_plane_count(layout.weave.plane_count) }
 
   var planes = List<Plane>()
   for index, each in given {
+    invariant planes.size == index
+    invariant every i, plane in planes {
+      is_sized(plane, layout, i, columns, rows)
+        and plane.lies_in(given[i].bytes, 0, given[i].stride)
+    }
+
+    invariant every i in 0..index { given[i].holds(layout, i, width, height) }
+
     row_size = layout.row_size(index, columns)
     stride = checked_stride(each.stride, index, row_size)
     plane = Plane.inside(each.bytes, 0, stride, row_size, layout.row_count(index, rows))
@@ -82,6 +165,15 @@ pub fn Frame.from_planes(given: [PlaneBytes], layout: Layout, width: Int, height
   }
 
   Frame { layout, width: columns, height: rows, planes, is_one_buffer: given.size == 1 }
+}
+
+// Whether these bytes hold each row of a frame's plane, with none of them overlapping.
+spec fn PlaneBytes.holds(self, layout: Layout, index: Size, width: Size, height: Size) -> Bool {
+  require index < layout.weave.plane_count
+
+  row_size = layout.row_size(index, width)
+  row_size <= @stride <= Size.largest()
+    and (layout.row_count(index, height) - 1) * @stride + row_size <= @bytes.size
 }
 
 // Lays the planes out one after another. The caller has made sure that they fit.
@@ -93,9 +185,20 @@ internal fn Frame.stacked(
   strides: [Size],
 ) -> Frame {
   from bytes
+  proved require width >= 1, height >= 1, strides.size == layout.weave.plane_count
+  claim result.has_shape(layout, width, height), result.is_one_buffer
+  claim every index, plane in result.planes {
+    plane.lies_in(bytes, stacked_start(layout, height, strides, index), strides[index])
+  }
 
   var planes = List<Plane>(), start = 0
   for index, stride in strides {
+    invariant planes.size == index, start == stacked_start(layout, height, strides, index)
+    invariant every i, plane in planes {
+      is_sized(plane, layout, i, width, height)
+        and plane.lies_in(bytes, stacked_start(layout, height, strides, i), strides[i])
+    }
+
     row_count = layout.row_count(index, height)
     plane = Plane.inside(bytes, start, stride, layout.row_size(index, width), row_count)
       else panic("the buffer was sized for these planes")
@@ -104,6 +207,14 @@ internal fn Frame.stacked(
   }
 
   Frame { layout, width, height, planes, is_one_buffer: true }
+}
+
+internal spec fn stacked_start(layout: Layout, height: Size, strides: [Size], plane: Int) -> Int {
+  require plane <= strides.size, strides.size == layout.weave.plane_count
+
+  (if plane > 0 { strides[0] * height } else { 0 })
+    + (if plane > 1 { strides[1] * layout.row_count(1, height) } else { 0 })
+    + (if plane > 2 { strides[2] * layout.row_count(2, height) } else { 0 })
 }
 
 fn dimensions(width: Int, height: Int) -> (Size, Size) fails FrameError {
@@ -175,6 +286,11 @@ fn Frame.window(self, crop: Crop) -> Frame {
   // The corner is on the edge of a sample, so what's left of it and above it is a whole frame too.
   var planes = List<Plane>()
   for index, plane in @planes {
+    invariant planes.size == index
+    invariant every i, part in planes {
+      is_sized(part, @layout, i, crop.width, crop.height) and part.shares_buffer(@planes[i])
+    }
+
     planes.push(
       plane.window(
         left: @layout.row_size(index, crop.x),

@@ -19,6 +19,7 @@ pub type OwnedFrame {
   stride: Size,
   color_stride: Size,
 }
+  claim @width >= 1, @height >= 1
 
 // The rows of one plane of a copy.
 data Place { stride: Size, row_size: Size, row_count: Size }

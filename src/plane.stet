@@ -24,9 +24,25 @@ internal fn Plane.inside(
   row_size: Size,
   row_count: Size,
 ) -> Plane? {
+  claim (result is not none)
+    == (1 <= row_size <= stride
+      and row_count >= 1
+      and start + (row_count - 1) * stride + row_size <= buffer.size)
+  claim if result is some(plane) {
+    plane.lies_in(buffer, start, stride)
+      and plane.row_size == row_size
+      and plane.row_count == row_count
+  }
+
   if not fits(buffer.size, start, stride, row_size, row_count) { return none }
   Plane { buffer, start, stride, row_size, row_count }
 }
+
+internal spec fn Plane.lies_in(self, buffer: [u8], start: Int, stride: Int) -> Bool {
+  @buffer == buffer and @start == start and @stride == stride
+}
+
+internal spec fn Plane.shares_buffer(self, other: Plane) -> Bool { @buffer == other.buffer }
 
 // One row's samples, without its padding.
 pub fn Plane.row(self, y: Size) -> [u8] {
