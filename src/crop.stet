@@ -53,7 +53,7 @@ fn widened(start: Size, end: Size, size: Size, span: Span) -> (Size, Size) {
   (start - start % span, min(end + end % span, size))
 }
 
-spec fn is_inside(crop: Crop, width: Int, height: Int) -> Bool {
+internal spec fn is_inside(crop: Crop, width: Int, height: Int) -> Bool {
   0 <= crop.x < crop.x + crop.width <= width and 0 <= crop.y < crop.y + crop.height <= height
 }
 
@@ -62,7 +62,7 @@ spec fn splits(at: Int, size: Int, span: Int) -> Bool {
   0 < at < size and (at - 1) / span == at / span
 }
 
-spec fn is_valid(crop: Crop, width: Int, height: Int, sharing: Sharing) -> Bool {
+internal spec fn is_valid(crop: Crop, width: Int, height: Int, sharing: Sharing) -> Bool {
   is_inside(crop, width, height)
     and not splits(crop.x, width, sharing.across)
     and not splits(crop.x + crop.width, width, sharing.across)

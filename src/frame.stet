@@ -1,7 +1,8 @@
 // A picture in bytes that someone else owns.
 
-import ./crop { Crop, CropError }
+import ./crop { Crop, CropError, is_valid }
 import ./layout { Layout }
+import ./picture { shows }
 import ./plane { Plane, unbroken_bytes }
 import ./target { Spacing, Target }
 
@@ -241,6 +242,14 @@ fn plane_stride(layout: Layout, plane: Size, width: Size, first: Size) -> Size f
 // One pixel's brightness and color, or none if it's outside the frame. To read many, use the
 // planes' rows.
 pub fn Frame.pixel(self, x: Int, y: Int) -> Pixel? {
+  claim never panics
+  claim (result is not none) == (0 <= x < @width and 0 <= y < @height)
+  claim if result is some(pixel) {
+    pixel.y == picture.brightness(self, x, y)
+      and pixel.u == picture.color(self, :u, x, y)
+      and pixel.v == picture.color(self, :v, x, y)
+  }
+
   if not (0 <= x < @width and 0 <= y < @height) { return none }
 
   row = @planes[0].row(y)
@@ -268,6 +277,10 @@ pub fn Frame.whole(self) -> Crop { Crop { x: 0, y: 0, width: @width, height: @he
 // A view of part of the frame. No samples are copied.
 pub fn Frame.cropped(self, crop: Crop) -> Frame fails CropError {
   claim fails == (crop.refusal(@width, @height, @layout.sharing) is not none)
+  claim if fails reason { crop.refusal(@width, @height, @layout.sharing) == reason }
+  claim if succeeds {
+    result.is_window_of(self, crop) and shows(result, self, crop)
+  }
 
   if crop.refusal(@width, @height, @layout.sharing) is some(reason) { fail reason }
   @window(crop)
@@ -277,18 +290,44 @@ pub fn Frame.cropped(self, crop: Crop) -> Frame fails CropError {
 // even, so no color sample is split.
 internal fn Frame.band(self, number: Size, height: Size) -> Frame {
   require height >= 2, height % 2 == 0, number * height < @height
+  spec crop = Crop {
+    x: 0,
+    y: number * height,
+    width: @width,
+    height: min(height, @height - number * height),
+  }
+
+  claim result.layout == @layout, shows(result, self, crop)
 
   top = number * height
   @window(Crop { x: 0, y: top, width: @width, height: min(height, @height - top) })
 }
 
+// Whether this is a crop of `whole` whose bytes are where they were.
+internal spec fn Frame.is_window_of(self, whole: Frame, crop: Crop) -> Bool {
+  is_valid(crop, whole.width, whole.height, whole.layout.sharing)
+    and @has_shape(whole.layout, crop.width, crop.height)
+    and @is_one_buffer == whole.is_one_buffer
+    and every index, plane in @planes {
+      plane.is_window_of(
+        whole.planes[index],
+        @layout.row_size(index, crop.x),
+        @layout.row_count(index, crop.y),
+      )
+    }
+}
+
 fn Frame.window(self, crop: Crop) -> Frame {
+  proved require is_valid(crop, @width, @height, @layout.sharing)
+  claim result.is_window_of(self, crop), shows(result, self, crop)
+
   // The corner is on the edge of a sample, so what's left of it and above it is a whole frame too.
   var planes = List<Plane>()
   for index, plane in @planes {
     invariant planes.size == index
     invariant every i, part in planes {
-      is_sized(part, @layout, i, crop.width, crop.height) and part.shares_buffer(@planes[i])
+      is_sized(part, @layout, i, crop.width, crop.height)
+        and part.is_window_of(@planes[i], @layout.row_size(i, crop.x), @layout.row_count(i, crop.y))
     }
 
     planes.push(

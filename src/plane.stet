@@ -44,11 +44,20 @@ internal spec fn Plane.lies_in(self, buffer: [u8], start: Int, stride: Int) -> B
 
 internal spec fn Plane.shares_buffer(self, other: Plane) -> Bool { @buffer == other.buffer }
 
+// Byte `at` of row y. It's 0 outside the rows, so no claim that uses this can depend on padding.
+internal spec fn Plane.byte(self, at: Int, y: Int) -> u8 {
+  opaque
+
+  if not (0 <= at < @row_size and 0 <= y < @row_count) { return 0 }
+  @buffer[@start + y * @stride + at]
+}
+
 // One row's samples, without its padding.
 pub fn Plane.row(self, y: Size) -> [u8] {
   require y < @row_count
   claim never panics
   claim result.size == @row_size
+  claim every at in 0..@row_size { result[at] == @byte(at, y) }
 
   at = @start + y * @stride
   @buffer[at..at + @row_size]
@@ -65,8 +74,16 @@ internal fn Plane.window(self, left: Size, top: Size, row_size: Size, row_count:
   require row_size >= 1, left + row_size <= @row_size
   require row_count >= 1, top + row_count <= @row_count
   claim every y in 0..row_count { result.row(y) == @row(top + y)[left..left + row_size] }
+  claim result.is_window_of(self, left, top)
 
   Plane { ..self, start: @start + top * @stride + left, row_size, row_count }
+}
+
+internal spec fn Plane.is_window_of(self, whole: Plane, left: Int, top: Int) -> Bool {
+  @lies_in(whole.buffer, whole.start + top * whole.stride + left, whole.stride)
+    and every y in 0..@row_count {
+      every at in 0..@row_size { @byte(at, y) == whole.byte(left + at, top + y) }
+    }
 }
 
 internal fn Plane.is_unpadded(self) -> Bool { @row_count == 1 or @stride == @row_size }
