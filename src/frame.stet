@@ -3,7 +3,7 @@
 import ./crop { Crop, CropError, is_valid }
 import ./layout { Layout }
 import ./picture { shows }
-import ./plane { Plane, unbroken_bytes }
+import ./plane { Plane, is_all_samples, is_unbroken, unbroken_bytes }
 import ./target { Spacing, Target }
 
 pub type Frame {
@@ -60,10 +60,12 @@ pub fn Frame.new(bytes: [u8], layout: Layout, width: Int, height: Int, stride: I
     fails FrameError {
   claim succeeds == describes(bytes.size, layout, width, height, stride)
   claim if succeeds {
-    result.has_shape(layout, width, height) and every index, plane in result.planes {
-      start = described_start(layout, index, width, height, stride)
-      plane.lies_in(bytes, start, described_stride(layout, index, width, stride))
-    }
+    result.has_shape(layout, width, height)
+      and result.is_one_buffer
+      and every index, plane in result.planes {
+        start = described_start(layout, index, width, height, stride)
+        plane.lies_in(bytes, start, described_stride(layout, index, width, stride))
+      }
   }
 
   (columns, rows) = dimensions(width, height)
@@ -142,6 +144,7 @@ pub fn Frame.from_planes(given: [PlaneBytes], layout: Layout, width: Int, height
       and every index, each in given { each.holds(layout, index, width, height) })
   claim if succeeds {
     result.has_shape(layout, width, height)
+      and result.is_one_buffer == (given.size == 1)
       and every index, each in given { result.planes[index].lies_in(each.bytes, 0, each.stride) }
   }
 
@@ -345,13 +348,17 @@ fn Frame.window(self, crop: Crop) -> Frame {
 
 // The whole frame as one run of bytes with no padding, or none if it isn't stored that way.
 pub fn Frame.tight_bytes(self) -> [u8]? {
+  claim (result is not none) == (@is_one_buffer and is_unbroken(@planes))
+  claim if result is some(bytes) { is_all_samples(bytes, @planes) }
+
   if @is_one_buffer { unbroken_bytes(@planes) } else { none }
 }
 
 // The same bytes as a frame that meets the target, or none if samples would have to move.
 pub fn Frame.view_as(self, target: Target) -> Frame? {
+  claim (result is not none) == @will_do_for(target)
   claim if result is some(view) {
-    view.layout == target.layout and view.width == @width and view.height == @height
+    view.meets(target) and shows(view, self, @whole()) and view.planes == @planes_for(target.layout)
   }
 
   wanted = target.layout
@@ -366,7 +373,35 @@ pub fn Frame.view_as(self, target: Target) -> Frame? {
   if view.has_spacing(target.spacing) { view } else { none }
 }
 
+internal spec fn Frame.meets(self, target: Target) -> Bool {
+  @layout == target.layout and @is_spaced(@planes, target.spacing)
+}
+
+// Whether the frame's planes meet a target, as they are or with the two color planes swapped.
+internal spec fn Frame.will_do_for(self, target: Target) -> Bool {
+  are_both_planar = @layout.weave is :planar and target.layout.weave is :planar
+  (target.layout == @layout or (are_both_planar and target.layout.sharing == @layout.sharing))
+    and @is_spaced(@planes_for(target.layout), target.spacing)
+}
+
+internal spec fn Frame.planes_for(self, layout: Layout) -> [Plane] {
+  is_swapped = @layout.weave is :planar and layout.order != @layout.order
+  if is_swapped { [@planes[0], @planes[2], @planes[1]] } else { @planes }
+}
+
+// Whether the frame's planes, in the order given, have a spacing.
+spec fn Frame.is_spaced(self, planes: [Plane], spacing: Spacing) -> Bool {
+  match spacing {
+    :strided => true
+    :aligned(alignment) => every plane in planes { plane.has_rows_at_multiples(alignment) }
+    :tight =>
+      @is_one_buffer and is_unbroken(planes) and not (@layout.weave.is_packed and @width % 2 == 1)
+  }
+}
+
 fn Frame.has_spacing(self, spacing: Spacing) -> Bool {
+  claim result == @is_spaced(@planes, spacing)
+
   match spacing {
     :strided => true
     :aligned(alignment) => @planes.all(plane => plane.is_aligned(alignment))

@@ -91,15 +91,61 @@ internal fn Plane.is_unpadded(self) -> Bool { @row_count == 1 or @stride == @row
 // Whether each row starts at a multiple of `alignment` bytes into the buffer.
 internal fn Plane.is_aligned(self, alignment: Size) -> Bool {
   require alignment >= 1
+  claim result == @has_rows_at_multiples(alignment)
 
+  prove if @has_rows_at_multiples(alignment) { @row_start(0) % alignment == 0 }
+  prove if @has_rows_at_multiples(alignment) and @row_count > 1 { @row_start(1) % alignment == 0 }
   @start % alignment == 0 and (@row_count == 1 or @stride % alignment == 0)
+}
+
+internal spec fn Plane.has_rows_at_multiples(self, alignment: Int) -> Bool {
+  alignment >= 1 and every y in 0..@row_count { @row_start(y) % alignment == 0 }
+}
+
+spec fn Plane.row_start(self, y: Int) -> Int { @start + y * @stride }
+
+// How many samples the planes before this one have.
+internal spec fn samples_before(planes: [Plane], index: Int) -> Int {
+  require 0 <= index <= planes.size
+
+  if index == 0 { return 0 }
+  samples_before(planes, index - 1) + planes[index - 1].row_size * planes[index - 1].row_count
+}
+
+// Whether this plane's rows begin at `start`, and each of the others where the one before it ends.
+internal spec fn Plane.runs_from(self, start: Int) -> Bool {
+  @start == start and (@row_count == 1 or @stride == @row_size)
+}
+
+internal spec fn is_unbroken(planes: [Plane]) -> Bool {
+  every index, plane in planes {
+    plane.runs_from(planes[0].start + samples_before(planes, index))
+  }
+}
+
+// Whether `bytes` is each row of each plane in order, and nothing else.
+internal spec fn is_all_samples(bytes: [u8], planes: [Plane]) -> Bool {
+  bytes.size == samples_before(planes, planes.size) and every index, plane in planes {
+    every y in 0..plane.row_count {
+      every at in 0..plane.row_size {
+        bytes.get(samples_before(planes, index) + y * plane.row_size + at) == plane.byte(at, y)
+      }
+    }
+  }
 }
 
 // The samples of planes that share a buffer, if they follow each other with nothing in between.
 internal fn unbroken_bytes(planes: [Plane]) -> [u8]? {
+  proved require 1 <= planes.size <= 3, every plane in planes { plane.shares_buffer(planes[0]) }
+  claim (result is not none) == is_unbroken(planes)
+  claim if result is some(bytes) { is_all_samples(bytes, planes) }
+
   first = try planes.first()
   var end = Int(first.start)
-  for plane in planes {
+  for index, plane in planes {
+    invariant end == first.start + samples_before(planes, index)
+    invariant every i in 0..index { planes[i].runs_from(first.start + samples_before(planes, i)) }
+
     if plane.start != end or not plane.is_unpadded() { return none }
     end += plane.row_size * plane.row_count
   }
