@@ -22,6 +22,7 @@ internal inline fn Scale.between(from: Size, across: Size, down: Size) -> Scale 
 internal inline fn resample<step, a, b>(scale: Scale, top: [u8], bottom: [u8], edit out: [u8]) {
   require is_group(step, a, b), top.size == bottom.size
   require out.size % colors(step) == 0, suits(scale, top.size / step, out.size / colors(step))
+  claim is_resampled<step, a, b>(out, out.size / colors(step), scale, top, bottom)
 
   match scale {
     :keep => keep<step, a, b>(top, edit out)
@@ -29,6 +30,48 @@ internal inline fn resample<step, a, b>(scale: Scale, top: [u8], bottom: [u8], e
     :average_down => average_down<step, a, b>(top, bottom, edit out)
     :average_blocks => average_blocks<step, a, b>(top, bottom, edit out)
   }
+}
+
+// Whether `out` has the first `count` samples that a scale makes of two rows.
+internal spec fn is_resampled<step, a, b>(
+  out: [u8],
+  count: Int,
+  scale: Scale,
+  top: [u8],
+  bottom: [u8],
+) -> Bool {
+  every i in 0..count {
+    if step == 1 {
+      out.get(i) == resampled<step>(scale, top, bottom, i, a)
+    } else {
+      out.get(2 * i) == resampled<step>(scale, top, bottom, i, a)
+        and out.get(2 * i + 1) == resampled<step>(scale, top, bottom, i, b)
+    }
+  }
+}
+
+// The output's sample i, of the color that's at position `at` in each group.
+internal spec fn resampled<step>(scale: Scale, top: [u8], bottom: [u8], i: Int, at: Int) -> u8 {
+  (left, right) = match scale {
+    :keep | :average_down => (i, i)
+    :repeat_across => (i / 2, i / 2)
+    :average_blocks => (2 * i, if step * (2 * i + 2) <= top.size { 2 * i + 1 } else { 2 * i })
+  }
+
+  if scale is :keep | :repeat_across { return top.get(step * left + at) else 0 }
+  mean(
+    top.get(step * left + at) else 0,
+    top.get(step * right + at) else 0,
+    bottom.get(step * left + at) else 0,
+    bottom.get(step * right + at) else 0,
+  )
+}
+
+// To average two samples, name each of them twice.
+internal spec fn mean(a: u8, b: u8, c: u8, d: u8) -> u8 {
+  claim is_rounded_mean(result, Int(a) + b + c + d, 4)
+
+  u8((Int(a) + b + c + d + 2) / 4)
 }
 
 internal inline fn is_group(step: Int, a: Int, b: Int) -> Bool {
@@ -51,15 +94,23 @@ inline fn suits(scale: Scale, source: Size, target: Size) -> Bool {
 
 inline fn keep<step, a, b>(row: [u8], edit out: [u8]) {
   require is_group(step, a, b), out.size / colors(step) <= row.size / step
+  claim is_resampled<step, a, b>(out, out.size / colors(step), :keep, row, row)
 
-  for i in 0..out.size / colors(step) { store<step, a, b>(edit out, i, at => row[step * i + at]) }
+  for i in 0..out.size / colors(step) {
+    invariant is_resampled<step, a, b>(out, i, :keep, row, row)
+
+    store<step, a, b>(edit out, i, at => row[step * i + at])
+  }
 }
 
 inline fn repeat_across<step, a, b>(row: [u8], edit out: [u8]) {
   require is_group(step, a, b), (out.size / colors(step) + 1) / 2 <= row.size / step
+  claim is_resampled<step, a, b>(out, out.size / colors(step), :repeat_across, row, row)
 
   count = out.size / colors(step)
   for i in 0..count / 2 {
+    invariant is_resampled<step, a, b>(out, 2 * i, :repeat_across, row, row)
+
     store<step, a, b>(edit out, 2 * i, at => row[step * i + at])
     store<step, a, b>(edit out, 2 * i + 1, at => row[step * i + at])
   }
@@ -71,8 +122,11 @@ inline fn repeat_across<step, a, b>(row: [u8], edit out: [u8]) {
 
 inline fn average_down<step, a, b>(top: [u8], bottom: [u8], edit out: [u8]) {
   require is_group(step, a, b), top.size == bottom.size, out.size / colors(step) <= top.size / step
+  claim is_resampled<step, a, b>(out, out.size / colors(step), :average_down, top, bottom)
 
   for i in 0..out.size / colors(step) {
+    invariant is_resampled<step, a, b>(out, i, :average_down, top, bottom)
+
     store<step, a, b>(edit out, i, at => mean_of_two(top[step * i + at], bottom[step * i + at]))
   }
 }
@@ -81,9 +135,12 @@ inline fn average_down<step, a, b>(top: [u8], bottom: [u8], edit out: [u8]) {
 inline fn average_blocks<step, a, b>(top: [u8], bottom: [u8], edit out: [u8]) {
   require is_group(step, a, b), top.size == bottom.size
   require (top.size / step + 1) / 2 <= out.size / colors(step)
+  claim is_resampled<step, a, b>(out, (top.size / step + 1) / 2, :average_blocks, top, bottom)
 
   count = top.size / step
   for i in 0..count / 2 {
+    invariant is_resampled<step, a, b>(out, i, :average_blocks, top, bottom)
+
     store<step, a, b>(edit out, i, at => {
       left = 2 * step * i + at
       mean_of_four(top[left], top[left + step], bottom[left], bottom[left + step])
