@@ -1,13 +1,13 @@
 // Copies a frame into another layout.
 //
 // A large frame is cut into bands, since one core can't use all of the memory's bandwidth.
-// strips.stet writes each band, unless its bytes only have to be reordered.
+// strips.stet writes each band.
 
 import parallel
 import ./frame { Frame }
+import ./job { Job }
 import ./layout { Layout }
-import ./shuffle
-import ./strips { Job }
+import ./strips
 import ./target { Target }
 
 // A frame that has its own bytes.
@@ -145,46 +145,9 @@ fn write_band(
   edit second: [u8],
   edit third: [u8],
 ) {
-  if band.layout.weave.is_packed and layout.weave.is_packed {
-    reorder_packed(band, layout, places.first, edit first)
-  } else {
-    job = Job {
-      source: band,
-      layout,
-      stride: places.first.stride,
-      color_stride: places.color.stride,
-    }
-
-    write = strips.writer(band.layout, layout)
-    write(job, edit first, edit second, edit third)
-  }
-
+  job = Job { source: band, layout, stride: places.first.stride, color_stride: places.color.stride }
+  strips.write(job, edit first, edit second, edit third)
   clear_padding(places.first, edit first)
   clear_padding(places.color, edit second)
   clear_padding(places.color, edit third)
-}
-
-// Writes a packed target from a packed source.
-fn reorder_packed(source: Frame, layout: Layout, place: Place, edit out: [u8]) {
-  is_brightness_first = layout.weave is :brightness_first
-  moves_brightness = source.layout.weave != layout.weave
-  swaps_colors = source.layout.order != layout.order
-  for y in 0..source.height {
-    quads = source.planes[0].row(y)
-    edit row = out[y * place.stride..][..place.row_size]
-    match (moves_brightness, swaps_colors, is_brightness_first) {
-      (false, false, _) => row.copy_from(quads)
-      (false, true, true) => shuffle.reorder<0, 3, 2, 1>(quads, edit row)   // yuyv to yvyu
-      (false, true, false) => shuffle.reorder<2, 1, 0, 3>(quads, edit row)  // uyvy to vyuy
-      (true, false, _) => shuffle.reorder<1, 0, 3, 2>(quads, edit row)      // yuyv to uyvy
-      (true, true, true) => shuffle.reorder<1, 2, 3, 0>(quads, edit row)    // uyvy to yvyu
-      (true, true, false) => shuffle.reorder<3, 0, 1, 2>(quads, edit row)   // yuyv to vyuy
-    }
-
-    // The spare brightness of an odd row is padding in the source, so it's replaced.
-    if source.width % 2 == 1 {
-      spare = row.size - if is_brightness_first { 2 } else { 1 }
-      row[spare] = row[spare - 2]
-    }
-  }
 }

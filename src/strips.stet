@@ -2,20 +2,14 @@
 // stored. A strip's brightness and color are done together, so each byte is fetched once.
 //
 // The layouts are size parameters, so every kind of conversion has its own loop with no choices
-// left in it. `writer` picks the loop. `step`, `a`, `b` and `span` describe the source, as in
+// left in it. `write` picks the loop. `step`, `a`, `b` and `span` describe the source, as in
 // reader.stet, and `weave`, `across` and `down` describe the target.
 
-import ./frame { Frame }
-import ./layout { Layout }
+import ./job { Job }
+import ./packed { reorder_packed }
 import ./reader { Reader, Row, prefetch }
 import ./resample { Scale, is_group }
 import ./shuffle
-
-// A frame to copy, and the layout and strides of the copy.
-internal data Job { source: read Frame, layout: Layout, stride: Size, color_stride: Size }
-
-// Does a job, given the copy's planes in order. Those that its layout doesn't have are empty.
-internal type Writer = fn(Job, edit [u8], edit [u8], edit [u8])
 
 // The target's weave, as a number that can be a size parameter.
 const planar = 0
@@ -23,77 +17,90 @@ const semi_planar = 1
 const brightness_first = 2
 const color_first = 3
 
-// The loop for two layouts that aren't both packed.
-internal fn writer(source: Layout, target: Layout) -> Writer {
-  match (source.weave, source.order != target.order, source.sharing.across == 2) {
-    (:planar, _, false) => writer_from<1, 0, 0, 1>(target)
-    (:planar, _, true) => writer_from<1, 0, 0, 2>(target)
-    (:semi_planar, false, false) => writer_from<2, 0, 1, 1>(target)
-    (:semi_planar, false, true) => writer_from<2, 0, 1, 2>(target)
-    (:semi_planar, true, false) => writer_from<2, 1, 0, 1>(target)
-    (:semi_planar, true, true) => writer_from<2, 1, 0, 2>(target)
-    (:brightness_first, false, _) => writer_from<4, 1, 3, 2>(target)
-    (:brightness_first, true, _) => writer_from<4, 3, 1, 2>(target)
-    (:color_first, false, _) => writer_from<4, 0, 2, 2>(target)
-    (:color_first, true, _) => writer_from<4, 2, 0, 2>(target)
+// Does a job, given the copy's planes in order. Those that its layout doesn't have are empty.
+internal fn write(job: Job, edit first: [u8], edit second: [u8], edit third: [u8]) {
+  source = job.source.layout
+  match (source.weave, source.order != job.layout.order, source.sharing.across == 2) {
+    (:planar, _, false) => write_from<1, 0, 0, 1>(job, edit first, edit second, edit third)
+    (:planar, _, true) => write_from<1, 0, 0, 2>(job, edit first, edit second, edit third)
+    (:semi_planar, false, false) => write_from<2, 0, 1, 1>(job, edit first, edit second, edit third)
+    (:semi_planar, false, true) => write_from<2, 0, 1, 2>(job, edit first, edit second, edit third)
+    (:semi_planar, true, false) => write_from<2, 1, 0, 1>(job, edit first, edit second, edit third)
+    (:semi_planar, true, true) => write_from<2, 1, 0, 2>(job, edit first, edit second, edit third)
+    (:brightness_first, false, _) =>
+      write_from<4, 1, 3, 2>(job, edit first, edit second, edit third)
+    (:brightness_first, true, _) => write_from<4, 3, 1, 2>(job, edit first, edit second, edit third)
+    (:color_first, false, _) => write_from<4, 0, 2, 2>(job, edit first, edit second, edit third)
+    (:color_first, true, _) => write_from<4, 2, 0, 2>(job, edit first, edit second, edit third)
   }
 }
 
-fn writer_from<step, a, b, span>(target: Layout) -> Writer {
-  match (target.weave, target.sharing) {
-    (:planar, :one_pixel) => write<step, a, b, span, planar, 1, 1>
-    (:planar, :two_pixels) => write<step, a, b, span, planar, 2, 1>
-    (:planar, :four_pixels) => write<step, a, b, span, planar, 2, 2>
-    (:semi_planar, :one_pixel) => write<step, a, b, span, semi_planar, 1, 1>
-    (:semi_planar, :two_pixels) => write<step, a, b, span, semi_planar, 2, 1>
-    (:semi_planar, :four_pixels) => write<step, a, b, span, semi_planar, 2, 2>
-    (:brightness_first, _) => write<step, a, b, span, brightness_first, 2, 1>
-    (:color_first, _) => write<step, a, b, span, color_first, 2, 1>
+fn write_from<step, a, b, span>(job: Job, edit first: [u8], edit second: [u8], edit third: [u8]) {
+  match job.layout.weave {
+    :planar => write_planes<step, a, b, span, planar>(job, edit first, edit second, edit third)
+    :semi_planar =>
+      write_planes<step, a, b, span, semi_planar>(job, edit first, edit second, edit third)
+    :brightness_first | :color_first => if step == 4 {
+      reorder_packed(job, edit first)
+    } else if job.layout.weave is :brightness_first {
+      write_as<step, a, b, span, brightness_first, 2, 1>(job, edit first, edit second, edit third)
+    } else {
+      write_as<step, a, b, span, color_first, 2, 1>(job, edit first, edit second, edit third)
+    }
   }
 }
 
-fn write<step, a, b, span, weave, across, down>(
+fn write_planes<step, a, b, span, weave>(
   job: Job,
   edit first: [u8],
   edit second: [u8],
   edit third: [u8],
 ) {
-  // A stored function's `require` is checked for every size, so this can't be one.
-  if not is_group(step, a, b) { panic("`writer` only names real layouts") }
+  match job.layout.sharing {
+    :one_pixel => write_as<step, a, b, span, weave, 1, 1>(job, edit first, edit second, edit third)
+    :two_pixels => write_as<step, a, b, span, weave, 2, 1>(job, edit first, edit second, edit third)
+    :four_pixels =>
+      write_as<step, a, b, span, weave, 2, 2>(job, edit first, edit second, edit third)
+  }
+}
 
-  if step == 4 and weave >= brightness_first {
-    panic("a packed frame is only reordered for a packed target")
-  } else {
-    width = job.source.width
-    done = if width < 16 { 0 } else { width - width % 2 }
-    if done >= 64 {
-      write_strips<step, a, b, span, weave, across, down, 64>(
-        job,
-        done,
-        edit first,
-        edit second,
-        edit third,
-      )
-    } else if done >= 16 {
-      write_strips<step, a, b, span, weave, across, down, 16>(
-        job,
-        done,
-        edit first,
-        edit second,
-        edit third,
-      )
-    }
+fn write_as<step, a, b, span, weave, across, down>(
+  job: Job,
+  edit first: [u8],
+  edit second: [u8],
+  edit third: [u8],
+) {
+  require is_group(step, a, b)
 
-    // What's left is either an odd last column, or the whole of a very narrow frame.
-    if done < width {
-      write_rows<step, a, b, span, weave, across, down, 16>(
-        job,
-        :one_strip(done, width),
-        edit first,
-        edit second,
-        edit third,
-      )
-    }
+  width = job.source.width
+  done = if width < 16 { 0 } else { width - width % 2 }
+  if done >= 64 {
+    write_strips<step, a, b, span, weave, across, down, 64>(
+      job,
+      done,
+      edit first,
+      edit second,
+      edit third,
+    )
+  } else if done >= 16 {
+    write_strips<step, a, b, span, weave, across, down, 16>(
+      job,
+      done,
+      edit first,
+      edit second,
+      edit third,
+    )
+  }
+
+  // What's left is either an odd last column, or the whole of a very narrow frame.
+  if done < width {
+    write_rows<step, a, b, span, weave, across, down, 16>(
+      job,
+      :one_strip(done, width),
+      edit first,
+      edit second,
+      edit third,
+    )
   }
 }
 
