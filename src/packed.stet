@@ -1,30 +1,86 @@
 // Writes a packed target from a packed source, which only takes reordering each group of four
 // bytes.
 
-import ./job { Job }
+import ./job { Job, no_columns_at_first, pass_begins, pass_ends, rows_are_done }
+import ./picture { brightness_at, color_at, nth_color, position }
 import ./shuffle
 
 internal fn reorder_packed(job: Job, edit out: [u8]) {
-  (source, layout) = (job.source, job.layout)
-  is_brightness_first = layout.weave is :brightness_first
-  moves_brightness = source.layout.weave != layout.weave
-  swaps_colors = source.layout.order != layout.order
-  for y in 0..source.height {
-    quads = source.planes[0].row(y)
-    edit row = out[y * job.stride..][..quads.size]
-    match (moves_brightness, swaps_colors, is_brightness_first) {
-      (false, false, _) => row.copy_from(quads)
-      (false, true, true) => shuffle.reorder<0, 3, 2, 1>(quads, edit row)   // yuyv to yvyu
-      (false, true, false) => shuffle.reorder<2, 1, 0, 3>(quads, edit row)  // uyvy to vyuy
-      (true, false, _) => shuffle.reorder<1, 0, 3, 2>(quads, edit row)      // yuyv to uyvy
-      (true, true, true) => shuffle.reorder<1, 2, 3, 0>(quads, edit row)    // uyvy to yvyu
-      (true, true, false) => shuffle.reorder<3, 0, 1, 2>(quads, edit row)   // yuyv to vyuy
-    }
+  require job.source.layout.weave.is_packed, job.layout.weave.is_packed, job.fits(out.size, 0, 0)
+  claim job.has_columns(out, [], [], job.source.width)
 
-    // The spare brightness of an odd row is padding in the source, so it's replaced.
-    if source.width % 2 == 1 {
-      spare = row.size - if is_brightness_first { 2 } else { 1 }
-      row[spare] = row[spare - 2]
-    }
+  spec width = job.source.width
+  proof {
+    no_columns_at_first(job, out, [], [])
+    pass_begins(job, 0, out, 0, width)
+  }
+
+  for y in 0..job.source.height {
+    invariant job.has_rows(0, out, y, 0, width)
+
+    spec before = out
+    quads = job.source.planes[0].row(y)
+    edit row = out[y * job.stride..][..quads.size]
+    reorder_row(job, quads, proof_only(y), edit row)
+    spec written = row
+    proof rows_are_done(job, 0, before, written, out, y, y, 0, width)
+  }
+
+  proof pass_ends(job, 0, out, job.source.height, 0, width)
+}
+
+inline fn reorder_row(job: Job, quads: [u8], y: ProofOnly<Int>, edit row: [u8]) {
+  require row.size == quads.size, row.size % 4 == 0, row.size >= 4
+  proved require is_packed_row(job, quads, y)
+  claim job.has_run(0, y, row, 0, row.size)
+
+  is_brightness_first = job.layout.weave is :brightness_first
+  moves_brightness = job.source.layout.weave != job.layout.weave
+  swaps_colors = job.source.layout.order != job.layout.order
+  match (moves_brightness, swaps_colors, is_brightness_first) {
+    (false, false, _) => row.copy_from(quads)
+    (false, true, true) => shuffle.reorder<0, 3, 2, 1>(quads, edit row)   // yuyv to yvyu
+    (false, true, false) => shuffle.reorder<2, 1, 0, 3>(quads, edit row)  // uyvy to vyuy
+    (true, false, _) => shuffle.reorder<1, 0, 3, 2>(quads, edit row)      // yuyv to uyvy
+    (true, true, true) => shuffle.reorder<1, 2, 3, 0>(quads, edit row)    // uyvy to yvyu
+    (true, true, false) => shuffle.reorder<3, 0, 1, 2>(quads, edit row)   // yuyv to vyuy
+  }
+
+  prove every at in 0..row.size { row[at] == quads[at / 4 * 4 + origin(job, at % 4)] } by {
+    cases at % 4
+  }
+
+  prove every at in 0..row.size { is_spare(job, at) or row[at] == job.byte(0, at, y) } by {
+    comes_from_origin(job, quads, y, at)
+  }
+
+  // The spare brightness of an odd row is padding in the source, so it's replaced.
+  if job.source.width % 2 == 1 {
+    spare = row.size - if is_brightness_first { 2 } else { 1 }
+    prove job.byte(0, spare, y) == job.byte(0, spare - 2, y)
+    row[spare] = row[spare - 2]
+  }
+}
+
+spec fn is_packed_row(job: Job, quads: [u8], y: Int) -> Bool {
+  job.source.layout.weave.is_packed
+    and job.layout.weave.is_packed
+    and quads.size == job.bytes_for(0, job.source.width)
+    and every at in 0..quads.size { quads[at] == job.source.planes[0].byte(at, y) }
+}
+
+spec fn is_spare(job: Job, at: Int) -> Bool { at == brightness_at(job.layout, job.source.width) }
+
+// Where the source has the sample that goes at this position in each group of four.
+spec fn origin(job: Job, at: Int) -> Int {
+  source = job.source.layout
+  if at % 2 == brightness_at(job.layout, 0) { return brightness_at(source, at / 2) }
+  color_at(source, position(source, nth_color(job.layout, at / 2)), 0)
+}
+
+proof fn comes_from_origin(job: Job, quads: [u8], y: Int, at: Int) {
+  require is_packed_row(job, quads, y), 0 <= at < quads.size
+  claim is_spare(job, at) or job.byte(0, at, y) == quads[at / 4 * 4 + origin(job, at % 4)] by {
+    cases at % 4
   }
 }

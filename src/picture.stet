@@ -3,16 +3,21 @@
 
 import ./crop { Crop }
 import ./frame { Frame }
-import ./layout { Layout }
+import ./layout { Layout, Sharing }
+import ./resample { mean }
 
 internal spec type Color = u | v
 
 internal spec fn brightness(frame: Frame, x: Int, y: Int) -> u8 {
+  opaque
+
   frame.planes[0].byte(brightness_at(frame.layout, x), y)
 }
 
 // One of the two colors of pixel (x, y), which it may share with its neighbors.
 internal spec fn color(frame: Frame, which: Color, x: Int, y: Int) -> u8 {
+  opaque
+
   (layout, nth) = (frame.layout, position(frame.layout, which))
   at = color_at(layout, nth, sample_of(x, layout.sharing.across))
   frame.planes[color_plane(layout, nth)].byte(at, sample_of(y, layout.sharing.down))
@@ -26,6 +31,10 @@ internal spec fn sample_of(pixel: Int, span: Int) -> Int {
 // Whether a color is the first in memory, 0, or the second, 1.
 internal spec fn position(layout: Layout, which: Color) -> Int {
   if (which is :u) == (layout.order is :uv) { 0 } else { 1 }
+}
+
+internal spec fn nth_color(layout: Layout, nth: Int) -> Color {
+  if position(layout, :u) == nth { :u } else { :v }
 }
 
 // Where column x has its brightness, in a row of the first plane.
@@ -64,4 +73,30 @@ internal spec fn shows(part: Frame, whole: Frame, crop: Crop) -> Bool {
         and color(part, :v, x, y) == color(whole, :v, crop.x + x, crop.y + y)
     }
   }
+}
+
+// The color that one sample of a copy has, if its samples have this sharing. It's the mean of the
+// source's pixels in the four corners of the sample, which may well be the same pixels.
+internal spec fn copied_color(
+  source: Frame,
+  sharing: Sharing,
+  which: Color,
+  column: Int,
+  row: Int,
+) -> u8 {
+  opaque
+
+  (left, right) = ends_of(column, sharing.across, source.width)
+  (top, bottom) = ends_of(row, sharing.down, source.height)
+  mean(
+    color(source, which, left, top),
+    color(source, which, right, top),
+    color(source, which, left, bottom),
+    color(source, which, right, bottom),
+  )
+}
+
+// The first and the last of a sample's pixels, in a row or a column of `size` pixels.
+internal spec fn ends_of(sample: Int, span: Int, size: Int) -> (Int, Int) {
+  if span == 2 { (2 * sample, min(2 * sample + 1, size - 1)) } else { (sample, sample) }
 }

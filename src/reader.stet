@@ -4,15 +4,27 @@
 // A source's color samples are `span` pixels wide. `step`, `a` and `b` say where they are in a row,
 // as in resample.stet, so `step` is 1 for a planar source, 2 for semi-planar and 4 for packed.
 
-import ./frame { Frame }
-import ./layout { Layout }
+import ./job { Job }
+import ./picture { nth_color, sample_of }
 import ./plane { Plane }
-import ./resample { Scale, is_group, resample }
+import ./resample { Scale, is_group, resample, resampled }
 import ./shuffle
 
 // How far below a strip its source is prefetched. A crop's rows are too far apart for the processor
 // to see them coming.
 const rows_ahead = 4
+
+// Whether the sizes describe a job's source, with its colors in the target's order.
+internal inline fn is_source<step, a, b, span>(job: Job) -> Bool {
+  source = job.source.layout
+  (first, second) = if source.order == job.layout.order { (a, b) } else { (b, a) }
+  span == source.sharing.across and match source.weave {
+    :planar => step == 1 and first == 0 and second == 0
+    :semi_planar => step == 2 and first == 0 and second == 1
+    :brightness_first => step == 4 and first == 1 and second == 3
+    :color_first => step == 4 and first == 0 and second == 2
+  }
+}
 
 // `first` and `second` have the target's two colors. They're the same plane unless `step` is 1.
 internal type Reader<step, a, b, span> {
@@ -20,11 +32,34 @@ internal type Reader<step, a, b, span> {
   first: Plane,
   second: Plane,
   color_shift: Int where 0 <= it <= 1,  // This turns a row of pixels into its row of color.
+  pub readonly job: ProofOnly<Job>,
+}
+  claim @has_planes()
+
+spec fn Reader.has_planes(self) -> Bool {
+  opaque
+
+  (source, layout) = (@job.source, @job.source.layout)
+  is_source<step, a, b, span>(@job)
+    and @color_shift == layout.sharing.down - 1
+    and @brightness == source.planes[0]
+    and @first
+      == source.planes[
+        picture.color_plane(layout, picture.position(layout, nth_color(@job.layout, 0)))
+      ]
+    and @second
+      == source.planes[
+        picture.color_plane(layout, picture.position(layout, nth_color(@job.layout, 1)))
+      ]
 }
 
-internal inline fn Reader.new(source: Frame, target: Layout) -> Reader<step, a, b, span> {
+internal inline fn Reader.new(job: Job) -> Reader<step, a, b, span> {
+  require is_source<step, a, b, span>(job)
+  claim identical(result.job, job)
+
+  source = job.source
   (first, second) = match step {
-    1 => if source.layout.order == target.order { (1, 2) } else { (2, 1) }
+    1 => if source.layout.order == job.layout.order { (1, 2) } else { (2, 1) }
     2 => (1, 1)
     else => (0, 0)
   }
@@ -34,22 +69,58 @@ internal inline fn Reader.new(source: Frame, target: Layout) -> Reader<step, a, 
     first: source.planes[first],
     second: source.planes[second],
     color_shift: source.layout.sharing.down - 1,
+    job: proof_only(job),
   }
 }
 
 // One row of one plane, and how many bytes it is from there to the row that's prefetched.
 data Line { bytes: [u8], ahead: Int }
 
-// One row of pixels.
-internal type Row<step, a, b, span> { brightness: Line, first: Line, second: Line }
+// The first `width` pixels of row y of a job's source.
+internal type Row<step, a, b, span> {
+  brightness: Line,
+  first: Line,
+  second: Line,
+  pub readonly width: Size,
+  pub readonly y: ProofOnly<Int>,
+  pub readonly job: ProofOnly<Job>,
+}
+  claim @has_pixels()
 
-// The first `width` pixels of row y. Cutting each line to that size here saves a guard per strip.
+spec fn Row.has_pixels(self) -> Bool {
+  opaque
+
+  source = @job.source
+  samples = (@width + span - 1) / span
+  is_source<step, a, b, span>(@job)
+    and 0 <= @y < source.height
+    and @width <= source.width
+    and @brightness.bytes.size == (if step == 4 { 4 * samples } else { @width })
+    and @first.bytes.size == step * samples
+    and @second.bytes.size == step * samples
+    and (step == 1 or @second.bytes == @first.bytes)
+    and (every x in 0..@width {
+      @brightness.bytes[if step == 4 { 2 * x + 1 - a % 2 } else { x }]
+        == picture.brightness(source, x, @y)
+    })
+    and (every x in 0..@width {
+      @first.bytes[x / span * step + a] == picture.color(source, nth_color(@job.layout, 0), x, @y)
+    })
+    and (every x in 0..@width {
+      @second.bytes[x / span * step + b] == picture.color(source, nth_color(@job.layout, 1), x, @y)
+    })
+}
+
+// Cutting each line to `width` pixels here saves a guard per strip.
 internal inline fn Reader.row(self, y: Size, width: Size) -> Row<step, a, b, span> {
+  proved require y < @job.source.height, width <= @job.source.width
+  claim identical(result.job, @job), result.y == y, result.width == width
+
   color_size = step * ((width + span - 1) / span)
   brightness = line(@brightness, y, 0, if step == 4 { color_size } else { width })
   first = if step == 4 { brightness } else { line(@first, y, @color_shift, color_size) }
   second = if step == 1 { line(@second, y, @color_shift, color_size) } else { first }
-  Row { brightness, first, second }
+  Row { brightness, first, second, width, y: proof_only(y), job: @job }
 }
 
 inline fn line(plane: Plane, y: Size, shift: Int, size: Size) -> Line {
@@ -76,6 +147,9 @@ internal inline fn prefetch(row: [u8], at: Int, size: Size) {
 
 // Fills `out` with the brightness of the pixels from x on.
 internal inline fn Row.read_brightness(self, x: Size, edit out: [u8]) {
+  require x + out.size <= @width
+  claim every i in 0..out.size { out[i] == picture.brightness(@job.source, x + i, @y) }
+
   if step == 4 {
     shuffle.every_other<1 - a % 2>(@brightness.bytes[2 * x..2 * (x + out.size)], edit out)
   } else {
@@ -86,6 +160,23 @@ internal inline fn Row.read_brightness(self, x: Size, edit out: [u8]) {
 // The color of a strip, which becomes at most `most` samples. Each pair is a top and a bottom row.
 internal type Colors<step, a, b, most> { scale: Scale, first: ([u8], [u8]), second: ([u8], [u8]) }
 
+// The nth color of the strip's sample i.
+internal spec fn Colors.sample(self, nth: Int, i: Int) -> u8 {
+  opaque
+
+  (top, bottom) = if nth == 1 and step == 1 { @second } else { @first }
+  resampled<step>(@scale, top, bottom, i, if nth == 0 { a } else { b })
+}
+
+// Whether these are `size` of the samples in row y of a job's copy, from `start` on.
+internal spec fn Colors.are_of(self, job: Job, start: Int, size: Int, y: Int) -> Bool {
+  opaque
+
+  every i in 0..size {
+    @sample(0, i) == job.color(0, start + i, y) and @sample(1, i) == job.color(1, start + i, y)
+  }
+}
+
 // The color of `count` pixels from x on. `below` is the row that it's averaged with, if any, and
 // otherwise it's this row again.
 internal inline fn Row.colors<step, a, b, span, most>(
@@ -95,6 +186,21 @@ internal inline fn Row.colors<step, a, b, span, most>(
   x: Size,
   count: Size,
 ) -> Colors<step, a, b, most> {
+  spec sharing = @job.layout.sharing
+
+  require x % 2 == 0, count >= 1, x + count <= @width, below.width == @width
+  proved require count % 2 == 0 or x + count == @job.source.width
+  proved require scale == Scale.between(span, sharing.across, sharing.down)
+  proved require identical(below.job, @job)
+  proved require (@y, below.y)
+    == picture.ends_of(sample_of(@y, sharing.down), sharing.down, @job.source.height)
+  claim result.are_of(
+    @job,
+    sample_of(x, sharing.across),
+    sample_of(count - 1, sharing.across) + 1,
+    sample_of(@y, sharing.down),
+  )
+
   start = x / span * step
   end = start + (count + span - 1) / span * step
   Colors {
@@ -107,6 +213,7 @@ internal inline fn Row.colors<step, a, b, span, most>(
 // Writes the two colors alternating.
 internal inline fn Colors.read_pairs(self, edit pairs: [u8]) {
   require is_group(step, a, b)
+  claim every at in 0..pairs.size { pairs[at] == @sample(at % 2, at / 2) }
 
   if step == 1 {
     count = pairs.size / 2
@@ -120,7 +227,8 @@ internal inline fn Colors.read_pairs(self, edit pairs: [u8]) {
 
 // Writes the two colors apart.
 internal inline fn Colors.read_apart(self, edit first: [u8], edit second: [u8]) {
-  require is_group(step, a, b)
+  require is_group(step, a, b), first.size == second.size
+  claim every i in 0..first.size { first[i] == @sample(0, i) and second[i] == @sample(1, i) }
 
   if step == 1 {
     @read_planes(edit first, edit second)

@@ -5,10 +5,12 @@
 // left in it. `write` picks the loop. `step`, `a`, `b` and `span` describe the source, as in
 // reader.stet, and `weave`, `across` and `down` describe the target.
 
-import ./job { Job }
+import ./job { Job, no_columns_at_first, pass_begins, pass_ends, rows_are_begun, rows_are_done }
+import ./layout { Weave }
 import ./packed { reorder_packed }
-import ./reader { Reader, Row, prefetch }
-import ./resample { Scale, is_group }
+import ./picture
+import ./reader { Colors, Reader, Row, is_source, prefetch }
+import ./resample { Scale }
 import ./shuffle
 
 // The target's weave, as a number that can be a size parameter.
@@ -17,8 +19,26 @@ const semi_planar = 1
 const brightness_first = 2
 const color_first = 3
 
+table number_of(weave: Weave) -> Int {
+  :planar           => planar
+  :semi_planar      => semi_planar
+  :brightness_first => brightness_first
+  :color_first      => color_first
+}
+
+// Whether the sizes describe a job's source and target.
+inline fn is_kind<step, a, b, span, weave, across, down>(job: Job) -> Bool {
+  is_source<step, a, b, span>(job)
+    and weave == number_of(job.layout.weave)
+    and across == job.layout.sharing.across
+    and down == job.layout.sharing.down
+}
+
 // Does a job, given the copy's planes in order. Those that its layout doesn't have are empty.
 internal fn write(job: Job, edit first: [u8], edit second: [u8], edit third: [u8]) {
+  require job.fits(first.size, second.size, third.size)
+  claim job.has_columns(first, second, third, job.source.width)
+
   source = job.source.layout
   match (source.weave, source.order != job.layout.order, source.sharing.across == 2) {
     (:planar, _, false) => write_from<1, 0, 0, 1>(job, edit first, edit second, edit third)
@@ -36,6 +56,9 @@ internal fn write(job: Job, edit first: [u8], edit second: [u8], edit third: [u8
 }
 
 fn write_from<step, a, b, span>(job: Job, edit first: [u8], edit second: [u8], edit third: [u8]) {
+  require is_source<step, a, b, span>(job), job.fits(first.size, second.size, third.size)
+  claim job.has_columns(first, second, third, job.source.width)
+
   match job.layout.weave {
     :planar => write_planes<step, a, b, span, planar>(job, edit first, edit second, edit third)
     :semi_planar =>
@@ -56,6 +79,11 @@ fn write_planes<step, a, b, span, weave>(
   edit second: [u8],
   edit third: [u8],
 ) {
+  require is_source<step, a, b, span>(job),
+    weave == number_of(job.layout.weave),
+    job.fits(first.size, second.size, third.size)
+  claim job.has_columns(first, second, third, job.source.width)
+
   match job.layout.sharing {
     :one_pixel => write_as<step, a, b, span, weave, 1, 1>(job, edit first, edit second, edit third)
     :two_pixels => write_as<step, a, b, span, weave, 2, 1>(job, edit first, edit second, edit third)
@@ -70,8 +98,11 @@ fn write_as<step, a, b, span, weave, across, down>(
   edit second: [u8],
   edit third: [u8],
 ) {
-  require is_group(step, a, b)
+  require is_kind<step, a, b, span, weave, across, down>(job),
+    job.fits(first.size, second.size, third.size)
+  claim job.has_columns(first, second, third, job.source.width)
 
+  proof no_columns_at_first(job, first, second, third)
   width = job.source.width
   done = if width < 16 { 0 } else { width - width % 2 }
   if done >= 64 {
@@ -112,8 +143,12 @@ simd fn write_strips<step, a, b, span, weave, across, down, n>(
   edit second: [u8],
   edit third: [u8],
 ) {
-  require is_group(step, a, b), width >= n, width % 2 == 0
+  require is_kind<step, a, b, span, weave, across, down>(job),
+    job.fits(first.size, second.size, third.size)
+  require n <= width <= job.source.width, width % 2 == 0
+  claim job.has_columns(first, second, third, width)
 
+  proof no_columns_at_first(job, first, second, third)
   write_rows<step, a, b, span, weave, across, down, n>(
     job,
     :full_strips(width),
@@ -126,22 +161,40 @@ simd fn write_strips<step, a, b, span, weave, across, down, n>(
 // Which pixels of each row to write.
 type Columns = full_strips(end: Size) | one_strip(start: Size, end: Size)
 
+inline fn Columns.start(self) -> Size {
+  match self {
+    :full_strips(_) => 0
+    :one_strip(start, _) => start
+  }
+}
+
 inline fn Columns.end(self) -> Size {
   match self {
     :full_strips(end) | :one_strip(_, end) => end
   }
 }
 
-// Gives `write` the first column and the width of each strip.
-inline fn Columns.each_strip<n>(self, write: fn(Size, Size)) {
-  (start, count) = match self {
-    :full_strips(_) => (0, n)
+// Whether these are strips of up to n pixels that split no color sample of a row of `width`.
+inline fn Columns.fit<n>(self, width: Size) -> Bool {
+  match self {
+    :full_strips(end) => n <= end <= width and end % 2 == 0
+    :one_strip(start, end) => start < end < start + n and start % 2 == 0 and end == width
+  }
+}
+
+inline fn Columns.strip_count<n>(self) -> Size { (@end() - @start() + n - 1) / n }
+
+// The first column and the width of a strip. The last overlaps the one before it, so that it's full
+// too.
+inline fn Columns.strip<n>(self, number: Size) -> (Size, Size) {
+  match self {
+    :full_strips(end) => (min(number * n, end - n), n)
     :one_strip(start, end) => (start, end - start)
   }
-
-  // The last strip overlaps the one before it, so that it's full too.
-  for x in start..@end() by n { write(min(x, @end() - count), count) }
 }
+
+// How far along a row the strips before this one reach.
+spec fn Columns.reach<n>(self, number: Int) -> Int { min(@start() + number * n, @end()) }
 
 inline fn write_rows<step, a, b, span, weave, across, down, n>(
   job: Job,
@@ -150,10 +203,27 @@ inline fn write_rows<step, a, b, span, weave, across, down, n>(
   edit second: [u8],
   edit third: [u8],
 ) {
-  reader = Reader<step, a, b, span>.new(job.source, job.layout)
+  require is_kind<step, a, b, span, weave, across, down>(job),
+    job.fits(first.size, second.size, third.size)
+  require columns.fit<n>(job.source.width)
+  proved require job.has_columns(first, second, third, columns.start())
+  claim job.has_columns(first, second, third, columns.end())
+
+  reader = Reader<step, a, b, span>.new(job)
   (width, height) = (columns.end(), job.source.height)
   samples = (width + across - 1) / across
+  spec start = columns.start()
+  proof {
+    pass_begins(job, 0, first, start, width)
+    pass_begins(job, 1, second, start, width)
+    pass_begins(job, 2, third, start, width)
+  }
+
   for color_y in 0..(height + down - 1) / down {
+    invariant job.has_rows(0, first, min(color_y * down, height), start, width)
+    invariant weave > semi_planar or job.has_rows(1, second, color_y, start, width)
+    invariant weave > planar or job.has_rows(2, third, color_y, start, width)
+
     // An odd last row has no neighbor, so it's done twice.
     (y, y_below) = (color_y * down, min(color_y * down + down, height) - 1)
     row = reader.row(y, width)
@@ -163,36 +233,99 @@ inline fn write_rows<step, a, b, span, weave, across, down, n>(
     prefetch_source<step, a, b, span, down>(row, below, width - 1, 1)
 
     (at, color_at) = (y * job.stride, color_y * job.color_stride)
+    spec first_before = first
+    proof rows_are_begun(job, 0, first, y, y_below, start, width)
     if weave >= brightness_first {
-      pack_row<step, a, b, span, weave, n>(
-        row,
-        columns,
-        job.stride,
-        edit first[at..][..4 * samples],
-      )
+      edit out = first[at..][..4 * samples]
+      pack_row<step, a, b, span, weave, n>(job, row, columns, edit out)
+      spec written = out
+      proof rows_are_done(job, 0, first_before, written, first, y, y_below, start, width)
     } else {
-      below_at = if down == 2 { (y_below - y) * job.stride } else { 0 }
+      spec (second_before, third_before) = (second, third)
+      proof {
+        rows_are_begun(job, 1, second, color_y, color_y, start, width)
+        if weave == planar {
+          rows_are_begun(job, 2, third, color_y, color_y, start, width)
+        }
+      }
+
+      below_at = if y_below > y { job.stride } else { 0 }
       edit out = first[at..][..below_at + width]
       edit one = second[color_at..][..if weave == planar { samples } else { 2 * samples }]
       edit other = if weave == planar { third[color_at..][..samples] } else { third }
-      columns.each_strip<n>((x, count) => {
-        prefetch_source<step, a, b, span, down>(row, below, x, count)
-        copy_brightness(row, x, down * job.stride, edit out[x..x + count])
-        if down == 2 {
-          copy_brightness(below, x, down * job.stride, edit out[below_at + x..below_at + x + count])
-        }
-
-        colors = row.colors<n / across>(below, Scale.between(span, across, down), x, count)
-        (start, size) = (x / across, (count + across - 1) / across)
+      spread_rows<step, a, b, span, weave, across, down, n>(
+        job,
+        row,
+        below,
+        columns,
+        edit out,
+        edit one,
+        edit other,
+      )
+      spec written = (out, one, other)
+      proof {
+        rows_are_done(job, 0, first_before, written.0, first, y, y_below, start, width)
+        rows_are_done(job, 1, second_before, written.1, second, color_y, color_y, start, width)
         if weave == planar {
-          prefetch(one, start + job.color_stride, size)
-          prefetch(other, start + job.color_stride, size)
-          colors.read_apart(edit one[start..start + size], edit other[start..start + size])
-        } else {
-          prefetch(one, 2 * start + job.color_stride, 2 * size)
-          colors.read_pairs(edit one[2 * start..2 * start + 2 * size])
+          rows_are_done(job, 2, third_before, written.2, third, color_y, color_y, start, width)
         }
-      })
+      }
+    }
+  }
+
+  proof {
+    pass_ends(job, 0, first, height, start, width)
+    pass_ends(job, 1, second, (height + down - 1) / down, start, width)
+    pass_ends(job, 2, third, (height + down - 1) / down, start, width)
+  }
+}
+
+// Writes one row of color, and the one or two rows of brightness that it covers. `out` goes from
+// the start of the first of those to the end of the last.
+inline fn spread_rows<step, a, b, span, weave, across, down, n>(
+  job: Job,
+  row: Row<step, a, b, span>,
+  below: Row<step, a, b, span>,
+  columns: Columns,
+  edit out: [u8],
+  edit one: [u8],
+  edit other: [u8],
+) {
+  spec width = columns.end()
+  spec color_y = row.y / down
+  spec last_at = old out.size - width
+
+  require columns.fit<n>(job.source.width), row.width == columns.end(), below.width == columns.end()
+  require out.size >= columns.end()
+  proved require is_kind<step, a, b, span, weave, across, down>(job)
+  proved require identical(row.job, job), identical(below.job, job)
+  proved require (row.y, below.y) == picture.ends_of(color_y, down, job.source.height)
+  proved require if below.y == row.y { last_at == 0 } else { last_at >= width }
+  proved require one.size == job.bytes_for(1, width), other.size == job.bytes_for(2, width)
+  proved require job.has_run(0, row.y, out, 0, columns.start())
+  proved require job.has_run(0, below.y, out, last_at, columns.start())
+  proved require job.has_run(1, color_y, one, 0, job.bytes_for(1, columns.start()))
+  proved require job.has_run(2, color_y, other, 0, job.bytes_for(2, columns.start()))
+  claim job.has_run(0, row.y, out, 0, width), job.has_run(0, below.y, out, last_at, width)
+  claim job.has_run(1, color_y, one, 0, one.size), job.has_run(2, color_y, other, 0, other.size)
+
+  for strip in 0..columns.strip_count<n>() {
+    spec done = columns.reach<n>(strip)
+
+    invariant job.has_run(0, row.y, out, 0, done), job.has_run(0, below.y, out, last_at, done)
+    invariant job.has_run(1, color_y, one, 0, job.bytes_for(1, done))
+    invariant job.has_run(2, color_y, other, 0, job.bytes_for(2, done))
+
+    (x, count) = columns.strip<n>(strip)
+    prefetch_source<step, a, b, span, down>(row, below, x, count)
+    copy_brightness<step, a, b, span, down>(job, row, below, x, count, edit out)
+
+    colors = row.colors<n / across>(below, Scale.between(span, across, down), x, count)
+    (start, size) = (x / across, (count + across - 1) / across)
+    if weave == planar {
+      write_apart(job, colors, start, size, proof_only(color_y), edit one, edit other)
+    } else {
+      write_pairs(job, colors, start, size, proof_only(color_y), edit one)
     }
   }
 }
@@ -211,26 +344,90 @@ inline fn prefetch_source<step, a, b, span, down>(
   }
 }
 
-// `ahead` is the distance to the part of the copy that the next pass down will write.
-inline fn copy_brightness<step, a, b, span>(
+// These three add a strip to rows that are written as far as where it starts. Each prefetches the
+// part of the copy that the next pass down will write.
+inline fn copy_brightness<step, a, b, span, down>(
+  job: Job,
   row: Row<step, a, b, span>,
+  below: Row<step, a, b, span>,
   x: Size,
-  ahead: Int,
+  count: Size,
   edit out: [u8],
 ) {
-  prefetch(out, ahead, out.size)
-  row.read_brightness(x, edit out)
+  spec last_at = old out.size - row.width
+
+  require x + count <= row.width <= out.size, below.width == row.width
+  proved require not job.layout.weave.is_packed, identical(row.job, job), identical(below.job, job)
+  proved require if below.y == row.y { last_at == 0 } else { down == 2 and last_at >= row.width }
+  proved require job.has_run(0, row.y, out, 0, x), job.has_run(0, below.y, out, last_at, x)
+  claim job.has_run(0, row.y, out, 0, x + count), job.has_run(0, below.y, out, last_at, x + count)
+
+  prefetch(out, x + down * job.stride, count)
+  row.read_brightness(x, edit out[x..x + count])
+  if down == 2 {
+    at = out.size - row.width + x
+    prefetch(out, at + down * job.stride, count)
+    below.read_brightness(x, edit out[at..at + count])
+  }
+}
+
+inline fn write_apart<step, a, b, most>(
+  job: Job,
+  colors: Colors<step, a, b, most>,
+  start: Size,
+  size: Size,
+  y: ProofOnly<Int>,
+  edit one: [u8],
+  edit other: [u8],
+) {
+  require start + size <= one.size, other.size == one.size
+  proved require job.layout.weave is :planar, colors.are_of(job, start, size, y)
+  proved require job.has_run(1, y, one, 0, start), job.has_run(2, y, other, 0, start)
+  claim job.has_run(1, y, one, 0, start + size), job.has_run(2, y, other, 0, start + size)
+
+  prefetch(one, start + job.color_stride, size)
+  prefetch(other, start + job.color_stride, size)
+  colors.read_apart(edit one[start..start + size], edit other[start..start + size])
+}
+
+inline fn write_pairs<step, a, b, most>(
+  job: Job,
+  colors: Colors<step, a, b, most>,
+  start: Size,
+  size: Size,
+  y: ProofOnly<Int>,
+  edit pairs: [u8],
+) {
+  require 2 * (start + size) <= pairs.size
+  proved require job.layout.weave is :semi_planar, colors.are_of(job, start, size, y)
+  proved require job.has_run(1, y, pairs, 0, 2 * start)
+  claim job.has_run(1, y, pairs, 0, 2 * (start + size))
+
+  prefetch(pairs, 2 * start + job.color_stride, 2 * size)
+
+  // Written as `2 * (start + size)`, the end would hide the strip's constant size, and halve the
+  // speed.
+  colors.read_pairs(edit pairs[2 * start..2 * start + 2 * size])
 }
 
 inline fn pack_row<step, a, b, span, weave, n>(
+  job: Job,
   row: Row<step, a, b, span>,
   columns: Columns,
-  stride: Size,
   edit out: [u8],
 ) {
-  columns.each_strip<n>((x, count) => {
+  require columns.fit<n>(job.source.width), row.width == columns.end()
+  proved require is_kind<step, a, b, span, weave, 2, 1>(job), identical(row.job, job)
+  proved require out.size == job.bytes_for(0, columns.end())
+  proved require job.has_run(0, row.y, out, 0, 2 * columns.start())
+  claim job.has_run(0, row.y, out, 0, out.size)
+
+  for strip in 0..columns.strip_count<n>() {
+    invariant job.has_run(0, row.y, out, 0, job.bytes_for(0, columns.reach<n>(strip)))
+
+    (x, count) = columns.strip<n>(strip)
     prefetch_source<step, a, b, span, 1>(row, row, x, count)
-    prefetch(out, 2 * x + stride, 2 * count)
+    prefetch(out, 2 * x + job.stride, 2 * count)
 
     var brightness = [u8(0); n], pairs = [u8(0); n]
     row.read_brightness(x, edit brightness[..count])
@@ -238,10 +435,33 @@ inline fn pack_row<step, a, b, span, weave, n>(
 
     size = count + count % 2
     row.colors<n / 2>(row, Scale.between(span, 2, 1), x, count).read_pairs(edit pairs[..size])
-    if weave == brightness_first {
-      shuffle.weave(brightness[..size], pairs[..size], edit out[2 * x..2 * x + 2 * size])
-    } else {
-      shuffle.weave(pairs[..size], brightness[..size], edit out[2 * x..2 * x + 2 * size])
-    }
-  })
+    write_quads<weave>(job, brightness[..size], pairs[..size], x, row.y, edit out)
+  }
+}
+
+// Adds a strip from column x on to a packed row that's written that far.
+inline fn write_quads<weave>(
+  job: Job,
+  brightness: [u8],
+  pairs: [u8],
+  x: Size,
+  y: ProofOnly<Int>,
+  edit out: [u8],
+) {
+  require pairs.size == brightness.size, 2 * (x + pairs.size) <= out.size
+  proved require job.layout.weave.is_packed, weave == number_of(job.layout.weave), x % 2 == 0
+  proved require every i in 0..brightness.size {
+    brightness[i] == picture.brightness(job.source, min(x + i, job.source.width - 1), y)
+  }
+
+  proved require every i in 0..pairs.size { pairs[i] == job.color(i % 2, x / 2 + i / 2, y) }
+  proved require job.has_run(0, y, out, 0, 2 * x)
+  claim job.has_run(0, y, out, 0, 2 * (x + pairs.size))
+
+  edit quads = out[2 * x..2 * x + 2 * pairs.size]
+  if weave == brightness_first {
+    shuffle.weave(brightness, pairs, edit quads)
+  } else {
+    shuffle.weave(pairs, brightness, edit quads)
+  }
 }
