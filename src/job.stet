@@ -1,13 +1,73 @@
 // What a copy is made from, and how its rows are laid out.
 
+import ./crop { Crop }
 import ./frame { Frame }
 import ./layout { Layout }
 import ./picture { sample_of }
+import ./target { Target }
 
 // A frame to copy, and the layout and strides of the copy.
 internal data Job { source: read Frame, layout: Layout, stride: Size, color_stride: Size }
   where stride >= layout.row_size(0, source.width),
     color_stride >= layout.row_size(layout.weave.plane_count - 1, source.width)
+
+internal fn Job.new(source: Frame, target: Target) -> Job {
+  Job {
+    source,
+    layout: target.layout,
+    stride: stride_for(target, 0, source.width),
+    color_stride: stride_for(target, target.layout.weave.plane_count - 1, source.width),
+  }
+}
+
+fn stride_for(target: Target, plane: Size, width: Size) -> Size {
+  require plane < target.layout.weave.plane_count
+
+  row_size = target.layout.row_size(plane, width)
+  match target.spacing {
+    :aligned(bytes) => row_size.round_up(Int(bytes))
+    :tight | :strided => row_size
+  }
+}
+
+internal inline fn Job.stride_of(self, plane: Int) -> Size {
+  if plane == 0 { @stride } else { @color_stride }
+}
+
+// How many bytes a plane of the copy takes, which is 0 if its layout has fewer.
+internal inline fn Job.plane_size(self, plane: Size) -> Int {
+  if plane >= @layout.weave.plane_count { return 0 }
+  @stride_of(plane) * @layout.row_count(plane, @source.height)
+}
+
+internal inline fn Job.size(self) -> Int { @plane_size(0) + @plane_size(1) + @plane_size(2) }
+
+// Whether the frame can be cut into bands of this many rows, without splitting a color sample.
+internal inline fn Job.has_bands_of(self, height: Size) -> Bool {
+  2 <= height <= @source.height + 1 and height % 2 == 0
+}
+
+// How many rows of a plane a band has, unless it's the last.
+internal inline fn Job.band_rows(self, plane: Int, height: Size) -> Size {
+  if plane > 0 and @layout.sharing.down == 2 { height / 2 } else { height }
+}
+
+internal inline fn Job.band_size(self, plane: Int, height: Size) -> Size {
+  @stride_of(plane) * @band_rows(plane, height)
+}
+
+internal spec fn Job.is_band_of(self, whole: Job, number: Int, height: Size) -> Bool {
+  top = number * height
+  whole.has_bands_of(height)
+    and 0 <= top < whole.source.height
+    and (@layout, @stride, @color_stride) == (whole.layout, whole.stride, whole.color_stride)
+    and picture.shows(@source, whole.source, Crop {
+      x: 0,
+      y: top,
+      width: whole.source.width,
+      height: min(height, whole.source.height - top),
+    })
+}
 
 // Whether these are the sizes of the copy's planes.
 internal inline fn Job.fits(self, first: Size, second: Size, third: Size) -> Bool {
@@ -36,10 +96,6 @@ internal spec fn Job.byte(self, plane: Int, at: Int, y: Int) -> u8 {
       @color(at / 2 % 2, at / 4, y)
     }
   }
-}
-
-internal spec fn Job.stride_of(self, plane: Int) -> Int {
-  if plane == 0 { @stride } else { @color_stride }
 }
 
 internal spec fn Job.rows(self, plane: Int) -> Int {
@@ -171,4 +227,37 @@ internal proof fn pass_ends(job: Job, plane: Int, out: [u8], next: Int, start: I
   require job.has_rows(plane, out, next, start, end) or job.rows(plane) == 0,
     next >= job.rows(plane)
   claim job.has_rows(plane, out, 0, end, end)
+}
+
+internal spec fn Job.padded_byte(self, plane: Int, at: Int, y: Int) -> u8 {
+  if at < @bytes_for(plane, @source.width) { @byte(plane, at, y) } else { 0 }
+}
+
+// Whether the first `count` rows of a plane are finished, along with their padding.
+internal spec fn Job.has_padded_rows(self, plane: Int, out: [u8], count: Int) -> Bool {
+  opaque
+
+  every y in 0..count {
+    every at in 0..@stride_of(plane) {
+      out.get(y * @stride_of(plane) + at) == @padded_byte(plane, at, y)
+    }
+  }
+}
+
+internal spec fn Job.has_bands(self, plane: Int, out: [u8], count: Int, height: Size) -> Bool {
+  @has_padded_rows(plane, out, min(count * @band_rows(plane, height), @rows(plane)))
+}
+
+internal spec fn Job.is_plane(self, plane: Int, out: [u8]) -> Bool {
+  out.size == @stride_of(plane) * @rows(plane) and @has_padded_rows(plane, out, @rows(plane))
+}
+
+// Whether `out` is the whole copy. This leaves none of its bytes open.
+internal spec fn Job.is_copy(self, out: [u8]) -> Bool {
+  second = @stride * @rows(0)
+  third = second + @color_stride * @rows(1)
+  0 <= second <= third <= out.size
+    and @is_plane(0, out[..second])
+    and @is_plane(1, out[second..third])
+    and @is_plane(2, out[third..])
 }

@@ -1,6 +1,9 @@
 import random
 import /tests/model
-import ./frame { PlaneBytes }
+import ./frame { Frame, PlaneBytes }
+import ./layout { Layout }
+import ./owned { OwnedFrame }
+import ./target { Target }
 
 test band_height {
   1, 1_048_576     => 2
@@ -25,7 +28,7 @@ test "a frame that's written in bands is the same as one that's written whole" {
     frame = Frame.from_planes(planes, source, 5, height)
     whole = OwnedFrame(frame, target).into_bytes()
     var banded = List.filled(whole.size, u8(0xdd))
-    write_bands(frame, layout, places_for(target, 5, height), band, edit banded)
+    write_bands(Job(frame, target), band, edit banded)
     expect banded == whole
   }
 }
@@ -36,9 +39,9 @@ test "bands of strips agree with the model, and leave nothing of what was in the
   capture = picture.captured(source, 3, 0xee)
   for layout in Layout.all {
     expected = picture.resampled(layout).aligned_bytes(layout, 32)
-    places = places_for(Target { layout, spacing: :aligned(32) }, width, 7)
+    frame = capture.frame()
     var banded = List.filled(expected.size, u8(0xdd))
-    write_bands(capture.frame(), layout, places, 4, edit banded)
+    write_bands(Job(frame, Target { layout, spacing: :aligned(32) }), 4, edit banded)
     expect banded == expected
   }
 }

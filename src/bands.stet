@@ -1,0 +1,238 @@
+// Writes every byte of a copy.
+//
+// A large frame is cut into bands, since one core can't use all of the memory's bandwidth.
+// strips.stet writes each band.
+
+import parallel
+import ./job { Job }
+import ./strips
+
+// A copy smaller than this fits in one core's cache along with its source. Other cores would make
+// it sooner, but the caller would lose that time again as it woke them and fetched their parts.
+const least_shared_size = 1024 * 1024
+
+// About how many bytes a core writes before it takes more work.
+const band_size = 64 * 1024
+
+internal fn write(job: Job, edit out: [u8]) {
+  require out.size == job.size()
+  claim job.is_copy(out)
+
+  if out.size < least_shared_size {
+    write_whole(job, edit out)
+  } else {
+    write_bands(job, band_height(job.source.height, out.size), edit out)
+  }
+}
+
+// How many rows of pixels go in a band, for a copy of `size` bytes.
+fn band_height(height: Size, size: Size) -> Size {
+  require height >= 1, size >= band_size
+  claim 2 <= result <= height + 1, result % 2 == 0
+
+  height.ceil_div(size / band_size).round_up(2)
+}
+
+fn write_whole(job: Job, edit out: [u8]) {
+  require out.size == job.size()
+  claim job.is_copy(out)
+
+  second = job.plane_size(0)
+  third = second + job.plane_size(1)
+  write_band(job, edit out[..second], edit out[second..third], edit out[third..])
+}
+
+// Cuts the frame into bands of `height` rows, and has all the cores write them. Each band has its
+// own part of each plane.
+fn write_bands(job: Job, height: Size, edit out: [u8]) {
+  require out.size == job.size(), 2 <= height <= job.source.height + 1, height % 2 == 0
+  claim job.is_copy(out)
+
+  out.edit_split(job.plane_size(0), (first, colors) => match job.layout.weave {
+    :brightness_first | :color_first => write_one_plane(job, height, edit first)
+    :semi_planar => write_two_planes(job, height, edit first, edit colors)
+    :planar => colors.edit_split(job.plane_size(1), (second, third) => {
+      write_three_planes(job, height, edit first, edit second, edit third)
+    })
+  })
+}
+
+fn write_one_plane(job: Job, height: Size, edit first: [u8]) {
+  require job.fits(first.size, 0, 0), job.has_bands_of(height)
+  claim job.is_plane(0, first)
+
+  first_size = job.band_size(0, height)
+  parallel.each_index(job.source.height.ceil_div(height), k => {
+    invariant job.has_bands(0, first, k, height)
+
+    spec before = first
+    part = job.source.band(k, height)
+    band = Job { ..job, source: part }
+    edit rows = first.chunk_up_to(k, first_size)
+    var no_second = List<u8>(), no_third = List<u8>()
+    write_band(band, edit rows, edit no_second, edit no_third)
+    spec written = rows
+    proof band_is_done(job, band, k, height, 0, before, written, first)
+  })
+}
+
+fn write_two_planes(job: Job, height: Size, edit first: [u8], edit second: [u8]) {
+  require job.fits(first.size, second.size, 0),
+    job.layout.weave is :semi_planar,
+    job.has_bands_of(height)
+  claim job.is_plane(0, first), job.is_plane(1, second)
+
+  (first_size, color_size) = (job.band_size(0, height), job.band_size(1, height))
+  parallel.each_index(job.source.height.ceil_div(height), k => {
+    invariant job.has_bands(0, first, k, height), job.has_bands(1, second, k, height)
+
+    spec before = (first, second)
+    part = job.source.band(k, height)
+    band = Job { ..job, source: part }
+    edit rows = first.chunk_up_to(k, first_size)
+    edit pairs = second.chunk_up_to(k, color_size)
+    var no_third = List<u8>()
+    write_band(band, edit rows, edit pairs, edit no_third)
+    spec written = (rows, pairs)
+    proof {
+      band_is_done(job, band, k, height, 0, before.0, written.0, first)
+      band_is_done(job, band, k, height, 1, before.1, written.1, second)
+    }
+  })
+}
+
+fn write_three_planes(
+  job: Job,
+  height: Size,
+  edit first: [u8],
+  edit second: [u8],
+  edit third: [u8],
+) {
+  require job.fits(first.size, second.size, third.size),
+    job.layout.weave is :planar,
+    job.has_bands_of(height)
+  claim job.is_plane(0, first), job.is_plane(1, second), job.is_plane(2, third)
+
+  (first_size, color_size) = (job.band_size(0, height), job.band_size(1, height))
+  parallel.each_index(job.source.height.ceil_div(height), k => {
+    invariant job.has_bands(0, first, k, height), job.has_bands(1, second, k, height)
+    invariant job.has_bands(2, third, k, height)
+
+    spec before = (first, second, third)
+    part = job.source.band(k, height)
+    band = Job { ..job, source: part }
+    edit rows = first.chunk_up_to(k, first_size)
+    edit one = second.chunk_up_to(k, color_size)
+    edit other = third.chunk_up_to(k, color_size)
+    write_band(band, edit rows, edit one, edit other)
+    spec written = (rows, one, other)
+    proof {
+      band_is_done(job, band, k, height, 0, before.0, written.0, first)
+      band_is_done(job, band, k, height, 1, before.1, written.1, second)
+      band_is_done(job, band, k, height, 2, before.2, written.2, third)
+    }
+  })
+}
+
+// The three planes are just the band's part of each, and are empty if the layout has fewer.
+fn write_band(band: Job, edit first: [u8], edit second: [u8], edit third: [u8]) {
+  require band.fits(first.size, second.size, third.size)
+  claim band.is_plane(0, first), band.is_plane(1, second), band.is_plane(2, third)
+
+  strips.write(band, edit first, edit second, edit third)
+  clear_padding(band, 0, edit first)
+  clear_padding(band, 1, edit second)
+  clear_padding(band, 2, edit third)
+}
+
+// A buffer that's used again still has an earlier frame in it.
+fn clear_padding(job: Job, plane: Size, edit out: [u8]) {
+  spec width = job.source.width
+
+  require out.size == job.plane_size(plane)
+  proved require job.has_rows(plane, out, 0, width, width)
+  claim job.is_plane(plane, out)
+
+  if plane >= job.layout.weave.plane_count { return }
+  (stride, row_size) = (job.stride_of(plane), job.layout.row_size(plane, job.source.width))
+  if stride == row_size { return }
+
+  for y in 0..job.layout.row_count(plane, job.source.height) {
+    invariant job.has_rows(plane, out, 0, width, width), job.has_padded_rows(plane, out, y)
+
+    spec before = out
+    out[y * stride + row_size..y * stride + stride].fill(0)
+    proof row_is_padded(job, plane, y, before, out)
+  }
+}
+
+proof fn row_is_padded(job: Job, plane: Size, y: Int, before: [u8], after: [u8]) {
+  (stride, width) = (job.stride_of(plane), job.source.width)
+
+  require 0 <= y < job.rows(plane),
+    before.size == stride * job.rows(plane),
+    after.size == before.size
+  require job.has_rows(plane, before, 0, width, width), job.has_padded_rows(plane, before, y)
+  require every i in 0..after.size {
+    after[i]
+      == if y * stride + job.bytes_for(plane, width) <= i < y * stride + stride {
+        0
+      } else {
+        before[i]
+      }
+  }
+
+  claim job.has_rows(plane, after, 0, width, width), job.has_padded_rows(plane, after, y + 1)
+}
+
+// A band's bytes are those of its rows in the whole copy.
+proof fn band_has_same_bytes(
+  job: Job,
+  band: Job,
+  number: Int,
+  height: Size,
+  plane: Size,
+  at: Int,
+  y: Int,
+) {
+  require band.is_band_of(job, number, height)
+  require 0 <= y < band.rows(plane), 0 <= at < job.bytes_for(plane, job.source.width)
+  claim band.byte(plane, at, y) == job.byte(plane, at, number * job.band_rows(plane, height) + y)
+}
+
+proof fn band_is_done(
+  job: Job,
+  band: Job,
+  number: Int,
+  height: Size,
+  plane: Size,
+  before: [u8],
+  part: [u8],
+  after: [u8],
+) {
+  at = number * (job.stride_of(plane) * job.band_rows(plane, height))
+
+  require band.is_band_of(job, number, height), plane < job.layout.weave.plane_count
+  require job.has_bands(plane, before, number, height), band.is_plane(plane, part)
+  require 0 <= at,
+    at + part.size <= before.size,
+    after == before[..at] + part + before[at + part.size..]
+
+  claim job.has_bands(plane, after, number + 1, height)
+
+  top = number * job.band_rows(plane, height)
+  prove min(top + job.band_rows(plane, height), job.rows(plane)) == top + band.rows(plane)
+  prove every y in 0..top + band.rows(plane) {
+    every i in 0..job.stride_of(plane) {
+      after.get(y * job.stride_of(plane) + i) == job.padded_byte(plane, i, y)
+    }
+  } by {
+    if y >= top {
+      if i < job.bytes_for(plane, job.source.width) {
+        band_has_same_bytes(job, band, number, height, plane, i, y - top)
+      }
+
+      prove part.get((y - top) * job.stride_of(plane) + i) == band.padded_byte(plane, i, y - top)
+    }
+  }
+}
