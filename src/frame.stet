@@ -129,6 +129,8 @@ spec fn described_start(layout: Layout, plane: Int, width: Size, height: Size, g
   if plane == 2 { first + color } else { first + 2 * color }
 }
 
+internal spec fn Frame.is_in_one_buffer(self) -> Bool { @is_one_buffer }
+
 internal spec fn Frame.has_shape(self, layout: Layout, width: Int, height: Int) -> Bool {
   @layout == layout and @width == width and @height == height
 }
@@ -382,6 +384,7 @@ internal spec fn Frame.will_do_for(self, target: Target) -> Bool {
   are_both_planar = @layout.weave is :planar and target.layout.weave is :planar
   (target.layout == @layout or (are_both_planar and target.layout.sharing == @layout.sharing))
     and @is_spaced(@planes_for(target.layout), target.spacing)
+    and not (target.spacing is :tight and @layout.weave.is_packed and @width % 2 == 1)
 }
 
 internal spec fn Frame.planes_for(self, layout: Layout) -> [Plane] {
@@ -394,13 +397,13 @@ spec fn Frame.is_spaced(self, planes: [Plane], spacing: Spacing) -> Bool {
   match spacing {
     :strided => true
     :aligned(alignment) => every plane in planes { plane.has_rows_at_multiples(alignment) }
-    :tight =>
-      @is_one_buffer and is_unbroken(planes) and not (@layout.weave.is_packed and @width % 2 == 1)
+    :tight => @is_one_buffer and is_unbroken(planes)
   }
 }
 
 fn Frame.has_spacing(self, spacing: Spacing) -> Bool {
-  claim result == @is_spaced(@planes, spacing)
+  claim result
+    == (@is_spaced(@planes, spacing) and not (spacing is :tight and @has_spare_brightness()))
 
   match spacing {
     :strided => true

@@ -4,7 +4,7 @@ import ./crop { Crop }
 import ./frame { Frame }
 import ./layout { Layout }
 import ./picture { sample_of }
-import ./target { Target }
+import ./target { Spacing, Target }
 
 // A frame to copy, and the layout and strides of the copy.
 internal data Job { source: read Frame, layout: Layout, stride: Size, color_stride: Size }
@@ -12,11 +12,31 @@ internal data Job { source: read Frame, layout: Layout, stride: Size, color_stri
     color_stride >= layout.row_size(layout.weave.plane_count - 1, source.width)
 
 internal fn Job.new(source: Frame, target: Target) -> Job {
+  claim result.is_for(source, target)
+
   Job {
     source,
     layout: target.layout,
     stride: stride_for(target, 0, source.width),
     color_stride: stride_for(target, target.layout.weave.plane_count - 1, source.width),
+  }
+}
+
+internal spec fn Job.is_for(self, source: Frame, target: Target) -> Bool {
+  identical(@source, source)
+    and @layout == target.layout
+    and is_least_stride(@stride, @bytes_for(0, source.width), target.spacing)
+    and is_least_stride(
+      @color_stride,
+      @bytes_for(@layout.weave.plane_count - 1, source.width),
+      target.spacing,
+    )
+}
+
+spec fn is_least_stride(stride: Int, row_size: Int, spacing: Spacing) -> Bool {
+  match spacing {
+    :aligned(alignment) => stride % alignment == 0 and row_size <= stride < row_size + alignment
+    :tight | :strided => stride == row_size
   }
 }
 

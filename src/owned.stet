@@ -4,6 +4,7 @@ import ./bands
 import ./frame { Frame }
 import ./job { Job }
 import ./layout { Layout }
+import ./picture { Color, is_repacked, sample_of }
 import ./target { Target }
 
 // A frame that has its own bytes.
@@ -16,17 +17,56 @@ pub type OwnedFrame {
   color_stride: Size,
 }
   claim @width >= 1, @height >= 1
+  claim @stride >= @layout.row_size(0, @width)
+  claim @color_stride >= @layout.row_size(@layout.weave.plane_count - 1, @width)
+  claim @bytes.size == @start_of(@layout.weave.plane_count)
+
+// How many bytes the planes before this one take.
+spec fn OwnedFrame.start_of(self, plane: Int) -> Int {
+  color_size = @color_stride * (sample_of(@height - 1, @layout.sharing.down) + 1)
+  match plane {
+    0 => 0
+    1 => @stride * @height
+    2 => @stride * @height + color_size
+    else => @stride * @height + 2 * color_size
+  }
+}
+
+// Whether `frame` is this one, with its planes one after another in its bytes.
+spec fn OwnedFrame.is_read_by(self, frame: Frame) -> Bool {
+  frame.has_shape(@layout, @width, @height)
+    and frame.is_in_one_buffer()
+    and every index, plane in frame.planes {
+      plane.lies_in(@bytes, @start_of(index), if index == 0 { @stride } else { @color_stride })
+    }
+}
+
+// Whether each byte is what Job.byte says, or else is padding and is zero.
+internal spec fn OwnedFrame.is_copy_of(self, source: Frame, target: Target) -> Bool {
+  (@layout, @width, @height) == (target.layout, source.width, source.height)
+    and @job(source).is_for(source, target)
+    and @job(source).is_copy(@bytes)
+}
+
+spec fn OwnedFrame.job(self, source: Frame) -> Job {
+  require source.width == @width
+
+  Job { source, layout: @layout, stride: @stride, color_stride: @color_stride }
+}
 
 // Copies a frame into the target's layout, even if a view would do. Any padding in the copy is
 // zero. To save an allocation, pass the bytes of an earlier one as `buffer`.
 pub fn OwnedFrame.new(source: Frame, target: Target, take buffer: List<u8> = []) -> OwnedFrame {
+  claim result.is_copy_of(source, target)
+  claim result.frame().meets(target), is_repacked(result.frame(), source, source.whole())
+
   job = Job(source, target)
   var bytes = buffer
   bytes.truncate(job.size())
   bytes.grow_to(job.size(), 0)
   bands.write(job, edit bytes)
 
-  OwnedFrame {
+  owned = OwnedFrame {
     bytes,
     layout: target.layout,
     width: source.width,
@@ -34,12 +74,97 @@ pub fn OwnedFrame.new(source: Frame, target: Target, take buffer: List<u8> = [])
     stride: job.stride,
     color_stride: job.color_stride,
   }
+
+  proof {
+    copy_is_spaced(owned, owned.frame(), source, target)
+    copy_has_picture(owned, owned.frame(), source, target)
+  }
+
+  owned
 }
 
 pub fn OwnedFrame.frame(self) -> Frame {
+  claim never panics
+  claim @is_read_by(result)
+
   strides: [Size; 3] = [@stride, @color_stride, @color_stride]
   Frame.stacked(@bytes, @layout, @width, @height, strides[..@layout.weave.plane_count])
 }
 
 // Every row of every plane, in order.
-pub fn OwnedFrame.into_bytes(take self) -> List<u8> { take @bytes }
+pub fn OwnedFrame.into_bytes(take self) -> List<u8> {
+  claim result == @bytes
+
+  take @bytes
+}
+
+proof fn copy_is_spaced(owned: OwnedFrame, frame: Frame, source: Frame, target: Target) {
+  require owned.is_copy_of(source, target), owned.is_read_by(frame)
+  claim frame.meets(target)
+}
+
+proof fn plane_has_bytes(
+  owned: OwnedFrame,
+  frame: Frame,
+  source: Frame,
+  target: Target,
+  plane: Int,
+  at: Int,
+  y: Int,
+) {
+  require owned.is_copy_of(source, target), owned.is_read_by(frame)
+  require 0 <= plane < frame.planes.size
+  require 0 <= at < frame.planes[plane].row_size, 0 <= y < frame.planes[plane].row_count
+  claim frame.planes[plane].byte(at, y) == owned.job(source).byte(plane, at, y)
+}
+
+proof fn pixel_is_copied(
+  owned: OwnedFrame,
+  frame: Frame,
+  source: Frame,
+  target: Target,
+  which: Color,
+  x: Int,
+  y: Int,
+) {
+  (layout, nth) = (target.layout, picture.position(target.layout, which))
+  (column, row) = (sample_of(x, layout.sharing.across), sample_of(y, layout.sharing.down))
+
+  require owned.is_copy_of(source, target), owned.is_read_by(frame)
+  require 0 <= x < source.width, 0 <= y < source.height
+
+  claim picture.brightness(frame, x, y) == picture.brightness(source, x, y)
+  claim picture.color(frame, which, x, y)
+    == picture.copied_color(source, layout.sharing, which, column, row)
+
+  plane_has_bytes(owned, frame, source, target, 0, picture.brightness_at(layout, x), y)
+  plane_has_bytes(
+    owned,
+    frame,
+    source,
+    target,
+    picture.color_plane(layout, nth),
+    picture.color_at(layout, nth, column),
+    row,
+  )
+}
+
+proof fn copy_has_picture(owned: OwnedFrame, frame: Frame, source: Frame, target: Target) {
+  sharing = target.layout.sharing
+
+  require owned.is_copy_of(source, target), owned.is_read_by(frame)
+
+  claim is_repacked(frame, source, source.whole())
+
+  prove every y in 0..source.height {
+    every x in 0..source.width {
+      (column, row) = (sample_of(x, sharing.across), sample_of(y, sharing.down))
+      picture.brightness(frame, x, y) == picture.brightness(source, x, y)
+        and picture.color(frame, :u, x, y) == picture.copied_color(source, sharing, :u, column, row)
+        and picture.color(frame, :v, x, y) == picture.copied_color(source, sharing, :v, column, row)
+    }
+  } by {
+    pixel_is_copied(owned, frame, source, target, :u, x, y)
+    pixel_is_copied(owned, frame, source, target, :v, x, y)
+  }
+}

@@ -4,7 +4,7 @@
 import ./crop { Crop }
 import ./frame { Frame }
 import ./layout { Layout, Sharing }
-import ./resample { mean }
+import ./resample { is_rounded_mean, mean }
 
 internal spec type Color = u | v
 
@@ -99,4 +99,43 @@ internal spec fn copied_color(
 // The first and the last of a sample's pixels, in a row or a column of `size` pixels.
 internal spec fn ends_of(sample: Int, span: Int, size: Int) -> (Int, Int) {
   if span == 2 { (2 * sample, min(2 * sample + 1, size - 1)) } else { (sample, sample) }
+}
+
+// Whether `frame` has the size of a crop of `source`, and each of its pixels' brightness.
+internal spec fn keeps_brightness(frame: Frame, source: Frame, crop: Crop) -> Bool {
+  frame.width == crop.width and frame.height == crop.height and every y in 0..crop.height {
+    every x in 0..crop.width {
+      brightness(frame, x, y) == brightness(source, crop.x + x, crop.y + y)
+    }
+  }
+}
+
+// Whether each pixel has the rounded mean of the colors of those pixels of the crop that now share
+// its sample. There are one, two or four of them, so the corners count each of them equally often.
+internal spec fn averages_color(frame: Frame, source: Frame, crop: Crop, which: Color) -> Bool {
+  (across, down) = (frame.layout.sharing.across, frame.layout.sharing.down)
+  every y in 0..crop.height {
+    every x in 0..crop.width {
+      (left, right) = ends_of(sample_of(x, across), across, crop.width)
+      (top, bottom) = ends_of(sample_of(y, down), down, crop.height)
+      sum = Int(color(source, which, crop.x + left, crop.y + top))
+        + color(source, which, crop.x + right, crop.y + top)
+        + color(source, which, crop.x + left, crop.y + bottom)
+        + color(source, which, crop.x + right, crop.y + bottom)
+      is_rounded_mean(color(frame, which, x, y), sum, 4)
+    }
+  }
+}
+
+// Whether `frame` is a crop of `source`, with whatever loss of color its layout calls for.
+internal spec fn is_repacked(frame: Frame, source: Frame, crop: Crop) -> Bool {
+  keeps_brightness(frame, source, crop)
+    and averages_color(frame, source, crop, :u)
+    and averages_color(frame, source, crop, :v)
+    and if has_room_for(frame.layout.sharing, source.layout.sharing) { shows(frame, source, crop) }
+}
+
+// Whether a copy's color samples are each no larger than its source's.
+spec fn has_room_for(sharing: Sharing, source: Sharing) -> Bool {
+  sharing.across <= source.across and sharing.down <= source.down
 }

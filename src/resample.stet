@@ -180,6 +180,6 @@ inline fn mean_of_four(a: u8, b: u8, c: u8, d: u8) -> u8 {
 }
 
 // Whether `mean` is the whole number nearest to sum / count, or the larger if there's a tie.
-spec fn is_rounded_mean(mean: Int, sum: Int, count: Int) -> Bool {
+internal spec fn is_rounded_mean(mean: Int, sum: Int, count: Int) -> Bool {
   -count < 2 * (mean * count - sum) <= count
 }
