@@ -7,6 +7,7 @@ import ./src/frame
 import ./src/layout
 import ./src/owned
 import ./src/plane
+import ./src/repacked { can_crop, convert_into, is_converted, refusal }
 import ./src/target
 
 pub type Span = layout.Span
@@ -30,28 +31,27 @@ pub type Target = target.Target
 pub type Spacing = target.Spacing
 pub type Alignment = target.Alignment
 
-pub type Repacked = view(Frame) | copied(OwnedFrame)
-
-// The result's picture, whichever way it was made.
-pub fn Repacked.frame(self) -> Frame {
-  match self {
-    :view(view) => view
-    :copied(copied) => copied.frame()
-  }
-}
+pub type Repacked = repacked.Repacked
 
 // Gives part of a frame in the target's layout: as a view of the same bytes if that will do, and
 // otherwise as a copy. To keep every pixel, pass `source.whole()`.
 pub fn convert(source: Frame, area: Crop, wanted: Target) -> Repacked fails CropError {
-  part = source.cropped(area)
-  if part.view_as(wanted) is some(view) { return :view(view) }
-  :copied(OwnedFrame(part, wanted))
+  claim succeeds == can_crop(source, area)
+  claim if fails reason { refusal(source, area) == reason }
+  claim if succeeds { is_converted(result, source, area, wanted) }
+
+  var no_buffer = List<u8>()
+  convert_into(source, area, wanted, edit no_buffer)
 }
 
 // Converts a stream of frames, and makes all of its copies in one buffer.
 pub type Repacker { wanted: Target, buffer: List<u8> }
 
-pub fn Repacker.new(wanted: Target) -> Repacker { Repacker { wanted, buffer: [] } }
+pub fn Repacker.new(wanted: Target) -> Repacker {
+  claim result.wanted == wanted
+
+  Repacker { wanted, buffer: [] }
+}
 
 // Like `convert`, but lends the result to `use`, since the next frame will overwrite it.
 pub fn Repacker.convert<R: Owned, E>(
@@ -60,11 +60,20 @@ pub fn Repacker.convert<R: Owned, E>(
   area: Crop,
   use: fn(Frame) -> R fails E,
 ) -> R fails CropError | E {
-  part = source.cropped(area)
-  if part.view_as(@wanted) is some(view) { return use(view) }
+  claim @wanted == old @wanted
+  claim if not can_crop(source, area) { fails CropError }
+  claim lend.calls.size == if can_crop(source, area) { 1 } else { 0 }
 
-  copied = OwnedFrame(part, @wanted, replace(edit @buffer, []))
-  answer = use(copied.frame())
-  @buffer = copied.into_bytes()
+  made = convert_into(source, area, @wanted, edit @buffer)
+  answer = lend(made, proof_only(is_converted(made, source, area, @wanted)), use)
+  if take made is :copied(copied) { @buffer = copied.into_bytes() }
   answer
+}
+
+// A claim can't name the calls of a closure, so `use` is only called from here.
+fn lend<R: Owned, E>(made: Repacked, is_right: ProofOnly<Bool>, use: fn(Frame) -> R fails E) -> R
+    fails E {
+  proved require is_right
+
+  use(made.frame())
 }

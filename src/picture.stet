@@ -139,3 +139,22 @@ internal spec fn is_repacked(frame: Frame, source: Frame, crop: Crop) -> Bool {
 spec fn has_room_for(sharing: Sharing, source: Sharing) -> Bool {
   sharing.across <= source.across and sharing.down <= source.down
 }
+
+// `part` is a crop of `source`, and `view` has the same pixels and sharing.
+internal proof fn view_is_repacked(view: Frame, part: Frame, source: Frame, crop: Crop) {
+  require shows(part, source, crop), shows(view, part, part.whole())
+  require part.layout == source.layout, view.layout.sharing == part.layout.sharing
+  claim is_repacked(view, source, crop)
+
+  prove averages_color(view, part, part.whole(), :u)
+  prove averages_color(view, part, part.whole(), :v)
+
+  copy_is_repacked(view, part, source, crop)
+}
+
+internal proof fn copy_is_repacked(frame: Frame, part: Frame, source: Frame, crop: Crop) {
+  require shows(part, source, crop),
+    is_repacked(frame, part, part.whole()),
+    part.layout == source.layout
+  claim is_repacked(frame, source, crop)
+}

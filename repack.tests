@@ -1,0 +1,16 @@
+test "a Repacker keeps its buffer after a copy, a view or a refused crop" {
+  bytes: List<u8> = [1, 2, 3, 4, 10, 20]
+  var repacker = Repacker(Target { layout: :nv21 })
+  for layout in [Layout.nv12, :nv21] {
+    frame = Frame(bytes, layout, 2, 2)
+    repacker.convert(frame, frame.whole(), _ => {})
+    expect repacker.buffer == [1, 2, 3, 4, 20, 10]
+
+    expect repacker.convert(
+      frame,
+      Crop { ..frame.whole(), x: 1 },
+      _ => {},
+    ) fails CropError.outside_frame
+    expect repacker.buffer == [1, 2, 3, 4, 20, 10]
+  }
+}

@@ -1,0 +1,56 @@
+// Chooses between a view and a copy, and says what either one promises.
+
+import ./crop { Crop, CropError, is_valid }
+import ./frame { Frame }
+import ./owned { OwnedFrame }
+import ./picture
+import ./target { Target }
+
+pub type Repacked = view(Frame) | copied(OwnedFrame)
+
+// The result's picture, whichever way it was made.
+pub fn Repacked.frame(self) -> Frame {
+  match self {
+    :view(view) => view
+    :copied(copied) => copied.frame()
+  }
+}
+
+// A copy takes the buffer, and a view leaves it.
+pub fn convert_into(source: Frame, area: Crop, wanted: Target, edit buffer: List<u8>) -> Repacked
+    fails CropError {
+  from source
+  claim succeeds == can_crop(source, area)
+  claim if fails reason { refusal(source, area) == reason }
+  claim if succeeds { is_converted(result, source, area, wanted) }
+
+  part = source.cropped(area)
+  if part.view_as(wanted) is some(view) {
+    proof picture.view_is_repacked(view, part, source, area)
+    return :view(view)
+  }
+
+  copied = OwnedFrame(part, wanted, replace(edit buffer, []))
+  proof picture.copy_is_repacked(copied.frame(), part, source, area)
+  :copied(copied)
+}
+
+pub spec fn can_crop(source: Frame, area: Crop) -> Bool {
+  is_valid(area, source.width, source.height, source.layout.sharing)
+}
+
+pub spec fn refusal(source: Frame, area: Crop) -> CropError? {
+  area.refusal(source.width, source.height, source.layout.sharing)
+}
+
+// All that a conversion promises: the crop's pixels in the target's layout and spacing, as a view
+// if one will do, and otherwise as a copy in which every byte is accounted for.
+pub spec fn is_converted(repacked: Repacked, source: Frame, area: Crop, wanted: Target) -> Bool {
+  part = source.cropped(area) catch _ { return false }
+  repacked.frame().meets(wanted)
+    and picture.is_repacked(repacked.frame(), source, area)
+    and match repacked {
+      :view(view) => part.will_do_for(wanted) and view.planes == part.planes_for(wanted.layout)
+      :copied(copied) => not part.will_do_for(wanted) and copied.is_copy_of(part, wanted)
+    }
+}
