@@ -4,6 +4,7 @@ pub module
 
 import ./src/crop
 import ./src/frame
+import ./src/job
 import ./src/layout
 import ./src/owned
 import ./src/plane
@@ -36,6 +37,7 @@ pub type Repacked = repacked.Repacked
 // Gives part of a frame in the target's layout: as a view of the same bytes if that will do, and
 // otherwise as a copy. To keep every pixel, pass `source.whole()`.
 pub fn convert(source: Frame, area: Crop, wanted: Target) -> Repacked fails CropError {
+  claim never panics except [job.too_large]
   claim succeeds == can_crop(source, area)
   claim if fails reason { refusal(source, area) == reason }
   claim if succeeds { is_converted(result, source, area, wanted) }

@@ -39,13 +39,14 @@ fn write_whole(job: Job, edit out: [u8]) {
 
   second = job.plane_size(0)
   third = second + job.plane_size(1)
-  write_band(job, edit out[..second], edit out[second..third], edit out[third..])
+  write_planes(job, edit out[..second], edit out[second..third], edit out[third..])
 }
 
 // Cuts the frame into bands of `height` rows, and has all the cores write them. Each band has its
 // own part of each plane.
 fn write_bands(job: Job, height: Size, edit out: [u8]) {
-  require out.size == job.size(), 2 <= height <= job.source.height + 1, height % 2 == 0
+  require job.has_bands_of(height)
+  require out.size == job.size()
   claim job.is_copy(out)
 
   out.edit_split(job.plane_size(0), (first, colors) => match job.layout.weave {
@@ -58,7 +59,8 @@ fn write_bands(job: Job, height: Size, edit out: [u8]) {
 }
 
 fn write_one_plane(job: Job, height: Size, edit first: [u8]) {
-  require job.fits(first.size, 0, 0), job.has_bands_of(height)
+  require job.has_bands_of(height)
+  require job.fits(first.size, 0, 0)
   claim job.is_plane(0, first)
 
   first_size = job.band_size(0, height)
@@ -66,20 +68,18 @@ fn write_one_plane(job: Job, height: Size, edit first: [u8]) {
     invariant job.has_bands(0, first, k, height)
 
     spec before = first
-    part = job.source.band(k, height)
-    band = Job { ..job, source: part }
+    proof band_fits(job, k, height, 0)
     edit rows = first.chunk_up_to(k, first_size)
     var no_second = List<u8>(), no_third = List<u8>()
-    write_band(band, edit rows, edit no_second, edit no_third)
+    write_band(job, k, height, edit rows, edit no_second, edit no_third)
     spec written = rows
-    proof band_is_done(job, band, k, height, 0, before, written, first)
+    proof band_is_done(job, k, height, 0, before, written, first)
   })
 }
 
 fn write_two_planes(job: Job, height: Size, edit first: [u8], edit second: [u8]) {
-  require job.fits(first.size, second.size, 0),
-    job.layout.weave is :semi_planar,
-    job.has_bands_of(height)
+  require job.has_bands_of(height)
+  require job.fits(first.size, second.size, 0), job.layout.weave is :semi_planar
   claim job.is_plane(0, first), job.is_plane(1, second)
 
   (first_size, color_size) = (job.band_size(0, height), job.band_size(1, height))
@@ -87,16 +87,19 @@ fn write_two_planes(job: Job, height: Size, edit first: [u8], edit second: [u8])
     invariant job.has_bands(0, first, k, height), job.has_bands(1, second, k, height)
 
     spec before = (first, second)
-    part = job.source.band(k, height)
-    band = Job { ..job, source: part }
+    proof {
+      band_fits(job, k, height, 0)
+      band_fits(job, k, height, 1)
+    }
+
     edit rows = first.chunk_up_to(k, first_size)
     edit pairs = second.chunk_up_to(k, color_size)
     var no_third = List<u8>()
-    write_band(band, edit rows, edit pairs, edit no_third)
+    write_band(job, k, height, edit rows, edit pairs, edit no_third)
     spec written = (rows, pairs)
     proof {
-      band_is_done(job, band, k, height, 0, before.0, written.0, first)
-      band_is_done(job, band, k, height, 1, before.1, written.1, second)
+      band_is_done(job, k, height, 0, before.0, written.0, first)
+      band_is_done(job, k, height, 1, before.1, written.1, second)
     }
   })
 }
@@ -108,9 +111,8 @@ fn write_three_planes(
   edit second: [u8],
   edit third: [u8],
 ) {
-  require job.fits(first.size, second.size, third.size),
-    job.layout.weave is :planar,
-    job.has_bands_of(height)
+  require job.has_bands_of(height)
+  require job.fits(first.size, second.size, third.size), job.layout.weave is :planar
   claim job.is_plane(0, first), job.is_plane(1, second), job.is_plane(2, third)
 
   (first_size, color_size) = (job.band_size(0, height), job.band_size(1, height))
@@ -119,30 +121,52 @@ fn write_three_planes(
     invariant job.has_bands(2, third, k, height)
 
     spec before = (first, second, third)
-    part = job.source.band(k, height)
-    band = Job { ..job, source: part }
+    proof {
+      band_fits(job, k, height, 0)
+      band_fits(job, k, height, 1)
+    }
+
     edit rows = first.chunk_up_to(k, first_size)
     edit one = second.chunk_up_to(k, color_size)
     edit other = third.chunk_up_to(k, color_size)
-    write_band(band, edit rows, edit one, edit other)
+    write_band(job, k, height, edit rows, edit one, edit other)
     spec written = (rows, one, other)
     proof {
-      band_is_done(job, band, k, height, 0, before.0, written.0, first)
-      band_is_done(job, band, k, height, 1, before.1, written.1, second)
-      band_is_done(job, band, k, height, 2, before.2, written.2, third)
+      band_is_done(job, k, height, 0, before.0, written.0, first)
+      band_is_done(job, k, height, 1, before.1, written.1, second)
+      band_is_done(job, k, height, 2, before.2, written.2, third)
     }
   })
 }
 
 // The three planes are just the band's part of each, and are empty if the layout has fewer.
-fn write_band(band: Job, edit first: [u8], edit second: [u8], edit third: [u8]) {
-  require band.fits(first.size, second.size, third.size)
+fn write_band(
+  job: Job,
+  number: Size,
+  height: Size,
+  edit first: [u8],
+  edit second: [u8],
+  edit third: [u8],
+) {
+  spec band = job.band(number, height)
+
+  require job.has_bands_of(height), number * height < job.source.height
+  proved require first.size == band.plane_size(0), second.size == band.plane_size(1)
+  proved require third.size == band.plane_size(2)
   claim band.is_plane(0, first), band.is_plane(1, second), band.is_plane(2, third)
 
-  strips.write(band, edit first, edit second, edit third)
-  clear_padding(band, 0, edit first)
-  clear_padding(band, 1, edit second)
-  clear_padding(band, 2, edit third)
+  part = job.source.band(number, height)
+  write_planes(Job { ..job, source: part }, edit first, edit second, edit third)
+}
+
+fn write_planes(job: Job, edit first: [u8], edit second: [u8], edit third: [u8]) {
+  require job.fits(first.size, second.size, third.size)
+  claim job.is_plane(0, first), job.is_plane(1, second), job.is_plane(2, third)
+
+  strips.write(job, edit first, edit second, edit third)
+  clear_padding(job, 0, edit first)
+  clear_padding(job, 1, edit second)
+  clear_padding(job, 2, edit third)
 }
 
 // A buffer that's used again still has an earlier frame in it.
@@ -185,6 +209,22 @@ proof fn row_is_padded(job: Job, plane: Size, y: Int, before: [u8], after: [u8])
   claim job.has_rows(plane, after, 0, width, width), job.has_padded_rows(plane, after, y + 1)
 }
 
+// A plane's chunk for a band begins inside the plane, and has just the band's rows.
+proof fn band_fits(job: Job, number: Size, height: Size, plane: Size) {
+  (size, whole) = (job.stride_of(plane) * job.band_rows(plane, height), job.plane_size(plane))
+
+  require job.has_bands_of(height), number * height < job.source.height
+  require plane < job.layout.weave.plane_count
+
+  claim number <= number * size < whole
+  claim min(size, whole - number * size) == job.band(number, height).plane_size(plane)
+
+  (top, rows) = (number * job.band_rows(plane, height), job.band(number, height).rows(plane))
+  prove top < job.rows(plane), rows == min(job.band_rows(plane, height), job.rows(plane) - top)
+  prove whole == job.stride_of(plane) * job.rows(plane)
+  prove job.band(number, height).plane_size(plane) == job.stride_of(plane) * rows
+}
+
 // A band's bytes are those of its rows in the whole copy.
 proof fn band_has_same_bytes(
   job: Job,
@@ -202,8 +242,7 @@ proof fn band_has_same_bytes(
 
 proof fn band_is_done(
   job: Job,
-  band: Job,
-  number: Int,
+  number: Size,
   height: Size,
   plane: Size,
   before: [u8],
@@ -212,7 +251,10 @@ proof fn band_is_done(
 ) {
   at = number * (job.stride_of(plane) * job.band_rows(plane, height))
 
-  require band.is_band_of(job, number, height), plane < job.layout.weave.plane_count
+  band = job.band(number, height)
+
+  require job.has_bands_of(height), number * height < job.source.height
+  require plane < job.layout.weave.plane_count
   require job.has_bands(plane, before, number, height), band.is_plane(plane, part)
   require 0 <= at,
     at + part.size <= before.size,

@@ -23,6 +23,11 @@ CropError is Shown {
 
 // Why a frame of this size and sharing can't be cropped so, or none if it can.
 internal fn Crop.refusal(self, width: Size, height: Size, sharing: Sharing) -> CropError? {
+  // This follows from the next claim, but is short enough to remove a caller's guards.
+  claim if result is none {
+    0 <= @x < @x + @width <= width and 0 <= @y < @y + @height <= height
+  }
+
   claim (result is none) == is_valid(self, width, height, sharing)
   claim (result is some(:splits_color(_)))
     == (is_inside(self, width, height) and not is_valid(self, width, height, sharing))

@@ -14,13 +14,17 @@ pub type Frame {
   is_one_buffer: Bool,
 }
   // Its planes are the ones that its layout and size call for.
-  claim @width >= 1, @height >= 1, @planes.size == @layout.weave.plane_count
-  claim every index, plane in @planes { is_sized(plane, @layout, index, @width, @height) }
+  where width >= 1,
+    height >= 1,
+    planes.size == layout.weave.plane_count,
+    is_sized(planes[0], layout, 0, width, height),
+    planes.size < 2 or is_sized(planes[1], layout, 1, width, height),
+    planes.size < 3 or is_sized(planes[2], layout, 2, width, height)
   claim if @is_one_buffer {
     every plane in @planes { plane.shares_buffer(@planes[0]) }
   }
 
-spec fn is_sized(plane: Plane, layout: Layout, index: Size, width: Size, height: Size) -> Bool {
+inline fn is_sized(plane: Plane, layout: Layout, index: Size, width: Size, height: Size) -> Bool {
   index < layout.weave.plane_count
     and plane.row_size == layout.row_size(index, width)
     and plane.row_count == layout.row_count(index, height)
@@ -58,6 +62,7 @@ FrameError is Shown {
 // others' are in proportion, as in Video4Linux. Leave it out if the rows have no padding.
 pub fn Frame.new(bytes: [u8], layout: Layout, width: Int, height: Int, stride: Int? = none) -> Frame
     fails FrameError {
+  claim never panics
   claim succeeds == describes(bytes.size, layout, width, height, stride)
   claim if succeeds {
     result.has_shape(layout, width, height)
@@ -139,6 +144,7 @@ internal spec fn Frame.has_shape(self, layout: Layout, width: Int, height: Int) 
 // a plane's last row are ignored.
 pub fn Frame.from_planes(given: [PlaneBytes], layout: Layout, width: Int, height: Int) -> Frame
     fails FrameError {
+  claim never panics
   claim succeeds
     == (is_dimension(width)
       and is_dimension(height)
@@ -182,7 +188,7 @@ spec fn PlaneBytes.holds(self, layout: Layout, index: Size, width: Size, height:
     and (layout.row_count(index, height) - 1) * @stride + row_size <= @bytes.size
 }
 
-// Lays the planes out one after another. The caller has made sure that they fit.
+// Lays the planes out one after another. The last row needn't have its padding.
 internal fn Frame.stacked(
   bytes: [u8],
   layout: Layout,
@@ -191,7 +197,11 @@ internal fn Frame.stacked(
   strides: [Size],
 ) -> Frame {
   from bytes
-  proved require width >= 1, height >= 1, strides.size == layout.weave.plane_count
+  require width >= 1, height >= 1, strides.size == layout.weave.plane_count
+  proved require every index in 0..strides.size {
+    has_room(bytes.size, layout, width, height, strides, index)
+  }
+
   claim result.has_shape(layout, width, height), result.is_one_buffer
   claim every index, plane in result.planes {
     plane.lies_in(bytes, stacked_start(layout, height, strides, index), strides[index])
@@ -206,8 +216,7 @@ internal fn Frame.stacked(
     }
 
     row_count = layout.row_count(index, height)
-    plane = Plane.inside(bytes, start, stride, layout.row_size(index, width), row_count)
-      else panic("the buffer was sized for these planes")
+    plane = Plane.inside(bytes, start, stride, layout.row_size(index, width), row_count) else never
     planes.push(plane)
     start += stride * row_count
   }
@@ -223,6 +232,23 @@ internal spec fn stacked_start(layout: Layout, height: Size, strides: [Size], pl
     + (if plane > 2 { strides[2] * layout.row_count(2, height) } else { 0 })
 }
 
+// Whether a stacked plane's rows stay apart, and end inside `size` bytes.
+spec fn has_room(
+  size: Int,
+  layout: Layout,
+  width: Size,
+  height: Size,
+  strides: [Size],
+  plane: Size,
+) -> Bool {
+  require plane < strides.size, strides.size == layout.weave.plane_count
+
+  row_size = layout.row_size(plane, width)
+  last_row = stacked_start(layout, height, strides, plane)
+    + (layout.row_count(plane, height) - 1) * strides[plane]
+  row_size <= strides[plane] and last_row + row_size <= size
+}
+
 fn dimensions(width: Int, height: Int) -> (Size, Size) fails FrameError {
   if width < 1 or height < 1 { fail :no_pixels }
   (Size.of(width) else fail :too_large, Size.of(height) else fail :too_large)
@@ -235,6 +261,8 @@ fn checked_stride(stride: Int, plane: Int, row_size: Int) -> Size fails FrameErr
 
 // A plane's stride in a frame that only gives the first plane's.
 fn plane_stride(layout: Layout, plane: Size, width: Size, first: Size) -> Size fails FrameError {
+  require plane < layout.weave.plane_count
+
   if plane == 0 { return first }
 
   colors_per_sample = if layout.weave is :semi_planar { 2 } else { 1 }
@@ -281,6 +309,7 @@ pub fn Frame.whole(self) -> Crop { Crop { x: 0, y: 0, width: @width, height: @he
 
 // A view of part of the frame. No samples are copied.
 pub fn Frame.cropped(self, crop: Crop) -> Frame fails CropError {
+  claim never panics
   claim fails == (crop.refusal(@width, @height, @layout.sharing) is not none)
   claim if fails reason { crop.refusal(@width, @height, @layout.sharing) == reason }
   claim if succeeds {
@@ -323,6 +352,7 @@ internal spec fn Frame.is_window_of(self, whole: Frame, crop: Crop) -> Bool {
 }
 
 fn Frame.window(self, crop: Crop) -> Frame {
+  require 0 <= crop.x < crop.x + crop.width <= @width, 0 <= crop.y < crop.y + crop.height <= @height
   proved require is_valid(crop, @width, @height, @layout.sharing)
   claim result.is_window_of(self, crop), shows(result, self, crop)
 
@@ -350,6 +380,7 @@ fn Frame.window(self, crop: Crop) -> Frame {
 
 // The whole frame as one run of bytes with no padding, or none if it isn't stored that way.
 pub fn Frame.tight_bytes(self) -> [u8]? {
+  claim never panics
   claim (result is not none) == (@is_one_buffer and is_unbroken(@planes))
   claim if result is some(bytes) { is_all_samples(bytes, @planes) }
 
@@ -358,6 +389,7 @@ pub fn Frame.tight_bytes(self) -> [u8]? {
 
 // The same bytes as a frame that meets the target, or none if samples would have to move.
 pub fn Frame.view_as(self, target: Target) -> Frame? {
+  claim never panics
   claim (result is not none) == @will_do_for(target)
   claim if result is some(view) {
     view.meets(target) and shows(view, self, @whole()) and view.planes == @planes_for(target.layout)

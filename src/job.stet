@@ -2,25 +2,33 @@
 
 import ./crop { Crop }
 import ./frame { Frame }
-import ./layout { Layout }
+import ./layout { Layout, sample_count }
 import ./picture { sample_of }
 import ./target { Spacing, Target }
 
 // A frame to copy, and the layout and strides of the copy.
 internal data Job { source: read Frame, layout: Layout, stride: Size, color_stride: Size }
   where stride >= layout.row_size(0, source.width),
-    color_stride >= layout.row_size(layout.weave.plane_count - 1, source.width)
+    color_stride >= layout.row_size(layout.weave.plane_count - 1, source.width),
+    copy_size(layout, source.height, stride, color_stride) <= Size.max_items()
+
+internal fn copy_size(layout: Layout, height: Size, stride: Size, color_stride: Size) -> i128 {
+  color_size = i128(color_stride) * sample_count(height, layout.sharing.down)
+  i128(stride) * height + (layout.weave.plane_count - 1) * color_size
+}
 
 internal fn Job.new(source: Frame, target: Target) -> Job {
   claim result.is_for(source, target)
 
-  Job {
-    source,
-    layout: target.layout,
-    stride: stride_for(target, 0, source.width),
-    color_stride: stride_for(target, target.layout.weave.plane_count - 1, source.width),
-  }
+  layout = target.layout
+  stride = stride_for(target, 0, source.width)
+  color_stride = stride_for(target, layout.weave.plane_count - 1, source.width)
+  if copy_size(layout, source.height, stride, color_stride) > Size.max_items() { too_large() }
+  Job { source, layout, stride, color_stride }
 }
+
+// Only a huge alignment can lead here, since a source is in memory already.
+pub fn too_large() -> never { panic("the copy would be too large for any memory") }
 
 internal spec fn Job.is_for(self, source: Frame, target: Target) -> Bool {
   identical(@source, source)
@@ -44,10 +52,12 @@ fn stride_for(target: Target, plane: Size, width: Size) -> Size {
   require plane < target.layout.weave.plane_count
 
   row_size = target.layout.row_size(plane, width)
-  match target.spacing {
+  stride = match target.spacing {
     :aligned(bytes) => row_size.round_up(Int(bytes))
     :tight | :strided => row_size
   }
+
+  Size.of(stride) else too_large()
 }
 
 internal inline fn Job.stride_of(self, plane: Int) -> Size {
@@ -55,7 +65,7 @@ internal inline fn Job.stride_of(self, plane: Int) -> Size {
 }
 
 // How many bytes a plane of the copy takes, which is 0 if its layout has fewer.
-internal inline fn Job.plane_size(self, plane: Size) -> Int {
+internal inline fn Job.plane_size(self, plane: Size) -> Size {
   if plane >= @layout.weave.plane_count { return 0 }
   @stride_of(plane) * @layout.row_count(plane, @source.height)
 }
@@ -73,7 +83,18 @@ internal inline fn Job.band_rows(self, plane: Int, height: Size) -> Size {
 }
 
 internal inline fn Job.band_size(self, plane: Int, height: Size) -> Size {
+  proved require 0 <= plane < @layout.weave.plane_count, @has_bands_of(height)
+
   @stride_of(plane) * @band_rows(plane, height)
+}
+
+internal spec fn Job.band(self, number: Size, height: Size) -> Job {
+  opaque
+
+  require @has_bands_of(height), number * height < @source.height
+  claim result.is_band_of(self, number, height)
+
+  Job { ..self, source: @source.band(number, height) }
 }
 
 internal spec fn Job.is_band_of(self, whole: Job, number: Int, height: Size) -> Bool {
@@ -91,7 +112,7 @@ internal spec fn Job.is_band_of(self, whole: Job, number: Int, height: Size) -> 
 
 // Whether these are the sizes of the copy's planes.
 internal inline fn Job.fits(self, first: Size, second: Size, third: Size) -> Bool {
-  color_size = i128(@color_stride) * @source.height.ceil_div(@layout.sharing.down)
+  color_size = i128(@color_stride) * sample_count(@source.height, @layout.sharing.down)
   first == i128(@stride) * @source.height
     and second == (if @layout.weave.is_packed { 0 } else { color_size })
     and third == (if @layout.weave is :planar { color_size } else { 0 })

@@ -9,6 +9,12 @@ pub table Sharing | across: Span | down: Span {
 
 pub type Span = Int where 1 <= it <= 2
 
+// How many color samples a run of pixels has. Every frame's sizes are checked with this, so it
+// avoids dividing by a variable.
+internal inline fn sample_count(pixels: Size, span: Span) -> Size {
+  if span == 2 { (pixels + 1) / 2 } else { pixels }
+}
+
 // Which samples are woven together in one plane.
 pub table Weave    | plane_count: Size | is_packed: Bool {
   planar           | 3                 | false  // Brightness and the two colors each have a plane.
@@ -45,7 +51,7 @@ pub table Layout | sharing: Sharing | weave: Weave      | order: ColorOrder {
 pub fn Layout.row_size(self, plane: Size, width: Size) -> Int {
   require plane < @weave.plane_count
 
-  colors = width.ceil_div(@sharing.across)
+  colors = sample_count(width, @sharing.across)
   match @weave {
     :brightness_first | :color_first => 4 * colors
     :semi_planar => if plane == 0 { width } else { 2 * colors }
@@ -57,5 +63,5 @@ pub fn Layout.row_size(self, plane: Size, width: Size) -> Int {
 pub fn Layout.row_count(self, plane: Size, height: Size) -> Size {
   require plane < @weave.plane_count
 
-  if plane == 0 { height } else { height.ceil_div(@sharing.down) }
+  if plane == 0 { height } else { sample_count(height, @sharing.down) }
 }

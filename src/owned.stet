@@ -2,9 +2,10 @@
 
 import ./bands
 import ./frame { Frame }
-import ./job { Job }
+import ./job { Job, copy_size, too_large }
 import ./layout { Layout }
 import ./picture { Color, is_repacked, sample_of }
+import ./plane { rows_are_aligned, stays_aligned }
 import ./target { Target }
 
 // A frame that has its own bytes.
@@ -15,11 +16,11 @@ pub type OwnedFrame {
   height: Size,
   stride: Size,
   color_stride: Size,
-}
-  claim @width >= 1, @height >= 1
+} where width >= 1, height >= 1
   claim @stride >= @layout.row_size(0, @width)
   claim @color_stride >= @layout.row_size(@layout.weave.plane_count - 1, @width)
   claim @bytes.size == @start_of(@layout.weave.plane_count)
+  claim copy_size(@layout, @height, @stride, @color_stride) <= Size.max_items()
 
 // How many bytes the planes before this one take.
 spec fn OwnedFrame.start_of(self, plane: Int) -> Int {
@@ -49,7 +50,7 @@ internal spec fn OwnedFrame.is_copy_of(self, source: Frame, target: Target) -> B
 }
 
 spec fn OwnedFrame.job(self, source: Frame) -> Job {
-  require source.width == @width
+  require source.width == @width, source.height == @height
 
   Job { source, layout: @layout, stride: @stride, color_stride: @color_stride }
 }
@@ -57,13 +58,15 @@ spec fn OwnedFrame.job(self, source: Frame) -> Job {
 // Copies a frame into the target's layout, even if a view would do. Any padding in the copy is
 // zero. To save an allocation, pass the bytes of an earlier one as `buffer`.
 pub fn OwnedFrame.new(source: Frame, target: Target, take buffer: List<u8> = []) -> OwnedFrame {
+  claim never panics except [too_large]
   claim result.is_copy_of(source, target)
   claim result.frame().meets(target), is_repacked(result.frame(), source, source.whole())
 
   job = Job(source, target)
+  size = job.size()
   var bytes = buffer
-  bytes.truncate(job.size())
-  bytes.grow_to(job.size(), 0)
+  bytes.truncate(size)
+  bytes.grow_to(size, 0)
   bands.write(job, edit bytes)
 
   owned = OwnedFrame {
@@ -101,6 +104,19 @@ pub fn OwnedFrame.into_bytes(take self) -> List<u8> {
 proof fn copy_is_spaced(owned: OwnedFrame, frame: Frame, source: Frame, target: Target) {
   require owned.is_copy_of(source, target), owned.is_read_by(frame)
   claim frame.meets(target)
+
+  if target.spacing is :aligned(alignment) {
+    color_rows = sample_of(owned.height - 1, owned.layout.sharing.down) + 1
+    stays_aligned(0, owned.height, owned.stride, alignment)
+    stays_aligned(owned.start_of(1), color_rows, owned.color_stride, alignment)
+    prove every plane in frame.planes {
+      plane.start % alignment == 0 and plane.stride % alignment == 0
+    }
+
+    prove every plane in frame.planes { plane.has_rows_at_multiples(alignment) } by {
+      rows_are_aligned(plane, alignment)
+    }
+  }
 }
 
 proof fn plane_has_bytes(

@@ -30,7 +30,7 @@ internal fn reorder_packed(job: Job, edit out: [u8]) {
 }
 
 inline fn reorder_row(job: Job, quads: [u8], y: ProofOnly<Int>, edit row: [u8]) {
-  require row.size == quads.size, row.size % 4 == 0, row.size >= 4
+  require row.size == quads.size, row.size >= 4, row.size % 4 == 0
   proved require is_packed_row(job, quads, y)
   claim job.has_run(0, y, row, 0, row.size)
 

@@ -66,6 +66,12 @@ pub fn Plane.row(self, y: Size) -> [u8] {
 // Everything from the first sample to the last, for code that steps by `stride` itself. Unlike
 // `row`, this includes whatever is between the rows.
 pub fn Plane.strided_bytes(self) -> [u8] {
+  claim never panics
+  claim result.size == (@row_count - 1) * @stride + @row_size
+  claim every y in 0..@row_count {
+    every at in 0..@row_size { result.get(y * @stride + at) == @byte(at, y) }
+  }
+
   @buffer[@start..@start + (@row_count - 1) * @stride + @row_size]
 }
 
@@ -103,6 +109,17 @@ internal spec fn Plane.has_rows_at_multiples(self, alignment: Int) -> Bool {
 }
 
 spec fn Plane.row_start(self, y: Int) -> Int { @start + y * @stride }
+
+internal proof fn stays_aligned(start: Int, count: Int, stride: Int, alignment: Int) {
+  require alignment >= 1, start >= 0, count >= 0, stride >= 0
+  require start % alignment == 0, stride % alignment == 0
+  claim (start + count * stride) % alignment == 0
+}
+
+internal proof fn rows_are_aligned(plane: Plane, alignment: Int) {
+  require alignment >= 1, plane.start % alignment == 0, plane.stride % alignment == 0
+  claim plane.has_rows_at_multiples(alignment)
+}
 
 // How many samples the planes before this one have.
 internal spec fn samples_before(planes: [Plane], index: Int) -> Int {

@@ -7,8 +7,10 @@
 import ./job { Job }
 import ./picture { nth_color, sample_of }
 import ./plane { Plane }
-import ./resample { Scale, is_group, resample, resampled }
+import ./resample { Scale, is_group, resample, resampled, suits }
 import ./shuffle
+
+internal type StripWidth = Int where 1 <= it <= 64
 
 // How far below a strip its source is prefetched. A crop's rows are too far apart for the processor
 // to see them coming.
@@ -74,7 +76,7 @@ internal inline fn Reader.new(job: Job) -> Reader<step, a, b, span> {
 }
 
 // One row of one plane, and how many bytes it is from there to the row that's prefetched.
-data Line { bytes: [u8], ahead: Int }
+data Line { bytes: [u8], ahead: Int where 0 <= it <= rows_ahead * Size.largest() }
 
 // The first `width` pixels of row y of a job's source.
 internal type Row<step, a, b, span> {
@@ -128,13 +130,13 @@ inline fn line(plane: Plane, y: Size, shift: Int, size: Size) -> Line {
 }
 
 // Starts to fetch the brightness that's a few rows below `count` pixels.
-internal inline fn Row.prefetch_brightness(self, x: Size, count: Size) {
+internal inline fn Row.prefetch_brightness(self, x: Size, count: StripWidth) {
   size = if step == 4 { 2 } else { 1 }
   prefetch(@brightness.bytes, size * x + @brightness.ahead, size * count)
 }
 
 // The same for their color, if it isn't packed with the brightness.
-internal inline fn Row.prefetch_color(self, x: Size, count: Size) {
+internal inline fn Row.prefetch_color(self, x: Size, count: StripWidth) {
   (at, size) = (x / span * step, (count + span - 1) / span * step)
   if step < 4 { prefetch(@first.bytes, at + @first.ahead, size) }
   if step < 2 { prefetch(@second.bytes, at + @second.ahead, size) }
@@ -142,6 +144,8 @@ internal inline fn Row.prefetch_color(self, x: Size, count: Size) {
 
 // This is only a hint, so the bytes may be past the end of `row`.
 internal inline fn prefetch(row: [u8], at: Int, size: Size) {
+  require at <= Int.max_value() - size
+
   for cache_line in 0..(size + 63) / 64 { row.prefetch(at + 64 * cache_line) }
 }
 
@@ -168,11 +172,20 @@ internal spec fn Colors.sample(self, nth: Int, i: Int) -> u8 {
   resampled<step>(@scale, top, bottom, i, if nth == 0 { a } else { b })
 }
 
+spec fn Colors.have_size(self, size: Int) -> Bool {
+  step >= 1
+    and 0 <= size <= most
+    and suits(@scale, @first.0.size / step, size)
+    and @first.0.size == @first.1.size
+    and @second.0.size == @first.0.size
+    and @second.1.size == @first.0.size
+}
+
 // Whether these are `size` of the samples in row y of a job's copy, from `start` on.
 internal spec fn Colors.are_of(self, job: Job, start: Int, size: Int, y: Int) -> Bool {
   opaque
 
-  every i in 0..size {
+  @have_size(size) and every i in 0..size {
     @sample(0, i) == job.color(0, start + i, y) and @sample(1, i) == job.color(1, start + i, y)
   }
 }
@@ -189,6 +202,7 @@ internal inline fn Row.colors<step, a, b, span, most>(
   spec sharing = @job.layout.sharing
 
   require x % 2 == 0, count >= 1, x + count <= @width, below.width == @width
+  proved require sample_of(count - 1, sharing.across) < most
   proved require count % 2 == 0 or x + count == @job.source.width
   proved require scale == Scale.between(span, sharing.across, sharing.down)
   proved require identical(below.job, @job)
@@ -213,6 +227,7 @@ internal inline fn Row.colors<step, a, b, span, most>(
 // Writes the two colors alternating.
 internal inline fn Colors.read_pairs(self, edit pairs: [u8]) {
   require is_group(step, a, b)
+  proved require pairs.size % 2 == 0, @have_size(pairs.size / 2)
   claim every at in 0..pairs.size { pairs[at] == @sample(at % 2, at / 2) }
 
   if step == 1 {
@@ -228,6 +243,7 @@ internal inline fn Colors.read_pairs(self, edit pairs: [u8]) {
 // Writes the two colors apart.
 internal inline fn Colors.read_apart(self, edit first: [u8], edit second: [u8]) {
   require is_group(step, a, b), first.size == second.size
+  proved require @have_size(first.size)
   claim every i in 0..first.size { first[i] == @sample(0, i) and second[i] == @sample(1, i) }
 
   if step == 1 {

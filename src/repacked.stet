@@ -2,6 +2,7 @@
 
 import ./crop { Crop, CropError, is_valid }
 import ./frame { Frame }
+import ./job { too_large }
 import ./owned { OwnedFrame }
 import ./picture
 import ./target { Target }
@@ -20,6 +21,7 @@ pub fn Repacked.frame(self) -> Frame {
 pub fn convert_into(source: Frame, area: Crop, wanted: Target, edit buffer: List<u8>) -> Repacked
     fails CropError {
   from source
+  claim never panics except [too_large]
   claim succeeds == can_crop(source, area)
   claim if fails reason { refusal(source, area) == reason }
   claim if succeeds { is_converted(result, source, area, wanted) }

@@ -84,7 +84,7 @@ inline fn colors(step: Int) -> Int {
 }
 
 // Whether a scale turns a row of `source` samples into one of `target` samples.
-inline fn suits(scale: Scale, source: Size, target: Size) -> Bool {
+internal inline fn suits(scale: Scale, source: Size, target: Size) -> Bool {
   match scale {
     :keep | :average_down => target == source
     :repeat_across => source == (target + 1) / 2

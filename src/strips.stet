@@ -9,7 +9,7 @@ import ./job { Job, no_columns_at_first, pass_begins, pass_ends, rows_are_begun,
 import ./layout { Weave }
 import ./packed { reorder_packed }
 import ./picture
-import ./reader { Colors, Reader, Row, is_source, prefetch }
+import ./reader { Colors, Reader, Row, StripWidth, is_source, prefetch }
 import ./resample { Scale }
 import ./shuffle
 
@@ -232,9 +232,9 @@ inline fn write_rows<step, a, b, span, weave, across, down, n>(
     // A row may start anywhere in a cache line, so it can end in one that no strip prefetches.
     prefetch_source<step, a, b, span, down>(row, below, width - 1, 1)
 
-    (at, color_at) = (y * job.stride, color_y * job.color_stride)
     spec first_before = first
     proof rows_are_begun(job, 0, first, y, y_below, start, width)
+    at = y * job.stride
     if weave >= brightness_first {
       edit out = first[at..][..4 * samples]
       pack_row<step, a, b, span, weave, n>(job, row, columns, edit out)
@@ -249,6 +249,7 @@ inline fn write_rows<step, a, b, span, weave, across, down, n>(
         }
       }
 
+      color_at = color_y * job.color_stride
       below_at = if y_below > y { job.stride } else { 0 }
       edit out = first[at..][..below_at + width]
       edit one = second[color_at..][..if weave == planar { samples } else { 2 * samples }]
@@ -334,7 +335,7 @@ inline fn prefetch_source<step, a, b, span, down>(
   row: Row<step, a, b, span>,
   below: Row<step, a, b, span>,
   x: Size,
-  count: Size,
+  count: StripWidth,
 ) {
   row.prefetch_brightness(x, count)
   row.prefetch_color(x, count)

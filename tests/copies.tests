@@ -1,4 +1,6 @@
 import repack { Frame, Layout, OwnedFrame, Target }
+import sim
+import tasks
 import ./model
 
 fn copied(bytes: [u8], layout: Layout, width: Int, height: Int, to: Layout) -> List<u8> {
@@ -68,4 +70,13 @@ test "a layout with at least as much color gives the original back" {
 
   original = model.random_picture(source, 7, 5, 4).tight_bytes(source)
   expect copied(copied(original, source, 7, 5, layout), layout, 7, 5, source) == original
+}
+
+test "a copy that no memory could hold panics" {
+  sim.allow_panics(1)
+  expect tasks.isolated(() => {
+    bytes = List.filled(4 * 70_000, u8(0))
+    frame = Frame(bytes, :yuyv, 2, 70_000) catch _ { return }
+    _ = OwnedFrame(frame, Target { layout: :uyvy, spacing: :aligned(u32.max_value()) })
+  }) fails tasks.StopReport(_)
 }
