@@ -64,18 +64,15 @@ pub fn Repacker.convert<R: Owned, E>(
 ) -> R fails CropError | E {
   claim @wanted == old @wanted
   claim if not can_crop(source, area) { fails CropError }
+  claim if fails CropError(reason) { refusal(source, area) == reason }
   claim lend.calls.size == if can_crop(source, area) { 1 } else { 0 }
+  claim before lend(lent, _) { is_converted(lent, source, area, old @wanted) }
 
   made = convert_into(source, area, @wanted, edit @buffer)
-  answer = lend(made, proof_only(is_converted(made, source, area, @wanted)), use)
+  answer = lend(made, use)
   if take made is :copied(copied) { @buffer = copied.into_bytes() }
   answer
 }
 
 // A claim can't name the calls of a closure, so `use` is only called from here.
-fn lend<R: Owned, E>(made: Repacked, is_right: ProofOnly<Bool>, use: fn(Frame) -> R fails E) -> R
-    fails E {
-  proved require is_right
-
-  use(made.frame())
-}
+fn lend<R: Owned, E>(made: Repacked, use: fn(Frame) -> R fails E) -> R fails E { use(made.frame()) }

@@ -305,7 +305,13 @@ pub fn Frame.pixel(self, x: Int, y: Int) -> Pixel? {
 }
 
 // The crop that keeps every pixel.
-pub fn Frame.whole(self) -> Crop { Crop { x: 0, y: 0, width: @width, height: @height } }
+pub fn Frame.whole(self) -> Crop {
+  claim is_valid(result, @width, @height, @layout.sharing),
+    result.width == @width,
+    result.height == @height
+
+  Crop { x: 0, y: 0, width: @width, height: @height }
+}
 
 // A view of part of the frame. No samples are copied.
 pub fn Frame.cropped(self, crop: Crop) -> Frame fails CropError {

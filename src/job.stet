@@ -19,15 +19,33 @@ internal fn copy_size(layout: Layout, height: Size, stride: Size, color_stride: 
 
 internal fn Job.new(source: Frame, target: Target) -> Job {
   claim result.is_for(source, target)
+  claim before too_large() { is_huge(source, target) }
 
   layout = target.layout
   stride = stride_for(target, 0, source.width)
   color_stride = stride_for(target, layout.weave.plane_count - 1, source.width)
+  spec widest = most_stride(source, target)
+  prove stride <= widest, color_stride <= widest
+  prove copy_size(layout, source.height, stride, color_stride) <= 3 * source.height * widest by {
+    mul_monotonic(stride, widest, source.height)
+    mul_monotonic(color_stride, widest, source.height)
+    mul_monotonic(sample_count(source.height, layout.sharing.down), source.height, color_stride)
+    cases layout.weave
+  }
+
   if copy_size(layout, source.height, stride, color_stride) > Size.max_items() { too_large() }
   Job { source, layout, stride, color_stride }
 }
 
-// Only a huge alignment can lead here, since a source is in memory already.
+// Whether a generous estimate of a copy's size is more than a list can hold.
+internal spec fn is_huge(source: Frame, target: Target) -> Bool {
+  3 * source.height * most_stride(source, target) > Size.max_items()
+}
+
+spec fn most_stride(source: Frame, target: Target) -> Int {
+  2 * source.width + 2 + if target.spacing is :aligned(alignment) { Int(alignment) } else { 0 }
+}
+
 pub fn too_large() -> never { panic("the copy would be too large for any memory") }
 
 internal spec fn Job.is_for(self, source: Frame, target: Target) -> Bool {

@@ -2,7 +2,7 @@
 
 import ./bands
 import ./frame { Frame }
-import ./job { Job, copy_size, too_large }
+import ./job { Job, copy_size, is_huge, too_large }
 import ./layout { Layout }
 import ./picture { Color, is_repacked, sample_of }
 import ./plane { rows_are_aligned, stays_aligned }
@@ -59,6 +59,7 @@ spec fn OwnedFrame.job(self, source: Frame) -> Job {
 // zero. To save an allocation, pass the bytes of an earlier one as `buffer`.
 pub fn OwnedFrame.new(source: Frame, target: Target, take buffer: List<u8> = []) -> OwnedFrame {
   claim never panics except [too_large]
+  claim before too_large() { is_huge(source, target) }
   claim result.is_copy_of(source, target)
   claim result.frame().meets(target), is_repacked(result.frame(), source, source.whole())
 
