@@ -65,6 +65,7 @@ fn write_one_plane(job: Job, height: Size, edit first: [u8]) {
 
   first_size = job.band_size(0, height)
   parallel.each_index(job.source.height.ceil_div(height), k => {
+    // The bands before this one are finished, here and in the two loops below.
     invariant job.has_bands(0, first, k, height)
 
     spec before = first
@@ -184,29 +185,8 @@ fn clear_padding(job: Job, plane: Size, edit out: [u8]) {
   for y in 0..job.layout.row_count(plane, job.source.height) {
     invariant job.has_rows(plane, out, 0, width, width), job.has_padded_rows(plane, out, y)
 
-    spec before = out
     out[y * stride + row_size..y * stride + stride].fill(0)
-    proof row_is_padded(job, plane, y, before, out)
   }
-}
-
-proof fn row_is_padded(job: Job, plane: Size, y: Int, before: [u8], after: [u8]) {
-  (stride, width) = (job.stride_of(plane), job.source.width)
-
-  require 0 <= y < job.rows(plane),
-    before.size == stride * job.rows(plane),
-    after.size == before.size
-  require job.has_rows(plane, before, 0, width, width), job.has_padded_rows(plane, before, y)
-  require every i in 0..after.size {
-    after[i]
-      == if y * stride + job.bytes_for(plane, width) <= i < y * stride + stride {
-        0
-      } else {
-        before[i]
-      }
-  }
-
-  claim job.has_rows(plane, after, 0, width, width), job.has_padded_rows(plane, after, y + 1)
 }
 
 // A plane's chunk for a band begins inside the plane, and has just the band's rows.

@@ -167,8 +167,6 @@ pub fn Frame.from_planes(given: [PlaneBytes], layout: Layout, width: Int, height
         and plane.lies_in(given[i].bytes, 0, given[i].stride)
     }
 
-    invariant every i in 0..index { given[i].holds(layout, i, width, height) }
-
     row_size = layout.row_size(index, columns)
     stride = checked_stride(each.stride, index, row_size)
     plane = Plane.inside(each.bytes, 0, stride, row_size, layout.row_count(index, rows))

@@ -27,10 +27,7 @@ internal fn Job.new(source: Frame, target: Target) -> Job {
   spec widest = most_stride(source, target)
   prove stride <= widest, color_stride <= widest
   prove copy_size(layout, source.height, stride, color_stride) <= 3 * source.height * widest by {
-    mul_monotonic(stride, widest, source.height)
-    mul_monotonic(color_stride, widest, source.height)
     mul_monotonic(sample_count(source.height, layout.sharing.down), source.height, color_stride)
-    cases layout.weave
   }
 
   if copy_size(layout, source.height, stride, color_stride) > Size.max_items() { too_large() }

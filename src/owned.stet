@@ -108,11 +108,7 @@ proof fn copy_is_spaced(owned: OwnedFrame, frame: Frame, source: Frame, target: 
 
   if target.spacing is :aligned(alignment) {
     color_rows = sample_of(owned.height - 1, owned.layout.sharing.down) + 1
-    stays_aligned(0, owned.height, owned.stride, alignment)
     stays_aligned(owned.start_of(1), color_rows, owned.color_stride, alignment)
-    prove every plane in frame.planes {
-      plane.start % alignment == 0 and plane.stride % alignment == 0
-    }
 
     prove every plane in frame.planes { plane.has_rows_at_multiples(alignment) } by {
       rows_are_aligned(plane, alignment)

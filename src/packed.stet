@@ -10,20 +10,14 @@ internal fn reorder_packed(job: Job, edit out: [u8]) {
   claim job.has_columns(out, [], [], job.source.width)
 
   spec width = job.source.width
-  proof {
-    no_columns_at_first(job, out, [], [])
-    pass_begins(job, 0, out, 0, width)
-  }
+  proof { no_columns_at_first(job, out, [], []) }
 
   for y in 0..job.source.height {
     invariant job.has_rows(0, out, y, 0, width)
 
-    spec before = out
     quads = job.source.planes[0].row(y)
     edit row = out[y * job.stride..][..quads.size]
     reorder_row(job, quads, proof_only(y), edit row)
-    spec written = row
-    proof rows_are_done(job, 0, before, written, out, y, y, 0, width)
   }
 
   proof pass_ends(job, 0, out, job.source.height, 0, width)
@@ -44,10 +38,6 @@ inline fn reorder_row(job: Job, quads: [u8], y: ProofOnly<Int>, edit row: [u8]) 
     (true, false, _) => shuffle.reorder<1, 0, 3, 2>(quads, edit row)      // yuyv to uyvy
     (true, true, true) => shuffle.reorder<1, 2, 3, 0>(quads, edit row)    // uyvy to yvyu
     (true, true, false) => shuffle.reorder<3, 0, 1, 2>(quads, edit row)   // yuyv to vyuy
-  }
-
-  prove every at in 0..row.size { row[at] == quads[at / 4 * 4 + origin(job, at % 4)] } by {
-    cases at % 4
   }
 
   prove every at in 0..row.size { is_spare(job, at) or row[at] == job.byte(0, at, y) } by {
@@ -80,7 +70,5 @@ spec fn origin(job: Job, at: Int) -> Int {
 
 proof fn comes_from_origin(job: Job, quads: [u8], y: Int, at: Int) {
   require is_packed_row(job, quads, y), 0 <= at < quads.size
-  claim is_spare(job, at) or job.byte(0, at, y) == quads[at / 4 * 4 + origin(job, at % 4)] by {
-    cases at % 4
-  }
+  claim is_spare(job, at) or job.byte(0, at, y) == quads[at / 4 * 4 + origin(job, at % 4)]
 }

@@ -146,9 +146,6 @@ internal proof fn view_is_repacked(view: Frame, part: Frame, source: Frame, crop
   require part.layout == source.layout, view.layout.sharing == part.layout.sharing
   claim is_repacked(view, source, crop)
 
-  prove averages_color(view, part, part.whole(), :u)
-  prove averages_color(view, part, part.whole(), :v)
-
   copy_is_repacked(view, part, source, crop)
 }
 

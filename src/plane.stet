@@ -99,7 +99,7 @@ internal fn Plane.is_aligned(self, alignment: Size) -> Bool {
   require alignment >= 1
   claim result == @has_rows_at_multiples(alignment)
 
-  prove if @has_rows_at_multiples(alignment) { @row_start(0) % alignment == 0 }
+  // If the first two rows are aligned, so is the stride.
   prove if @has_rows_at_multiples(alignment) and @row_count > 1 { @row_start(1) % alignment == 0 }
   @start % alignment == 0 and (@row_count == 1 or @stride % alignment == 0)
 }

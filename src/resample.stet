@@ -96,11 +96,7 @@ inline fn keep<step, a, b>(row: [u8], edit out: [u8]) {
   require is_group(step, a, b), out.size / colors(step) <= row.size / step
   claim is_resampled<step, a, b>(out, out.size / colors(step), :keep, row, row)
 
-  for i in 0..out.size / colors(step) {
-    invariant is_resampled<step, a, b>(out, i, :keep, row, row)
-
-    store<step, a, b>(edit out, i, at => row[step * i + at])
-  }
+  for i in 0..out.size / colors(step) { store<step, a, b>(edit out, i, at => row[step * i + at]) }
 }
 
 inline fn repeat_across<step, a, b>(row: [u8], edit out: [u8]) {
@@ -109,8 +105,6 @@ inline fn repeat_across<step, a, b>(row: [u8], edit out: [u8]) {
 
   count = out.size / colors(step)
   for i in 0..count / 2 {
-    invariant is_resampled<step, a, b>(out, 2 * i, :repeat_across, row, row)
-
     store<step, a, b>(edit out, 2 * i, at => row[step * i + at])
     store<step, a, b>(edit out, 2 * i + 1, at => row[step * i + at])
   }
@@ -125,8 +119,6 @@ inline fn average_down<step, a, b>(top: [u8], bottom: [u8], edit out: [u8]) {
   claim is_resampled<step, a, b>(out, out.size / colors(step), :average_down, top, bottom)
 
   for i in 0..out.size / colors(step) {
-    invariant is_resampled<step, a, b>(out, i, :average_down, top, bottom)
-
     store<step, a, b>(edit out, i, at => mean_of_two(top[step * i + at], bottom[step * i + at]))
   }
 }

@@ -148,7 +148,6 @@ simd fn write_strips<step, a, b, span, weave, across, down, n>(
   require n <= width <= job.source.width, width % 2 == 0
   claim job.has_columns(first, second, third, width)
 
-  proof no_columns_at_first(job, first, second, third)
   write_rows<step, a, b, span, weave, across, down, n>(
     job,
     :full_strips(width),
