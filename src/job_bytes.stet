@@ -1,0 +1,86 @@
+// What each byte of a finished copy has to be. None of this is compiled.
+
+part of job
+
+// Whether `out` is the whole copy. This leaves none of its bytes open.
+internal spec fn Job.is_copy(self, out: [u8]) -> Bool {
+  second = @stride * @rows(0)
+  third = second + @color_stride * @rows(1)
+  0 <= second <= third <= out.size
+    and @is_plane(0, out[..second])
+    and @is_plane(1, out[second..third])
+    and @is_plane(2, out[third..])
+}
+
+internal spec fn Job.is_plane(self, plane: Int, out: [u8]) -> Bool {
+  out.size == @stride_of(plane) * @rows(plane) and @has_padded_rows(plane, out, @rows(plane))
+}
+
+// Whether the first `count` rows of a plane are finished, along with their padding.
+internal spec fn Job.has_padded_rows(self, plane: Int, out: [u8], count: Int) -> Bool {
+  opaque
+
+  every y in 0..count {
+    every at in 0..@stride_of(plane) {
+      out.get(y * @stride_of(plane) + at) == @padded_byte(plane, at, y)
+    }
+  }
+}
+
+internal spec fn Job.padded_byte(self, plane: Int, at: Int, y: Int) -> u8 {
+  if at < @bytes_for(plane, @source.width) { @byte(plane, at, y) } else { 0 }
+}
+
+// What byte `at` of row y of a plane of the copy has to be, if it isn't padding.
+internal spec fn Job.byte(self, plane: Int, at: Int, y: Int) -> u8 {
+  opaque
+
+  match @layout.weave {
+    :planar | :semi_planar if plane == 0 => picture.brightness(@source, at, y)
+    :planar => @color(plane - 1, at, y)
+    :semi_planar => @color(at % 2, at / 2, y)
+    :brightness_first | :color_first => if at % 2 == picture.brightness_at(@layout, 0) {
+      picture.brightness(@source, min(at / 2, @source.width - 1), y)
+    } else {
+      @color(at / 2 % 2, at / 4, y)
+    }
+  }
+}
+
+// The copy's nth color in memory, for one of its samples.
+internal spec fn Job.color(self, nth: Int, column: Int, row: Int) -> u8 {
+  picture.copied_color(@source, @layout.sharing, picture.nth_color(@layout, nth), column, row)
+}
+
+internal spec fn Job.rows(self, plane: Int) -> Int {
+  if plane >= @layout.weave.plane_count { return 0 }
+  if plane == 0 { @source.height } else { sample_of(@source.height - 1, @layout.sharing.down) + 1 }
+}
+
+// How many bytes the first `columns` pixels of a row take in a plane.
+internal spec fn Job.bytes_for(self, plane: Int, columns: Int) -> Int {
+  samples = if @layout.sharing.across == 2 { (columns + 1) / 2 } else { columns }
+  match @layout.weave {
+    :brightness_first | :color_first => if plane == 0 { 4 * samples } else { 0 }
+    :semi_planar => if plane == 0 { columns } else if plane == 1 { 2 * samples } else { 0 }
+    :planar => if plane == 0 { columns } else { samples }
+  }
+}
+
+internal spec fn Job.is_for(self, source: Frame, target: Target) -> Bool {
+  identical(@source, source)
+    and @layout == target.layout
+    and is_least_stride(@stride, @bytes_for(0, source.width), target.spacing)
+    and is_least_stride(
+      @color_stride,
+      @bytes_for(@layout.weave.plane_count - 1, source.width),
+      target.spacing,
+    )
+}
+
+spec fn is_least_stride(stride: Int, row_size: Int, spacing: Spacing) -> Bool {
+  match spacing {
+    :aligned(alignment) => stride % alignment == 0 and row_size <= stride < row_size + alignment
+    :tight | :strided => stride == row_size
+  }
+}

@@ -1,0 +1,146 @@
+// How the proofs describe a copy that's partly written, by strips, rows and bands. None of this is
+// compiled.
+
+part of job
+
+// Whether `out` has the first `size` bytes of a plane's row y, from `offset` on.
+internal spec fn Job.has_run(self, plane: Int, y: Int, out: [u8], offset: Int, size: Int) -> Bool {
+  0 <= offset
+    and offset + size <= out.size
+    and every at in 0..size { out[offset + at] == @byte(plane, at, y) }
+}
+
+// Whether a plane's rows are written as far as column `end` above row `next`, and as far as `start`
+// from there on.
+internal spec fn Job.has_rows(
+  self,
+  plane: Int,
+  out: [u8],
+  next: Int,
+  start: Int,
+  end: Int,
+) -> Bool {
+  opaque
+
+  every y in 0..@rows(plane) {
+    @has_run(
+      plane,
+      y,
+      out,
+      y * @stride_of(plane),
+      @bytes_for(plane, if y < next { end } else { start }),
+    )
+  }
+}
+
+// Whether every row of every plane is written as far as a column.
+internal spec fn Job.has_columns(self, first: [u8], second: [u8], third: [u8], end: Int) -> Bool {
+  @has_rows(0, first, 0, end, end)
+    and @has_rows(1, second, 0, end, end)
+    and @has_rows(2, third, 0, end, end)
+}
+
+internal proof fn no_columns_at_first(job: Job, first: [u8], second: [u8], third: [u8]) {
+  require job.fits(first.size, second.size, third.size)
+  claim job.has_columns(first, second, third, 0)
+}
+
+internal proof fn pass_begins(job: Job, plane: Int, out: [u8], start: Int, end: Int) {
+  require job.has_rows(plane, out, 0, start, start)
+  claim job.has_rows(plane, out, 0, start, end)
+}
+
+// Whether a pass down a plane, which writes the columns from `start` to `end`, has reached row y.
+internal spec fn Job.is_pass(
+  self,
+  plane: Int,
+  out: [u8],
+  y: Int,
+  last: Int,
+  start: Int,
+  end: Int,
+) -> Bool {
+  0 <= y <= last <= y + 1
+    and last < @rows(plane)
+    and 0 <= start <= end <= @source.width
+    and 0 <= plane
+    and out.size == @stride_of(plane) * @rows(plane)
+    and @has_rows(plane, out, y, start, end)
+}
+
+// Rows y and `last` are next. They're either neighbors, or the same row.
+internal proof fn rows_are_begun(
+  job: Job,
+  plane: Int,
+  out: [u8],
+  y: Int,
+  last: Int,
+  start: Int,
+  end: Int,
+) {
+  at = y * job.stride_of(plane)
+  below = if last == y { 0 } else { job.stride_of(plane) }
+  size = below + job.bytes_for(plane, end)
+
+  require job.is_pass(plane, out, y, last, start, end)
+
+  claim 0 <= at, at + size <= out.size
+  claim job.has_run(plane, y, out[at..][..size], 0, job.bytes_for(plane, start))
+  claim job.has_run(plane, last, out[at..][..size], below, job.bytes_for(plane, start))
+}
+
+// Writing those two rows leaves the others as they were.
+internal proof fn rows_are_done(
+  job: Job,
+  plane: Int,
+  before: [u8],
+  part: [u8],
+  after: [u8],
+  y: Int,
+  last: Int,
+  start: Int,
+  end: Int,
+) {
+  at = y * job.stride_of(plane)
+  below = if last == y { 0 } else { job.stride_of(plane) }
+
+  require job.is_pass(plane, before, y, last, start, end)
+  require part.size == below + job.bytes_for(plane, end), at + part.size <= before.size
+  require after == before[..at] + part + before[at + part.size..]
+  require job.has_run(plane, y, part, 0, job.bytes_for(plane, end))
+  require job.has_run(plane, last, part, below, job.bytes_for(plane, end))
+
+  claim job.has_rows(plane, after, last + 1, start, end)
+}
+
+internal proof fn pass_ends(job: Job, plane: Int, out: [u8], next: Int, start: Int, end: Int) {
+  require job.has_rows(plane, out, next, start, end) or job.rows(plane) == 0,
+    next >= job.rows(plane)
+  claim job.has_rows(plane, out, 0, end, end)
+}
+
+internal spec fn Job.band(self, number: Size, height: Size) -> Job {
+  opaque
+
+  require @has_bands_of(height), number * height < @source.height
+  claim result.is_band_of(self, number, height)
+
+  Job { ..self, source: @source.band(number, height) }
+}
+
+internal spec fn Job.is_band_of(self, whole: Job, number: Int, height: Size) -> Bool {
+  top = number * height
+  whole.has_bands_of(height)
+    and 0 <= top < whole.source.height
+    and (@layout, @stride, @color_stride) == (whole.layout, whole.stride, whole.color_stride)
+    and picture.shows(@source, whole.source, Crop {
+      x: 0,
+      y: top,
+      width: whole.source.width,
+      height: min(height, whole.source.height - top),
+    })
+}
+
+internal spec fn Job.has_bands(self, plane: Int, out: [u8], count: Int, height: Size) -> Bool {
+  @has_padded_rows(plane, out, min(count * @band_rows(plane, height), @rows(plane)))
+}
