@@ -22,4 +22,5 @@
 - A copy's padding is zero, and a copy for a strided target has none.
 - In one buffer, the color planes' strides are in proportion to the first plane's, rounded up. The very last row may lack its padding.
 - A frame that's made from several planes is always copied for a tight target, even if they happen to be adjacent.
+- A copy that's too large for any memory, as a huge alignment can make it, panics. It isn't a `CropError`.
 - Strides can't be negative, so a bottom-up frame is refused.

@@ -82,15 +82,31 @@ On a Xeon with AVX-512, a `Repacker` turns a 1920x1080 frame from `yuyv` to `nv1
 
 The second takes about 12 s on those four cores, and 5 s of that is the benchmark's own reading. Its peak is 204 MiB, of which the cameras' buffers are 167 and the results are 34.
 
-Each kind of conversion is compiled into a loop of its own. So `stet add` takes about a minute, the first build after it takes some seconds, and a program grows by about 2 MB.
+Each kind of conversion is compiled into a loop of its own. So `stet add` takes about 15 s on four cores, the first build after it takes some seconds, and a program grows by about 2 MB.
 
 ## What's proved, and what's tested
-Proved, for every input:
-- A crop passes the check exactly when it has pixels, is inside the frame and splits no shared sample. The crop that the check offers is valid and holds the one that was asked for, and no valid crop has a nearer edge.
-- A window cut from a plane has exactly the bytes of that rectangle in its rows. Working out the window for a crop is only tested.
-- The loops that copy, split, weave and reorder a run of samples put each byte in its place, unchanged. Cutting a frame into those runs, and choosing a loop for them, is only tested.
-- The mean of two or four samples is correctly rounded, and is never outside their range. Choosing which samples to average or repeat is only tested.
+Proved, for every layout, size, stride, crop and target, and whatever a buffer held before:
+- **Brightness.** Each pixel from `convert` or `OwnedFrame` has the brightness that it had in the source.
+- **Color.** If the target's samples are no larger than the source's, each pixel has its exact color. Otherwise it has the mean of just those pixels of the crop that now share its sample, to the nearest value and with a half rounded up.
+- **Padding.** Every byte of a copy is settled by the crop's pixels, and its padding is zero. So nothing shows of the source's padding, of what's outside the crop, or of an earlier frame. This goes through every vector loop, strip and band.
+- **Crops.** A crop is accepted exactly when it has pixels, is inside the frame and splits no shared sample, and the result has exactly its pixels. One that's inside the frame and splits a sample is offered a valid crop that holds it, and no valid crop has a nearer edge.
+- **Views.** You get a view exactly when the frame's planes already meet the target, as Views above and NOTES.md describe. A view or a copy has the target's layout and spacing, and `tight_bytes` is each row's samples and nothing else.
+- **Descriptions.** `Frame` and `Frame.from_planes` accept a description exactly when it fits the bytes, and each plane is then where the description puts it.
+- **A `Repacker`** lends one such result for a valid crop, and for any other it fails as `convert` does.
+- **Panics.** Making, cropping, viewing, converting and reading a frame never panic, apart from the checks listed last. `stet add` still counts about 30 unproved guards, because it doesn't run the proofs that rule them out. `stet prove deps` does, and takes some minutes.
 
-Only tested: that whole frames keep their brightness and color, that padding stays out, when a view is chosen, and which descriptions are refused. All 256 pairs of layouts are compared with a plain model. The optimized vector code, with and without AVX-512, is compared with a plain version at every width up to 520, on a frame that's large enough for several cores, and for three of the pairs on an 8K frame.
+Where the proofs stop:
+- They take the layouts' definitions as given. Those are the table in src/layout.stet, and the positions of the samples in src/picture.stet.
+- A view is the camera's own bytes. Its pixels are proved, but `strided_bytes` includes what's between its rows, and a packed row of odd width keeps its spare byte.
+- A `Repacker`'s few lines around the conversion are proved for the closures that this project gives it, and a claim can't see a call of the closure that goes around its helper `lend`.
+- They're about the source code, and not the machine code. They suppose that memory doesn't run out.
 
-Checked at run time: that a plane's rows fit its buffer, and that each loop gets rows of the right sizes. Asking a plane for a row that it doesn't have panics.
+Only tested:
+- That those definitions are the real layouts. Each is read from an example that was worked out by hand, and all 256 pairs are compared with a plain model that takes only the layouts' names from the package.
+- The optimized vector code, with and without AVX-512. It's compared with a plain version at every width up to 520, on a frame that's large enough for several cores, and for three of the pairs on an 8K frame. Each of those is also copied into a used buffer, both tight and aligned.
+- Which `FrameError` you get, whether a crop is called `empty` or `outside_frame`, and the wording of either.
+- That a `Repacker` keeps its buffer, and returns what your closure does.
+
+Checked at run time, by a panic:
+- That a copy takes at most 2^48 bytes. It's proved that only a huge frame or alignment fails this check.
+- That a plane has the row that you ask for, and a layout has the plane.
