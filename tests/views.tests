@@ -72,3 +72,11 @@ test "the spare byte of an odd packed row isn't passed on in a tight view" {
   expect frame.view_as(Target { layout: :yuyv }) is none
   expect frame.view_as(Target { layout: :yuyv, spacing: :strided }) is not none
 }
+
+test "tight_bytes doesn't give out the spare byte of a camera's odd packed row" {
+  bytes: List<u8> = [1, 10, 2, 20, 3, 30, 0xee, 40]
+  frame = Frame.new(bytes, :yuyv, 3, 1)
+  view = repack.convert(frame, frame.whole(), Target { layout: :yuyv, spacing: :strided })
+  expect view.frame().tight_bytes() is none
+  expect frame.tight_bytes() is none
+}
