@@ -387,6 +387,7 @@ pub fn Frame.tight_bytes(self) -> [u8]? {
   claim never panics
   claim (result is not none) == (@is_one_buffer and is_unbroken(@planes))
   claim if result is some(bytes) { is_all_samples(bytes, @planes) }
+  claim if result is not none { picture.has_only_pixels(self) }
 
   if @is_one_buffer { unbroken_bytes(@planes) } else { none }
 }

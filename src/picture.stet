@@ -64,6 +64,17 @@ internal spec fn color_at(layout: Layout, nth: Int, sample: Int) -> Int {
   }
 }
 
+// Whether the rows hold nothing but the picture. A packed row of odd width has a place for one more
+// brightness, and if that isn't the last pixel's again, it's padding.
+internal spec fn has_only_pixels(frame: Frame) -> Bool {
+  places = if frame.layout.weave.is_packed { frame.planes[0].row_size / 2 } else { frame.width }
+  every y in 0..frame.height {
+    every x in 0..places {
+      brightness(frame, x, y) == brightness(frame, min(x, frame.width - 1), y)
+    }
+  }
+}
+
 // Whether `part` has the size of a crop of `whole`, and exactly its pixels.
 internal spec fn shows(part: Frame, whole: Frame, crop: Crop) -> Bool {
   part.width == crop.width and part.height == crop.height and every y in 0..crop.height {

@@ -108,3 +108,24 @@ test "a Repacker carries on after a refused crop, or a failure in its caller" {
     meets(result, target, picture.resampled(:i420))
   })
 }
+
+test "whichever way a frame was made, its tight bytes are those of its picture" {
+  (source, padding) = (each(Layout.all), each(0, 2))
+  picture = model.random_picture(source, 3, 2, 1)
+  capture = picture.captured(source, padding, 0xee)
+  for area in model.all_crops(3, 2).filter(area => not picture.is_split_by(area)) {
+    expect has_no_stray_bytes(capture.frame().cropped(area), picture.cropped(area))
+    for layout in Layout.all {
+      expected = picture.cropped(area).resampled(layout)
+      for spacing in [Spacing.tight, :strided, :aligned(4)] {
+        repacked = repack.convert(capture.frame(), area, Target { layout, spacing })
+        expect has_no_stray_bytes(repacked.frame(), expected)
+      }
+    }
+  }
+}
+
+fn has_no_stray_bytes(frame: Frame, expected: Picture) -> Bool {
+  bytes = frame.tight_bytes() else return true
+  bytes == expected.tight_bytes(frame.layout)
+}
