@@ -18,7 +18,7 @@
 - A crop may end on an odd column or row if the frame ends there too.
 - A crop that's empty or reaches outside the frame is refused with no offer.
 - At an odd right or bottom edge, an average is of just the samples that are there.
-- A packed row of odd width has a spare brightness byte. A copy repeats the last pixel's there. A view's rows keep the camera's, so such a frame is always copied for a tight target.
+- A packed row of odd width has a spare brightness byte. A copy repeats the last pixel's there. In a camera's frame it's padding, so that frame has no `tight_bytes`, and is copied for a tight target. Its `row` and its other views keep the byte.
 - A copy's padding is zero, and a copy for a strided target has none.
 - In one buffer, the color planes' strides are in proportion to the first plane's, rounded up. The very last row may lack its padding.
 - A frame that's made from several planes is always copied for a tight target, even if they happen to be adjacent.

@@ -2,7 +2,7 @@
 
 import ./crop { Crop, CropError, is_valid }
 import ./layout { Layout }
-import ./picture { shows }
+import ./picture { fills_spare, has_only_pixels, shows }
 import ./plane { Plane, is_all_samples, is_unbroken, unbroken_bytes }
 import ./target { Spacing, Target }
 
@@ -12,6 +12,7 @@ pub type Frame {
   pub readonly height: Size,
   pub readonly planes: List<Plane>,  // These are in the layout's order, so yv12 has V before U.
   is_one_buffer: Bool,
+  is_copy: Bool = false,  // Whether its rows were written by this package, and not by a camera.
 }
   // Its planes are the ones that its layout and size call for.
   where width >= 1,
@@ -23,6 +24,7 @@ pub type Frame {
   claim if @is_one_buffer {
     every plane in @planes { plane.shares_buffer(@planes[0]) }
   }
+  claim if @is_copy { fills_spare(@planes[0], @layout, @width) }
 
 inline fn is_sized(plane: Plane, layout: Layout, index: Size, width: Size, height: Size) -> Bool {
   index < layout.weave.plane_count
@@ -134,7 +136,7 @@ spec fn described_start(layout: Layout, plane: Int, width: Size, height: Size, g
   if plane == 2 { first + color } else { first + 2 * color }
 }
 
-internal spec fn Frame.is_in_one_buffer(self) -> Bool { @is_one_buffer }
+internal spec fn Frame.is_copy_in_one_buffer(self) -> Bool { @is_copy and @is_one_buffer }
 
 internal spec fn Frame.has_shape(self, layout: Layout, width: Int, height: Int) -> Bool {
   @layout == layout and @width == width and @height == height
@@ -220,6 +222,14 @@ internal fn Frame.stacked(
   }
 
   Frame { layout, width, height, planes, is_one_buffer: true }
+}
+
+// Marks the frame of an OwnedFrame, whose rows have nothing of a camera's padding.
+internal fn Frame.as_copy(take self) -> Frame {
+  proved require fills_spare(@planes[0], @layout, @width)
+  claim identical(result, Frame { ..self, is_copy: true })
+
+  Frame { ..take self, is_copy: true }
 }
 
 internal spec fn stacked_start(layout: Layout, height: Size, strides: [Size], plane: Int) -> Int {
@@ -345,7 +355,7 @@ internal fn Frame.band(self, number: Size, height: Size) -> Frame {
 internal spec fn Frame.is_window_of(self, whole: Frame, crop: Crop) -> Bool {
   is_valid(crop, whole.width, whole.height, whole.layout.sharing)
     and @has_shape(whole.layout, crop.width, crop.height)
-    and @is_one_buffer == whole.is_one_buffer
+    and (@is_one_buffer, @is_copy) == (whole.is_one_buffer, whole.is_copy)
     and every index, plane in @planes {
       plane.is_window_of(
         whole.planes[index],
@@ -379,17 +389,27 @@ fn Frame.window(self, crop: Crop) -> Frame {
     )
   }
 
+  proof if @is_copy {
+    picture.window_fills_spare(planes[0], @planes[0], @layout, @width, crop)
+  }
+
   Frame { ..self, width: crop.width, height: crop.height, planes }
 }
 
 // The whole frame as one run of bytes with no padding, or none if it isn't stored that way.
 pub fn Frame.tight_bytes(self) -> [u8]? {
   claim never panics
-  claim (result is not none) == (@is_one_buffer and is_unbroken(@planes))
+  claim (result is not none) == @is_spaced(@planes, :tight)
   claim if result is some(bytes) { is_all_samples(bytes, @planes) }
-  claim if result is not none { picture.has_only_pixels(self) }
+  claim if result is not none { has_only_pixels(self) }
 
-  if @is_one_buffer { unbroken_bytes(@planes) } else { none }
+  if @is_one_buffer and not @has_spare_padding() { unbroken_bytes(@planes) } else { none }
+}
+
+// A packed row of odd width has a place for one more pixel's brightness. A copy repeats the last
+// pixel's there, but what a camera left there is padding.
+fn Frame.has_spare_padding(self) -> Bool {
+  @layout.weave.is_packed and @width % 2 == 1 and not @is_copy
 }
 
 // The same bytes as a frame that meets the target, or none if samples would have to move.
@@ -421,7 +441,6 @@ internal spec fn Frame.will_do_for(self, target: Target) -> Bool {
   are_both_planar = @layout.weave is :planar and target.layout.weave is :planar
   (target.layout == @layout or (are_both_planar and target.layout.sharing == @layout.sharing))
     and @is_spaced(@planes_for(target.layout), target.spacing)
-    and not (target.spacing is :tight and @layout.weave.is_packed and @width % 2 == 1)
 }
 
 internal spec fn Frame.planes_for(self, layout: Layout) -> [Plane] {
@@ -434,21 +453,18 @@ spec fn Frame.is_spaced(self, planes: [Plane], spacing: Spacing) -> Bool {
   match spacing {
     :strided => true
     :aligned(alignment) => every plane in planes { plane.has_rows_at_multiples(alignment) }
-    :tight => @is_one_buffer and is_unbroken(planes)
+    :tight => @is_one_buffer
+      and is_unbroken(planes)
+      and (@is_copy or not @layout.weave.is_packed or @width % 2 == 0)
   }
 }
 
 fn Frame.has_spacing(self, spacing: Spacing) -> Bool {
-  claim result
-    == (@is_spaced(@planes, spacing) and not (spacing is :tight and @has_spare_brightness()))
+  claim result == @is_spaced(@planes, spacing)
 
   match spacing {
     :strided => true
     :aligned(alignment) => @planes.all(plane => plane.is_aligned(alignment))
-    :tight => @tight_bytes() is not none and not @has_spare_brightness()
+    :tight => @tight_bytes() is not none
   }
 }
-
-// A packed row of odd width has a place for one more pixel's brightness. What a camera left there
-// is padding, and tight bytes are passed on whole, so they mustn't include it.
-fn Frame.has_spare_brightness(self) -> Bool { @layout.weave.is_packed and @width % 2 == 1 }

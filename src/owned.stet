@@ -21,6 +21,25 @@ pub type OwnedFrame {
   claim @color_stride >= @layout.row_size(@layout.weave.plane_count - 1, @width)
   claim @bytes.size == @start_of(@layout.weave.plane_count)
   claim copy_size(@layout, @height, @stride, @color_stride) <= Size.max_items()
+  claim repeats_last_brightness(@bytes, @layout, @width, @height, @stride)
+
+// Whether each packed row of odd width has its last pixel's brightness in the spare place too.
+spec fn repeats_last_brightness(
+  bytes: [u8],
+  layout: Layout,
+  width: Int,
+  height: Int,
+  stride: Int,
+) -> Bool {
+  opaque
+
+  (spare, last) = (picture.brightness_at(layout, width), picture.brightness_at(layout, width - 1))
+  if layout.weave.is_packed and width % 2 == 1 {
+    every y in 0..height {
+      bytes.get(y * stride + spare) == bytes.get(y * stride + last)
+    }
+  }
+}
 
 // How many bytes the planes before this one take.
 spec fn OwnedFrame.start_of(self, plane: Int) -> Int {
@@ -36,7 +55,7 @@ spec fn OwnedFrame.start_of(self, plane: Int) -> Int {
 // Whether `frame` is this one, with its planes one after another in its bytes.
 spec fn OwnedFrame.is_read_by(self, frame: Frame) -> Bool {
   frame.has_shape(@layout, @width, @height)
-    and frame.is_in_one_buffer()
+    and frame.is_copy_in_one_buffer()
     and every index, plane in frame.planes {
       plane.lies_in(@bytes, @start_of(index), if index == 0 { @stride } else { @color_stride })
     }
@@ -69,6 +88,7 @@ pub fn OwnedFrame.new(source: Frame, target: Target, take buffer: List<u8> = [])
   bytes.truncate(size)
   bytes.grow_to(size, 0)
   bands.write(job, edit bytes)
+  proof copy_repeats_last_brightness(job, bytes)
 
   owned = OwnedFrame {
     bytes,
@@ -92,7 +112,7 @@ pub fn OwnedFrame.frame(self) -> Frame {
   claim @is_read_by(result)
 
   strides: [Size; 3] = [@stride, @color_stride, @color_stride]
-  Frame.stacked(@bytes, @layout, @width, @height, strides[..@layout.weave.plane_count])
+  Frame.stacked(@bytes, @layout, @width, @height, strides[..@layout.weave.plane_count]).as_copy()
 }
 
 // Every row of every plane, in order.
@@ -100,6 +120,11 @@ pub fn OwnedFrame.into_bytes(take self) -> List<u8> {
   claim result == @bytes
 
   take @bytes
+}
+
+proof fn copy_repeats_last_brightness(job: Job, bytes: [u8]) {
+  require job.is_copy(bytes)
+  claim repeats_last_brightness(bytes, job.layout, job.source.width, job.source.height, job.stride)
 }
 
 proof fn copy_is_spaced(owned: OwnedFrame, frame: Frame, source: Frame, target: Target) {

@@ -1,9 +1,10 @@
 // What picture a frame's bytes stand for. The claims about pixels are all stated in these terms,
 // and none of this is compiled.
 
-import ./crop { Crop }
+import ./crop { Crop, is_valid }
 import ./frame { Frame }
 import ./layout { Layout, Sharing }
+import ./plane { Plane }
 import ./resample { is_rounded_mean, mean }
 
 internal spec type Color = u | v
@@ -73,6 +74,30 @@ internal spec fn has_only_pixels(frame: Frame) -> Bool {
       brightness(frame, x, y) == brightness(frame, min(x, frame.width - 1), y)
     }
   }
+}
+
+// Whether a frame's first plane has its last pixel's brightness in each spare place, if it has any.
+internal spec fn fills_spare(plane: Plane, layout: Layout, width: Int) -> Bool {
+  opaque
+
+  (spare, last) = (brightness_at(layout, width), brightness_at(layout, width - 1))
+  if layout.weave.is_packed and width % 2 == 1 {
+    every y in 0..plane.row_count { plane.byte(spare, y) == plane.byte(last, y) }
+  }
+}
+
+// A packed crop only has an odd width if it ends where the frame does.
+internal proof fn window_fills_spare(
+  part: Plane,
+  whole: Plane,
+  layout: Layout,
+  width: Size,
+  crop: Crop,
+) {
+  require is_valid(crop, width, whole.row_count, layout.sharing), fills_spare(whole, layout, width)
+  require part.is_window_of(whole, layout.row_size(0, crop.x), crop.y)
+  require part.row_size == layout.row_size(0, crop.width), part.row_count == crop.height
+  claim fills_spare(part, layout, crop.width)
 }
 
 // Whether `part` has the size of a crop of `whole`, and exactly its pixels.

@@ -1,4 +1,4 @@
-import repack { Crop, Frame, Layout, PlaneBytes, Spacing, Target }
+import repack { Crop, Frame, Layout, OwnedFrame, PlaneBytes, Spacing, Target }
 import ./model
 
 const whole = Crop { x: 0, y: 0, width: 8, height: 4 }
@@ -79,4 +79,14 @@ test "tight_bytes doesn't give out the spare byte of a camera's odd packed row" 
   view = repack.convert(frame, frame.whole(), Target { layout: :yuyv, spacing: :strided })
   expect view.frame().tight_bytes() is none
   expect frame.tight_bytes() is none
+}
+
+test "a copy's odd packed rows have no padding, so they're tight, and so is a crop of them" {
+  bytes: List<u8> = [1, 10, 0xee, 20, 2, 30, 0xee, 40]
+  owned = OwnedFrame(Frame.new(bytes, :yuyv, 1, 2), Target { layout: :yuyv })
+  expect (try owned.frame().tight_bytes()) == [1, 10, 1, 20, 2, 30, 2, 40]
+
+  second_row = owned.frame().cropped(Crop { x: 0, y: 1, width: 1, height: 1 })
+  view = try second_row.view_as(Target { layout: :yuyv })
+  expect (try view.tight_bytes()) == [2, 30, 2, 40]
 }
