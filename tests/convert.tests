@@ -1,4 +1,5 @@
 import repack { Crop, Frame, Layout, Repacker, Spacing, Target }
+import sim
 import ./model { Picture }
 
 // Checks all that a result promises: its layout, its pixels and its spacing.
@@ -128,4 +129,12 @@ test "whichever way a frame was made, its tight bytes are those of its picture" 
 fn has_no_stray_bytes(frame: Frame, expected: Picture) -> Bool {
   bytes = frame.tight_bytes() else return true
   bytes == expected.tight_bytes(frame.layout)
+}
+
+test "a Repacker doesn't allocate another buffer after a failure in its caller" {
+  bytes = List.filled(128 * 64 * 2, u8(0))
+  frame = Frame(bytes, :yuyv, 128, 64)
+  var repacker = Repacker(Target { layout: :uyvy })
+  expect repacker.convert(frame, frame.whole(), _ => { fail Busy {} }) fails Busy {}
+  expect sim.bytes_allocated(() => repacker.convert(frame, frame.whole(), _ => {})) < bytes.size
 }
