@@ -138,3 +138,29 @@ test "a Repacker doesn't allocate another buffer after a failure in its caller" 
   expect repacker.convert(frame, frame.whole(), _ => { fail Busy {} }) fails Busy {}
   expect sim.bytes_allocated(() => repacker.convert(frame, frame.whole(), _ => {})) < bytes.size
 }
+
+// One call of a Repacker whose target is uyvy, which may give a view, a copy or a refusal.
+data Call { is_view: Bool, x: Small, height: Small, is_busy: Bool }
+
+test "once a Repacker has copied its largest frame, no run of calls allocates a buffer" (
+  calls: List<Call>,
+) {
+  row_size = 1024
+  bytes = List.filled(row_size * 5, u8(0))
+  var repacker = Repacker(Target { layout: :uyvy })
+  largest = Frame(bytes, :yuyv, row_size / 2, 5)
+  repacker.convert(largest, largest.whole(), _ => {})
+
+  for call in calls {
+    frame = Frame(bytes, if call.is_view { :uyvy } else { :yuyv }, row_size / 2, 5)
+    area = Crop { x: call.x, y: 0, width: frame.width - call.x, height: call.height }
+    allocated = sim.bytes_allocated(() => {
+      repacker.convert(frame, area, _ => {
+        if call.is_busy { fail Busy {} }
+      }) catch _ {}
+    })
+
+    // A frame's list of planes takes a little, but any copy is nearly a row or more.
+    expect allocated < row_size / 2
+  }
+}
