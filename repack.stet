@@ -69,9 +69,18 @@ pub fn Repacker.convert<R: Owned, E>(
   claim before lend(lent, _) { is_converted(lent, source, area, old @wanted) }
 
   made = convert_into(source, area, @wanted, edit @buffer)
-  answer = lend(made, use)
-  if take made is :copied(copied) { @buffer = copied.into_bytes() }
+  answer = lend(made, use) catch failure {
+    @keep_buffer(made)
+    fail failure
+  }
+
+  @keep_buffer(made)
   answer
+}
+
+// A copy has taken the buffer, so it has to give it back.
+fn Repacker.keep_buffer(edit self, take made: Repacked) {
+  if take made is :copied(copied) { @buffer = copied.into_bytes() }
 }
 
 // A claim can't name the calls of a closure, so `use` is only called from here.
