@@ -56,18 +56,19 @@ A view needs the source's own layout, or a planar one with its color planes swap
 |-|-|
 | `:tight`, the default | One run of bytes, with the planes in order and no padding |
 | `:strided` | Nothing. Each plane says what its stride is |
-| `:aligned(n)` | Each row starts a multiple of n bytes into its buffer. The buffer's own address isn't aligned for you |
+| `:aligned(n)` | Each row starts a multiple of n bytes into its buffer. The buffer's own address isn't aligned for you, and in a view, a plane of one row may have any stride |
 
 ## Calls
 | Call | What it does |
 |-|-|
 | `Frame(bytes, layout, width, height, stride)` | Describes a frame in one buffer. The stride is optional. It fails with a `FrameError` if there are too few bytes or too many |
-| `Frame.from_planes(planes, layout, width, height)` | The same, with a `PlaneBytes { bytes, stride }` for each plane. Use it if there are gaps between the planes |
+| `Frame.from_planes(planes, layout, width, height)` | Describes a frame by a `PlaneBytes { bytes, stride }` for each plane. Use it if there are gaps between the planes. It ignores any bytes after a plane's last row, so it can't tell if your stride leaves out the camera's padding |
 | `convert(frame, crop, target)` | Returns `:view(Frame)` or `:copied(OwnedFrame)`, and `.frame()` reads either. It fails with a `CropError` |
 | `Repacker(target).convert(frame, crop, use)` | The same, but lends the frame to `use`, and returns what that does |
 | `frame.cropped(crop)`, `frame.view_as(target)` | The two steps that never copy. `view_as` returns none if a view won't do |
 | `OwnedFrame(frame, target)` | Always copies, so the result can outlive the camera's buffer. It has `frame()` and `into_bytes()` |
-| `frame.pixel(x, y)`, `frame.planes[i].row(y)`, `frame.tight_bytes()` | Read the picture, without row padding |
+| `frame.pixel(x, y)`, `frame.planes[i].row(y)` | Read the picture, without the padding between rows |
+| `frame.tight_bytes()` | Gives the whole picture as one run of bytes, or none if it isn't stored that way. A tight target's result always is |
 | `plane.strided_bytes()`, `plane.stride` | Give a plane to code that steps over the padding itself |
 
 ## Speed
@@ -90,14 +91,14 @@ Proved, for every layout, size, stride, crop and target, and whatever a buffer h
 - **Color.** If the target's samples are no larger than the source's, each pixel has its exact color. Otherwise it has the mean of just those pixels of the crop that now share its sample, to the nearest value and with a half rounded up.
 - **Padding.** Every byte of a copy is settled by the crop's pixels, and its padding is zero. So nothing shows of the source's padding, of what's outside the crop, or of an earlier frame. This goes through every vector loop, strip and band.
 - **Crops.** A crop is accepted exactly when it has pixels, is inside the frame and splits no shared sample, and the result has exactly its pixels. One that's inside the frame and splits a sample is offered a valid crop that holds it, and no valid crop has a nearer edge.
-- **Views.** You get a view exactly when the frame's planes already meet the target, as Views above and NOTES.md describe. A view or a copy has the target's layout and spacing, and `tight_bytes` is each row's samples and nothing else.
-- **Descriptions.** `Frame` and `Frame.from_planes` accept a description exactly when it fits the bytes, and each plane is then where the description puts it.
+- **Views.** You get a view exactly when the frame's planes already meet the target, as Views above and NOTES.md describe. A view or a copy has the target's layout and spacing, and `tight_bytes` is the picture's samples and nothing else.
+- **Descriptions.** `Frame` and `Frame.from_planes` accept a description exactly when its rows fit in the bytes without overlapping, and for `Frame`, no more than the last row's padding is left over. Each plane is then where the description puts it. Nothing can tell a wrong description that happens to fit.
 - **A `Repacker`** lends one such result for a valid crop, and for any other it fails as `convert` does.
 - **Panics.** Making, cropping, viewing, converting and reading a frame never panic, apart from the checks listed last. `stet add` still counts about 30 unproved guards, because it doesn't run the proofs that rule them out. `stet prove deps` does, and takes some minutes.
 
 Where the proofs stop:
 - They take the layouts' definitions as given. Those are the table in src/layout.stet, and the positions of the samples in src/picture.stet.
-- A view is the camera's own bytes. Its pixels are proved, but `strided_bytes` includes what's between its rows, and a packed row of odd width keeps its spare byte.
+- A view is the camera's own bytes. Its pixels are proved, but `strided_bytes` includes what's between its rows, even pixels that were cropped off, and `row` includes the spare byte of an odd packed row. To pass on nothing but the picture, use a tight target or an `OwnedFrame`.
 - A `Repacker`'s few lines around the conversion are proved for the closures that this project gives it, and a claim can't see a call of the closure that goes around its helper `lend`.
 - They're about the source code, and not the machine code. They suppose that memory doesn't run out.
 
@@ -105,8 +106,8 @@ Only tested:
 - That those definitions are the real layouts. Each is read from an example that was worked out by hand, and all 256 pairs are compared with a plain model that takes only the layouts' names from the package.
 - The optimized vector code, with and without AVX-512. It's compared with a plain version at every width up to 520, on a frame that's large enough for several cores, and for three of the pairs on an 8K frame. Each of those is also copied into a used buffer, both tight and aligned.
 - Which `FrameError` you get, whether a crop is called `empty` or `outside_frame`, and the wording of either.
-- That a `Repacker` keeps its buffer, and returns what your closure does.
+- That a `Repacker` keeps its buffer, even if your closure fails, and that `lend` gives the closure the result and returns its answer.
 
 Checked at run time, by a panic:
-- That a copy takes at most 2^48 bytes. It's proved that only a huge frame or alignment fails this check.
+- That a copy takes at most 2^48 bytes. It's proved that only a huge frame or alignment fails this check. A smaller copy can still run the program out of memory.
 - That a plane has the row that you ask for, and a layout has the plane.
