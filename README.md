@@ -99,7 +99,7 @@ Proved, for every layout, size, stride, crop and target, and whatever a buffer h
 Where the proofs stop:
 - They take the layouts' definitions as given. Those are the table in src/layout.stet, and the positions of the samples in src/picture.stet.
 - A view is the camera's own bytes. Its pixels are proved, but `strided_bytes` includes what's between its rows, even pixels that were cropped off, and `row` includes the spare byte of an odd packed row. To pass on nothing but the picture, use a tight target or an `OwnedFrame`.
-- A `Repacker`'s few lines around the conversion are proved for the closures that this project gives it, and a claim can't see a call of the closure that goes around its helper `lend`.
+- A `Repacker`'s few lines around the conversion are proved for the closures that this project gives it, and a claim can't see a call of the closure that goes around its helper `lend`. Those lines have no claim about panics, since it would cover your closure too.
 - They're about the source code, and not the machine code. They suppose that memory doesn't run out.
 
 Only tested:
