@@ -28,9 +28,7 @@ internal fn Job.new(source: Frame, target: Target) -> Job {
   color_stride = stride_for(target, layout.weave.plane_count - 1, source.width)
   spec widest = most_stride(source, target)
   prove stride <= widest, color_stride <= widest
-  prove copy_size(layout, source.height, stride, color_stride) <= 3 * source.height * widest by {
-    mul_monotonic(sample_count(source.height, layout.sharing.down), source.height, color_stride)
-  }
+  prove copy_size(layout, source.height, stride, color_stride) <= 3 * source.height * widest
 
   if copy_size(layout, source.height, stride, color_stride) > Size.max_items() { too_large() }
   Job { source, layout, stride, color_stride }
