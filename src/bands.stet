@@ -14,48 +14,49 @@ const least_shared_size = 1024 * 1024
 // About how many bytes a core writes before it takes more work.
 const band_size = 64 * 1024
 
-internal fn write(job: Job, edit out: [u8]) {
-  require out.size == job.size()
+// Writes a copy whose planes follow each other in one buffer, with zeros for padding.
+internal fn write_stacked(job: Job, edit out: [u8]) {
+  require job.padding is :zeroed, out.size == job.size()
   claim job.is_copy(out)
 
-  if out.size < least_shared_size {
-    write_whole(job, edit out)
+  second = job.plane_size(0)
+  third = second + job.plane_size(1)
+  write(job, edit out[..second], edit out[second..third], edit out[third..])
+}
+
+// Each plane begins at its first sample, and is empty if the layout has fewer.
+internal fn write(job: Job, edit first: [u8], edit second: [u8], edit third: [u8]) {
+  require job.fits(first.size, second.size, third.size)
+  claim job.is_plane(0, first), job.is_plane(1, second), job.is_plane(2, third)
+
+  (size, height) = (job.size(), job.source.height)
+  if size < least_shared_size or height == 1 {
+    write_planes(job, edit first, edit second, edit third)
   } else {
-    write_bands(job, band_height(job.source.height, out.size), edit out)
+    write_bands(job, band_height(height, size), edit first, edit second, edit third)
   }
 }
 
 // How many rows of pixels go in a band, for a copy of `size` bytes.
 fn band_height(height: Size, size: Size) -> Size {
-  require height >= 1, size >= band_size
-  claim 2 <= result <= height + 1, result % 2 == 0
+  require height >= 1, size >= least_shared_size
+  claim 2 <= result <= max(height, 2), result % 2 == 0
 
   height.ceil_div(size / band_size).round_up(2)
 }
 
-fn write_whole(job: Job, edit out: [u8]) {
-  require out.size == job.size()
-  claim job.is_copy(out)
-
-  second = job.plane_size(0)
-  third = second + job.plane_size(1)
-  write_planes(job, edit out[..second], edit out[second..third], edit out[third..])
-}
-
 // Cuts the frame into bands of `height` rows, and has all the cores write them. Each band has its
 // own part of each plane.
-fn write_bands(job: Job, height: Size, edit out: [u8]) {
+fn write_bands(job: Job, height: Size, edit first: [u8], edit second: [u8], edit third: [u8]) {
   require job.has_bands_of(height)
-  require out.size == job.size()
-  claim job.is_copy(out)
+  require job.fits(first.size, second.size, third.size)
+  claim job.is_plane(0, first), job.is_plane(1, second), job.is_plane(2, third)
 
-  out.edit_split(job.plane_size(0), (first, colors) => match job.layout.weave {
+  match job.layout.weave {
     :brightness_first | :color_first => write_one_plane(job, height, edit first)
-    :semi_planar => write_two_planes(job, height, edit first, edit colors)
-    :planar => colors.edit_split(job.plane_size(1), (second, third) => {
-      write_three_planes(job, height, edit first, edit second, edit third)
-    })
-  })
+    :semi_planar => write_two_planes(job, height, edit first, edit second)
+    :planar => write_three_planes(job, height, edit first, edit second, edit third)
+  }
 }
 
 fn write_one_plane(job: Job, height: Size, edit first: [u8]) {
@@ -116,7 +117,8 @@ fn write_three_planes(
   require job.fits(first.size, second.size, third.size), job.layout.weave is :planar
   claim job.is_plane(0, first), job.is_plane(1, second), job.is_plane(2, third)
 
-  (first_size, color_size) = (job.band_size(0, height), job.band_size(1, height))
+  first_size = job.band_size(0, height)
+  (second_size, third_size) = (job.band_size(1, height), job.band_size(2, height))
   parallel.each_index(job.source.height.ceil_div(height), k => {
     invariant job.has_bands(0, first, k, height), job.has_bands(1, second, k, height)
     invariant job.has_bands(2, third, k, height)
@@ -125,11 +127,12 @@ fn write_three_planes(
     proof {
       band_fits(job, k, height, 0)
       band_fits(job, k, height, 1)
+      band_fits(job, k, height, 2)
     }
 
     edit rows = first.chunk_up_to(k, first_size)
-    edit one = second.chunk_up_to(k, color_size)
-    edit other = third.chunk_up_to(k, color_size)
+    edit one = second.chunk_up_to(k, second_size)
+    edit other = third.chunk_up_to(k, third_size)
     write_band(job, k, height, edit rows, edit one, edit other)
     spec written = (rows, one, other)
     proof {
@@ -152,8 +155,7 @@ fn write_band(
   spec band = job.band(number, height)
 
   require job.has_bands_of(height), number * height < job.source.height
-  proved require first.size == band.plane_size(0), second.size == band.plane_size(1)
-  proved require third.size == band.plane_size(2)
+  proved require band.fits(first.size, second.size, third.size)
   claim band.is_plane(0, first), band.is_plane(1, second), band.is_plane(2, third)
 
   part = job.source.band(number, height)
@@ -174,11 +176,11 @@ fn write_planes(job: Job, edit first: [u8], edit second: [u8], edit third: [u8])
 fn clear_padding(job: Job, plane: Size, edit out: [u8]) {
   spec width = job.source.width
 
-  require out.size == job.plane_size(plane)
+  require job.has_room(plane, out.size)
   proved require job.has_rows(plane, out, 0, width, width)
   claim job.is_plane(plane, out)
 
-  if plane >= job.layout.weave.plane_count { return }
+  if job.padding is :kept or plane >= job.layout.weave.plane_count { return }
   (stride, row_size) = (job.stride_of(plane), job.layout.row_size(plane, job.source.width))
   if stride == row_size { return }
 

@@ -14,6 +14,12 @@ test band_height {
   3, 30_000_000    => 2
 }
 
+fn write_stacked_bands(job: Job, height: Size, edit out: [u8]) {
+  second = job.plane_size(0)
+  third = second + job.plane_size(1)
+  write_bands(job, height, edit out[..second], edit out[second..third], edit out[third..])
+}
+
 test "a frame that's written in bands is the same as one that's written whole" {
   (source, layout) = (each(Layout.all), each(Layout.all))
   var rng = random.new(1)
@@ -28,7 +34,7 @@ test "a frame that's written in bands is the same as one that's written whole" {
     frame = Frame.from_planes(planes, source, 5, height)
     whole = OwnedFrame(frame, target).into_bytes()
     var banded = List.filled(whole.size, u8(0xdd))
-    write_bands(Job(frame, target), band, edit banded)
+    write_stacked_bands(Job(frame, target), band, edit banded)
     expect banded == whole
   }
 }
@@ -41,7 +47,37 @@ test "bands of strips agree with the model, and leave nothing of what was in the
     expected = picture.resampled(layout).aligned_bytes(layout, 32)
     frame = capture.frame()
     var banded = List.filled(expected.size, u8(0xdd))
-    write_bands(Job(frame, Target { layout, spacing: :aligned(32) }), 4, edit banded)
+    write_stacked_bands(Job(frame, Target { layout, spacing: :aligned(32) }), 4, edit banded)
     expect banded == expected
+  }
+}
+
+test "bands that keep their padding write just the rows, with a stride for each plane" {
+  (source, width) = (each(Layout.all), each(5, 19, 67))
+  picture = model.random_picture(source, width, 7, width)
+  capture = picture.captured(source, 3, 0xee)
+  for layout in Layout.all {
+    // The first plane's last row has no padding, and the others are followed by more than a band.
+    var expected: List<List<u8>> = [[], [], []], strides: List<Size> = []
+    for plane, rows in picture.resampled(layout).planes(layout) {
+      expected[plane] = rows.join(List.filled(plane + 1, u8(0xdd)))
+      expected[plane].grow_by(plane * 600, 0xdd)
+      strides.push(rows[0].size + plane + 1)
+    }
+
+    strides.grow_to(3, strides[strides.size - 1])
+    frame = capture.frame()
+    job = Job {
+      source: frame,
+      layout,
+      stride: strides[0],
+      second_stride: strides[1],
+      third_stride: strides[2],
+      padding: :kept,
+    }
+
+    var planes = expected.map(plane => List.filled(plane.size, u8(0xdd)))
+    write_bands(job, 4, edit planes[0], edit planes[1], edit planes[2])
+    expect planes == expected
   }
 }

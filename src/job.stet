@@ -8,11 +8,31 @@ import ./layout { Layout, sample_count }
 import ./picture { sample_of }
 import ./target { Spacing, Target }
 
-// A frame to copy, and the layout and strides of the copy.
-internal data Job { source: read Frame, layout: Layout, stride: Size, color_stride: Size }
+// What becomes of the bytes between a copy's rows. In a caller's memory they may be other pixels.
+internal type Padding = zeroed | kept
+
+// A frame to copy, and the layout and strides of the copy. A plane that the layout doesn't have
+// takes the stride of the last one that it does.
+internal data Job {
+  source: read Frame,
+  layout: Layout,
+  stride: Size,
+  second_stride: Size,
+  third_stride: Size,
+  padding: Padding,
+}
   where stride >= layout.row_size(0, source.width),
-    color_stride >= layout.row_size(layout.weave.plane_count - 1, source.width),
-    copy_size(layout, source.height, stride, color_stride) <= Size.max_items()
+    second_stride >= layout.row_size(layout.weave.plane_count - 1, source.width),
+    third_stride >= layout.row_size(layout.weave.plane_count - 1, source.width),
+    is_addressable(stride, source.height),
+    layout.weave.is_packed
+      or is_addressable(second_stride, sample_count(source.height, layout.sharing.down)),
+    layout.weave.is_packed
+      or is_addressable(third_stride, sample_count(source.height, layout.sharing.down))
+
+internal inline fn is_addressable(stride: Size, row_count: Size) -> Bool {
+  i128(stride) * row_count <= Size.largest()
+}
 
 internal fn copy_size(layout: Layout, height: Size, stride: Size, color_stride: Size) -> i128 {
   color_size = i128(color_stride) * sample_count(height, layout.sharing.down)
@@ -20,7 +40,7 @@ internal fn copy_size(layout: Layout, height: Size, stride: Size, color_stride: 
 }
 
 internal fn Job.new(source: Frame, target: Target) -> Job {
-  claim result.is_for(source, target)
+  claim result.is_for(source, target), result.size() <= Size.max_items()
   claim before too_large() { is_huge(source, target) }
 
   layout = target.layout
@@ -31,7 +51,14 @@ internal fn Job.new(source: Frame, target: Target) -> Job {
   prove copy_size(layout, source.height, stride, color_stride) <= 3 * source.height * widest
 
   if copy_size(layout, source.height, stride, color_stride) > Size.max_items() { too_large() }
-  Job { source, layout, stride, color_stride }
+  Job {
+    source,
+    layout,
+    stride,
+    second_stride: color_stride,
+    third_stride: color_stride,
+    padding: :zeroed,
+  }
 }
 
 // Whether a generous estimate of a copy's size is more than a list can hold.
@@ -58,20 +85,27 @@ fn stride_for(target: Target, plane: Size, width: Size) -> Size {
 }
 
 internal inline fn Job.stride_of(self, plane: Int) -> Size {
-  if plane == 0 { @stride } else { @color_stride }
+  if plane == 0 { @stride } else if plane == 1 { @second_stride } else { @third_stride }
 }
 
-// How many bytes a plane of the copy takes, which is 0 if its layout has fewer.
+// How many bytes are written from the start of each row of a plane.
+internal inline fn Job.written_row_size(self, plane: Size) -> Int {
+  require plane < @layout.weave.plane_count
+
+  if @padding is :zeroed { @stride_of(plane) } else { @layout.row_size(plane, @source.width) }
+}
+
+// How many bytes are written in a plane, which is 0 if the copy's layout has fewer.
 internal inline fn Job.plane_size(self, plane: Size) -> Size {
   if plane >= @layout.weave.plane_count { return 0 }
-  @stride_of(plane) * @layout.row_count(plane, @source.height)
+  @written_row_size(plane) * @layout.row_count(plane, @source.height)
 }
 
 internal inline fn Job.size(self) -> Int { @plane_size(0) + @plane_size(1) + @plane_size(2) }
 
 // Whether the frame can be cut into bands of this many rows, without splitting a color sample.
 internal inline fn Job.has_bands_of(self, height: Size) -> Bool {
-  2 <= height <= @source.height + 1 and height % 2 == 0
+  2 <= height <= @source.height and height % 2 == 0
 }
 
 // How many rows of a plane a band has, unless it's the last.
@@ -85,10 +119,14 @@ internal inline fn Job.band_size(self, plane: Int, height: Size) -> Size {
   @stride_of(plane) * @band_rows(plane, height)
 }
 
-// Whether these are the sizes of the copy's planes.
+// Whether planes of these sizes have room for the copy. One that its layout lacks has to be empty.
 internal inline fn Job.fits(self, first: Size, second: Size, third: Size) -> Bool {
-  color_size = i128(@color_stride) * sample_count(@source.height, @layout.sharing.down)
-  first == i128(@stride) * @source.height
-    and second == (if @layout.weave.is_packed { 0 } else { color_size })
-    and third == (if @layout.weave is :planar { color_size } else { 0 })
+  @has_room(0, first) and @has_room(1, second) and @has_room(2, third)
+}
+
+internal inline fn Job.has_room(self, plane: Size, size: Size) -> Bool {
+  if plane >= @layout.weave.plane_count { return size == 0 }
+
+  last_row = i128(@stride_of(plane)) * (@layout.row_count(plane, @source.height) - 1)
+  last_row + @written_row_size(plane) <= size
 }

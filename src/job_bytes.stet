@@ -5,26 +5,33 @@ part of job
 // Whether `out` is the whole copy. This leaves none of its bytes open.
 internal spec fn Job.is_copy(self, out: [u8]) -> Bool {
   second = @stride * @rows(0)
-  third = second + @color_stride * @rows(1)
-  0 <= second <= third <= out.size
+  third = second + @second_stride * @rows(1)
+  @padding is :zeroed
+    and 0 <= second <= third <= out.size
+    and out.size == third + @third_stride * @rows(2)
     and @is_plane(0, out[..second])
     and @is_plane(1, out[second..third])
     and @is_plane(2, out[third..])
 }
 
 internal spec fn Job.is_plane(self, plane: Int, out: [u8]) -> Bool {
-  out.size == @stride_of(plane) * @rows(plane) and @has_padded_rows(plane, out, @rows(plane))
+  @has_padded_rows(plane, out, @rows(plane))
 }
 
-// Whether the first `count` rows of a plane are finished, along with their padding.
+// Whether the first `count` rows of a plane are finished, along with any padding that's zeroed.
 internal spec fn Job.has_padded_rows(self, plane: Int, out: [u8], count: Int) -> Bool {
   opaque
 
   every y in 0..count {
-    every at in 0..@stride_of(plane) {
+    every at in 0..@extent(plane) {
       out.get(y * @stride_of(plane) + at) == @padded_byte(plane, at, y)
     }
   }
+}
+
+// How far each of a plane's rows is written.
+internal spec fn Job.extent(self, plane: Int) -> Int {
+  if @padding is :zeroed { @stride_of(plane) } else { @bytes_for(plane, @source.width) }
 }
 
 internal spec fn Job.padded_byte(self, plane: Int, at: Int, y: Int) -> u8 {
@@ -69,13 +76,14 @@ internal spec fn Job.bytes_for(self, plane: Int, columns: Int) -> Int {
 
 internal spec fn Job.is_for(self, source: Frame, target: Target) -> Bool {
   identical(@source, source)
-    and @layout == target.layout
+    and (@layout, @padding) == (target.layout, :zeroed)
     and is_least_stride(@stride, @bytes_for(0, source.width), target.spacing)
     and is_least_stride(
-      @color_stride,
+      @second_stride,
       @bytes_for(@layout.weave.plane_count - 1, source.width),
       target.spacing,
     )
+    and @third_stride == @second_stride
 }
 
 spec fn is_least_stride(stride: Int, row_size: Int, spacing: Spacing) -> Bool {

@@ -64,7 +64,7 @@ internal spec fn Job.is_pass(
     and last < @rows(plane)
     and 0 <= start <= end <= @source.width
     and 0 <= plane
-    and out.size == @stride_of(plane) * @rows(plane)
+    and (@rows(plane) - 1) * @stride_of(plane) + @bytes_for(plane, @source.width) <= out.size
     and @has_rows(plane, out, y, start, end)
 }
 
@@ -132,7 +132,8 @@ internal spec fn Job.is_band_of(self, whole: Job, number: Int, height: Size) -> 
   top = number * height
   whole.has_bands_of(height)
     and 0 <= top < whole.source.height
-    and (@layout, @stride, @color_stride) == (whole.layout, whole.stride, whole.color_stride)
+    and (@layout, @padding, @stride) == (whole.layout, whole.padding, whole.stride)
+    and (@second_stride, @third_stride) == (whole.second_stride, whole.third_stride)
     and picture.shows(@source, whole.source, Crop {
       x: 0,
       y: top,

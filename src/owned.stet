@@ -71,7 +71,14 @@ internal spec fn OwnedFrame.is_copy_of(self, source: Frame, target: Target) -> B
 spec fn OwnedFrame.job(self, source: Frame) -> Job {
   require source.width == @width, source.height == @height
 
-  Job { source, layout: @layout, stride: @stride, color_stride: @color_stride }
+  Job {
+    source,
+    layout: @layout,
+    stride: @stride,
+    second_stride: @color_stride,
+    third_stride: @color_stride,
+    padding: :zeroed,
+  }
 }
 
 // Copies a frame into the target's layout, even if a view would do. Any padding in the copy is
@@ -87,7 +94,7 @@ pub fn OwnedFrame.new(source: Frame, target: Target, take buffer: List<u8> = [])
   var bytes = buffer
   bytes.truncate(size)
   bytes.grow_to(size, 0)
-  bands.write(job, edit bytes)
+  bands.write_stacked(job, edit bytes)
   proof copy_repeats_last_brightness(job, bytes)
 
   owned = OwnedFrame {
@@ -96,7 +103,7 @@ pub fn OwnedFrame.new(source: Frame, target: Target, take buffer: List<u8> = [])
     width: source.width,
     height: source.height,
     stride: job.stride,
-    color_stride: job.color_stride,
+    color_stride: job.second_stride,
   }
 
   proof {

@@ -248,11 +248,11 @@ inline fn write_rows<step, a, b, span, weave, across, down, n>(
         }
       }
 
-      color_at = color_y * job.color_stride
+      (one_at, other_at) = (color_y * job.second_stride, color_y * job.third_stride)
       below_at = if y_below > y { job.stride } else { 0 }
       edit out = first[at..][..below_at + width]
-      edit one = second[color_at..][..if weave == planar { samples } else { 2 * samples }]
-      edit other = if weave == planar { third[color_at..][..samples] } else { third }
+      edit one = second[one_at..][..if weave == planar { samples } else { 2 * samples }]
+      edit other = if weave == planar { third[other_at..][..samples] } else { third }
       spread_rows<step, a, b, span, weave, across, down, n>(
         job,
         row,
@@ -385,8 +385,8 @@ inline fn write_apart<step, a, b, most>(
   proved require job.has_run(1, y, one, 0, start), job.has_run(2, y, other, 0, start)
   claim job.has_run(1, y, one, 0, start + size), job.has_run(2, y, other, 0, start + size)
 
-  prefetch(one, start + job.color_stride, size)
-  prefetch(other, start + job.color_stride, size)
+  prefetch(one, start + job.second_stride, size)
+  prefetch(other, start + job.third_stride, size)
   colors.read_apart(edit one[start..start + size], edit other[start..start + size])
 }
 
@@ -403,7 +403,7 @@ inline fn write_pairs<step, a, b, most>(
   proved require job.has_run(1, y, pairs, 0, 2 * start)
   claim job.has_run(1, y, pairs, 0, 2 * (start + size))
 
-  prefetch(pairs, 2 * start + job.color_stride, 2 * size)
+  prefetch(pairs, 2 * start + job.second_stride, 2 * size)
 
   // Written as `2 * (start + size)`, the end would hide the strip's constant size, and halve the
   // speed.
