@@ -7,8 +7,10 @@ import ./src/frame
 import ./src/job
 import ./src/layout
 import ./src/owned
+import ./src/place
 import ./src/plane
 import ./src/repacked { can_crop, convert_into, is_converted, refusal }
+import ./src/surface
 import ./src/target
 
 pub type Span = layout.Span
@@ -33,6 +35,12 @@ pub type Spacing = target.Spacing
 pub type Alignment = target.Alignment
 
 pub type Repacked = repacked.Repacked
+
+pub type Surface = surface.Surface
+pub type BufferError = surface.BufferError
+pub type Place = place.Place
+pub type PlaceError = place.PlaceError
+pub type Offer = place.Offer
 
 // Gives part of a frame in the target's layout: as a view of the same bytes if that will do, and
 // otherwise as a copy. To keep every pixel, pass `source.whole()`.
