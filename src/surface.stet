@@ -1,7 +1,7 @@
 // A picture in memory that a caller owns, and that this package writes parts of.
 
 import ./crop { Crop, CropError }
-import ./frame { Frame, FrameError, PlaneBytes }
+import ./frame { Frame, FrameError, Pixel, PlaneBytes }
 import ./layout { Layout }
 import ./place { Place, PlaceError }
 import ./window { Window }
@@ -17,7 +17,7 @@ pub type Surface {
 
 type Strides = one_buffer(Int?) | each_plane(List<Int>)
 
-// Why the buffers that a write was given can't be the surface's.
+// Why the buffers that a write or a fill was given can't be the surface's.
 pub type BufferError = wrong_buffer_count(expected: Int) | misfit(FrameError)
 
 BufferError is Shown {
@@ -119,5 +119,48 @@ fn Surface.write_buffers(
   if place.refusal(area, @width, @height, @layout.sharing) is some(reason) { fail reason }
 
   window = Window(whole.cropped(place.covered_by(area)), is_one_buffer: count == 1)
-  window.write(part, edit first, edit second, edit third)
+  window.write(:picture(part), edit first, edit second, edit third)
+}
+
+// Gives every pixel of a rectangle one brightness and color, and changes no other pixel. The
+// rectangle has to be a valid crop of the surface.
+pub fn Surface.fill(self, edit bytes: [u8], area: Crop, color: Pixel)
+    fails BufferError | CropError {
+  var no_second = List<u8>(), no_third = List<u8>()
+  @fill_buffers(1, edit bytes, edit no_second, edit no_third, area, color)
+}
+
+// Like `fill`, for a surface that was described by two planes.
+pub fn Surface.fill_two_planes(self, edit first: [u8], edit second: [u8], area: Crop, color: Pixel)
+    fails BufferError | CropError {
+  var no_third = List<u8>()
+  @fill_buffers(2, edit first, edit second, edit no_third, area, color)
+}
+
+// Like `fill`, for a surface that was described by three planes.
+pub fn Surface.fill_three_planes(
+  self,
+  edit first: [u8],
+  edit second: [u8],
+  edit third: [u8],
+  area: Crop,
+  color: Pixel,
+) fails BufferError | CropError {
+  @fill_buffers(3, edit first, edit second, edit third, area, color)
+}
+
+fn Surface.fill_buffers(
+  self,
+  count: Size,
+  edit first: [u8],
+  edit second: [u8],
+  edit third: [u8],
+  area: Crop,
+  color: Pixel,
+) fails BufferError | CropError {
+  require count <= 3
+
+  whole = @frame([first, second, third][..count])
+  window = Window(whole.cropped(area), is_one_buffer: count == 1)
+  window.write(:solid(color), edit first, edit second, edit third)
 }

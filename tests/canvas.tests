@@ -1,7 +1,7 @@
 // A caller's memory, and a slow, plain model of what a write does to it.
 
 import random
-import repack { Crop, Frame, Layout, Offer, Place, PlaceError, PlaneBytes, Surface }
+import repack { Crop, Frame, Layout, Offer, Pixel, Place, PlaceError, PlaneBytes, Surface }
 import ./model { Grid, Picture }
 
 // It has one buffer, or one for each plane. `strides` has the stride of each buffer's first plane.
@@ -67,6 +67,16 @@ pub fn Canvas.write(edit self, source: Frame, area: Crop, place: Place) {
     1 => surface.write(edit all[0], source, area, place)
     2 => surface.write_two_planes(edit all[0], edit all[1], source, area, place)
     else => surface.write_three_planes(edit all[0], edit all[1], edit all[2], source, area, place)
+  }
+}
+
+pub fn Canvas.fill(edit self, area: Crop, color: Pixel) {
+  surface = @surface()
+  edit all = @buffers
+  match all.size {
+    1 => surface.fill(edit all[0], area, color)
+    2 => surface.fill_two_planes(edit all[0], edit all[1], area, color)
+    else => surface.fill_three_planes(edit all[0], edit all[1], edit all[2], area, color)
   }
 }
 
