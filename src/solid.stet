@@ -11,8 +11,11 @@ internal simd fn Solid.write(self, plane: Size, stride: Size, edit out: [u8]) {
   if plane >= @layout.weave.plane_count { return }
 
   (pattern, row_size) = (@pattern(plane), @layout.row_size(plane, @width))
+  var block = [u8(0); 64]
+  for at in 0..64 { block[at] = pattern[at % 4] }
+
   for y in 0..@layout.row_count(plane, @height) {
-    repeat(pattern, edit out[y * stride..][..row_size])
+    repeat(block, edit out[y * stride..][..row_size])
   }
 }
 
@@ -30,13 +33,7 @@ fn Solid.pattern(self, plane: Size) -> [u8; 4] {
   }
 }
 
-inline fn repeat(pattern: [u8; 4], edit row: [u8]) {
-  for i in 0..row.size / 4 {
-    row[4 * i] = pattern[0]
-    row[4 * i + 1] = pattern[1]
-    row[4 * i + 2] = pattern[2]
-    row[4 * i + 3] = pattern[3]
-  }
-
-  for at in row.size / 4 * 4..row.size { row[at] = pattern[at % 4] }
+inline fn repeat(block: [u8; 64], edit row: [u8]) {
+  for i in 0..row.size / 64 { row[64 * i..64 * i + 64].copy_from(block) }
+  row[row.size / 64 * 64..].copy_from(block[..row.size % 64])
 }
