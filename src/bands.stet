@@ -26,7 +26,7 @@ internal fn write_stacked(job: Job, edit out: [u8]) {
 
 // Each plane begins at its first sample, and is empty if the layout has fewer.
 internal fn write(job: Job, edit first: [u8], edit second: [u8], edit third: [u8]) {
-  require job.fits(first.size, second.size, third.size)
+  proved require job.fits(first.size, second.size, third.size)
   claim job.is_plane(0, first), job.is_plane(1, second), job.is_plane(2, third)
 
   (size, height) = (job.size(), job.source.height)
@@ -49,7 +49,7 @@ fn band_height(height: Size, size: Size) -> Size {
 // own part of each plane.
 fn write_bands(job: Job, height: Size, edit first: [u8], edit second: [u8], edit third: [u8]) {
   require job.has_bands_of(height)
-  require job.fits(first.size, second.size, third.size)
+  proved require job.fits(first.size, second.size, third.size)
   claim job.is_plane(0, first), job.is_plane(1, second), job.is_plane(2, third)
 
   match job.layout.weave {
@@ -61,7 +61,7 @@ fn write_bands(job: Job, height: Size, edit first: [u8], edit second: [u8], edit
 
 fn write_one_plane(job: Job, height: Size, edit first: [u8]) {
   require job.has_bands_of(height)
-  require job.fits(first.size, 0, 0)
+  proved require job.fits(first.size, 0, 0)
   claim job.is_plane(0, first)
 
   first_size = job.band_size(0, height)
@@ -81,7 +81,8 @@ fn write_one_plane(job: Job, height: Size, edit first: [u8]) {
 
 fn write_two_planes(job: Job, height: Size, edit first: [u8], edit second: [u8]) {
   require job.has_bands_of(height)
-  require job.fits(first.size, second.size, 0), job.layout.weave is :semi_planar
+  require job.layout.weave is :semi_planar
+  proved require job.fits(first.size, second.size, 0)
   claim job.is_plane(0, first), job.is_plane(1, second)
 
   (first_size, color_size) = (job.band_size(0, height), job.band_size(1, height))
@@ -114,7 +115,8 @@ fn write_three_planes(
   edit third: [u8],
 ) {
   require job.has_bands_of(height)
-  require job.fits(first.size, second.size, third.size), job.layout.weave is :planar
+  require job.layout.weave is :planar
+  proved require job.fits(first.size, second.size, third.size)
   claim job.is_plane(0, first), job.is_plane(1, second), job.is_plane(2, third)
 
   first_size = job.band_size(0, height)
@@ -163,7 +165,7 @@ fn write_band(
 }
 
 fn write_planes(job: Job, edit first: [u8], edit second: [u8], edit third: [u8]) {
-  require job.fits(first.size, second.size, third.size)
+  proved require job.fits(first.size, second.size, third.size)
   claim job.is_plane(0, first), job.is_plane(1, second), job.is_plane(2, third)
 
   strips.write(job, edit first, edit second, edit third)
@@ -176,7 +178,7 @@ fn write_planes(job: Job, edit first: [u8], edit second: [u8], edit third: [u8])
 fn clear_padding(job: Job, plane: Size, edit out: [u8]) {
   spec width = job.source.width
 
-  require job.has_room(plane, out.size)
+  proved require job.has_room(plane, out.size)
   proved require job.has_rows(plane, out, 0, width, width)
   claim job.is_plane(plane, out)
 

@@ -88,17 +88,17 @@ internal inline fn Job.stride_of(self, plane: Int) -> Size {
   if plane == 0 { @stride } else if plane == 1 { @second_stride } else { @third_stride }
 }
 
-// How many bytes are written from the start of each row of a plane.
-internal inline fn Job.written_row_size(self, plane: Size) -> Int {
-  require plane < @layout.weave.plane_count
-
-  if @padding is :zeroed { @stride_of(plane) } else { @layout.row_size(plane, @source.width) }
-}
-
 // How many bytes are written in a plane, which is 0 if the copy's layout has fewer.
 internal inline fn Job.plane_size(self, plane: Size) -> Size {
   if plane >= @layout.weave.plane_count { return 0 }
-  @written_row_size(plane) * @layout.row_count(plane, @source.height)
+
+  extent = if @padding is :zeroed {
+    @stride_of(plane)
+  } else {
+    @layout.row_size(plane, @source.width)
+  }
+
+  extent * @layout.row_count(plane, @source.height)
 }
 
 internal inline fn Job.size(self) -> Int { @plane_size(0) + @plane_size(1) + @plane_size(2) }
@@ -117,16 +117,4 @@ internal inline fn Job.band_size(self, plane: Int, height: Size) -> Size {
   proved require 0 <= plane < @layout.weave.plane_count, @has_bands_of(height)
 
   @stride_of(plane) * @band_rows(plane, height)
-}
-
-// Whether planes of these sizes have room for the copy. One that its layout lacks has to be empty.
-internal inline fn Job.fits(self, first: Size, second: Size, third: Size) -> Bool {
-  @has_room(0, first) and @has_room(1, second) and @has_room(2, third)
-}
-
-internal inline fn Job.has_room(self, plane: Size, size: Size) -> Bool {
-  if plane >= @layout.weave.plane_count { return size == 0 }
-
-  last_row = i128(@stride_of(plane)) * (@layout.row_count(plane, @source.height) - 1)
-  last_row + @written_row_size(plane) <= size
 }

@@ -34,6 +34,16 @@ internal spec fn Job.extent(self, plane: Int) -> Int {
   if @padding is :zeroed { @stride_of(plane) } else { @bytes_for(plane, @source.width) }
 }
 
+// Whether planes of these sizes have room for the copy. One that its layout lacks has to be empty.
+internal spec fn Job.fits(self, first: Int, second: Int, third: Int) -> Bool {
+  @has_room(0, first) and @has_room(1, second) and @has_room(2, third)
+}
+
+internal spec fn Job.has_room(self, plane: Int, size: Int) -> Bool {
+  if plane >= @layout.weave.plane_count { return size == 0 }
+  (@rows(plane) - 1) * @stride_of(plane) + @extent(plane) <= size
+}
+
 internal spec fn Job.padded_byte(self, plane: Int, at: Int, y: Int) -> u8 {
   if at < @bytes_for(plane, @source.width) { @byte(plane, at, y) } else { 0 }
 }

@@ -6,7 +6,8 @@ import ./picture { brightness_at, color_at, nth_color, position }
 import ./shuffle
 
 internal fn reorder_packed(job: Job, edit out: [u8]) {
-  require job.source.layout.weave.is_packed, job.layout.weave.is_packed, job.fits(out.size, 0, 0)
+  require job.source.layout.weave.is_packed, job.layout.weave.is_packed
+  proved require job.fits(out.size, 0, 0)
   claim job.has_columns(out, [], [], job.source.width)
 
   spec width = job.source.width

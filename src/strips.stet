@@ -36,7 +36,7 @@ inline fn is_kind<step, a, b, span, weave, across, down>(job: Job) -> Bool {
 
 // Does a job, given the copy's planes in order. Those that its layout doesn't have are empty.
 internal fn write(job: Job, edit first: [u8], edit second: [u8], edit third: [u8]) {
-  require job.fits(first.size, second.size, third.size)
+  proved require job.fits(first.size, second.size, third.size)
   claim job.has_columns(first, second, third, job.source.width)
 
   source = job.source.layout
@@ -56,7 +56,8 @@ internal fn write(job: Job, edit first: [u8], edit second: [u8], edit third: [u8
 }
 
 fn write_from<step, a, b, span>(job: Job, edit first: [u8], edit second: [u8], edit third: [u8]) {
-  require is_source<step, a, b, span>(job), job.fits(first.size, second.size, third.size)
+  require is_source<step, a, b, span>(job)
+  proved require job.fits(first.size, second.size, third.size)
   claim job.has_columns(first, second, third, job.source.width)
 
   match job.layout.weave {
@@ -79,9 +80,8 @@ fn write_planes<step, a, b, span, weave>(
   edit second: [u8],
   edit third: [u8],
 ) {
-  require is_source<step, a, b, span>(job),
-    weave == number_of(job.layout.weave),
-    job.fits(first.size, second.size, third.size)
+  require is_source<step, a, b, span>(job), weave == number_of(job.layout.weave)
+  proved require job.fits(first.size, second.size, third.size)
   claim job.has_columns(first, second, third, job.source.width)
 
   match job.layout.sharing {
@@ -98,8 +98,8 @@ fn write_as<step, a, b, span, weave, across, down>(
   edit second: [u8],
   edit third: [u8],
 ) {
-  require is_kind<step, a, b, span, weave, across, down>(job),
-    job.fits(first.size, second.size, third.size)
+  require is_kind<step, a, b, span, weave, across, down>(job)
+  proved require job.fits(first.size, second.size, third.size)
   claim job.has_columns(first, second, third, job.source.width)
 
   proof no_columns_at_first(job, first, second, third)
@@ -143,9 +143,10 @@ simd fn write_strips<step, a, b, span, weave, across, down, n>(
   edit second: [u8],
   edit third: [u8],
 ) {
-  require is_kind<step, a, b, span, weave, across, down>(job),
-    job.fits(first.size, second.size, third.size)
+  require is_kind<step, a, b, span, weave, across, down>(job)
+  proved require job.fits(first.size, second.size, third.size)
   require n <= width <= job.source.width, width % 2 == 0
+  require holds_last_rows<weave, across, down>(job, width, first.size, second.size, third.size)
   claim job.has_columns(first, second, third, width)
 
   write_rows<step, a, b, span, weave, across, down, n>(
@@ -195,6 +196,25 @@ inline fn Columns.strip<n>(self, number: Size) -> (Size, Size) {
 // How far along a row the strips before this one reach.
 spec fn Columns.reach<n>(self, number: Int) -> Int { min(@start() + number * n, @end()) }
 
+// Whether each plane has the first `width` columns of its last row. Testing this once saves the
+// guards on every row, which slow a narrow frame by a tenth.
+inline fn holds_last_rows<weave, across, down>(
+  job: Job,
+  width: Size,
+  first: Size,
+  second: Size,
+  third: Size,
+) -> Bool {
+  (last, samples) = (job.source.height - 1, (width + across - 1) / across)
+  if weave >= brightness_first { return i128(job.stride) * last + 4 * samples <= first }
+
+  i128(job.stride) * last + width <= first
+    and i128(job.second_stride) * (last / down)
+        + (if weave == planar { samples } else { 2 * samples })
+      <= second
+    and (weave == semi_planar or i128(job.third_stride) * (last / down) + samples <= third)
+}
+
 inline fn write_rows<step, a, b, span, weave, across, down, n>(
   job: Job,
   columns: Columns,
@@ -202,9 +222,16 @@ inline fn write_rows<step, a, b, span, weave, across, down, n>(
   edit second: [u8],
   edit third: [u8],
 ) {
-  require is_kind<step, a, b, span, weave, across, down>(job),
-    job.fits(first.size, second.size, third.size)
+  require is_kind<step, a, b, span, weave, across, down>(job)
+  proved require job.fits(first.size, second.size, third.size)
   require columns.fit<n>(job.source.width)
+  require holds_last_rows<weave, across, down>(
+    job,
+    columns.end(),
+    first.size,
+    second.size,
+    third.size,
+  )
   proved require job.has_columns(first, second, third, columns.start())
   claim job.has_columns(first, second, third, columns.end())
 
