@@ -2,7 +2,9 @@
 // is compared with a plain version that works from single pixels. test/vectors.sh runs this.
 
 import random
-import repack { Crop, Frame, Layout, OwnedFrame, Pixel, PlaneBytes, Repacker, Spacing, Target }
+import repack {
+  Crop, Frame, Layout, OwnedFrame, Pixel, Place, PlaneBytes, Repacker, Spacing, Surface, Target,
+}
 
 // A frame whose samples and padding are all noise.
 fn noisy_frame(noise: [u8], layout: Layout, width: Size, height: Size) -> Frame {
@@ -61,6 +63,48 @@ fn overwrites_all(source: Frame, expected: Frame) -> Bool {
   })
 }
 
+// Whether a write to a surface that's full of something else changes just the rows of `expected`.
+fn writes_only_rows(source: Frame, expected: Frame) -> Bool {
+  (layout, place) = (expected.layout, Place { x: 4, y: 2 })
+  width = place.x + expected.width + if expected.width % 2 == 0 { 3 } else { 0 }
+  height = place.y + expected.height + if expected.height % 2 == 0 { 3 } else { 0 }
+  strides = List.filled_by(expected.planes.size, plane => layout.row_size(plane, width) + plane)
+  var buffers = List.filled_by(
+    strides.size,
+    plane => List.filled(strides[plane] * layout.row_count(plane, height), u8(0xdd)),
+  )
+
+  var wanted = copy buffers
+  for index, plane in expected.planes {
+    for y in 0..plane.row_count {
+      at = (layout.row_count(index, place.y) + y) * strides[index] + layout.row_size(index, place.x)
+      wanted[index][at..][..plane.row_size].copy_from(plane.row(y))
+    }
+  }
+
+  planes = List.filled_by(strides.size, plane => PlaneBytes {
+    bytes: buffers[plane],
+    stride: strides[plane],
+  })
+
+  surface = Surface.from_planes(planes, layout, width, height)
+  area = source.whole()
+  match buffers.size {
+    1 => surface.write(edit buffers[0], source, area, place)
+    2 => surface.write_two_planes(edit buffers[0], edit buffers[1], source, area, place)
+    else => surface.write_three_planes(
+      edit buffers[0],
+      edit buffers[1],
+      edit buffers[2],
+      source,
+      area,
+      place,
+    )
+  }
+
+  buffers == wanted
+}
+
 // Converts all but the first two rows and columns of a frame.
 fn compare(noise: [u8], source: Layout, target: Layout, width: Size, height: Size) {
   frame = noisy_frame(noise, source, width + 2, height + 2)
@@ -71,7 +115,8 @@ fn compare(noise: [u8], source: Layout, target: Layout, width: Size, height: Siz
       every x in 0..width { result.pixel(x, y) == plain_pixel(frame, area, target, x, y) }
     }
 
-    has_pixels and overwrites_all(frame.cropped(area), result)
+    part = frame.cropped(area)
+    has_pixels and overwrites_all(part, result) and writes_only_rows(part, result)
   })
 
   if not agrees {
