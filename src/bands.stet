@@ -70,7 +70,7 @@ fn write_one_plane(job: Job, height: Size, edit first: [u8]) {
     invariant job.has_bands(0, first, k, height)
 
     spec before = first
-    proof band_fits(job, k, height, 0)
+    proof band_fits(job, k, height, 0, first.size)
     edit rows = first.chunk_up_to(k, first_size)
     var no_second = List<u8>(), no_third = List<u8>()
     write_band(job, k, height, edit rows, edit no_second, edit no_third)
@@ -91,8 +91,8 @@ fn write_two_planes(job: Job, height: Size, edit first: [u8], edit second: [u8])
 
     spec before = (first, second)
     proof {
-      band_fits(job, k, height, 0)
-      band_fits(job, k, height, 1)
+      band_fits(job, k, height, 0, first.size)
+      band_fits(job, k, height, 1, second.size)
     }
 
     edit rows = first.chunk_up_to(k, first_size)
@@ -127,9 +127,9 @@ fn write_three_planes(
 
     spec before = (first, second, third)
     proof {
-      band_fits(job, k, height, 0)
-      band_fits(job, k, height, 1)
-      band_fits(job, k, height, 2)
+      band_fits(job, k, height, 0, first.size)
+      band_fits(job, k, height, 1, second.size)
+      band_fits(job, k, height, 2, third.size)
     }
 
     edit rows = first.chunk_up_to(k, first_size)
@@ -193,20 +193,24 @@ fn clear_padding(job: Job, plane: Size, edit out: [u8]) {
   }
 }
 
-// A plane's chunk for a band begins inside the plane, and has just the band's rows.
-proof fn band_fits(job: Job, number: Size, height: Size, plane: Size) {
-  (size, whole) = (job.stride_of(plane) * job.band_rows(plane, height), job.plane_size(plane))
+// A plane's chunk for a band begins inside the plane's `whole` bytes, and has the band's rows.
+proof fn band_fits(job: Job, number: Size, height: Size, plane: Size, whole: Int) {
+  size = job.stride_of(plane) * job.band_rows(plane, height)
 
   require job.has_bands_of(height), number * height < job.source.height
-  require plane < job.layout.weave.plane_count
+  require plane < job.layout.weave.plane_count, job.has_room(plane, whole)
 
   claim number <= number * size < whole
-  claim min(size, whole - number * size) == job.band(number, height).plane_size(plane)
+  claim job.band(number, height).has_room(plane, min(size, whole - number * size))
 
   (top, rows) = (number * job.band_rows(plane, height), job.band(number, height).rows(plane))
   prove top < job.rows(plane), rows == min(job.band_rows(plane, height), job.rows(plane) - top)
-  prove whole == job.stride_of(plane) * job.rows(plane)
-  prove job.band(number, height).plane_size(plane) == job.stride_of(plane) * rows
+  prove 1 <= job.extent(plane) <= job.stride_of(plane)
+  prove job.band(number, height).extent(plane) == job.extent(plane)
+  prove job.band(number, height).stride_of(plane) == job.stride_of(plane)
+  prove number * size == top * job.stride_of(plane)
+  prove (top + rows - 1) * job.stride_of(plane) + job.extent(plane) <= whole
+  prove rows * job.stride_of(plane) <= size
 }
 
 // A band's bytes are those of its rows in the whole copy.
@@ -249,7 +253,7 @@ proof fn band_is_done(
   top = number * job.band_rows(plane, height)
   prove min(top + job.band_rows(plane, height), job.rows(plane)) == top + band.rows(plane)
   prove every y in 0..top + band.rows(plane) {
-    every i in 0..job.stride_of(plane) {
+    every i in 0..job.extent(plane) {
       after.get(y * job.stride_of(plane) + i) == job.padded_byte(plane, i, y)
     }
   } by {
