@@ -4,6 +4,7 @@
 // strips.stet writes each band.
 
 import parallel
+import ./gaps { Rows, part_keeps_gaps }
 import ./job { Job }
 import ./strips
 
@@ -28,6 +29,7 @@ internal fn write_stacked(job: Job, edit out: [u8]) {
 internal fn write(job: Job, edit first: [u8], edit second: [u8], edit third: [u8]) {
   proved require job.fits(first.size, second.size, third.size)
   claim job.is_plane(0, first), job.is_plane(1, second), job.is_plane(2, third)
+  claim job.keeps_all_gaps((old first, old second, old third), (first, second, third))
 
   (size, height) = (job.size(), job.source.height)
   if size < least_shared_size or height == 1 {
@@ -51,6 +53,7 @@ fn write_bands(job: Job, height: Size, edit first: [u8], edit second: [u8], edit
   require job.has_bands_of(height)
   proved require job.fits(first.size, second.size, third.size)
   claim job.is_plane(0, first), job.is_plane(1, second), job.is_plane(2, third)
+  claim job.keeps_all_gaps((old first, old second, old third), (first, second, third))
 
   match job.layout.weave {
     :brightness_first | :color_first => write_one_plane(job, height, edit first)
@@ -62,12 +65,12 @@ fn write_bands(job: Job, height: Size, edit first: [u8], edit second: [u8], edit
 fn write_one_plane(job: Job, height: Size, edit first: [u8]) {
   require job.has_bands_of(height)
   proved require job.fits(first.size, 0, 0)
-  claim job.is_plane(0, first)
+  claim job.is_plane(0, first), job.keeps_gaps(0, old first, first)
 
   first_size = job.band_size(0, height)
   parallel.each_index(job.source.height.ceil_div(height), k => {
     // The bands before this one are finished, here and in the two loops below.
-    invariant job.has_bands(0, first, k, height)
+    invariant job.has_bands(0, first, k, height), job.keeps_gaps(0, old first, first)
 
     spec before = first
     proof band_fits(job, k, height, 0, first.size)
@@ -75,7 +78,7 @@ fn write_one_plane(job: Job, height: Size, edit first: [u8]) {
     var no_second = List<u8>(), no_third = List<u8>()
     write_band(job, k, height, edit rows, edit no_second, edit no_third)
     spec written = rows
-    proof band_is_done(job, k, height, 0, before, written, first)
+    proof band_is_done(job, k, height, 0, old first, before, written, first)
   })
 }
 
@@ -84,10 +87,12 @@ fn write_two_planes(job: Job, height: Size, edit first: [u8], edit second: [u8])
   require job.layout.weave is :semi_planar
   proved require job.fits(first.size, second.size, 0)
   claim job.is_plane(0, first), job.is_plane(1, second)
+  claim job.keeps_gaps(0, old first, first), job.keeps_gaps(1, old second, second)
 
   (first_size, color_size) = (job.band_size(0, height), job.band_size(1, height))
   parallel.each_index(job.source.height.ceil_div(height), k => {
     invariant job.has_bands(0, first, k, height), job.has_bands(1, second, k, height)
+    invariant job.keeps_gaps(0, old first, first), job.keeps_gaps(1, old second, second)
 
     spec before = (first, second)
     proof {
@@ -101,8 +106,8 @@ fn write_two_planes(job: Job, height: Size, edit first: [u8], edit second: [u8])
     write_band(job, k, height, edit rows, edit pairs, edit no_third)
     spec written = (rows, pairs)
     proof {
-      band_is_done(job, k, height, 0, before.0, written.0, first)
-      band_is_done(job, k, height, 1, before.1, written.1, second)
+      band_is_done(job, k, height, 0, old first, before.0, written.0, first)
+      band_is_done(job, k, height, 1, old second, before.1, written.1, second)
     }
   })
 }
@@ -118,12 +123,14 @@ fn write_three_planes(
   require job.layout.weave is :planar
   proved require job.fits(first.size, second.size, third.size)
   claim job.is_plane(0, first), job.is_plane(1, second), job.is_plane(2, third)
+  claim job.keeps_all_gaps((old first, old second, old third), (first, second, third))
 
   first_size = job.band_size(0, height)
   (second_size, third_size) = (job.band_size(1, height), job.band_size(2, height))
   parallel.each_index(job.source.height.ceil_div(height), k => {
     invariant job.has_bands(0, first, k, height), job.has_bands(1, second, k, height)
     invariant job.has_bands(2, third, k, height)
+    invariant job.keeps_all_gaps((old first, old second, old third), (first, second, third))
 
     spec before = (first, second, third)
     proof {
@@ -138,9 +145,9 @@ fn write_three_planes(
     write_band(job, k, height, edit rows, edit one, edit other)
     spec written = (rows, one, other)
     proof {
-      band_is_done(job, k, height, 0, before.0, written.0, first)
-      band_is_done(job, k, height, 1, before.1, written.1, second)
-      band_is_done(job, k, height, 2, before.2, written.2, third)
+      band_is_done(job, k, height, 0, old first, before.0, written.0, first)
+      band_is_done(job, k, height, 1, old second, before.1, written.1, second)
+      band_is_done(job, k, height, 2, old third, before.2, written.2, third)
     }
   })
 }
@@ -159,6 +166,7 @@ fn write_band(
   require job.has_bands_of(height), number * height < job.source.height
   proved require band.fits(first.size, second.size, third.size)
   claim band.is_plane(0, first), band.is_plane(1, second), band.is_plane(2, third)
+  claim band.keeps_all_gaps((old first, old second, old third), (first, second, third))
 
   part = job.source.band(number, height)
   write_planes(Job { ..job, source: part }, edit first, edit second, edit third)
@@ -167,6 +175,7 @@ fn write_band(
 fn write_planes(job: Job, edit first: [u8], edit second: [u8], edit third: [u8]) {
   proved require job.fits(first.size, second.size, third.size)
   claim job.is_plane(0, first), job.is_plane(1, second), job.is_plane(2, third)
+  claim job.keeps_all_gaps((old first, old second, old third), (first, second, third))
 
   strips.write(job, edit first, edit second, edit third)
   clear_padding(job, 0, edit first)
@@ -180,7 +189,7 @@ fn clear_padding(job: Job, plane: Size, edit out: [u8]) {
 
   proved require job.has_room(plane, out.size)
   proved require job.has_rows(plane, out, 0, width, width)
-  claim job.is_plane(plane, out)
+  claim job.is_plane(plane, out), job.padding is :zeroed or identical(out, old out)
 
   if job.padding is :kept or plane >= job.layout.weave.plane_count { return }
   (stride, row_size) = (job.stride_of(plane), job.layout.row_size(plane, job.source.width))
@@ -233,6 +242,7 @@ proof fn band_is_done(
   number: Size,
   height: Size,
   plane: Size,
+  original: [u8],
   before: [u8],
   part: [u8],
   after: [u8],
@@ -247,11 +257,18 @@ proof fn band_is_done(
   require 0 <= at,
     at + part.size <= before.size,
     after == before[..at] + part + before[at + part.size..]
+  require job.keeps_gaps(plane, original, before),
+    band.keeps_gaps(plane, before[at..at + part.size], part)
 
-  claim job.has_bands(plane, after, number + 1, height)
+  claim job.has_bands(plane, after, number + 1, height), job.keeps_gaps(plane, original, after)
 
   top = number * job.band_rows(plane, height)
   prove min(top + job.band_rows(plane, height), job.rows(plane)) == top + band.rows(plane)
+  if job.padding is :kept {
+    prove band.rows_in(plane) == Rows { ..job.rows_in(plane), count: band.rows(plane) }
+    part_keeps_gaps(job.rows_in(plane), top, band.rows(plane), original, before, part, after)
+  }
+
   prove every y in 0..top + band.rows(plane) {
     every i in 0..job.extent(plane) {
       after.get(y * job.stride_of(plane) + i) == job.padded_byte(plane, i, y)

@@ -4,6 +4,7 @@ part job_bytes, job_progress
 
 import ./crop { Crop }
 import ./frame { Frame }
+import ./gaps { Rows, pair_keeps_gaps, part_keeps_gaps }
 import ./layout { Layout, sample_count }
 import ./picture { sample_of }
 import ./target { Spacing, Target }

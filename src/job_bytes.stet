@@ -34,6 +34,27 @@ internal spec fn Job.extent(self, plane: Int) -> Int {
   if @padding is :zeroed { @stride_of(plane) } else { @bytes_for(plane, @source.width) }
 }
 
+// Whether a job that keeps its padding has changed nothing but a plane's rows.
+internal spec fn Job.keeps_gaps(self, plane: Int, before: [u8], after: [u8]) -> Bool {
+  opaque
+
+  @padding is :zeroed or @rows_in(plane).keep_gaps(before, after)
+}
+
+internal spec fn Job.keeps_all_gaps(
+  self,
+  before: ([u8], [u8], [u8]),
+  after: ([u8], [u8], [u8]),
+) -> Bool {
+  @keeps_gaps(0, before.0, after.0)
+    and @keeps_gaps(1, before.1, after.1)
+    and @keeps_gaps(2, before.2, after.2)
+}
+
+internal spec fn Job.rows_in(self, plane: Int) -> Rows {
+  Rows { stride: @stride_of(plane), size: @bytes_for(plane, @source.width), count: @rows(plane) }
+}
+
 // Whether planes of these sizes have room for the copy. One that its layout lacks has to be empty.
 internal spec fn Job.fits(self, first: Int, second: Int, third: Int) -> Bool {
   @has_room(0, first) and @has_room(1, second) and @has_room(2, third)

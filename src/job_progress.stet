@@ -43,11 +43,22 @@ internal spec fn Job.has_columns(self, first: [u8], second: [u8], third: [u8], e
 internal proof fn no_columns_at_first(job: Job, first: [u8], second: [u8], third: [u8]) {
   require job.fits(first.size, second.size, third.size)
   claim job.has_columns(first, second, third, 0)
+  claim job.keeps_all_gaps((first, second, third), (first, second, third))
+}
+
+internal proof fn gaps_stay_kept(
+  job: Job,
+  before: ([u8], [u8], [u8]),
+  between: ([u8], [u8], [u8]),
+  after: ([u8], [u8], [u8]),
+) {
+  require job.keeps_all_gaps(before, between), job.keeps_all_gaps(between, after)
+  claim job.keeps_all_gaps(before, after)
 }
 
 internal proof fn pass_begins(job: Job, plane: Int, out: [u8], start: Int, end: Int) {
   require job.has_rows(plane, out, 0, start, start)
-  claim job.has_rows(plane, out, 0, start, end)
+  claim job.has_rows(plane, out, 0, start, end), job.keeps_gaps(plane, out, out)
 }
 
 // Whether a pass down a plane, which writes the columns from `start` to `end`, has reached row y.
@@ -111,6 +122,37 @@ internal proof fn rows_are_done(
   require job.has_run(plane, last, part, below, job.bytes_for(plane, end))
 
   claim job.has_rows(plane, after, last + 1, start, end)
+}
+
+// Nor does it change what's between them. The plane was `original` when the pass began.
+internal proof fn rows_keep_gaps(
+  job: Job,
+  plane: Int,
+  original: [u8],
+  before: [u8],
+  part: [u8],
+  after: [u8],
+  y: Int,
+  last: Int,
+  end: Int,
+) {
+  at = y * job.stride_of(plane)
+  below = if last == y { 0 } else { job.stride_of(plane) }
+  size = job.bytes_for(plane, end)
+
+  require 0 <= y <= last <= y + 1, last < job.rows(plane), 0 <= end <= job.source.width, 0 <= plane
+  require part.size == below + size, at + part.size <= before.size
+  require after == before[..at] + part + before[at + part.size..]
+  require every i in size..below { part[i] == before[at + i] }
+  require job.keeps_gaps(plane, original, before)
+
+  claim job.keeps_gaps(plane, original, after)
+
+  if job.padding is :kept {
+    (rows, count) = (job.rows_in(plane), last - y + 1)
+    pair_keeps_gaps(Rows { ..rows, count }, size, before[at..at + part.size], part)
+    part_keeps_gaps(rows, y, count, original, before, part, after)
+  }
 }
 
 internal proof fn pass_ends(job: Job, plane: Int, out: [u8], next: Int, start: Int, end: Int) {

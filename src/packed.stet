@@ -1,24 +1,27 @@
 // Writes a packed target from a packed source, which only takes reordering each group of four
 // bytes.
 
-import ./job { Job, no_columns_at_first, pass_begins, pass_ends, rows_are_done }
+import ./job { Job, no_columns_at_first, pass_begins, pass_ends, rows_are_done, rows_keep_gaps }
 import ./picture { brightness_at, color_at, nth_color, position }
 import ./shuffle
 
 internal fn reorder_packed(job: Job, edit out: [u8]) {
   require job.source.layout.weave.is_packed, job.layout.weave.is_packed
   proved require job.fits(out.size, 0, 0)
-  claim job.has_columns(out, [], [], job.source.width)
+  claim job.has_columns(out, [], [], job.source.width), job.keeps_gaps(0, old out, out)
 
   spec width = job.source.width
   proof { no_columns_at_first(job, out, [], []) }
 
   for y in 0..job.source.height {
-    invariant job.has_rows(0, out, y, 0, width)
+    invariant job.has_rows(0, out, y, 0, width), job.keeps_gaps(0, old out, out)
 
+    spec before = out
     quads = job.source.planes[0].row(y)
     edit row = out[y * job.stride..][..quads.size]
     reorder_row(job, quads, proof_only(y), edit row)
+    spec written = row
+    proof rows_keep_gaps(job, 0, old out, before, written, out, y, y, width)
   }
 
   proof pass_ends(job, 0, out, job.source.height, 0, width)

@@ -42,6 +42,9 @@ internal spec fn Plane.lies_in(self, buffer: [u8], start: Int, stride: Int) -> B
   @buffer == buffer and @start == start and @stride == stride
 }
 
+// Where the last row ends in the buffer.
+internal spec fn Plane.end(self) -> Int { @start + (@row_count - 1) * @stride + @row_size }
+
 internal spec fn Plane.shares_buffer(self, other: Plane) -> Bool { @buffer == other.buffer }
 
 // Byte `at` of row y. It's 0 outside the rows, so no claim that uses this can depend on padding.

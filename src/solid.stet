@@ -1,13 +1,21 @@
 // Fills a rectangle's rows with one brightness and color.
 
 import ./frame { Pixel }
+import ./gaps { Rows, pair_keeps_gaps, part_keeps_gaps }
 import ./layout { Layout }
 
 // A rectangle in which every pixel is the same.
 internal data Solid { color: Pixel, layout: Layout, width: Size, height: Size }
+  where width >= 1, height >= 1
 
 // `out` begins at the rectangle's first sample. It does nothing if the layout has fewer planes.
 internal simd fn Solid.write(self, plane: Size, stride: Size, edit out: [u8]) {
+  spec rows = Rows.of_plane(@layout, plane, @width, @height, stride)
+
+  proved require plane >= @layout.weave.plane_count
+    or (rows.size <= stride and rows.span() <= out.size)
+  claim @has_rows(plane, rows, out, rows.count), rows.keep_gaps(old out, out)
+
   if plane >= @layout.weave.plane_count { return }
 
   (pattern, row_size) = (@pattern(plane), @layout.row_size(plane, @width))
@@ -15,12 +23,34 @@ internal simd fn Solid.write(self, plane: Size, stride: Size, edit out: [u8]) {
   for at in 0..64 { block[at] = pattern[at % 4] }
 
   for y in 0..@layout.row_count(plane, @height) {
-    repeat(block, edit out[y * stride..][..row_size])
+    invariant @has_rows(plane, rows, out, y), rows.keep_gaps(old out, out)
+
+    spec before = out
+    edit row = out[y * stride..][..row_size]
+    repeat(block, edit row)
+    spec written = row
+    proof {
+      prove every at in 0..row_size { written[at] == pattern[at % 4] }
+      pair_keeps_gaps(
+        Rows { ..rows, count: 1 },
+        row_size,
+        before[y * stride..y * stride + row_size],
+        written,
+      )
+      part_keeps_gaps(rows, y, 1, old out, before, written, out)
+    }
+  }
+}
+
+// Whether the first `count` rows of a plane are filled.
+internal spec fn Solid.has_rows(self, plane: Size, rows: Rows, out: [u8], count: Int) -> Bool {
+  every y in 0..count {
+    every at in 0..rows.size { out.get(y * rows.stride + at) == @pattern(plane)[at % 4] }
   }
 }
 
 // The four bytes that repeat along each of a plane's rows.
-fn Solid.pattern(self, plane: Size) -> [u8; 4] {
+internal fn Solid.pattern(self, plane: Size) -> [u8; 4] {
   Pixel { y, u, v } = @color
   (first, second) = if @layout.order is :uv { (u, v) } else { (v, u) }
   match (@layout.weave, plane) {
@@ -34,6 +64,13 @@ fn Solid.pattern(self, plane: Size) -> [u8; 4] {
 }
 
 inline fn repeat(block: [u8; 64], edit row: [u8]) {
-  for i in 0..row.size / 64 { row[64 * i..64 * i + 64].copy_from(block) }
+  claim every at in 0..row.size { row[at] == block[at % 64] }
+
+  for i in 0..row.size / 64 {
+    invariant every at in 0..64 * i { row[at] == block[at % 64] }
+
+    row[64 * i..64 * i + 64].copy_from(block)
+  }
+
   row[row.size / 64 * 64..].copy_from(block[..row.size % 64])
 }

@@ -5,7 +5,10 @@
 // left in it. `write` picks the loop. `step`, `a`, `b` and `span` describe the source, as in
 // reader.stet, and `weave`, `across` and `down` describe the target.
 
-import ./job { Job, no_columns_at_first, pass_begins, pass_ends, rows_are_begun, rows_are_done }
+import ./job {
+  Job, gaps_stay_kept, no_columns_at_first, pass_begins, pass_ends, rows_are_begun, rows_are_done,
+  rows_keep_gaps,
+}
 import ./layout { Weave }
 import ./packed { reorder_packed }
 import ./picture
@@ -38,6 +41,7 @@ inline fn is_kind<step, a, b, span, weave, across, down>(job: Job) -> Bool {
 internal fn write(job: Job, edit first: [u8], edit second: [u8], edit third: [u8]) {
   proved require job.fits(first.size, second.size, third.size)
   claim job.has_columns(first, second, third, job.source.width)
+  claim job.keeps_all_gaps((old first, old second, old third), (first, second, third))
 
   source = job.source.layout
   match (source.weave, source.order != job.layout.order, source.sharing.across == 2) {
@@ -59,6 +63,7 @@ fn write_from<step, a, b, span>(job: Job, edit first: [u8], edit second: [u8], e
   require is_source<step, a, b, span>(job)
   proved require job.fits(first.size, second.size, third.size)
   claim job.has_columns(first, second, third, job.source.width)
+  claim job.keeps_all_gaps((old first, old second, old third), (first, second, third))
 
   match job.layout.weave {
     :planar => write_planes<step, a, b, span, planar>(job, edit first, edit second, edit third)
@@ -83,6 +88,7 @@ fn write_planes<step, a, b, span, weave>(
   require is_source<step, a, b, span>(job), weave == number_of(job.layout.weave)
   proved require job.fits(first.size, second.size, third.size)
   claim job.has_columns(first, second, third, job.source.width)
+  claim job.keeps_all_gaps((old first, old second, old third), (first, second, third))
 
   match job.layout.sharing {
     :one_pixel => write_as<step, a, b, span, weave, 1, 1>(job, edit first, edit second, edit third)
@@ -101,6 +107,7 @@ fn write_as<step, a, b, span, weave, across, down>(
   require is_kind<step, a, b, span, weave, across, down>(job)
   proved require job.fits(first.size, second.size, third.size)
   claim job.has_columns(first, second, third, job.source.width)
+  claim job.keeps_all_gaps((old first, old second, old third), (first, second, third))
 
   proof no_columns_at_first(job, first, second, third)
   width = job.source.width
@@ -125,6 +132,7 @@ fn write_as<step, a, b, span, weave, across, down>(
 
   // What's left is either an odd last column, or the whole of a very narrow frame.
   if done < width {
+    spec between = (first, second, third)
     write_rows<step, a, b, span, weave, across, down, 16>(
       job,
       :one_strip(done, width),
@@ -132,6 +140,7 @@ fn write_as<step, a, b, span, weave, across, down>(
       edit second,
       edit third,
     )
+    proof gaps_stay_kept(job, (old first, old second, old third), between, (first, second, third))
   }
 }
 
@@ -148,6 +157,7 @@ simd fn write_strips<step, a, b, span, weave, across, down, n>(
   require n <= width <= job.source.width, width % 2 == 0
   require holds_last_rows<weave, across, down>(job, width, first.size, second.size, third.size)
   claim job.has_columns(first, second, third, width)
+  claim job.keeps_all_gaps((old first, old second, old third), (first, second, third))
 
   write_rows<step, a, b, span, weave, across, down, n>(
     job,
@@ -234,6 +244,7 @@ inline fn write_rows<step, a, b, span, weave, across, down, n>(
   )
   proved require job.has_columns(first, second, third, columns.start())
   claim job.has_columns(first, second, third, columns.end())
+  claim job.keeps_all_gaps((old first, old second, old third), (first, second, third))
 
   reader = Reader<step, a, b, span>.new(job)
   (width, height) = (columns.end(), job.source.height)
@@ -249,6 +260,7 @@ inline fn write_rows<step, a, b, span, weave, across, down, n>(
     invariant job.has_rows(0, first, min(color_y * down, height), start, width)
     invariant weave > semi_planar or job.has_rows(1, second, color_y, start, width)
     invariant weave > planar or job.has_rows(2, third, color_y, start, width)
+    invariant job.keeps_all_gaps((old first, old second, old third), (first, second, third))
 
     // An odd last row has no neighbor, so it's done twice.
     (y, y_below) = (color_y * down, min(color_y * down + down, height) - 1)
@@ -265,7 +277,10 @@ inline fn write_rows<step, a, b, span, weave, across, down, n>(
       edit out = first[at..][..4 * samples]
       pack_row<step, a, b, span, weave, n>(job, row, columns, edit out)
       spec written = out
-      proof rows_are_done(job, 0, first_before, written, first, y, y_below, start, width)
+      proof {
+        rows_are_done(job, 0, first_before, written, first, y, y_below, start, width)
+        rows_keep_gaps(job, 0, old first, first_before, written, first, y, y_below, width)
+      }
     } else {
       spec (second_before, third_before) = (second, third)
       proof {
@@ -293,8 +308,21 @@ inline fn write_rows<step, a, b, span, weave, across, down, n>(
       proof {
         rows_are_done(job, 0, first_before, written.0, first, y, y_below, start, width)
         rows_are_done(job, 1, second_before, written.1, second, color_y, color_y, start, width)
+        rows_keep_gaps(job, 0, old first, first_before, written.0, first, y, y_below, width)
+        rows_keep_gaps(
+          job,
+          1,
+          old second,
+          second_before,
+          written.1,
+          second,
+          color_y,
+          color_y,
+          width,
+        )
         if weave == planar {
           rows_are_done(job, 2, third_before, written.2, third, color_y, color_y, start, width)
+          rows_keep_gaps(job, 2, old third, third_before, written.2, third, color_y, color_y, width)
         }
       }
     }
@@ -335,6 +363,7 @@ inline fn spread_rows<step, a, b, span, weave, across, down, n>(
   proved require job.has_run(2, color_y, other, 0, job.bytes_for(2, columns.start()))
   claim job.has_run(0, row.y, out, 0, width), job.has_run(0, below.y, out, last_at, width)
   claim job.has_run(1, color_y, one, 0, one.size), job.has_run(2, color_y, other, 0, other.size)
+  claim every i in width..last_at { out[i] == (old out)[i] }
 
   for strip in 0..columns.strip_count<n>() {
     spec done = columns.reach<n>(strip)
@@ -342,6 +371,7 @@ inline fn spread_rows<step, a, b, span, weave, across, down, n>(
     invariant job.has_run(0, row.y, out, 0, done), job.has_run(0, below.y, out, last_at, done)
     invariant job.has_run(1, color_y, one, 0, job.bytes_for(1, done))
     invariant job.has_run(2, color_y, other, 0, job.bytes_for(2, done))
+    invariant every i in width..last_at { out[i] == (old out)[i] }
 
     (x, count) = columns.strip<n>(strip)
     prefetch_source<step, a, b, span, down>(row, below, x, count)
@@ -388,6 +418,7 @@ inline fn copy_brightness<step, a, b, span, down>(
   proved require if below.y == row.y { last_at == 0 } else { down == 2 and last_at >= row.width }
   proved require job.has_run(0, row.y, out, 0, x), job.has_run(0, below.y, out, last_at, x)
   claim job.has_run(0, row.y, out, 0, x + count), job.has_run(0, below.y, out, last_at, x + count)
+  claim every i in row.width..last_at { out[i] == (old out)[i] }
 
   prefetch(out, x + down * job.stride, count)
   row.read_brightness(x, edit out[x..x + count])

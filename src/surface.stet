@@ -1,5 +1,6 @@
 // A picture in memory that a caller owns, and that this package writes parts of.
 
+import ./buffers { BufferCount, Buffers }
 import ./crop { Crop, CropError }
 import ./frame { Frame, FrameError, Pixel, PlaneBytes }
 import ./layout { Layout }
@@ -50,18 +51,19 @@ pub fn Surface.from_planes(given: [PlaneBytes], layout: Layout, width: Int, heig
 }
 
 // The picture that these buffers hold, if they meet the surface's description.
-fn Surface.frame(self, buffers: [[u8]]) -> Frame fails BufferError {
+fn Surface.frame(self, buffers: Buffers) -> Frame fails BufferError {
   from buffers
 
   expected = if @strides is :each_plane(strides) { strides.size } else { 1 }
-  if buffers.size != expected { fail :wrong_buffer_count(expected) }
+  if buffers.count != expected { fail :wrong_buffer_count(expected) }
 
   match @strides {
-    :one_buffer(stride) => Frame(buffers[0], @layout, @width, @height, stride) catch reason {
+    :one_buffer(stride) => Frame(buffers.first, @layout, @width, @height, stride) catch reason {
       fail :misfit(reason)
     }
     :each_plane(strides) => {
-      given = List.filled_by(expected, i => PlaneBytes { bytes: buffers[i], stride: strides[i] })
+      given =
+        List.filled_by(expected, i => PlaneBytes { bytes: buffers.nth(i), stride: strides[i] })
       Frame.from_planes(given, @layout, @width, @height) catch reason { fail :misfit(reason) }
     }
   }
@@ -104,7 +106,7 @@ pub fn Surface.write_three_planes(
 // The caller gave `count` buffers, and the rest are empty.
 fn Surface.write_buffers(
   self,
-  count: Size,
+  count: BufferCount,
   edit first: [u8],
   edit second: [u8],
   edit third: [u8],
@@ -112,13 +114,11 @@ fn Surface.write_buffers(
   area: Crop,
   place: Place,
 ) fails BufferError | CropError | PlaceError {
-  require count <= 3
-
-  whole = @frame([first, second, third][..count])
+  whole = @frame(Buffers(count, first, second, third))
   part = source.cropped(area)
   if place.refusal(area, @width, @height, @layout.sharing) is some(reason) { fail reason }
 
-  window = Window(whole.cropped(place.covered_by(area)), is_one_buffer: count == 1)
+  window = Window(whole.cropped(place.covered_by(area)), count)
   window.write(:picture(part), edit first, edit second, edit third)
 }
 
@@ -151,16 +151,14 @@ pub fn Surface.fill_three_planes(
 
 fn Surface.fill_buffers(
   self,
-  count: Size,
+  count: BufferCount,
   edit first: [u8],
   edit second: [u8],
   edit third: [u8],
   area: Crop,
   color: Pixel,
 ) fails BufferError | CropError {
-  require count <= 3
-
-  whole = @frame([first, second, third][..count])
-  window = Window(whole.cropped(area), is_one_buffer: count == 1)
+  whole = @frame(Buffers(count, first, second, third))
+  window = Window(whole.cropped(area), count)
   window.write(:solid(color), edit first, edit second, edit third)
 }

@@ -1,8 +1,12 @@
 // Writes one rectangle of a caller's memory.
 
+part window_bytes
+
 import ./bands
+import ./buffers { BufferCount, Buffers }
 import ./frame { Frame, Pixel }
-import ./job { Job }
+import ./gaps { Rows }
+import ./job { Job, is_addressable }
 import ./layout { Layout }
 import ./solid { Solid }
 
@@ -17,10 +21,13 @@ internal type Window {
   height: Size,
   starts: [Size; 3],
   strides: [Size; 3],
-  is_one_buffer: Bool,
+  buffer_count: BufferCount,
 }
+  claim @width >= 1, @height >= 1, @has_strides()
 
-internal fn Window.new(part: Frame, is_one_buffer: Bool) -> Window {
+internal fn Window.new(part: Frame, buffer_count: BufferCount) -> Window {
+  claim result.is_of(part, buffer_count)
+
   (planes, last) = (part.planes, part.planes.size - 1)
   Window {
     layout: part.layout,
@@ -32,7 +39,7 @@ internal fn Window.new(part: Frame, is_one_buffer: Bool) -> Window {
       if last > 1 { planes[2].start } else { 0 },
     ],
     strides: [planes[0].stride, planes[min(1, last)].stride, planes[last].stride],
-    is_one_buffer,
+    buffer_count,
   }
 }
 
@@ -44,27 +51,51 @@ internal fn Window.write(
   edit second: [u8],
   edit third: [u8],
 ) {
+  spec before = Buffers(@buffer_count, old first, old second, old third)
+
+  proved require @takes(paint), @fits(before)
+  claim @has_paint(paint, Buffers(@buffer_count, first, second, third))
+  claim @keeps_rest(before, Buffers(@buffer_count, first, second, third))
+
   [a, b, c] = @starts
-  match (@layout.weave, @is_one_buffer) {
-    (:semi_planar, true) => @write_planes(paint, edit first[a..b], edit first[b..], edit third)
-    (:planar, true) => @write_planes(paint, edit first[a..b], edit first[b..c], edit first[c..])
+  match (@layout.weave, @buffer_count) {
+    (:semi_planar, 1) => @write_planes(paint, edit first[a..b], edit first[b..], edit third)
+    (:planar, 1) => @write_planes(paint, edit first[a..b], edit first[b..c], edit first[c..])
     else => @write_planes(paint, edit first[a..], edit second[b..], edit third[c..])
   }
 }
 
 // Each plane begins at the rectangle's first sample.
 fn Window.write_planes(self, paint: Paint, edit first: [u8], edit second: [u8], edit third: [u8]) {
-  [stride, second_stride, third_stride] = @strides
+  proved require @takes(paint),
+    @has_room(0, first.size),
+    @has_room(1, second.size),
+    @has_room(2, third.size)
+  claim @has_plane(paint, 0, first, 0), @rows(0).keep_gaps(old first, first)
+  claim @has_plane(paint, 1, second, 0), @rows(1).keep_gaps(old second, second)
+  claim @has_plane(paint, 2, third, 0), @rows(2).keep_gaps(old third, third)
+
   match paint {
-    :picture(source) => {
-      job = Job { source, layout: @layout, stride, second_stride, third_stride, padding: :kept }
-      bands.write(job, edit first, edit second, edit third)
-    }
+    :picture(source) => bands.write(@job(source), edit first, edit second, edit third)
     :solid(color) => {
-      solid = Solid { color, layout: @layout, width: @width, height: @height }
-      solid.write(0, stride, edit first)
-      solid.write(1, second_stride, edit second)
-      solid.write(2, third_stride, edit third)
+      solid = @solid(color)
+      solid.write(0, @strides[0], edit first)
+      solid.write(1, @strides[1], edit second)
+      solid.write(2, @strides[2], edit third)
     }
   }
+}
+
+fn Window.job(self, source: Frame) -> Job {
+  require source.width == @width, source.height == @height
+  claim never panics
+
+  [stride, second_stride, third_stride] = @strides
+  Job { source, layout: @layout, stride, second_stride, third_stride, padding: :kept }
+}
+
+fn Window.solid(self, color: Pixel) -> Solid {
+  claim never panics
+
+  Solid { color, layout: @layout, width: @width, height: @height }
 }
