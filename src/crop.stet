@@ -63,7 +63,7 @@ internal spec fn is_inside(crop: Crop, width: Int, height: Int) -> Bool {
 }
 
 // Whether a cut just before pixel `at` would part it from a neighbor that has the same sample.
-spec fn splits(at: Int, size: Int, span: Int) -> Bool {
+internal spec fn splits(at: Int, size: Int, span: Int) -> Bool {
   0 < at < size and (at - 1) / span == at / span
 }
 

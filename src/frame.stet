@@ -98,7 +98,13 @@ pub fn Frame.new(bytes: [u8], layout: Layout, width: Int, height: Int, stride: I
 }
 
 // Whether `size` bytes hold each row of such a frame, and no more than the last one's padding.
-spec fn describes(size: Int, layout: Layout, width: Int, height: Int, stride: Int?) -> Bool {
+internal spec fn describes(
+  size: Int,
+  layout: Layout,
+  width: Int,
+  height: Int,
+  stride: Int?,
+) -> Bool {
   if not (is_dimension(width) and is_dimension(height)) { return false }
 
   last = layout.weave.plane_count - 1
@@ -111,7 +117,7 @@ spec fn describes(size: Int, layout: Layout, width: Int, height: Int, stride: In
 
 spec fn is_dimension(n: Int) -> Bool { 1 <= n <= Size.largest() }
 
-spec fn described_stride(layout: Layout, plane: Int, width: Size, given: Int?) -> Int {
+internal spec fn described_stride(layout: Layout, plane: Int, width: Size, given: Int?) -> Int {
   first = given else layout.row_size(0, width)
   if plane == 0 or layout.weave.is_packed { return first }
 
@@ -126,7 +132,13 @@ spec fn described_stride(layout: Layout, plane: Int, width: Size, given: Int?) -
 }
 
 // How many bytes the planes before this one take.
-spec fn described_start(layout: Layout, plane: Int, width: Size, height: Size, given: Int?) -> Int {
+internal spec fn described_start(
+  layout: Layout,
+  plane: Int,
+  width: Size,
+  height: Size,
+  given: Int?,
+) -> Int {
   if plane == 0 { return 0 }
 
   first = described_stride(layout, 0, width, given) * height
@@ -147,11 +159,7 @@ internal spec fn Frame.has_shape(self, layout: Layout, width: Int, height: Int) 
 pub fn Frame.from_planes(given: [PlaneBytes], layout: Layout, width: Int, height: Int) -> Frame
     fails FrameError {
   claim never panics
-  claim succeeds
-    == (is_dimension(width)
-      and is_dimension(height)
-      and given.size == layout.weave.plane_count
-      and every index, each in given { each.holds(layout, index, width, height) })
+  claim succeeds == planes_describe(given, layout, width, height)
   claim if succeeds {
     result.has_shape(layout, width, height)
       and result.is_one_buffer == (given.size == 1)
@@ -179,8 +187,26 @@ pub fn Frame.from_planes(given: [PlaneBytes], layout: Layout, width: Int, height
   Frame { layout, width: columns, height: rows, planes, is_one_buffer: given.size == 1 }
 }
 
+internal spec fn planes_describe(
+  given: [PlaneBytes],
+  layout: Layout,
+  width: Int,
+  height: Int,
+) -> Bool {
+  is_dimension(width)
+    and is_dimension(height)
+    and given.size == layout.weave.plane_count
+    and every index, each in given { each.holds(layout, index, width, height) }
+}
+
 // Whether these bytes hold each row of a frame's plane, with none of them overlapping.
-spec fn PlaneBytes.holds(self, layout: Layout, index: Size, width: Size, height: Size) -> Bool {
+internal spec fn PlaneBytes.holds(
+  self,
+  layout: Layout,
+  index: Size,
+  width: Size,
+  height: Size,
+) -> Bool {
   require index < layout.weave.plane_count
 
   row_size = layout.row_size(index, width)

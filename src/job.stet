@@ -1,6 +1,6 @@
 // What a copy is made from, and how its rows are laid out.
 
-part job_bytes, job_progress
+part job_bytes, job_picture, job_progress
 
 import ./crop { Crop }
 import ./frame { Frame }

@@ -2,9 +2,9 @@
 
 import ./bands
 import ./frame { Frame }
-import ./job { Job, copy_size, is_huge, too_large }
+import ./job { Job, copy_has_picture, copy_size, is_huge, too_large }
 import ./layout { Layout }
-import ./picture { Color, is_repacked, sample_of }
+import ./picture { is_repacked, sample_of }
 import ./plane { rows_are_aligned, stays_aligned }
 import ./target { Target }
 
@@ -108,7 +108,8 @@ pub fn OwnedFrame.new(source: Frame, target: Target, take buffer: List<u8> = [])
 
   proof {
     copy_is_spaced(owned, owned.frame(), source, target)
-    copy_has_picture(owned, owned.frame(), source, target)
+    copy_is_shown(owned, owned.frame(), source, target)
+    copy_has_picture(job, owned.frame())
   }
 
   owned
@@ -148,6 +149,19 @@ proof fn copy_is_spaced(owned: OwnedFrame, frame: Frame, source: Frame, target: 
   }
 }
 
+proof fn copy_is_shown(owned: OwnedFrame, frame: Frame, source: Frame, target: Target) {
+  require owned.is_copy_of(source, target), owned.is_read_by(frame)
+  claim owned.job(source).is_shown_by(frame)
+
+  prove every index, plane in frame.planes {
+    every y in 0..plane.row_count {
+      every at in 0..plane.row_size { plane.byte(at, y) == owned.job(source).byte(index, at, y) }
+    }
+  } by {
+    plane_has_bytes(owned, frame, source, target, index, at, y)
+  }
+}
+
 proof fn plane_has_bytes(
   owned: OwnedFrame,
   frame: Frame,
@@ -161,55 +175,4 @@ proof fn plane_has_bytes(
   require 0 <= plane < frame.planes.size
   require 0 <= at < frame.planes[plane].row_size, 0 <= y < frame.planes[plane].row_count
   claim frame.planes[plane].byte(at, y) == owned.job(source).byte(plane, at, y)
-}
-
-proof fn pixel_is_copied(
-  owned: OwnedFrame,
-  frame: Frame,
-  source: Frame,
-  target: Target,
-  which: Color,
-  x: Int,
-  y: Int,
-) {
-  (layout, nth) = (target.layout, picture.position(target.layout, which))
-  (column, row) = (sample_of(x, layout.sharing.across), sample_of(y, layout.sharing.down))
-
-  require owned.is_copy_of(source, target), owned.is_read_by(frame)
-  require 0 <= x < source.width, 0 <= y < source.height
-
-  claim picture.brightness(frame, x, y) == picture.brightness(source, x, y)
-  claim picture.color(frame, which, x, y)
-    == picture.copied_color(source, layout.sharing, which, column, row)
-
-  plane_has_bytes(owned, frame, source, target, 0, picture.brightness_at(layout, x), y)
-  plane_has_bytes(
-    owned,
-    frame,
-    source,
-    target,
-    picture.color_plane(layout, nth),
-    picture.color_at(layout, nth, column),
-    row,
-  )
-}
-
-proof fn copy_has_picture(owned: OwnedFrame, frame: Frame, source: Frame, target: Target) {
-  sharing = target.layout.sharing
-
-  require owned.is_copy_of(source, target), owned.is_read_by(frame)
-
-  claim is_repacked(frame, source, source.whole())
-
-  prove every y in 0..source.height {
-    every x in 0..source.width {
-      (column, row) = (sample_of(x, sharing.across), sample_of(y, sharing.down))
-      picture.brightness(frame, x, y) == picture.brightness(source, x, y)
-        and picture.color(frame, :u, x, y) == picture.copied_color(source, sharing, :u, column, row)
-        and picture.color(frame, :v, x, y) == picture.copied_color(source, sharing, :v, column, row)
-    }
-  } by {
-    pixel_is_copied(owned, frame, source, target, :u, x, y)
-    pixel_is_copied(owned, frame, source, target, :v, x, y)
-  }
 }

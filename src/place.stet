@@ -2,7 +2,7 @@
 
 must not panic
 
-import ./crop { Crop, is_inside, is_valid }
+import ./crop { Crop, is_inside, is_valid, splits }
 import ./layout { Sharing, Span }
 
 // The pixel of a surface that gets a crop's top left pixel.
@@ -42,6 +42,17 @@ internal fn Place.refusal(
 
   claim (result is none) == is_valid(covered, width, height, sharing)
   claim (result is some(:outside_surface)) == not is_inside(covered, width, height)
+  claim if result is some(:splits_surface_color(offered)) {
+    (x, y) = (@x / sharing.across * sharing.across, @y / sharing.down * sharing.down)
+    columns = crop.width - if splits(x + crop.width, width, sharing.across) { 1 } else { 0 }
+    rows = crop.height - if splits(y + crop.height, height, sharing.down) { 1 } else { 0 }
+    (offered is none) == (columns == 0 or rows == 0)
+      and if offered is some(offer) {
+        (offer.place.x, offer.place.y, offer.crop.x, offer.crop.y) == (x, y, crop.x, crop.y)
+          and (offer.crop.width, offer.crop.height) == (columns, rows)
+      }
+  }
+
   claim if result is some(:splits_surface_color(some(offer))) {
     is_valid(offer.place.covered_by(offer.crop), width, height, sharing)
   }

@@ -1,11 +1,19 @@
 // A picture in memory that a caller owns, and that this package writes parts of.
 
+part surface_rules
+
 import ./buffers { BufferCount, Buffers }
-import ./crop { Crop, CropError }
-import ./frame { Frame, FrameError, Pixel, PlaneBytes }
+import ./crop { Crop, CropError, is_valid }
+import ./frame {
+  Frame, FrameError, Pixel, PlaneBytes, described_start, described_stride, describes,
+  planes_describe,
+}
 import ./layout { Layout }
+import ./painted
+import ./picture
 import ./place { Place, PlaceError }
-import ./window { Window }
+import ./repacked { can_crop }
+import ./window { Paint, Window, other_bytes_are_kept, paint_is_shown, window_fits }
 
 // This only describes the memory. Each call that writes is lent the buffers, so one surface can
 // serve a whole ring of them.
@@ -15,6 +23,7 @@ pub type Surface {
   pub readonly height: Size,
   strides: Strides,
 }
+  claim @width >= 1, @height >= 1
 
 type Strides = one_buffer(Int?) | each_plane(List<Int>)
 
@@ -38,6 +47,14 @@ pub fn Surface.new(
   height: Int,
   stride: Int? = none,
 ) -> Surface fails FrameError {
+  claim never panics
+  claim succeeds == describes(bytes.size, layout, width, height, stride)
+  claim if succeeds {
+    result.has_shape(layout, width, height)
+      and result.strides == :one_buffer(stride)
+      and result.fits(Buffers(1, bytes))
+  }
+
   whole = Frame(bytes, layout, width, height, stride)
   Surface { layout, width: whole.width, height: whole.height, strides: :one_buffer(stride) }
 }
@@ -45,6 +62,15 @@ pub fn Surface.new(
 // A surface with a buffer and a stride for each plane. It's described as for `Frame.from_planes`.
 pub fn Surface.from_planes(given: [PlaneBytes], layout: Layout, width: Int, height: Int) -> Surface
     fails FrameError {
+  claim never panics
+  claim succeeds == planes_describe(given, layout, width, height)
+  claim if succeeds {
+    result.has_shape(layout, width, height)
+      and result.strides is :each_plane(kept)
+      and kept.size == given.size
+      and every index, each in given { kept[index] == each.stride }
+  }
+
   whole = Frame.from_planes(given, layout, width, height)
   strides = given.map(plane => plane.stride)
   Surface { layout, width: whole.width, height: whole.height, strides: :each_plane(strides) }
@@ -53,6 +79,9 @@ pub fn Surface.from_planes(given: [PlaneBytes], layout: Layout, width: Int, heig
 // The picture that these buffers hold, if they meet the surface's description.
 fn Surface.frame(self, buffers: Buffers) -> Frame fails BufferError {
   from buffers
+  claim never panics
+  claim succeeds == @fits(buffers)
+  claim if succeeds { @is_read_by(result, buffers) }
 
   expected = if @strides is :each_plane(strides) { strides.size } else { 1 }
   if buffers.count != expected { fail :wrong_buffer_count(expected) }
@@ -73,6 +102,16 @@ fn Surface.frame(self, buffers: Buffers) -> Frame fails BufferError {
 // every pixel, pass `source.whole()`.
 pub fn Surface.write(self, edit bytes: [u8], source: Frame, area: Crop, place: Place)
     fails BufferError | CropError | PlaceError {
+  spec before = Buffers(1, old bytes)
+
+  claim never panics
+  claim succeeds == (@fits(before) and @accepts(source, area, place))
+  claim if succeeds { @is_written(before, Buffers(1, bytes), source, area, place) }
+  claim if fails { bytes == old bytes }
+  claim (fails BufferError) == not @fits(before)
+  claim if fails CropError(reason) { repacked.refusal(source, area) == reason }
+  claim if fails PlaceError(reason) { @is_refusal(reason, source, area, place) }
+
   var no_second = List<u8>(), no_third = List<u8>()
   @write_buffers(1, edit bytes, edit no_second, edit no_third, source, area, place)
 }
@@ -86,6 +125,19 @@ pub fn Surface.write_two_planes(
   area: Crop,
   place: Place,
 ) fails BufferError | CropError | PlaceError {
+  spec before = Buffers(2, old first, old second)
+
+  claim never panics
+  claim succeeds == (@fits(before) and @accepts(source, area, place))
+  claim if succeeds {
+    @is_written(before, Buffers(2, first, second), source, area, place)
+  }
+
+  claim if fails { first == old first and second == old second }
+  claim (fails BufferError) == not @fits(before)
+  claim if fails CropError(reason) { repacked.refusal(source, area) == reason }
+  claim if fails PlaceError(reason) { @is_refusal(reason, source, area, place) }
+
   var no_third = List<u8>()
   @write_buffers(2, edit first, edit second, edit no_third, source, area, place)
 }
@@ -100,6 +152,22 @@ pub fn Surface.write_three_planes(
   area: Crop,
   place: Place,
 ) fails BufferError | CropError | PlaceError {
+  spec before = Buffers(3, old first, old second, old third)
+
+  claim never panics
+  claim succeeds == (@fits(before) and @accepts(source, area, place))
+  claim if succeeds {
+    @is_written(before, Buffers(3, first, second, third), source, area, place)
+  }
+
+  claim if fails {
+    first == old first and second == old second and third == old third
+  }
+
+  claim (fails BufferError) == not @fits(before)
+  claim if fails CropError(reason) { repacked.refusal(source, area) == reason }
+  claim if fails PlaceError(reason) { @is_refusal(reason, source, area, place) }
+
   @write_buffers(3, edit first, edit second, edit third, source, area, place)
 }
 
@@ -114,18 +182,57 @@ fn Surface.write_buffers(
   area: Crop,
   place: Place,
 ) fails BufferError | CropError | PlaceError {
+  spec before = Buffers(count, old first, old second, old third)
+
+  proved require before.has_no_extras()
+  claim never panics
+  claim succeeds == (@fits(before) and @accepts(source, area, place))
+  claim if succeeds {
+    @is_written(before, Buffers(count, first, second, third), source, area, place)
+  }
+
+  claim if fails {
+    first == old first and second == old second and third == old third
+  }
+
+  claim (fails BufferError) == not @fits(before)
+  claim if fails CropError(reason) { repacked.refusal(source, area) == reason }
+  claim if fails PlaceError(reason) { @is_refusal(reason, source, area, place) }
+
   whole = @frame(Buffers(count, first, second, third))
   part = source.cropped(area)
   if place.refusal(area, @width, @height, @layout.sharing) is some(reason) { fail reason }
 
-  window = Window(whole.cropped(place.covered_by(area)), count)
+  covered = place.covered_by(area)
+  window = Window(whole.cropped(covered), count)
+  proof surface_has_window(self, window, before, covered)
+  spec written = part
   window.write(:picture(part), edit first, edit second, edit third)
+  proof crop_is_written(
+    self,
+    window,
+    before,
+    Buffers(count, first, second, third),
+    written,
+    source,
+    area,
+    place,
+  )
 }
 
 // Gives every pixel of a rectangle one brightness and color, and changes no other pixel. The
 // rectangle has to be a valid crop of the surface.
 pub fn Surface.fill(self, edit bytes: [u8], area: Crop, color: Pixel)
     fails BufferError | CropError {
+  spec before = Buffers(1, old bytes)
+
+  claim never panics
+  claim succeeds == (@fits(before) and @can_cover(area))
+  claim if succeeds { @is_filled(before, Buffers(1, bytes), area, color) }
+  claim if fails { bytes == old bytes }
+  claim (fails BufferError) == not @fits(before)
+  claim if fails CropError(reason) { area.refusal(@width, @height, @layout.sharing) == reason }
+
   var no_second = List<u8>(), no_third = List<u8>()
   @fill_buffers(1, edit bytes, edit no_second, edit no_third, area, color)
 }
@@ -133,6 +240,15 @@ pub fn Surface.fill(self, edit bytes: [u8], area: Crop, color: Pixel)
 // Like `fill`, for a surface that was described by two planes.
 pub fn Surface.fill_two_planes(self, edit first: [u8], edit second: [u8], area: Crop, color: Pixel)
     fails BufferError | CropError {
+  spec before = Buffers(2, old first, old second)
+
+  claim never panics
+  claim succeeds == (@fits(before) and @can_cover(area))
+  claim if succeeds { @is_filled(before, Buffers(2, first, second), area, color) }
+  claim if fails { first == old first and second == old second }
+  claim (fails BufferError) == not @fits(before)
+  claim if fails CropError(reason) { area.refusal(@width, @height, @layout.sharing) == reason }
+
   var no_third = List<u8>()
   @fill_buffers(2, edit first, edit second, edit no_third, area, color)
 }
@@ -146,6 +262,21 @@ pub fn Surface.fill_three_planes(
   area: Crop,
   color: Pixel,
 ) fails BufferError | CropError {
+  spec before = Buffers(3, old first, old second, old third)
+
+  claim never panics
+  claim succeeds == (@fits(before) and @can_cover(area))
+  claim if succeeds {
+    @is_filled(before, Buffers(3, first, second, third), area, color)
+  }
+
+  claim if fails {
+    first == old first and second == old second and third == old third
+  }
+
+  claim (fails BufferError) == not @fits(before)
+  claim if fails CropError(reason) { area.refusal(@width, @height, @layout.sharing) == reason }
+
   @fill_buffers(3, edit first, edit second, edit third, area, color)
 }
 
@@ -158,7 +289,32 @@ fn Surface.fill_buffers(
   area: Crop,
   color: Pixel,
 ) fails BufferError | CropError {
+  spec before = Buffers(count, old first, old second, old third)
+
+  proved require before.has_no_extras()
+  claim never panics
+  claim succeeds == (@fits(before) and @can_cover(area))
+  claim if succeeds {
+    @is_filled(before, Buffers(count, first, second, third), area, color)
+  }
+
+  claim if fails {
+    first == old first and second == old second and third == old third
+  }
+
+  claim (fails BufferError) == not @fits(before)
+  claim if fails CropError(reason) { area.refusal(@width, @height, @layout.sharing) == reason }
+
   whole = @frame(Buffers(count, first, second, third))
   window = Window(whole.cropped(area), count)
+  proof surface_has_window(self, window, before, area)
   window.write(:solid(color), edit first, edit second, edit third)
+  proof area_is_painted(
+    self,
+    window,
+    before,
+    Buffers(count, first, second, third),
+    area,
+    :solid(color),
+  )
 }

@@ -1,13 +1,16 @@
 // Writes one rectangle of a caller's memory.
 
-part window_bytes
+part window_bytes, window_pixels
 
 import ./bands
 import ./buffers { BufferCount, Buffers }
+import ./crop { Crop }
 import ./frame { Frame, Pixel }
 import ./gaps { Rows }
-import ./job { Job, is_addressable }
+import ./job { Job, copy_has_only_pixels, copy_has_picture }
 import ./layout { Layout }
+import ./painted
+import ./picture
 import ./solid { Solid }
 
 // What goes in a rectangle. A picture has the rectangle's size.
