@@ -1,5 +1,5 @@
 # repack
-A Stet package that moves raw camera frames between packed and planar layouts. Give it a frame, a crop and a target. It returns a view of the same bytes if that will do, and otherwise a copy, made with SIMD. It uses no ports.
+A Stet package that moves raw camera frames between packed and planar layouts. Give it a frame, a crop and a target. It returns a view of the same bytes if that will do, and otherwise a copy, made with SIMD. It can also write the crop straight into your own memory. It uses no ports.
 
 Add it to your program with `stet add PATH/TO/THIS/FOLDER camera/repack`.
 
@@ -38,6 +38,44 @@ fn main() {
 
 demo/main.stet is a longer example.
 
+## Surfaces
+A `Surface` describes memory of your own, such as an encoder's. It doesn't hold that memory, so you lend it to each write, as a list, an array or a part of either. This is a camera wall with three cameras and an empty tile.
+
+```stet
+import camera/repack { Crop, Frame, Pixel, Place, Surface }
+
+fn main() {
+  var memory = List.filled(4096 * 2176 * 3 / 2, u8(7))
+  wall = Surface(memory, :nv12, 3840, 2176, stride: 4096)
+
+  for tile in 0..3 {
+    capture = List.filled(1920 * 1080 * 2, u8(100 + tile))
+    camera = Frame(capture, :yuyv, 1920, 1080)
+    wall.write(edit memory, camera, camera.whole(), Place { x: tile % 2 * 1920, y: tile / 2 * 1080 })
+  }
+
+  black = Pixel { y: 16, u: 128, v: 128 }
+  wall.fill(edit memory, Crop { x: 1920, y: 1080, width: 1920, height: 1080 }, black)
+
+  picture = Frame(memory, :nv12, 3840, 2176, stride: 4096)
+  corners = [(0, 0), (1920, 0), (0, 1080), (1920, 1080), (0, 2160)]
+  Console.print("{corners.filter_map(((x, y)) => picture.pixel(x, y)?.y).map(y => Int(y))}")  // [100, 101, 102, 16, 7]
+}
+```
+
+`stet run demo/wall.stet` prints every byte of a tiny wall, and shows how to take an offer.
+
+A write or a fill changes only its rectangle's samples. If it reaches the right edge of a packed surface of odd width, it also repeats each row's last brightness in the spare byte. Nothing is scaled or clipped, and one that's refused changes nothing. A write makes these checks in order:
+
+| It fails with | If | Offer |
+|-|-|-|
+| `BufferError` | The buffers don't meet the surface's description. They needn't be the ones that it was described with | None |
+| `CropError` | The frame can't be cropped so | As for `convert` |
+| `PlaceError.outside_surface` | Any of the crop would land outside the surface | None |
+| `PlaceError.splits_surface_color(offer)` | The rectangle would split one of the surface's color samples. It may end on an odd column or row if the surface does | An `Offer { crop, place }` that will be accepted. The place moves left and up to its sample's corner, and the crop may lose its last column or row. It's none if no pixel would be left |
+
+A fill checks the buffers too, and then checks its rectangle as a crop of the surface, with a `CropError`.
+
 ## Layouts
 Every sample is 8 bits. Any layout converts to any other, and widths and heights may be odd.
 
@@ -70,23 +108,28 @@ A view needs the source's own layout, or a planar one with its color planes swap
 | `frame.pixel(x, y)`, `frame.planes[i].row(y)` | Read the picture, without the padding between rows |
 | `frame.tight_bytes()` | Gives the whole picture as one run of bytes, or none if it isn't stored that way. A tight target's result always is |
 | `plane.strided_bytes()`, `plane.stride` | Give a plane to code that steps over the padding itself |
+| `Surface(bytes, layout, width, height, stride)`, `Surface.from_planes(planes, layout, width, height)` | Describe your own memory, just as for a frame and with the same errors |
+| `surface.write(edit bytes, frame, crop, place)` | Writes the crop with its top left pixel at the place, even if a view would do |
+| `surface.fill(edit bytes, rectangle, pixel)` | Gives a rectangle one brightness, U and V |
+| `write_two_planes`, `write_three_planes`, `fill_two_planes`, `fill_three_planes` | The same, for a surface that was described by two or three planes. They take a buffer for each, in the layout's order |
 
 ## Speed
-A copy of 1 MiB or more is written by all the cores that the program may use, which `STET_CORES` limits. A smaller one stays on the caller's core. The bytes are the same either way.
+A copy or a write of 1 MiB or more is done by all the cores that the program may use, which `STET_CORES` limits. A smaller one stays on the caller's core, and so does any fill. The bytes are the same either way.
 
-On a Xeon with AVX-512, a `Repacker` turns a 1920x1080 frame from `yuyv` to `nv12` in 0.3 ms on one core, which is as long as it takes to copy the source. On four it takes 0.05 ms if the frame is in their caches, and 0.2 ms if it has just arrived.
+On a Xeon with AVX-512, a `Repacker` turns a 1920x1080 frame from `yuyv` to `nv12` in 0.3 ms on one core, which is as long as it takes to copy the source. On four it takes 0.05 ms if the frame is in their caches, and 0.2 ms if it has just arrived. Writing four such cameras to a 4K wall takes 0.35 ms on four cores, where converting them into reused buffers takes 0.32 ms.
 
 | To time | Run |
 |-|-|
 | Every pair of layouts | `stet build bench/main.stet -o tmp/bench && tmp/bench` |
+| A camera wall | `stet build bench/wall.stet -o tmp/wall && tmp/wall` |
 | A minute from each of three cameras, with each frame repacked four ways and every result read | `stet build bench/cameras.stet -o tmp/cameras && tmp/cameras` |
 
-The second takes about 12 s on those four cores, and 5 s of that is the benchmark's own reading. Its peak is 204 MiB, of which the cameras' buffers are 167 and the results are 34.
+The last takes about 12 s on those four cores, and 5 s of that is the benchmark's own reading. Its peak is 204 MiB, of which the cameras' buffers are 167 and the results are 34.
 
 Each kind of conversion is compiled into a loop of its own. So `stet add` takes about 15 s on four cores, the first build after it takes some seconds, and a program grows by about 2 MB.
 
 ## What's proved, and what's tested
-Proved, for every layout, size, stride, crop and target, and whatever a buffer held before:
+Proved, for every layout, size, stride, crop, target and place, and whatever a buffer held before:
 - **Brightness.** Each pixel from `convert` or `OwnedFrame` has the brightness that it had in the source.
 - **Color.** If the target's samples are no larger than the source's, each pixel has its exact color. Otherwise it has the mean of just those pixels of the crop that now share its sample, to the nearest value and with a half rounded up.
 - **Padding.** Every byte of a copy is settled by the crop's pixels, and its padding is zero. So nothing shows of the source's padding, of what's outside the crop, or of an earlier frame. This goes through every vector loop, strip and band.
@@ -94,7 +137,9 @@ Proved, for every layout, size, stride, crop and target, and whatever a buffer h
 - **Views.** You get a view exactly when the frame's planes already meet the target, as Views above and NOTES.md describe. A view or a copy has the target's layout and spacing, and `tight_bytes` is the picture's samples and nothing else.
 - **Descriptions.** `Frame` and `Frame.from_planes` accept a description exactly when its rows fit in the bytes without overlapping, and for `Frame`, no more than the last row's padding is left over. Each plane is then where the description puts it. Nothing can tell a wrong description that happens to fit.
 - **A `Repacker`** lends one such result for a valid crop, and for any other it fails as `convert` does.
-- **Panics.** Making, cropping, viewing, converting and reading a frame never panic, apart from the checks listed last. `stet add` still counts about 30 unproved guards, because it doesn't run the proofs that rule them out. `stet prove deps` does, and takes some minutes.
+- **Writes and fills.** Read as a frame, a written rectangle has the brightness and color that are given above for a copy of the crop. A filled one has your brightness and color in every pixel. In both, a spare byte repeats its row's last brightness. No other byte of your buffers changes, and no other pixel's brightness or color. A call that's refused changes nothing.
+- **Places.** A surface accepts exactly the descriptions that a frame does. A write is accepted exactly when the buffers meet the description, the crop is valid, and the rectangle is inside the surface and splits none of its samples. The refusals come in the order above, and an offer is the one that's described there and is accepted. A fill is accepted exactly when the buffers meet the description and its rectangle is a valid crop of the surface, and a refused rectangle gets that crop's error and offer.
+- **Panics.** Making, cropping, viewing, converting and reading a frame never panic, apart from the checks listed last. Nor do describing, writing and filling a surface. `stet add` still counts about 45 unproved guards, because it doesn't run the proofs that rule them out. `stet prove deps` does, and takes some minutes.
 
 Where the proofs stop:
 - They take the layouts' definitions as given. Those are the table in src/layout.stet, and the positions of the samples in src/picture.stet.
@@ -104,8 +149,9 @@ Where the proofs stop:
 
 Only tested:
 - That those definitions are the real layouts. Each is read from an example that was worked out by hand, and all 256 pairs are compared with a plain model that takes only the layouts' names from the package.
-- The optimized vector code, with and without AVX-512. It's compared with a plain version at every width up to 520, on a frame that's large enough for several cores, and for three of the pairs on an 8K frame. Each of those is also copied into a used buffer, both tight and aligned.
-- Which `FrameError` you get, whether a crop is called `empty` or `outside_frame`, and the wording of either.
+- The optimized vector code, with and without AVX-512. It's compared with a plain version at every width up to 520, on a frame that's large enough for several cores, and for three of the pairs on an 8K frame. Each of those is also copied into a used buffer, both tight and aligned, and written into a used surface. A 4K wall is written in every order, on one core and on several, and then filled.
+- That a write makes no copy of the picture.
+- Which `FrameError` or `BufferError` you get, that a surface's `FrameError` is a frame's, whether a crop is called `empty` or `outside_frame`, and the wording of any error.
 - That a `Repacker` keeps its buffer, even if your closure fails, and that `lend` gives the closure the result and returns its answer.
 
 Checked at run time, by a panic:
