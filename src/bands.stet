@@ -215,9 +215,6 @@ proof fn band_fits(job: Job, number: Size, height: Size, plane: Size, whole: Int
   (top, rows) = (number * job.band_rows(plane, height), job.band(number, height).rows(plane))
   prove top < job.rows(plane), rows == min(job.band_rows(plane, height), job.rows(plane) - top)
   prove 1 <= job.extent(plane) <= job.stride_of(plane)
-  prove job.band(number, height).extent(plane) == job.extent(plane)
-  prove job.band(number, height).stride_of(plane) == job.stride_of(plane)
-  prove number * size == top * job.stride_of(plane)
   prove (top + rows - 1) * job.stride_of(plane) + job.extent(plane) <= whole
   prove rows * job.stride_of(plane) <= size
 }

@@ -37,8 +37,6 @@ internal spec fn Rows.keep_gaps(self, before: [u8], after: [u8]) -> Bool {
 internal proof fn covered_at(rows: Rows, y: Int, at: Int) {
   require 0 <= y, 0 <= at < rows.stride
   claim rows.cover(y * rows.stride + at) == (y < rows.count and at < rows.size)
-
-  prove (y * rows.stride + at) / rows.stride == y
 }
 
 // `part` replaces some bytes from the start of row `top` on. It has `count` of the rows.
@@ -59,15 +57,6 @@ internal proof fn part_keeps_gaps(
   require Rows { ..rows, count }.keep_gaps(before[start..start + part.size], part)
 
   claim rows.keep_gaps(original, after)
-
-  prove every i in 0..before.size { rows.cover(i) or after[i] == before[i] } by {
-    if start <= i < start + part.size {
-      (y, at) = ((i - start) / rows.stride, (i - start) % rows.stride)
-      prove i == (top + y) * rows.stride + at
-      covered_at(Rows { ..rows, count }, y, at)
-      covered_at(rows, top + y, at)
-    }
-  }
 }
 
 // `part` is the first `size` bytes of one row, or goes from the start of one row to that far into
@@ -78,8 +67,4 @@ internal proof fn pair_keeps_gaps(rows: Rows, size: Int, before: [u8], part: [u8
     part.size == (if rows.count == 2 { rows.stride } else { 0 }) + size
   require every i in size..part.size - size { part[i] == before[i] }
   claim rows.keep_gaps(before, part)
-
-  prove every i in 0..part.size { rows.cover(i) or part[i] == before[i] } by {
-    if i < rows.stride { covered_at(rows, 0, i) } else { covered_at(rows, 1, i - rows.stride) }
-  }
 }

@@ -61,6 +61,7 @@ internal proof fn copy_has_only_pixels(job: Job, frame: Frame) {
   require job.is_shown_by(frame)
   claim picture.has_only_pixels(frame)
 
+  // Job.byte gives the spare place and the last pixel the same brightness.
   if job.layout.weave.is_packed and frame.width % 2 == 1 {
     prove every y in 0..frame.height {
       picture.brightness(frame, frame.width, y) == picture.brightness(frame, frame.width - 1, y)

@@ -1,7 +1,7 @@
 // Writes a packed target from a packed source, which only takes reordering each group of four
 // bytes.
 
-import ./job { Job, no_columns_at_first, pass_begins, pass_ends, rows_are_done, rows_keep_gaps }
+import ./job { Job, rows_keep_gaps }
 import ./picture { brightness_at, color_at, nth_color, position }
 import ./shuffle
 
@@ -11,7 +11,6 @@ internal fn reorder_packed(job: Job, edit out: [u8]) {
   claim job.has_columns(out, [], [], job.source.width), job.keeps_gaps(0, old out, out)
 
   spec width = job.source.width
-  proof { no_columns_at_first(job, out, [], []) }
 
   for y in 0..job.source.height {
     invariant job.has_rows(0, out, y, 0, width), job.keeps_gaps(0, old out, out)
@@ -23,8 +22,6 @@ internal fn reorder_packed(job: Job, edit out: [u8]) {
     spec written = row
     proof rows_keep_gaps(job, 0, old out, before, written, out, y, y, width)
   }
-
-  proof pass_ends(job, 0, out, job.source.height, 0, width)
 }
 
 inline fn reorder_row(job: Job, quads: [u8], y: ProofOnly<Int>, edit row: [u8]) {
@@ -51,7 +48,6 @@ inline fn reorder_row(job: Job, quads: [u8], y: ProofOnly<Int>, edit row: [u8]) 
   // The spare brightness of an odd row is padding in the source, so it's replaced.
   if job.source.width % 2 == 1 {
     spare = row.size - if is_brightness_first { 2 } else { 1 }
-    prove job.byte(0, spare, y) == job.byte(0, spare - 2, y)
     row[spare] = row[spare - 2]
   }
 }

@@ -111,10 +111,6 @@ proof fn ends_inside(part: Plane, whole: Plane, left: Int, top: Int) {
   claim whole.start <= part.start, part.end() <= whole.end()
 }
 
-proof fn covered_is_before_end(plane: Plane, i: Int) {
-  claim if covers(plane, i) { plane.start <= i < plane.end() }
-}
-
 // A window covers none of its plane's other bytes.
 proof fn covers_only_its_own(part: Plane, whole: Plane, left: Int, top: Int, at: Int, y: Int) {
   i = whole.start + y * whole.stride + at
@@ -130,8 +126,6 @@ proof fn covers_only_its_own(part: Plane, whole: Plane, left: Int, top: Int, at:
     covered_at(rows_of(part), y - top, at - left)
   } else if y > top {
     covered_at(rows_of(part), y - top - 1, whole.stride + at - left)
-  } else {
-    covered_is_before_end(part, i)
   }
 }
 
@@ -177,12 +171,9 @@ proof fn byte_is_kept(
   covers_only_its_own(window, whole, left, top, at, y)
   prove every other, plane in part.planes {
     not (before.number_of(other) == number and covers(plane, i))
-  } by {
-    covered_is_before_end(plane, i)
   }
 
   prove 0 <= i < before.nth(number).size
-  prove after.nth(number)[i] == before.nth(number)[i]
 }
 
 proof fn color_is_kept(

@@ -371,6 +371,8 @@ inline fn spread_rows<step, a, b, span, weave, across, down, n>(
     invariant job.has_run(0, row.y, out, 0, done), job.has_run(0, below.y, out, last_at, done)
     invariant job.has_run(1, color_y, one, 0, job.bytes_for(1, done))
     invariant job.has_run(2, color_y, other, 0, job.bytes_for(2, done))
+
+    // What lies between the two rows is padding, or other pixels of a surface.
     invariant every i in width..last_at { out[i] == (old out)[i] }
 
     (x, count) = columns.strip<n>(strip)

@@ -120,9 +120,6 @@ proof fn area_is_painted(
   claim surface.changes_only(before, after, area)
   claim surface.part(after, area) is some(shown) and paint.is_shown_by(shown)
 
-  prove every number in 0..3 { after.nth(number).size == before.nth(number).size }
-  prove surface.fits(after)
-
   was = surface.frame(before)
   now = surface.frame(after)
   old_part = was.cropped(area)

@@ -15,6 +15,8 @@ internal proof fn window_fits(
   claim window.fits(buffers)
 
   painted.crop_is_inside(part, whole, area)
+
+  // Each plane of the window is inside the same plane of the surface, and those are apart.
   spans_plane(window, buffers, whole, part, area, 0)
   if part.planes.size > 1 { spans_plane(window, buffers, whole, part, area, 1) }
   if part.planes.size > 2 { spans_plane(window, buffers, whole, part, area, 2) }
@@ -68,22 +70,6 @@ proof fn byte_is_painted(
   claim part.planes[index].byte(at, y) == window.byte(paint, index, at, y)
 
   prove window.has_plane(paint, index, buffers.nth(buffers.number_of(index)), window.starts[index])
-  prove window.rows(index) == painted.rows_of(part.planes[index])
-}
-
-proof fn brightness_is_filled(
-  window: Window,
-  color: Pixel,
-  buffers: Buffers,
-  part: Frame,
-  x: Int,
-  y: Int,
-) {
-  require window.is_painted(:solid(color), buffers, part), 0 <= y < part.height
-  require 0 <= x, picture.brightness_at(part.layout, x) < part.planes[0].row_size
-  claim picture.brightness(part, x, y) == color.y
-
-  byte_is_painted(window, :solid(color), buffers, part, 0, picture.brightness_at(part.layout, x), y)
 }
 
 proof fn color_is_filled(
@@ -145,8 +131,6 @@ internal proof fn paint_is_shown(
       places = if part.layout.weave.is_packed { part.planes[0].row_size / 2 } else { part.width }
       prove every y in 0..part.height {
         every x in 0..places { picture.brightness(part, x, y) == color.y }
-      } by {
-        brightness_is_filled(window, color, buffers, part, x, y)
       }
 
       prove every y in 0..part.height {
@@ -169,9 +153,4 @@ internal proof fn other_bytes_are_kept(
 ) {
   require window.is_of(part, before.count), window.keeps_rest(before, after)
   claim painted.keeps_other_bytes(before, after, part)
-
-  prove every index, plane in part.planes { window.rows(index) == painted.rows_of(plane) }
-  prove window.rows(0) == painted.rows_of(part.planes[0])
-  prove part.planes.size < 2 or window.rows(1) == painted.rows_of(part.planes[1])
-  prove part.planes.size < 3 or window.rows(2) == painted.rows_of(part.planes[2])
 }
