@@ -1,6 +1,6 @@
 // Puts three pretend cameras on one picture, in memory that a pretend encoder handed over.
 
-import repack { Crop, Frame, Layout, Pixel, Place, Surface }
+import repack { Crop, Frame, Layout, Pixel, Place, PlaceError, Surface }
 
 const black = Pixel { y: 16, u: 128, v: 128 }
 
@@ -27,7 +27,7 @@ fn main() {
       frame,
       frame.whole(),
       camera.place,
-    ) catch :splits_surface_color(some(offer)) {
+    ) catch PlaceError.splits_surface_color(some(offer)) {
       Console.print(
         "The {camera.layout.name} camera would split a sample. It gets {offer.crop.width} columns from x = {offer.place.x} instead."
       )
