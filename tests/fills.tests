@@ -1,7 +1,6 @@
-import arrays
 import repack { BufferError, Crop, CropError, Layout, Pixel, Place, Surface }
 import ./canvas { Canvas, noisy_canvas }
-import ./model { Picture }
+import ./model { Grid, Picture }
 
 const color = Pixel { y: 16, u: 100, v: 200 }
 
@@ -43,12 +42,13 @@ test "a fill that ends an odd packed row fills its spare byte" {
   expect bytes == sevens(8) + [16, 100, 16, 200]
 }
 
+fn flat_grid(area: Crop, sample: u8) -> Grid {
+  List.filled(area.height, List.filled(area.width, sample))
+}
+
 // The canvas after a write of a picture whose pixels are all the same.
 fn filled(memory: Canvas, area: Crop) -> Canvas {
-  [y, u, v] = arrays.map([color.y, color.u, color.v], sample => {
-    List.filled(area.height, List.filled(area.width, sample))
-  })
-
+  (y, u, v) = (flat_grid(area, color.y), flat_grid(area, color.u), flat_grid(area, color.v))
   memory.with_picture(Picture { across: 1, down: 1, y, u, v }, Place { x: area.x, y: area.y })
 }
 
