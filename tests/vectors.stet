@@ -142,5 +142,8 @@ fn main() {
 
   for (source, target) in [(Layout.yuyv, Layout.nv12), (:nv42, :i420), (:i420, :uyvy)] {
     compare(noise, source, target, 7680, 4320)
+
+    // These are as large as a frame that's cut into bands, but have too few rows for more than one.
+    for height in 1..=2 { compare(noise, source, target, 1_100_001, height) }
   }
 }
