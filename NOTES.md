@@ -1,7 +1,7 @@
 # Notes
 
 ## Open questions about the spec
-None.
+1. Is an average right for a mirrored crop of odd width, if the source and the target both share color across? Its pixels pair up differently, so no result has every pixel's exact color. Three pixels colored A A B become B A A, and the target gives the first two one sample. For now that sample is the rounded mean of B and A, by rule 2. Refusing the crop would break rule 3, and reversing the samples would give the middle pixel a color that isn't its own.
 
 ## Rules that must always hold
 1. Every pixel keeps its brightness.
@@ -13,6 +13,8 @@ None.
 7. A write or a fill changes no byte outside its rectangle, apart from the spare byte of an odd packed row that it ends, and no other pixel's color. One that's refused changes nothing.
 8. The written pixels are exactly those of a copy of the crop, whatever the surface held before.
 9. A place that would split a shared color sample is refused, and any offer is accepted. No other place inside the surface is refused.
+10. A mirrored picture shows just the pixels of my crop, with left and right exchanged.
+11. A call that doesn't ask for a mirror has the answer and the speed that it would have if there were no mirrors.
 
 ## Other rules that a user would notice
 - The layouts are the sixteen usual 8-bit ones. A sample that four pixels share covers a 2x2 block, so there's no 4:1:1.
@@ -36,3 +38,6 @@ None.
 - A place that splits a sample is offered that sample's corner. If the right or bottom edge would still split one, the offered crop loses its last column or row, and if no pixel would be left, there's no offer.
 - A write or a fill that reaches the right edge of a packed surface of odd width repeats each row's last brightness in its spare byte.
 - A fill's rectangle is checked as a crop of the surface, with the same errors and offer. It changes just the bytes that a write of that rectangle would.
+- A crop is in the camera's columns, and is cut before it's mirrored. The target's samples are laid out after that, from the result's left edge.
+- A mirror changes no refusal and no offer. So the column that a surface's offer drops is the crop's last, which would have been the result's first.
+- A mirrored crop is always copied, unless it's one pixel wide. That's its own mirror image, so it gets a view whenever it would without a mirror.
