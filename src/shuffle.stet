@@ -14,6 +14,26 @@ internal inline fn move(samples: [u8], edit out: [u8]) {
   for i in 0..out.size { out[i] = samples[i] }
 }
 
+// ABCD to DCBA.
+internal inline fn reverse_bytes(samples: [u8], edit out: [u8]) {
+  require out.size == samples.size
+  claim every i in 0..out.size { out[i] == samples[out.size - 1 - i] }
+
+  for i in 0..out.size { out[i] = samples[out.size - 1 - i] }
+}
+
+// ABCD to CDAB.
+internal inline fn reverse_pairs(pairs: [u8], edit out: [u8]) {
+  require out.size == pairs.size, out.size % 2 == 0
+  claim every at in 0..out.size { out[at] == pairs[out.size - 2 - at / 2 * 2 + at % 2] }
+
+  count = out.size / 2
+  for i in 0..count {
+    out[2 * i] = pairs[2 * (count - 1 - i)]
+    out[2 * i + 1] = pairs[2 * (count - 1 - i) + 1]
+  }
+}
+
 // ABAB to AA and BB.
 internal inline fn split(pairs: [u8], edit first: [u8], edit second: [u8]) {
   require first.size == second.size, pairs.size == 2 * first.size

@@ -21,3 +21,12 @@ test "each group of four is reordered alike" {
   reorder<3, 0, 1, 2>("abcd1234", edit out)
   expect out[..] == "dabc4123".bytes
 }
+
+test "a row is reversed by bytes or by pairs" {
+  var out = [u8(0); 6]
+  reverse_bytes("a1b2c3", edit out)
+  expect out[..] == "3c2b1a".bytes
+
+  reverse_pairs("a1b2c3", edit out)
+  expect out[..] == "c3b2a1".bytes
+}
