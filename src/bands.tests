@@ -52,6 +52,19 @@ test "bands of strips agree with the model, and leave nothing of what was in the
   }
 }
 
+test "bands of a mirrored copy agree with the model" {
+  (source, width) = (each(Layout.all), each(19, 66))
+  picture = model.random_picture(source, width, 7, width)
+  (capture, mirrored) = (picture.captured(source, 3, 0xee), picture.mirrored())
+  for layout in Layout.all {
+    expected = mirrored.resampled(layout).aligned_bytes(layout, 32)
+    (frame, target) = (capture.frame(), Target { layout, spacing: :aligned(32) })
+    var banded = List.filled(expected.size, u8(0xdd))
+    write_stacked_bands(Job(frame, target, mirrored: true), 4, edit banded)
+    expect banded == expected
+  }
+}
+
 test "bands that keep their padding write just the rows, with a stride for each plane" {
   (source, width) = (each(Layout.all), each(5, 19, 67))
   picture = model.random_picture(source, width, 7, width)

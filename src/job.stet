@@ -21,6 +21,7 @@ internal data Job {
   second_stride: Size,
   third_stride: Size,
   padding: Padding,
+  mirrored: Bool = false,  // Whether the source's last column is the copy's first.
 }
   where stride >= layout.row_size(0, source.width),
     second_stride >= layout.row_size(layout.weave.plane_count - 1, source.width),
@@ -40,8 +41,10 @@ internal fn copy_size(layout: Layout, height: Size, stride: Size, color_stride: 
   i128(stride) * height + (layout.weave.plane_count - 1) * color_size
 }
 
-internal fn Job.new(source: Frame, target: Target) -> Job {
-  claim result.is_for(source, target), result.size() <= Size.max_items()
+internal fn Job.new(source: Frame, target: Target, mirrored: Bool = false) -> Job {
+  claim result.is_for(source, target),
+    result.mirrored == mirrored,
+    result.size() <= Size.max_items()
   claim before too_large() { is_huge(source, target) }
 
   layout = target.layout
@@ -59,6 +62,7 @@ internal fn Job.new(source: Frame, target: Target) -> Job {
     second_stride: color_stride,
     third_stride: color_stride,
     padding: :zeroed,
+    mirrored,
   }
 }
 

@@ -74,20 +74,34 @@ internal spec fn Job.byte(self, plane: Int, at: Int, y: Int) -> u8 {
   opaque
 
   match @layout.weave {
-    :planar | :semi_planar if plane == 0 => picture.brightness(@source, at, y)
+    :planar | :semi_planar if plane == 0 => @brightness(at, y)
     :planar => @color(plane - 1, at, y)
     :semi_planar => @color(at % 2, at / 2, y)
     :brightness_first | :color_first => if at % 2 == picture.brightness_at(@layout, 0) {
-      picture.brightness(@source, min(at / 2, @source.width - 1), y)
+      @brightness(min(at / 2, @source.width - 1), y)
     } else {
       @color(at / 2 % 2, at / 4, y)
     }
   }
 }
 
+// Which of the source's columns the copy has in column x.
+internal spec fn Job.column(self, x: Int) -> Int { picture.column_of(x, @source.width, @mirrored) }
+
+internal spec fn Job.brightness(self, x: Int, y: Int) -> u8 {
+  picture.brightness(@source, @column(x), y)
+}
+
 // The copy's nth color in memory, for one of its samples.
 internal spec fn Job.color(self, nth: Int, column: Int, row: Int) -> u8 {
-  picture.copied_color(@source, @layout.sharing, picture.nth_color(@layout, nth), column, row)
+  picture.copied_color(
+    @source,
+    @mirrored,
+    @layout.sharing,
+    picture.nth_color(@layout, nth),
+    column,
+    row,
+  )
 }
 
 internal spec fn Job.rows(self, plane: Int) -> Int {

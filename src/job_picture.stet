@@ -23,9 +23,9 @@ proof fn pixel_is_copied(job: Job, frame: Frame, which: picture.Color, x: Int, y
 
   require job.is_shown_by(frame), 0 <= x < source.width, 0 <= y < source.height
 
-  claim picture.brightness(frame, x, y) == picture.brightness(source, x, y)
+  claim picture.brightness(frame, x, y) == job.brightness(x, y)
   claim picture.color(frame, which, x, y)
-    == picture.copied_color(source, layout.sharing, which, column, row)
+    == picture.copied_color(source, job.mirrored, layout.sharing, which, column, row)
 
   plane_has_byte(job, frame, 0, picture.brightness_at(layout, x), y)
   plane_has_byte(
@@ -42,14 +42,16 @@ internal proof fn copy_has_picture(job: Job, frame: Frame) {
 
   require job.is_shown_by(frame)
 
-  claim picture.is_repacked(frame, source, source.whole())
+  claim picture.is_repacked(frame, source, source.whole(), job.mirrored)
 
   prove every y in 0..source.height {
     every x in 0..source.width {
       (column, row) = (sample_of(x, sharing.across), sample_of(y, sharing.down))
-      picture.brightness(frame, x, y) == picture.brightness(source, x, y)
-        and picture.color(frame, :u, x, y) == picture.copied_color(source, sharing, :u, column, row)
-        and picture.color(frame, :v, x, y) == picture.copied_color(source, sharing, :v, column, row)
+      picture.brightness(frame, x, y) == job.brightness(x, y)
+        and picture.color(frame, :u, x, y)
+          == picture.copied_color(source, job.mirrored, sharing, :u, column, row)
+        and picture.color(frame, :v, x, y)
+          == picture.copied_color(source, job.mirrored, sharing, :v, column, row)
     }
   } by {
     pixel_is_copied(job, frame, :u, x, y)

@@ -176,6 +176,7 @@ internal spec fn Job.is_band_of(self, whole: Job, number: Int, height: Size) -> 
     and 0 <= top < whole.source.height
     and (@layout, @padding, @stride) == (whole.layout, whole.padding, whole.stride)
     and (@second_stride, @third_stride) == (whole.second_stride, whole.third_stride)
+    and @mirrored == whole.mirrored
     and picture.shows(@source, whole.source, Crop {
       x: 0,
       y: top,

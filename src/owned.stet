@@ -62,13 +62,18 @@ spec fn OwnedFrame.is_read_by(self, frame: Frame) -> Bool {
 }
 
 // Whether each byte is what Job.byte says, or else is padding and is zero.
-internal spec fn OwnedFrame.is_copy_of(self, source: Frame, target: Target) -> Bool {
+internal spec fn OwnedFrame.is_copy_of(
+  self,
+  source: Frame,
+  target: Target,
+  mirrored: Bool,
+) -> Bool {
   (@layout, @width, @height) == (target.layout, source.width, source.height)
-    and @job(source).is_for(source, target)
-    and @job(source).is_copy(@bytes)
+    and @job(source, mirrored).is_for(source, target)
+    and @job(source, mirrored).is_copy(@bytes)
 }
 
-spec fn OwnedFrame.job(self, source: Frame) -> Job {
+spec fn OwnedFrame.job(self, source: Frame, mirrored: Bool) -> Job {
   require source.width == @width, source.height == @height
 
   Job {
@@ -78,18 +83,25 @@ spec fn OwnedFrame.job(self, source: Frame) -> Job {
     second_stride: @color_stride,
     third_stride: @color_stride,
     padding: :zeroed,
+    mirrored,
   }
 }
 
 // Copies a frame into the target's layout, even if a view would do. Any padding in the copy is
-// zero. To save an allocation, pass the bytes of an earlier one as `buffer`.
-pub fn OwnedFrame.new(source: Frame, target: Target, take buffer: List<u8> = []) -> OwnedFrame {
+// zero. To save an allocation, pass the bytes of an earlier one as `buffer`. If `mirrored`, the
+// copy has left and right exchanged.
+pub fn OwnedFrame.new(
+  source: Frame,
+  target: Target,
+  take buffer: List<u8> = [],
+  mirrored: Bool = false,
+) -> OwnedFrame {
   claim never panics except [too_large]
   claim before too_large() { is_huge(source, target) }
-  claim result.is_copy_of(source, target)
-  claim result.frame().meets(target), is_repacked(result.frame(), source, source.whole())
+  claim result.is_copy_of(source, target, mirrored)
+  claim result.frame().meets(target), is_repacked(result.frame(), source, source.whole(), mirrored)
 
-  job = Job(source, target)
+  job = Job(source, target, mirrored)
   size = job.size()
   var bytes = buffer
   bytes.truncate(size)
@@ -107,8 +119,8 @@ pub fn OwnedFrame.new(source: Frame, target: Target, take buffer: List<u8> = [])
   }
 
   proof {
-    copy_is_spaced(owned, owned.frame(), source, target)
-    copy_is_shown(owned, owned.frame(), source, target)
+    copy_is_spaced(owned, owned.frame(), source, target, mirrored)
+    copy_is_shown(owned, owned.frame(), source, target, mirrored)
     copy_has_picture(job, owned.frame())
   }
 
@@ -135,8 +147,14 @@ proof fn copy_repeats_last_brightness(job: Job, bytes: [u8]) {
   claim repeats_last_brightness(bytes, job.layout, job.source.width, job.source.height, job.stride)
 }
 
-proof fn copy_is_spaced(owned: OwnedFrame, frame: Frame, source: Frame, target: Target) {
-  require owned.is_copy_of(source, target), owned.is_read_by(frame)
+proof fn copy_is_spaced(
+  owned: OwnedFrame,
+  frame: Frame,
+  source: Frame,
+  target: Target,
+  mirrored: Bool,
+) {
+  require owned.is_copy_of(source, target, mirrored), owned.is_read_by(frame)
   claim frame.meets(target)
 
   if target.spacing is :aligned(alignment) {
@@ -149,16 +167,24 @@ proof fn copy_is_spaced(owned: OwnedFrame, frame: Frame, source: Frame, target: 
   }
 }
 
-proof fn copy_is_shown(owned: OwnedFrame, frame: Frame, source: Frame, target: Target) {
-  require owned.is_copy_of(source, target), owned.is_read_by(frame)
-  claim owned.job(source).is_shown_by(frame)
+proof fn copy_is_shown(
+  owned: OwnedFrame,
+  frame: Frame,
+  source: Frame,
+  target: Target,
+  mirrored: Bool,
+) {
+  require owned.is_copy_of(source, target, mirrored), owned.is_read_by(frame)
+  claim owned.job(source, mirrored).is_shown_by(frame)
 
   prove every index, plane in frame.planes {
     every y in 0..plane.row_count {
-      every at in 0..plane.row_size { plane.byte(at, y) == owned.job(source).byte(index, at, y) }
+      every at in 0..plane.row_size {
+        plane.byte(at, y) == owned.job(source, mirrored).byte(index, at, y)
+      }
     }
   } by {
-    plane_has_bytes(owned, frame, source, target, index, at, y)
+    plane_has_bytes(owned, frame, source, target, mirrored, index, at, y)
   }
 }
 
@@ -167,12 +193,13 @@ proof fn plane_has_bytes(
   frame: Frame,
   source: Frame,
   target: Target,
+  mirrored: Bool,
   plane: Int,
   at: Int,
   y: Int,
 ) {
-  require owned.is_copy_of(source, target), owned.is_read_by(frame)
+  require owned.is_copy_of(source, target, mirrored), owned.is_read_by(frame)
   require 0 <= plane < frame.planes.size
   require 0 <= at < frame.planes[plane].row_size, 0 <= y < frame.planes[plane].row_count
-  claim frame.planes[plane].byte(at, y) == owned.job(source).byte(plane, at, y)
+  claim frame.planes[plane].byte(at, y) == owned.job(source, mirrored).byte(plane, at, y)
 }

@@ -1,5 +1,5 @@
 // Writes a packed target from a packed source, which only takes reordering each group of four
-// bytes.
+// bytes. A mirror takes more, and strips.stet does that.
 
 import ./job { Job, rows_keep_gaps }
 import ./picture { brightness_at, color_at, nth_color, position }
@@ -7,7 +7,7 @@ import ./shuffle
 
 internal fn reorder_packed(job: Job, edit out: [u8]) {
   require job.source.layout.weave.is_packed, job.layout.weave.is_packed
-  proved require job.fits(out.size, 0, 0)
+  proved require job.fits(out.size, 0, 0), not job.mirrored
   claim job.has_columns(out, [], [], job.source.width), job.keeps_gaps(0, old out, out)
 
   spec width = job.source.width
@@ -55,6 +55,7 @@ inline fn reorder_row(job: Job, quads: [u8], y: ProofOnly<Int>, edit row: [u8]) 
 spec fn is_packed_row(job: Job, quads: [u8], y: Int) -> Bool {
   job.source.layout.weave.is_packed
     and job.layout.weave.is_packed
+    and not job.mirrored
     and quads.size == job.bytes_for(0, job.source.width)
     and every at in 0..quads.size { quads[at] == job.source.planes[0].byte(at, y) }
 }

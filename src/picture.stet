@@ -100,13 +100,23 @@ internal proof fn window_fills_spare(
   claim fills_spare(part, layout, crop.width)
 }
 
+// Which column of a crop is column x of a picture that's made from it.
+internal spec fn column_of(x: Int, width: Int, mirrored: Bool) -> Int {
+  if mirrored { width - 1 - x } else { x }
+}
+
 // Whether `part` has the size of a crop of `whole`, and exactly its pixels.
 internal spec fn shows(part: Frame, whole: Frame, crop: Crop) -> Bool {
+  has_pixels_of(part, whole, crop, false)
+}
+
+spec fn has_pixels_of(part: Frame, whole: Frame, crop: Crop, mirrored: Bool) -> Bool {
   part.width == crop.width and part.height == crop.height and every y in 0..crop.height {
     every x in 0..crop.width {
-      brightness(part, x, y) == brightness(whole, crop.x + x, crop.y + y)
-        and color(part, :u, x, y) == color(whole, :u, crop.x + x, crop.y + y)
-        and color(part, :v, x, y) == color(whole, :v, crop.x + x, crop.y + y)
+      column = crop.x + column_of(x, crop.width, mirrored)
+      brightness(part, x, y) == brightness(whole, column, crop.y + y)
+        and color(part, :u, x, y) == color(whole, :u, column, crop.y + y)
+        and color(part, :v, x, y) == color(whole, :v, column, crop.y + y)
     }
   }
 }
@@ -115,6 +125,7 @@ internal spec fn shows(part: Frame, whole: Frame, crop: Crop) -> Bool {
 // source's pixels in the four corners of the sample, which may well be the same pixels.
 internal spec fn copied_color(
   source: Frame,
+  mirrored: Bool,
   sharing: Sharing,
   which: Color,
   column: Int,
@@ -122,7 +133,7 @@ internal spec fn copied_color(
 ) -> u8 {
   opaque
 
-  (left, right) = ends_of(column, sharing.across, source.width)
+  (left, right) = columns_of(column, sharing.across, source.width, mirrored)
   (top, bottom) = ends_of(row, sharing.down, source.height)
   mean(
     color(source, which, left, top),
@@ -137,22 +148,35 @@ internal spec fn ends_of(sample: Int, span: Int, size: Int) -> (Int, Int) {
   if span == 2 { (2 * sample, min(2 * sample + 1, size - 1)) } else { (sample, sample) }
 }
 
+// Which columns of a crop a sample's first and last pixels come from.
+spec fn columns_of(sample: Int, span: Int, width: Int, mirrored: Bool) -> (Int, Int) {
+  (first, last) = ends_of(sample, span, width)
+  (column_of(first, width, mirrored), column_of(last, width, mirrored))
+}
+
 // Whether `frame` has the size of a crop of `source`, and each of its pixels' brightness.
-internal spec fn keeps_brightness(frame: Frame, source: Frame, crop: Crop) -> Bool {
+internal spec fn keeps_brightness(frame: Frame, source: Frame, crop: Crop, mirrored: Bool) -> Bool {
   frame.width == crop.width and frame.height == crop.height and every y in 0..crop.height {
     every x in 0..crop.width {
-      brightness(frame, x, y) == brightness(source, crop.x + x, crop.y + y)
+      brightness(frame, x, y)
+        == brightness(source, crop.x + column_of(x, crop.width, mirrored), crop.y + y)
     }
   }
 }
 
 // Whether each pixel has the rounded mean of the colors of those pixels of the crop that now share
 // its sample. There are one, two or four of them, so the corners count each of them equally often.
-internal spec fn averages_color(frame: Frame, source: Frame, crop: Crop, which: Color) -> Bool {
+internal spec fn averages_color(
+  frame: Frame,
+  source: Frame,
+  crop: Crop,
+  mirrored: Bool,
+  which: Color,
+) -> Bool {
   (across, down) = (frame.layout.sharing.across, frame.layout.sharing.down)
   every y in 0..crop.height {
     every x in 0..crop.width {
-      (left, right) = ends_of(sample_of(x, across), across, crop.width)
+      (left, right) = columns_of(sample_of(x, across), across, crop.width, mirrored)
       (top, bottom) = ends_of(sample_of(y, down), down, crop.height)
       sum = Int(color(source, which, crop.x + left, crop.y + top))
         + color(source, which, crop.x + right, crop.y + top)
@@ -164,11 +188,21 @@ internal spec fn averages_color(frame: Frame, source: Frame, crop: Crop, which: 
 }
 
 // Whether `frame` is a crop of `source`, with whatever loss of color its layout calls for.
-internal spec fn is_repacked(frame: Frame, source: Frame, crop: Crop) -> Bool {
-  keeps_brightness(frame, source, crop)
-    and averages_color(frame, source, crop, :u)
-    and averages_color(frame, source, crop, :v)
-    and if has_room_for(frame.layout.sharing, source.layout.sharing) { shows(frame, source, crop) }
+internal spec fn is_repacked(frame: Frame, source: Frame, crop: Crop, mirrored: Bool) -> Bool {
+  sharing = frame.layout.sharing
+  keeps_brightness(frame, source, crop, mirrored)
+    and averages_color(frame, source, crop, mirrored, :u)
+    and averages_color(frame, source, crop, mirrored, :v)
+    and if has_room_for(sharing, source.layout.sharing)
+        and keeps_pairs(sharing, crop.width, mirrored) {
+          has_pixels_of(frame, source, crop, mirrored)
+        }
+}
+
+// Whether the pixels that share each of a copy's samples are a pair that starts on an even column
+// of the crop. In the mirror image of an odd width, each such pair starts on an odd one.
+spec fn keeps_pairs(sharing: Sharing, width: Int, mirrored: Bool) -> Bool {
+  not mirrored or sharing.across == 1 or width % 2 == 0 or width == 1
 }
 
 // Whether a copy's color samples are each no larger than its source's.
@@ -180,14 +214,20 @@ spec fn has_room_for(sharing: Sharing, source: Sharing) -> Bool {
 internal proof fn view_is_repacked(view: Frame, part: Frame, source: Frame, crop: Crop) {
   require shows(part, source, crop), shows(view, part, part.whole())
   require part.layout == source.layout, view.layout.sharing == part.layout.sharing
-  claim is_repacked(view, source, crop)
+  claim is_repacked(view, source, crop, false)
 
-  copy_is_repacked(view, part, source, crop)
+  copy_is_repacked(view, part, source, crop, false)
 }
 
-internal proof fn copy_is_repacked(frame: Frame, part: Frame, source: Frame, crop: Crop) {
+internal proof fn copy_is_repacked(
+  frame: Frame,
+  part: Frame,
+  source: Frame,
+  crop: Crop,
+  mirrored: Bool,
+) {
   require shows(part, source, crop),
-    is_repacked(frame, part, part.whole()),
+    is_repacked(frame, part, part.whole(), mirrored),
     part.layout == source.layout
-  claim is_repacked(frame, source, crop)
+  claim is_repacked(frame, source, crop, mirrored)
 }

@@ -33,7 +33,7 @@ pub fn convert_into(source: Frame, area: Crop, wanted: Target, edit buffer: List
   }
 
   copied = OwnedFrame(part, wanted, replace(edit buffer, []))
-  proof picture.copy_is_repacked(copied.frame(), part, source, area)
+  proof picture.copy_is_repacked(copied.frame(), part, source, area, false)
   :copied(copied)
 }
 
@@ -50,9 +50,9 @@ pub spec fn refusal(source: Frame, area: Crop) -> CropError? {
 pub spec fn is_converted(repacked: Repacked, source: Frame, area: Crop, wanted: Target) -> Bool {
   part = source.cropped(area) catch _ { return false }
   repacked.frame().meets(wanted)
-    and picture.is_repacked(repacked.frame(), source, area)
+    and picture.is_repacked(repacked.frame(), source, area, false)
     and match repacked {
       :view(view) => part.will_do_for(wanted) and view.planes == part.planes_for(wanted.layout)
-      :copied(copied) => not part.will_do_for(wanted) and copied.is_copy_of(part, wanted)
+      :copied(copied) => not part.will_do_for(wanted) and copied.is_copy_of(part, wanted, false)
     }
 }

@@ -3,7 +3,8 @@
 //
 // The layouts are size parameters, so every kind of conversion has its own loop with no choices
 // left in it. `write` picks the loop. `step`, `a`, `b` and `span` describe the source, as in
-// reader.stet, and `weave`, `across` and `down` describe the target.
+// reader.stet, and `weave`, `across` and `down` describe the target. `mirror` is 1 for a mirrored
+// copy, and otherwise 0.
 
 import ./job {
   Job, gaps_stay_kept, no_columns_at_first, pass_begins, pass_ends, rows_are_begun, rows_are_done,
@@ -43,77 +44,114 @@ internal fn write(job: Job, edit first: [u8], edit second: [u8], edit third: [u8
   claim job.has_columns(first, second, third, job.source.width)
   claim job.keeps_all_gaps((old first, old second, old third), (first, second, third))
 
-  source = job.source.layout
-  match (source.weave, source.order != job.layout.order, source.sharing.across == 2) {
-    (:planar, _, false) => write_from<1, 0, 0, 1>(job, edit first, edit second, edit third)
-    (:planar, _, true) => write_from<1, 0, 0, 2>(job, edit first, edit second, edit third)
-    (:semi_planar, false, false) => write_from<2, 0, 1, 1>(job, edit first, edit second, edit third)
-    (:semi_planar, false, true) => write_from<2, 0, 1, 2>(job, edit first, edit second, edit third)
-    (:semi_planar, true, false) => write_from<2, 1, 0, 1>(job, edit first, edit second, edit third)
-    (:semi_planar, true, true) => write_from<2, 1, 0, 2>(job, edit first, edit second, edit third)
-    (:brightness_first, false, _) =>
-      write_from<4, 1, 3, 2>(job, edit first, edit second, edit third)
-    (:brightness_first, true, _) => write_from<4, 3, 1, 2>(job, edit first, edit second, edit third)
-    (:color_first, false, _) => write_from<4, 0, 2, 2>(job, edit first, edit second, edit third)
-    (:color_first, true, _) => write_from<4, 2, 0, 2>(job, edit first, edit second, edit third)
+  if job.mirrored {
+    write_facing<1>(job, edit first, edit second, edit third)
+  } else {
+    write_facing<0>(job, edit first, edit second, edit third)
   }
 }
 
-fn write_from<step, a, b, span>(job: Job, edit first: [u8], edit second: [u8], edit third: [u8]) {
+fn write_facing<mirror>(job: Job, edit first: [u8], edit second: [u8], edit third: [u8]) {
+  proved require job.fits(first.size, second.size, third.size), job.mirrored == (mirror == 1)
+  claim job.has_columns(first, second, third, job.source.width)
+  claim job.keeps_all_gaps((old first, old second, old third), (first, second, third))
+
+  source = job.source.layout
+  match (source.weave, source.order != job.layout.order, source.sharing.across == 2) {
+    (:planar, _, false) => write_from<1, 0, 0, 1, mirror>(job, edit first, edit second, edit third)
+    (:planar, _, true) => write_from<1, 0, 0, 2, mirror>(job, edit first, edit second, edit third)
+    (:semi_planar, false, false) =>
+      write_from<2, 0, 1, 1, mirror>(job, edit first, edit second, edit third)
+    (:semi_planar, false, true) =>
+      write_from<2, 0, 1, 2, mirror>(job, edit first, edit second, edit third)
+    (:semi_planar, true, false) =>
+      write_from<2, 1, 0, 1, mirror>(job, edit first, edit second, edit third)
+    (:semi_planar, true, true) =>
+      write_from<2, 1, 0, 2, mirror>(job, edit first, edit second, edit third)
+    (:brightness_first, false, _) =>
+      write_from<4, 1, 3, 2, mirror>(job, edit first, edit second, edit third)
+    (:brightness_first, true, _) =>
+      write_from<4, 3, 1, 2, mirror>(job, edit first, edit second, edit third)
+    (:color_first, false, _) =>
+      write_from<4, 0, 2, 2, mirror>(job, edit first, edit second, edit third)
+    (:color_first, true, _) =>
+      write_from<4, 2, 0, 2, mirror>(job, edit first, edit second, edit third)
+  }
+}
+
+fn write_from<step, a, b, span, mirror>(
+  job: Job,
+  edit first: [u8],
+  edit second: [u8],
+  edit third: [u8],
+) {
   require is_source<step, a, b, span>(job)
-  proved require job.fits(first.size, second.size, third.size)
+  proved require job.fits(first.size, second.size, third.size), job.mirrored == (mirror == 1)
   claim job.has_columns(first, second, third, job.source.width)
   claim job.keeps_all_gaps((old first, old second, old third), (first, second, third))
 
   match job.layout.weave {
-    :planar => write_planes<step, a, b, span, planar>(job, edit first, edit second, edit third)
+    :planar =>
+      write_planes<step, a, b, span, planar, mirror>(job, edit first, edit second, edit third)
     :semi_planar =>
-      write_planes<step, a, b, span, semi_planar>(job, edit first, edit second, edit third)
-    :brightness_first | :color_first => if step == 4 {
+      write_planes<step, a, b, span, semi_planar, mirror>(job, edit first, edit second, edit third)
+    :brightness_first | :color_first => if step == 4 and mirror == 0 {
       reorder_packed(job, edit first)
     } else if job.layout.weave is :brightness_first {
-      write_as<step, a, b, span, brightness_first, 2, 1>(job, edit first, edit second, edit third)
+      write_as<step, a, b, span, brightness_first, 2, 1, mirror>(
+        job,
+        edit first,
+        edit second,
+        edit third,
+      )
     } else {
-      write_as<step, a, b, span, color_first, 2, 1>(job, edit first, edit second, edit third)
+      write_as<step, a, b, span, color_first, 2, 1, mirror>(
+        job,
+        edit first,
+        edit second,
+        edit third,
+      )
     }
   }
 }
 
-fn write_planes<step, a, b, span, weave>(
+fn write_planes<step, a, b, span, weave, mirror>(
   job: Job,
   edit first: [u8],
   edit second: [u8],
   edit third: [u8],
 ) {
   require is_source<step, a, b, span>(job), weave == number_of(job.layout.weave)
-  proved require job.fits(first.size, second.size, third.size)
+  proved require job.fits(first.size, second.size, third.size), job.mirrored == (mirror == 1)
   claim job.has_columns(first, second, third, job.source.width)
   claim job.keeps_all_gaps((old first, old second, old third), (first, second, third))
 
   match job.layout.sharing {
-    :one_pixel => write_as<step, a, b, span, weave, 1, 1>(job, edit first, edit second, edit third)
-    :two_pixels => write_as<step, a, b, span, weave, 2, 1>(job, edit first, edit second, edit third)
+    :one_pixel =>
+      write_as<step, a, b, span, weave, 1, 1, mirror>(job, edit first, edit second, edit third)
+    :two_pixels =>
+      write_as<step, a, b, span, weave, 2, 1, mirror>(job, edit first, edit second, edit third)
     :four_pixels =>
-      write_as<step, a, b, span, weave, 2, 2>(job, edit first, edit second, edit third)
+      write_as<step, a, b, span, weave, 2, 2, mirror>(job, edit first, edit second, edit third)
   }
 }
 
-fn write_as<step, a, b, span, weave, across, down>(
+fn write_as<step, a, b, span, weave, across, down, mirror>(
   job: Job,
   edit first: [u8],
   edit second: [u8],
   edit third: [u8],
 ) {
   require is_kind<step, a, b, span, weave, across, down>(job)
-  proved require job.fits(first.size, second.size, third.size)
+  proved require job.fits(first.size, second.size, third.size), job.mirrored == (mirror == 1)
   claim job.has_columns(first, second, third, job.source.width)
   claim job.keeps_all_gaps((old first, old second, old third), (first, second, third))
 
   proof no_columns_at_first(job, first, second, third)
   width = job.source.width
-  done = if width < 16 { 0 } else { width - width % 2 }
+  done = if width < 16 and mirror == 0 { 0 } else { width - width % 2 }
   if done >= 64 {
-    write_strips<step, a, b, span, weave, across, down, 64>(
+    write_strips<step, a, b, span, weave, across, down, mirror, 64>(
       job,
       done,
       edit first,
@@ -121,19 +159,28 @@ fn write_as<step, a, b, span, weave, across, down>(
       edit third,
     )
   } else if done >= 16 {
-    write_strips<step, a, b, span, weave, across, down, 16>(
+    write_strips<step, a, b, span, weave, across, down, mirror, 16>(
       job,
       done,
       edit first,
       edit second,
       edit third,
     )
+  } else if mirror == 1 and done >= 2 {
+    write_rows<step, a, b, span, weave, across, down, mirror, 2>(
+      job,
+      :full_strips(done),
+      edit first,
+      edit second,
+      edit third,
+    )
   }
 
-  // What's left is either an odd last column, or the whole of a very narrow frame.
+  // What's left is either an odd last column, or the whole of a very narrow frame. A mirror leaves
+  // only the column, since a strip that's reversed has to have whole pairs of pixels.
   if done < width {
     spec between = (first, second, third)
-    write_rows<step, a, b, span, weave, across, down, 16>(
+    write_rows<step, a, b, span, weave, across, down, mirror, 16 - 14 * mirror>(
       job,
       :one_strip(done, width),
       edit first,
@@ -145,7 +192,7 @@ fn write_as<step, a, b, span, weave, across, down>(
 }
 
 // Writes the first `width` columns, in strips of n pixels.
-simd fn write_strips<step, a, b, span, weave, across, down, n>(
+simd fn write_strips<step, a, b, span, weave, across, down, mirror, n>(
   job: Job,
   width: Size,
   edit first: [u8],
@@ -153,13 +200,13 @@ simd fn write_strips<step, a, b, span, weave, across, down, n>(
   edit third: [u8],
 ) {
   require is_kind<step, a, b, span, weave, across, down>(job)
-  proved require job.fits(first.size, second.size, third.size)
+  proved require job.fits(first.size, second.size, third.size), job.mirrored == (mirror == 1)
   require n <= width <= job.source.width, width % 2 == 0
   require holds_last_rows<weave, across, down>(job, width, first.size, second.size, third.size)
   claim job.has_columns(first, second, third, width)
   claim job.keeps_all_gaps((old first, old second, old third), (first, second, third))
 
-  write_rows<step, a, b, span, weave, across, down, n>(
+  write_rows<step, a, b, span, weave, across, down, mirror, n>(
     job,
     :full_strips(width),
     edit first,
@@ -190,6 +237,11 @@ inline fn Columns.fit<n>(self, width: Size) -> Bool {
     :full_strips(end) => n <= end <= width and end % 2 == 0
     :one_strip(start, end) => start < end < start + n and start % 2 == 0 and end == width
   }
+}
+
+// Whether the strips can be reversed, if the job calls for that.
+spec fn Columns.suit(self, job: Job) -> Bool {
+  if job.mirrored and self is :one_strip(start, end) { end == start + 1 }
 }
 
 inline fn Columns.strip_count<n>(self) -> Size { (@end() - @start() + n - 1) / n }
@@ -225,7 +277,7 @@ inline fn holds_last_rows<weave, across, down>(
     and (weave == semi_planar or i128(job.third_stride) * (last / down) + samples <= third)
 }
 
-inline fn write_rows<step, a, b, span, weave, across, down, n>(
+inline fn write_rows<step, a, b, span, weave, across, down, mirror, n>(
   job: Job,
   columns: Columns,
   edit first: [u8],
@@ -233,8 +285,9 @@ inline fn write_rows<step, a, b, span, weave, across, down, n>(
   edit third: [u8],
 ) {
   require is_kind<step, a, b, span, weave, across, down>(job)
-  proved require job.fits(first.size, second.size, third.size)
+  proved require job.fits(first.size, second.size, third.size), job.mirrored == (mirror == 1)
   require columns.fit<n>(job.source.width)
+  proved require columns.suit(job)
   require holds_last_rows<weave, across, down>(
     job,
     columns.end(),
@@ -246,7 +299,7 @@ inline fn write_rows<step, a, b, span, weave, across, down, n>(
   claim job.has_columns(first, second, third, columns.end())
   claim job.keeps_all_gaps((old first, old second, old third), (first, second, third))
 
-  reader = Reader<step, a, b, span>.new(job)
+  reader = Reader<step, a, b, span>.new(job, mirror == 1)
   (width, height) = (columns.end(), job.source.height)
   samples = (width + across - 1) / across
   spec start = columns.start()
@@ -352,6 +405,7 @@ inline fn spread_rows<step, a, b, span, weave, across, down, n>(
 
   require columns.fit<n>(job.source.width), row.width == columns.end(), below.width == columns.end()
   require out.size >= columns.end()
+  proved require columns.suit(job)
   proved require is_kind<step, a, b, span, weave, across, down>(job)
   proved require identical(row.job, job), identical(below.job, job)
   proved require (row.y, below.y) == picture.ends_of(color_y, down, job.source.height)
@@ -395,6 +449,8 @@ inline fn prefetch_source<step, a, b, span, down>(
   x: Size,
   count: StripWidth,
 ) {
+  proved require x + count <= row.width, below.width == row.width
+
   row.prefetch_brightness(x, count)
   row.prefetch_color(x, count)
   if down == 2 {
@@ -415,7 +471,7 @@ inline fn copy_brightness<step, a, b, span, down>(
 ) {
   spec last_at = old out.size - row.width
 
-  require x + count <= row.width <= out.size, below.width == row.width
+  require count <= 64, x + count <= row.width <= out.size, below.width == row.width
   proved require not job.layout.weave.is_packed, identical(row.job, job), identical(below.job, job)
   proved require if below.y == row.y { last_at == 0 } else { down == 2 and last_at >= row.width }
   proved require job.has_run(0, row.y, out, 0, x), job.has_run(0, below.y, out, last_at, x)
@@ -478,7 +534,7 @@ inline fn pack_row<step, a, b, span, weave, n>(
 ) {
   require columns.fit<n>(job.source.width), row.width == columns.end()
   proved require is_kind<step, a, b, span, weave, 2, 1>(job), identical(row.job, job)
-  proved require out.size == job.bytes_for(0, columns.end())
+  proved require columns.suit(job), out.size == job.bytes_for(0, columns.end())
   proved require job.has_run(0, row.y, out, 0, 2 * columns.start())
   claim job.has_run(0, row.y, out, 0, out.size)
 
@@ -511,7 +567,7 @@ inline fn write_quads<weave>(
   require pairs.size == brightness.size, 2 * (x + pairs.size) <= out.size
   proved require job.layout.weave.is_packed, weave == number_of(job.layout.weave), x % 2 == 0
   proved require every i in 0..brightness.size {
-    brightness[i] == picture.brightness(job.source, min(x + i, job.source.width - 1), y)
+    brightness[i] == job.brightness(min(x + i, job.source.width - 1), y)
   }
 
   proved require every i in 0..pairs.size { pairs[i] == job.color(i % 2, x / 2 + i / 2, y) }

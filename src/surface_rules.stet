@@ -66,7 +66,7 @@ spec fn Surface.is_written(
   place: Place,
 ) -> Bool {
   part = @part(after, place.covered_by(area)) else return false
-  picture.is_repacked(part, source, area)
+  picture.is_repacked(part, source, area, false)
     and picture.has_only_pixels(part)
     and @changes_only(before, after, place.covered_by(area))
 }
@@ -153,6 +153,6 @@ proof fn crop_is_written(
 
   area_is_painted(surface, window, before, after, place.covered_by(area), :picture(part))
   if surface.part(after, place.covered_by(area)) is some(shown) {
-    picture.copy_is_repacked(shown, part, source, area)
+    picture.copy_is_repacked(shown, part, source, area, false)
   }
 }

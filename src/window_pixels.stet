@@ -41,7 +41,7 @@ proof fn spans_plane(
 // Whether a frame of a window's size has its paint, and nothing else.
 internal spec fn Paint.is_shown_by(self, frame: Frame) -> Bool {
   picture.has_only_pixels(frame) and match self {
-    :picture(source) => picture.is_repacked(frame, source, source.whole())
+    :picture(source) => picture.is_repacked(frame, source, source.whole(), false)
     :solid(color) => painted.is_solid(frame, color)
   }
 }

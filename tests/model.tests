@@ -76,6 +76,14 @@ fn cropped_grid(grid: Grid, crop: Crop, across: Int, down: Int) -> Grid {
   )
 }
 
+// The picture with left and right exchanged. Each pixel takes its own color with it.
+pub fn Picture.mirrored(self) -> Picture {
+  full = @resampled(:i444)
+  Picture { ..full, y: mirrored_grid(full.y), u: mirrored_grid(full.u), v: mirrored_grid(full.v) }
+}
+
+fn mirrored_grid(grid: Grid) -> Grid { grid.map(row => row.reversed()) }
+
 // Every rectangle inside a frame of this size.
 pub fn all_crops(width: Int, height: Int) -> List<Crop> {
   var crops = List<Crop>()
