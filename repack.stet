@@ -43,24 +43,27 @@ pub type PlaceError = place.PlaceError
 pub type Offer = place.Offer
 
 // Gives part of a frame in the target's layout: as a view of the same bytes if that will do, and
-// otherwise as a copy. To keep every pixel, pass `source.whole()`.
-pub fn convert(source: Frame, area: Crop, wanted: Target) -> Repacked fails CropError {
+// otherwise as a copy. To keep every pixel, pass `source.whole()`. If `mirrored`, the crop is cut
+// first, and then its left and right are exchanged.
+pub fn convert(source: Frame, area: Crop, wanted: Target, mirrored: Bool = false) -> Repacked
+    fails CropError {
   claim never panics except [job.too_large]
   claim succeeds == can_crop(source, area)
   claim if fails reason { refusal(source, area) == reason }
-  claim if succeeds { is_converted(result, source, area, wanted) }
+  claim if succeeds { is_converted(result, source, area, wanted, mirrored) }
 
   var no_buffer = List<u8>()
-  convert_into(source, area, wanted, edit no_buffer)
+  convert_into(source, area, wanted, mirrored, edit no_buffer)
 }
 
 // Converts a stream of frames, and makes all of its copies in one buffer.
-pub type Repacker { wanted: Target, buffer: List<u8> }
+pub type Repacker { wanted: Target, mirrored: Bool, buffer: List<u8> }
 
-pub fn Repacker.new(wanted: Target) -> Repacker {
-  claim result.wanted == wanted
+// If `mirrored`, every picture that it makes has left and right exchanged.
+pub fn Repacker.new(wanted: Target, mirrored: Bool = false) -> Repacker {
+  claim result.wanted == wanted, result.mirrored == mirrored
 
-  Repacker { wanted, buffer: [] }
+  Repacker { wanted, mirrored, buffer: [] }
 }
 
 // Like `convert`, but lends the result to `use`, since the next frame will overwrite it.
@@ -70,13 +73,13 @@ pub fn Repacker.convert<R: Owned, E>(
   area: Crop,
   use: fn(Frame) -> R fails E,
 ) -> R fails CropError | E {
-  claim @wanted == old @wanted
+  claim @wanted == old @wanted, @mirrored == old @mirrored
   claim if not can_crop(source, area) { fails CropError }
   claim if fails CropError(reason) { refusal(source, area) == reason }
   claim lend.calls.size == if can_crop(source, area) { 1 } else { 0 }
-  claim before lend(lent, _) { is_converted(lent, source, area, old @wanted) }
+  claim before lend(lent, _) { is_converted(lent, source, area, old @wanted, old @mirrored) }
 
-  made = convert_into(source, area, @wanted, edit @buffer)
+  made = convert_into(source, area, @wanted, @mirrored, edit @buffer)
   answer = lend(made, use) catch failure {
     @keep_buffer(made)
     fail failure

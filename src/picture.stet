@@ -211,12 +211,19 @@ spec fn has_room_for(sharing: Sharing, source: Sharing) -> Bool {
 }
 
 // `part` is a crop of `source`, and `view` has the same pixels and sharing.
-internal proof fn view_is_repacked(view: Frame, part: Frame, source: Frame, crop: Crop) {
+internal proof fn view_is_repacked(
+  view: Frame,
+  part: Frame,
+  source: Frame,
+  crop: Crop,
+  mirrored: Bool,
+) {
   require shows(part, source, crop), shows(view, part, part.whole())
   require part.layout == source.layout, view.layout.sharing == part.layout.sharing
-  claim is_repacked(view, source, crop, false)
+  require not mirrored or crop.width == 1
+  claim is_repacked(view, source, crop, mirrored)
 
-  copy_is_repacked(view, part, source, crop, false)
+  copy_is_repacked(view, part, source, crop, mirrored)
 }
 
 internal proof fn copy_is_repacked(

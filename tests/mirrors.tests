@@ -1,5 +1,87 @@
-import repack { Frame, Layout, OwnedFrame, Target }
+import repack { Crop, Frame, Layout, OwnedFrame, Repacker, Spacing, Target }
+import sim
 import ./model
+
+const bytes_a: List<u8> = [1, 10, 2, 20, 3, 30, 4, 40, 99, 99, 5, 50, 6, 60, 7, 71, 8, 81, 99, 99]
+
+fn frame_a() -> Frame { Frame(bytes_a, :yuyv, 4, 2, stride: 10) }
+
+fn mirrored_a(layout: Layout) -> List<u8>? {
+  repacked = repack.convert(frame_a(), frame_a().whole(), Target { layout }, mirrored: true)
+  copy try repacked.frame().tight_bytes()
+}
+
+test mirrored_a {
+  :yuyv => [4, 30, 3, 40, 2, 10, 1, 20, 8, 71, 7, 81, 6, 50, 5, 60]
+  :nv12 => [4, 3, 2, 1, 8, 7, 6, 5, 51, 61, 30, 40]
+  :i444 => [4, 3, 2, 1, 8, 7, 6, 5, 30, 30, 10, 10, 71, 71, 50, 50, 40, 40, 20, 20, 81, 81, 60, 60]
+}
+
+test "a picture is mirrored even where a view would have done without the mirror" {
+  target = Target { layout: :yuyv, spacing: :strided }
+  repacked = repack.convert(frame_a(), frame_a().whole(), target, mirrored: true)
+  expect repacked.frame().planes[0].row(0) == [4, 30, 3, 40, 2, 10, 1, 20]
+  expect repacked.frame().planes[0].row(1) == [8, 71, 7, 81, 6, 50, 5, 60]
+}
+
+test "a stream and a kept copy give the bytes that a single conversion does" {
+  (target, expected) = (Target { layout: :nv12 }, try mirrored_a(:nv12))
+  expect OwnedFrame(frame_a(), target, mirrored: true).into_bytes() == expected
+
+  var repacker = Repacker(target, mirrored: true)
+  for _ in 0..2 {
+    expect repacker.convert(
+      frame_a(),
+      frame_a().whole(),
+      made => made.tight_bytes() == expected[..],
+    )
+  }
+}
+
+test "a crop is in the camera's columns, and is cut or refused before it's mirrored" {
+  target = Target { layout: :i422, spacing: :aligned(4) }
+  area = Crop { x: 2, y: 0, width: 2, height: 2 }
+  :copied(copied) =
+    repack.convert(frame_a(), area, target, mirrored: true) else panic("it's a view")
+  expect copied.into_bytes()
+    == [4, 3, 0, 0, 8, 7, 0, 0, 30, 0, 0, 0, 71, 0, 0, 0, 40, 0, 0, 0, 81, 0, 0, 0]
+
+  split = Crop { x: 1, y: 0, width: 1, height: 2 }
+  expect repack.convert(frame_a(), split, target, mirrored: true) fails :splits_color(Crop {
+    x: 0,
+    y: 0,
+    width: 2,
+    height: 2,
+  })
+}
+
+test "every valid crop of a small frame is mirrored, and is a view only if it's one column" {
+  source = each(Layout.all)
+  picture = model.random_picture(source, 5, 3, 5)
+  capture = picture.captured(source, 2, 0xee)
+  frame = capture.frame()
+  for area in model.all_crops(5, 3).filter(area => not picture.is_split_by(area)) {
+    mirrored = picture.cropped(area).mirrored()
+    for layout in Layout.all {
+      for spacing in [Spacing.tight, :strided] {
+        target = Target { layout, spacing }
+        repacked = repack.convert(frame, area, target, mirrored: true)
+        expect model.shows(repacked.frame(), mirrored.resampled(layout))
+        expect (repacked is :view(_))
+          == (area.width == 1 and repack.convert(frame, area, target) is :view(_))
+      }
+    }
+  }
+}
+
+test "a mirrored stream reuses its buffer" {
+  width = each(512, 511)
+  bytes = List.filled(1024 * 8, u8(0))
+  frame = Frame(bytes, :yuyv, width, 8)
+  var repacker = Repacker(Target { layout: :yuyv }, mirrored: true)
+  repacker.convert(frame, frame.whole(), _ => {})
+  expect sim.bytes_allocated(() => repacker.convert(frame, frame.whole(), _ => {})) < 512
+}
 
 fn mirrored_row(bytes: [u8], layout: Layout, width: Int, to: Layout) -> List<u8> {
   OwnedFrame(Frame(bytes, layout, width, 1), Target { layout: to }, mirrored: true).into_bytes()
