@@ -99,21 +99,31 @@ fn Surface.frame(self, buffers: Buffers) -> Frame fails BufferError {
 }
 
 // Writes part of a frame with its top left pixel at `place`, and changes no other pixel. To write
-// every pixel, pass `source.whole()`.
-pub fn Surface.write(self, edit bytes: [u8], source: Frame, area: Crop, place: Place)
-    fails BufferError | CropError | PlaceError {
+// every pixel, pass `source.whole()`. If `mirrored`, the crop covers the same rectangle, with its
+// left and right exchanged.
+pub fn Surface.write(
+  self,
+  edit bytes: [u8],
+  source: Frame,
+  area: Crop,
+  place: Place,
+  mirrored: Bool = false,
+) fails BufferError | CropError | PlaceError {
   spec before = Buffers(1, old bytes)
 
   claim never panics
   claim succeeds == (@fits(before) and @accepts(source, area, place))
-  claim if succeeds { @is_written(before, Buffers(1, bytes), source, area, place) }
+  claim if succeeds {
+    @is_written(before, Buffers(1, bytes), source, area, place, mirrored)
+  }
+
   claim if fails { bytes == old bytes }
   claim (fails BufferError) == not @fits(before)
   claim if fails CropError(reason) { repacked.refusal(source, area) == reason }
   claim if fails PlaceError(reason) { @is_refusal(reason, source, area, place) }
 
   var no_second = List<u8>(), no_third = List<u8>()
-  @write_buffers(1, edit bytes, edit no_second, edit no_third, source, area, place)
+  @write_buffers(1, edit bytes, edit no_second, edit no_third, source, area, place, mirrored)
 }
 
 // Like `write`, for a surface that was described by two planes.
@@ -124,13 +134,14 @@ pub fn Surface.write_two_planes(
   source: Frame,
   area: Crop,
   place: Place,
+  mirrored: Bool = false,
 ) fails BufferError | CropError | PlaceError {
   spec before = Buffers(2, old first, old second)
 
   claim never panics
   claim succeeds == (@fits(before) and @accepts(source, area, place))
   claim if succeeds {
-    @is_written(before, Buffers(2, first, second), source, area, place)
+    @is_written(before, Buffers(2, first, second), source, area, place, mirrored)
   }
 
   claim if fails { first == old first and second == old second }
@@ -139,7 +150,7 @@ pub fn Surface.write_two_planes(
   claim if fails PlaceError(reason) { @is_refusal(reason, source, area, place) }
 
   var no_third = List<u8>()
-  @write_buffers(2, edit first, edit second, edit no_third, source, area, place)
+  @write_buffers(2, edit first, edit second, edit no_third, source, area, place, mirrored)
 }
 
 // Like `write`, for a surface that was described by three planes.
@@ -151,13 +162,14 @@ pub fn Surface.write_three_planes(
   source: Frame,
   area: Crop,
   place: Place,
+  mirrored: Bool = false,
 ) fails BufferError | CropError | PlaceError {
   spec before = Buffers(3, old first, old second, old third)
 
   claim never panics
   claim succeeds == (@fits(before) and @accepts(source, area, place))
   claim if succeeds {
-    @is_written(before, Buffers(3, first, second, third), source, area, place)
+    @is_written(before, Buffers(3, first, second, third), source, area, place, mirrored)
   }
 
   claim if fails {
@@ -168,7 +180,7 @@ pub fn Surface.write_three_planes(
   claim if fails CropError(reason) { repacked.refusal(source, area) == reason }
   claim if fails PlaceError(reason) { @is_refusal(reason, source, area, place) }
 
-  @write_buffers(3, edit first, edit second, edit third, source, area, place)
+  @write_buffers(3, edit first, edit second, edit third, source, area, place, mirrored)
 }
 
 // The caller gave `count` buffers, and the rest are empty.
@@ -181,6 +193,7 @@ fn Surface.write_buffers(
   source: Frame,
   area: Crop,
   place: Place,
+  mirrored: Bool,
 ) fails BufferError | CropError | PlaceError {
   spec before = Buffers(count, old first, old second, old third)
 
@@ -188,7 +201,7 @@ fn Surface.write_buffers(
   claim never panics
   claim succeeds == (@fits(before) and @accepts(source, area, place))
   claim if succeeds {
-    @is_written(before, Buffers(count, first, second, third), source, area, place)
+    @is_written(before, Buffers(count, first, second, third), source, area, place, mirrored)
   }
 
   claim if fails {
@@ -207,7 +220,7 @@ fn Surface.write_buffers(
   window = Window(whole.cropped(covered), count)
   proof surface_has_window(self, window, before, covered)
   spec written = part
-  window.write(:picture(part), edit first, edit second, edit third)
+  window.write(:picture(part, mirrored), edit first, edit second, edit third)
   proof crop_is_written(
     self,
     window,
@@ -217,6 +230,7 @@ fn Surface.write_buffers(
     source,
     area,
     place,
+    mirrored,
   )
 }
 

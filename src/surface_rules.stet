@@ -64,9 +64,10 @@ spec fn Surface.is_written(
   source: Frame,
   area: Crop,
   place: Place,
+  mirrored: Bool,
 ) -> Bool {
   part = @part(after, place.covered_by(area)) else return false
-  picture.is_repacked(part, source, area, false)
+  picture.is_repacked(part, source, area, mirrored)
     and picture.has_only_pixels(part)
     and @changes_only(before, after, place.covered_by(area))
 }
@@ -143,16 +144,17 @@ proof fn crop_is_written(
   source: Frame,
   area: Crop,
   place: Place,
+  mirrored: Bool,
 ) {
   require surface.has_window(window, before, place.covered_by(area)), after.count == before.count
-  require window.takes(:picture(part)),
-    window.has_paint(:picture(part), after),
+  require window.takes(:picture(part, mirrored)),
+    window.has_paint(:picture(part, mirrored), after),
     window.keeps_rest(before, after)
   require picture.shows(part, source, area), part.layout == source.layout
-  claim surface.is_written(before, after, source, area, place)
+  claim surface.is_written(before, after, source, area, place, mirrored)
 
-  area_is_painted(surface, window, before, after, place.covered_by(area), :picture(part))
+  area_is_painted(surface, window, before, after, place.covered_by(area), :picture(part, mirrored))
   if surface.part(after, place.covered_by(area)) is some(shown) {
-    picture.copy_is_repacked(shown, part, source, area, false)
+    picture.copy_is_repacked(shown, part, source, area, mirrored)
   }
 }

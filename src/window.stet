@@ -14,7 +14,7 @@ import ./picture
 import ./solid { Solid }
 
 // What goes in a rectangle. A picture has the rectangle's size.
-internal type Paint = picture(Frame) | solid(Pixel)
+internal type Paint = picture(source: Frame, mirrored: Bool) | solid(Pixel)
 
 // Where a rectangle's rows are in its buffers. Unlike a Frame, it doesn't borrow them, so they can
 // be written. A plane that the layout doesn't have starts at 0, and has the last plane's stride.
@@ -79,7 +79,8 @@ fn Window.write_planes(self, paint: Paint, edit first: [u8], edit second: [u8], 
   claim @has_plane(paint, 2, third, 0), @rows(2).keep_gaps(old third, third)
 
   match paint {
-    :picture(source) => bands.write(@job(source), edit first, edit second, edit third)
+    :picture(source, mirrored) =>
+      bands.write(@job(source, mirrored), edit first, edit second, edit third)
     :solid(color) => {
       solid = @solid(color)
       solid.write(0, @strides[0], edit first)
@@ -89,12 +90,12 @@ fn Window.write_planes(self, paint: Paint, edit first: [u8], edit second: [u8], 
   }
 }
 
-fn Window.job(self, source: Frame) -> Job {
+fn Window.job(self, source: Frame, mirrored: Bool) -> Job {
   require source.width == @width, source.height == @height
   claim never panics
 
   [stride, second_stride, third_stride] = @strides
-  Job { source, layout: @layout, stride, second_stride, third_stride, padding: :kept }
+  Job { source, layout: @layout, stride, second_stride, third_stride, padding: :kept, mirrored }
 }
 
 fn Window.solid(self, color: Pixel) -> Solid {

@@ -36,7 +36,7 @@ internal spec fn Window.is_of(self, part: Frame, buffer_count: Int) -> Bool {
 }
 
 internal spec fn Window.takes(self, paint: Paint) -> Bool {
-  if paint is :picture(source) { source.width == @width and source.height == @height }
+  if paint is :picture(source, _) { source.width == @width and source.height == @height }
 }
 
 // Whether `size` bytes have room for a plane's rows. One that the layout lacks has to be empty.
@@ -65,7 +65,7 @@ spec fn Window.byte(self, paint: Paint, plane: Int, at: Int, y: Int) -> u8 {
 
   if not (@takes(paint) and 0 <= plane < 3 and at >= 0) { return 0 }
   match paint {
-    :picture(source) => @job(source).byte(plane, at, y)
+    :picture(source, mirrored) => @job(source, mirrored).byte(plane, at, y)
     :solid(color) => @solid(color).pattern(plane)[at % 4]
   }
 }

@@ -41,7 +41,7 @@ proof fn spans_plane(
 // Whether a frame of a window's size has its paint, and nothing else.
 internal spec fn Paint.is_shown_by(self, frame: Frame) -> Bool {
   picture.has_only_pixels(frame) and match self {
-    :picture(source) => picture.is_repacked(frame, source, source.whole(), false)
+    :picture(source, mirrored) => picture.is_repacked(frame, source, source.whole(), mirrored)
     :solid(color) => painted.is_solid(frame, color)
   }
 }
@@ -113,19 +113,19 @@ internal proof fn paint_is_shown(
   prove window.is_painted(paint, buffers, part)
 
   match paint {
-    :picture(source) => {
+    :picture(source, mirrored) => {
       prove every index, plane in part.planes {
         every y in 0..plane.row_count {
           every at in 0..plane.row_size {
-            plane.byte(at, y) == window.job(source).byte(index, at, y)
+            plane.byte(at, y) == window.job(source, mirrored).byte(index, at, y)
           }
         }
       } by {
         byte_is_painted(window, paint, buffers, part, index, at, y)
       }
 
-      copy_has_picture(window.job(source), part)
-      copy_has_only_pixels(window.job(source), part)
+      copy_has_picture(window.job(source, mirrored), part)
+      copy_has_only_pixels(window.job(source, mirrored), part)
     }
     :solid(color) => {
       places = if part.layout.weave.is_packed { part.planes[0].row_size / 2 } else { part.width }

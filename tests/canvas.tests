@@ -60,13 +60,21 @@ fn Canvas.surface(self) -> Surface {
 }
 
 // Has the package write to the canvas.
-pub fn Canvas.write(edit self, source: Frame, area: Crop, place: Place) {
+pub fn Canvas.write(edit self, source: Frame, area: Crop, place: Place, mirrored: Bool = false) {
   surface = @surface()
   edit all = @buffers
   match all.size {
-    1 => surface.write(edit all[0], source, area, place)
-    2 => surface.write_two_planes(edit all[0], edit all[1], source, area, place)
-    else => surface.write_three_planes(edit all[0], edit all[1], edit all[2], source, area, place)
+    1 => surface.write(edit all[0], source, area, place, mirrored)
+    2 => surface.write_two_planes(edit all[0], edit all[1], source, area, place, mirrored)
+    else => surface.write_three_planes(
+      edit all[0],
+      edit all[1],
+      edit all[2],
+      source,
+      area,
+      place,
+      mirrored,
+    )
   }
 }
 

@@ -1,4 +1,4 @@
-import repack { Crop, Frame, Layout, OwnedFrame, Repacker, Spacing, Target }
+import repack { Crop, Frame, Layout, OwnedFrame, Place, Repacker, Spacing, Surface, Target }
 import sim
 import ./model
 
@@ -53,6 +53,15 @@ test "a crop is in the camera's columns, and is cut or refused before it's mirro
     width: 2,
     height: 2,
   })
+}
+
+test "a mirrored write's place is still the top left corner of its rectangle" {
+  var bytes = List.filled(30, u8(77))
+  surface = Surface(bytes, :nv21, 8, 2, stride: 10)
+  surface.write(edit bytes, frame_a(), frame_a().whole(), Place { x: 2, y: 0 }, mirrored: true)
+  expect bytes[..10] == [77, 77, 4, 3, 2, 1, 77, 77, 77, 77]
+  expect bytes[10..20] == [77, 77, 8, 7, 6, 5, 77, 77, 77, 77]
+  expect bytes[20..] == [77, 77, 61, 51, 40, 30, 77, 77, 77, 77]
 }
 
 test "every valid crop of a small frame is mirrored, and is a view only if it's one column" {

@@ -4,25 +4,36 @@ import ./canvas { Canvas, noisy_canvas }
 import ./model { Picture }
 
 // Writes a valid crop, and then any offer that's made, and compares each step with the model.
-fn write_and_check(edit memory: Canvas, source: Frame, picture: Picture, area: Crop, place: Place) {
+fn write_and_check(
+  edit memory: Canvas,
+  source: Frame,
+  picture: Picture,
+  area: Crop,
+  place: Place,
+  mirrored: Bool = false,
+) {
   before = memory
-  memory.write(source, area, place) catch PlaceError(reason) {
+  memory.write(source, area, place, mirrored) catch PlaceError(reason) {
     expect before.refusal(area, place) == reason
     expect memory == before
     if reason is :splits_surface_color(some(offer)) {
-      memory.write(source, offer.crop, offer.place)
-      expect memory == before.with_picture(picture.cropped(offer.crop), offer.place)
+      memory.write(source, offer.crop, offer.place, mirrored)
+      expect memory == before.with_picture(seen(picture, offer.crop, mirrored), offer.place)
     }
 
     return
   }
 
   expect before.refusal(area, place) is none
-  expect memory == before.with_picture(picture.cropped(area), place)
+  expect memory == before.with_picture(seen(picture, area, mirrored), place)
+}
+
+fn seen(picture: Picture, area: Crop, mirrored: Bool) -> Picture {
+  if mirrored { picture.cropped(area).mirrored() } else { picture.cropped(area) }
 }
 
 test "every small picture at every place is written or refused as the model says" {
-  (layout, is_stacked) = (each(Layout.all), each(true, false))
+  (layout, is_stacked, mirrored) = (each(Layout.all), each(true, false), each(false, true))
   blank = noisy_canvas(layout, 5, 3, 3, is_stacked)
   for source in [Layout.uyvy, :nv12, :i444] {
     for size in model.all_crops(4, 3).filter(area => area.x == 0 and area.y == 0) {
@@ -31,7 +42,7 @@ test "every small picture at every place is written or refused as the model says
       for y in -1..=3 {
         for x in -1..=5 {
           var memory = copy blank
-          write_and_check(edit memory, capture.frame(), picture, size, Place { x, y })
+          write_and_check(edit memory, capture.frame(), picture, size, Place { x, y }, mirrored)
         }
       }
     }
@@ -39,19 +50,19 @@ test "every small picture at every place is written or refused as the model says
 }
 
 test "every pair is written as the model says, on each side of a strip's width" {
-  (source, width) = (each(Layout.all), each(15, 16, 19, 64, 67))
+  (source, width, mirrored) = (each(Layout.all), each(15, 16, 19, 64, 67), each(false, true))
   picture = model.random_picture(source, width + 2, 5, width)
   capture = picture.captured(source, 3, 0xee)
   for layout in Layout.all {
     // An odd crop has to end where the surface does.
     var memory = noisy_canvas(layout, width + if width % 2 == 0 { 7 } else { 4 }, 5, 1, width < 19)
     area = Crop { x: 2, y: 2, width, height: 3 }
-    write_and_check(edit memory, capture.frame(), picture, area, Place { x: 4, y: 2 })
+    write_and_check(edit memory, capture.frame(), picture, area, Place { x: 4, y: 2 }, mirrored)
   }
 }
 
 type Small = Int where 0 <= it <= 5
-data Shot { layout: Layout, width: u8, height: Small, x: u8, y: Small, seed: u8 }
+data Shot { layout: Layout, width: u8, height: Small, x: u8, y: Small, seed: u8, mirrored: Bool }
 
 test "any run of writes to one surface agrees with the model" (
   shots: List<Shot>,
@@ -69,7 +80,8 @@ test "any run of writes to one surface agrees with the model" (
     picture = model.random_picture(shot.layout, Int(shot.width) + 1, shot.height + 1, shot.seed)
     capture = picture.captured(shot.layout, padding, 0xee)
     frame = capture.frame()
-    write_and_check(edit memory, frame, picture, frame.whole(), Place { x: shot.x, y: shot.y })
+    place = Place { x: shot.x, y: shot.y }
+    write_and_check(edit memory, frame, picture, frame.whole(), place, shot.mirrored)
   }
 }
 
@@ -119,8 +131,8 @@ test "a write makes no copy of the picture" {
   frame = Frame(bytes, :yuyv, 128, 64)
   var memory = List.filled(256 * 64 * 3 / 2, u8(0))
   surface = Surface(memory, :nv12, 256, 64)
-  expect sim.bytes_allocated(() => surface.write(edit memory, frame, frame.whole(), Place {
-    x: 64,
-    y: 0,
-  })) < 1024
+  (place, mirrored) = (Place { x: 64, y: 0 }, each(false, true))
+  expect sim.bytes_allocated(() => {
+    surface.write(edit memory, frame, frame.whole(), place, mirrored)
+  }) < 1024
 }
