@@ -19,26 +19,27 @@ fn noisy_frame(noise: [u8], layout: Layout, width: Size, height: Size) -> Frame 
   Frame.from_planes(planes, layout, width, height)
 }
 
-fn plain_pixel(source: Frame, area: Crop, layout: Layout, x: Int, y: Int) -> Pixel {
+fn plain_pixel(source: Frame, area: Crop, mirrored: Bool, layout: Layout, x: Int, y: Int) -> Pixel {
   left = x - x % layout.sharing.across
   top = y - y % layout.sharing.down
   var u = 0, v = 0, count = 0
   for row in top..min(top + layout.sharing.down, area.height) {
     for column in left..min(left + layout.sharing.across, area.width) {
-      pixel = source_pixel(source, area, column, row)
+      pixel = source_pixel(source, area, mirrored, column, row)
       (u, v, count) = (u + pixel.u, v + pixel.v, count + 1)
     }
   }
 
   Pixel {
-    y: source_pixel(source, area, x, y).y,
+    y: source_pixel(source, area, mirrored, x, y).y,
     u: u8((u + count / 2) / count),
     v: u8((v + count / 2) / count),
   }
 }
 
-fn source_pixel(source: Frame, area: Crop, x: Int, y: Int) -> Pixel {
-  source.pixel(area.x + x, area.y + y) else panic("the crop is inside the frame")
+fn source_pixel(source: Frame, area: Crop, mirrored: Bool, x: Int, y: Int) -> Pixel {
+  column = if mirrored { area.width - 1 - x } else { x }
+  source.pixel(area.x + column, area.y + y) else panic("the crop is inside the frame")
 }
 
 // Every row of every plane, with zeros up to the next multiple of `alignment`.
@@ -55,16 +56,17 @@ fn padded_rows(frame: Frame, alignment: Int) -> List<u8> {
 }
 
 // Whether copies into a buffer that's full of something else have just the rows of `expected`.
-fn overwrites_all(source: Frame, expected: Frame) -> Bool {
+fn overwrites_all(source: Frame, mirrored: Bool, expected: Frame) -> Bool {
   [(Spacing.tight, 1), (:aligned(7), 7), (:aligned(64), 64)].all(((spacing, alignment)) => {
     wanted = padded_rows(expected, alignment)
     used = List.filled(wanted.size + 9, u8(0xdd))
-    OwnedFrame(source, Target { layout: expected.layout, spacing }, used).into_bytes() == wanted
+    OwnedFrame(source, Target { layout: expected.layout, spacing }, used, mirrored).into_bytes()
+      == wanted
   })
 }
 
 // Whether a write to a surface that's full of something else changes just the rows of `expected`.
-fn writes_only_rows(source: Frame, expected: Frame) -> Bool {
+fn writes_only_rows(source: Frame, mirrored: Bool, expected: Frame) -> Bool {
   (layout, place) = (expected.layout, Place { x: 4, y: 2 })
   width = place.x + expected.width + if expected.width % 2 == 0 { 3 } else { 0 }
   height = place.y + expected.height + if expected.height % 2 == 0 { 3 } else { 0 }
@@ -90,8 +92,8 @@ fn writes_only_rows(source: Frame, expected: Frame) -> Bool {
   surface = Surface.from_planes(planes, layout, width, height)
   area = source.whole()
   match buffers.size {
-    1 => surface.write(edit buffers[0], source, area, place)
-    2 => surface.write_two_planes(edit buffers[0], edit buffers[1], source, area, place)
+    1 => surface.write(edit buffers[0], source, area, place, mirrored)
+    2 => surface.write_two_planes(edit buffers[0], edit buffers[1], source, area, place, mirrored)
     else => surface.write_three_planes(
       edit buffers[0],
       edit buffers[1],
@@ -99,6 +101,7 @@ fn writes_only_rows(source: Frame, expected: Frame) -> Bool {
       source,
       area,
       place,
+      mirrored,
     )
   }
 
@@ -106,44 +109,50 @@ fn writes_only_rows(source: Frame, expected: Frame) -> Bool {
 }
 
 // Converts all but the first two rows and columns of a frame.
-fn compare(noise: [u8], source: Layout, target: Layout, width: Size, height: Size) {
+fn compare(noise: [u8], source: Layout, target: Layout, width: Size, height: Size, mirrored: Bool) {
   frame = noisy_frame(noise, source, width + 2, height + 2)
   area = Crop { x: 2, y: 2, width, height }
-  var repacker = Repacker(Target { layout: target })
+  var repacker = Repacker(Target { layout: target }, mirrored)
   agrees = repacker.convert(frame, area, result => {
     has_pixels = every y in 0..height {
-      every x in 0..width { result.pixel(x, y) == plain_pixel(frame, area, target, x, y) }
+      every x in 0..width {
+        result.pixel(x, y) == plain_pixel(frame, area, mirrored, target, x, y)
+      }
     }
 
     part = frame.cropped(area)
-    has_pixels and overwrites_all(part, result) and writes_only_rows(part, result)
+    has_pixels
+      and overwrites_all(part, mirrored, result)
+      and writes_only_rows(part, mirrored, result)
   })
 
   if not agrees {
-    panic("{source.name} to {target.name} is wrong at {width}x{height}")
+    panic("{source.name} to {target.name} is wrong at {width}x{height}, with mirrored = {mirrored}")
   }
 }
 
+// With any argument, it checks mirrored pictures.
 fn main() {
+  mirrored = not Env.args().is_empty()
   var rng = random.new(1)
   noise = List.filled_by(2 * 7700 * 4400, _ => u8(rng.below(256)))
 
   // These widths take each loop through whole vectors, and through every count of leftovers.
   for source in Layout.all {
     for target in Layout.all {
-      for width in 1..=520 { compare(noise, source, target, width, 3) }
+      for width in 1..=520 { compare(noise, source, target, width, 3, mirrored) }
     }
   }
 
   // These are large enough to be cut into bands, on several cores. The last band is short and odd.
   for source in Layout.all {
-    for target in Layout.all { compare(noise, source, target, 1301, 1103) }
+    for target in Layout.all { compare(noise, source, target, 1301, 1103, mirrored) }
   }
 
   for (source, target) in [(Layout.yuyv, Layout.nv12), (:nv42, :i420), (:i420, :uyvy)] {
-    compare(noise, source, target, 7680, 4320)
+    compare(noise, source, target, 7680, 4320, mirrored)
 
     // These are as large as a frame that's cut into bands, but have too few rows for more than one.
-    for height in 1..=2 { compare(noise, source, target, 1_100_001, height) }
+    for height in 1..=2 { compare(noise, source, target, 1_100_001, height, mirrored) }
   }
 }
