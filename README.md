@@ -1,5 +1,5 @@
 # repack
-A Stet package that moves raw camera frames between packed and planar layouts. Give it a frame, a crop and a target. It returns a view of the same bytes if that will do, and otherwise a copy, made with SIMD. It can also write the crop straight into your own memory. It uses no ports.
+A Stet package that moves raw camera frames between packed and planar layouts. Give it a frame, a crop and a target. It returns a view of the same bytes if that will do, and otherwise a copy, made with SIMD. It can also mirror the crop, and write it straight into your own memory. It uses no ports.
 
 Add it to your program with `stet add PATH/TO/THIS/FOLDER camera/repack`.
 
@@ -76,6 +76,30 @@ A write or a fill changes only its rectangle's samples. If it reaches the right 
 
 A fill checks the buffers too, and then checks its rectangle as a crop of the surface, with a `CropError`.
 
+## Mirrors
+Pass `mirrored: true` to exchange a picture's left and right. `convert`, `Repacker`, `OwnedFrame` and each of a surface's writes take it. This is a video call's self view.
+
+```stet
+import camera/repack { Frame, Repacker, Target }
+
+fn main() {
+  // 4x2 pixels of yuyv.
+  capture: List<u8> = [1, 10, 2, 20, 3, 30, 4, 40, 5, 50, 6, 60, 7, 70, 8, 80]
+  camera = Frame(capture, :yuyv, 4, 2)
+
+  var self_view = Repacker(Target { layout: :nv12 }, mirrored: true)
+  self_view.convert(camera, camera.whole(), picture => {
+    Console.print("{picture.planes[0].row(0).map(byte => Int(byte))}")  // [4, 3, 2, 1]
+  })
+}
+```
+
+`stet run demo/self_view.stet` prints that picture beside the one that the other caller sees.
+
+The crop is in the camera's own columns, and is cut first. Then its last column becomes the result's first. On a surface, the place is still the top left corner of the covered rectangle. A mirror changes no refusal and no offer.
+
+**Use an even width if you need exact color.** A target's samples start at the result's left edge, so the mirror image of an odd width pairs its pixels differently than the camera did. Unless the target is 4:4:4, each new pair gets the mean of its pixels' colors, even in the camera's own layout.
+
 ## Layouts
 Every sample is 8 bits. Any layout converts to any other, and widths and heights may be odd.
 
@@ -85,10 +109,10 @@ Every sample is 8 bits. Any layout converts to any other, and widths and heights
 | 2x1 pixels (4:2:2) | `yuyv` `yvyu` `uyvy` `vyuy` | `nv16` `nv61` | `i422` `yv16` |
 | one pixel (4:4:4) | | `nv24` `nv42` | `i444` `yv24` |
 
-Brightness never changes. Color is exact if the target shares it among as many pixels as the source, and is repeated if among fewer. If among more, it's averaged to the nearest value, with a half rounded up.
+Brightness never changes. Color is exact if the target shares it among as many pixels as the source, and is repeated if among fewer. If among more, it's averaged to the nearest value, with a half rounded up. The one exception is a mirrored odd width, as above.
 
 ## Views
-A view needs the source's own layout, or a planar one with its color planes swapped, such as `yv12` for `i420`. The bytes also have to have the target's `spacing` already:
+A view needs the source's own layout, or a planar one with its color planes swapped, such as `yv12` for `i420`. A mirrored crop has no view, unless it's one pixel wide. The bytes also have to have the target's `spacing` already:
 
 | Spacing | What it asks for |
 |-|-|
@@ -111,6 +135,7 @@ A view needs the source's own layout, or a planar one with its color planes swap
 | `Surface(bytes, layout, width, height, stride)`, `Surface.from_planes(planes, layout, width, height)` | Describe your own memory, just as for a frame and with the same errors |
 | `surface.write(edit bytes, frame, crop, place)` | Writes the crop with its top left pixel at the place, even if a view would do |
 | `surface.fill(edit bytes, rectangle, pixel)` | Gives a rectangle one brightness, U and V |
+| `mirrored: true` | Goes last in `convert`, `Repacker(target)`, `OwnedFrame` or any write, and exchanges left and right |
 | `write_two_planes`, `write_three_planes`, `fill_two_planes`, `fill_three_planes` | The same, for a surface that was described by two or three planes. They take a buffer for each, in the layout's order |
 
 ## Speed
@@ -118,10 +143,13 @@ A copy or a write of 1 MiB or more is done by all the cores that the program may
 
 On a Xeon with AVX-512, a `Repacker` turns a 1920x1080 frame from `yuyv` to `nv12` in 0.3 ms on one core, which is as long as it takes to copy the source. On four it takes 0.05 ms if the frame is in their caches, and 0.2 ms if it has just arrived. Writing four such cameras to a 4K wall takes 0.35 ms on four cores, where converting them into reused buffers takes 0.32 ms.
 
+Mirroring is done in the same pass. A mirrored 1080p `nv12` picture takes about as long as a plain one, or up to a third longer, where reversing it by hand adds 0.3 ms or more. From one packed layout to another it takes up to twice as long, and at an odd width up to four times.
+
 | To time | Run |
 |-|-|
 | Every pair of layouts | `stet build bench/main.stet -o tmp/bench && tmp/bench` |
 | A camera wall | `stet build bench/wall.stet -o tmp/wall && tmp/wall` |
+| A mirror, beside reversing by hand | `stet build bench/mirror.stet -o tmp/mirror && tmp/mirror` |
 | A minute from each of three cameras, with each frame repacked four ways and every result read | `stet build bench/cameras.stet -o tmp/cameras && tmp/cameras` |
 
 The last takes about 12 s on those four cores, and 5 s of that is the benchmark's own reading. Its peak is 204 MiB, of which the cameras' buffers are 167 and the results are 34.
