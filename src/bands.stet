@@ -6,6 +6,7 @@
 import parallel
 import ./gaps { Rows, part_keeps_gaps }
 import ./job { Job }
+import ./picture { sample_of }
 import ./strips
 
 // A copy smaller than this fits in one core's cache along with its source. Other cores would make
@@ -232,6 +233,44 @@ proof fn band_has_same_bytes(
   require band.is_band_of(job, number, height)
   require 0 <= y < band.rows(plane), 0 <= at < job.bytes_for(plane, job.source.width)
   claim band.byte(plane, at, y) == job.byte(plane, at, number * job.band_rows(plane, height) + y)
+
+  row = number * job.band_rows(plane, height) + y
+  if plane == 0 { band_has_same_brightness(job, band, number, height, y) }
+
+  if plane > 0 or job.layout.weave.is_packed {
+    prove every column in 0..sample_of(job.source.width - 1, job.layout.sharing.across) + 1 {
+      band.color(0, column, y) == job.color(0, column, row)
+        and band.color(1, column, y) == job.color(1, column, row)
+    } by {
+      band_has_same_color(job, band, number, height, 0, column, y)
+      band_has_same_color(job, band, number, height, 1, column, y)
+    }
+  }
+}
+
+proof fn band_has_same_brightness(job: Job, band: Job, number: Int, height: Size, y: Int) {
+  require band.is_band_of(job, number, height), 0 <= y < band.source.height
+  claim every x in 0..job.source.width {
+    band.brightness(x, y) == job.brightness(x, number * height + y)
+  }
+}
+
+proof fn band_has_same_color(
+  job: Job,
+  band: Job,
+  number: Int,
+  height: Size,
+  nth: Int,
+  column: Int,
+  y: Int,
+) {
+  sharing = job.layout.sharing
+
+  require band.is_band_of(job, number, height)
+  require 0 <= column <= sample_of(job.source.width - 1, sharing.across)
+  require 0 <= y <= sample_of(band.source.height - 1, sharing.down)
+
+  claim band.color(nth, column, y) == job.color(nth, column, number * job.band_rows(1, height) + y)
 }
 
 proof fn band_is_done(

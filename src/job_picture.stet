@@ -57,6 +57,20 @@ internal proof fn copy_has_picture(job: Job, frame: Frame) {
     pixel_is_copied(job, frame, :u, x, y)
     pixel_is_copied(job, frame, :v, x, y)
   }
+
+  // Without this step, the search takes minutes.
+  if picture.has_room_for(sharing, source.layout.sharing)
+      and picture.keeps_pairs(sharing, source.width, job.mirrored) {
+    prove every y in 0..source.height {
+      every x in 0..source.width {
+        picture.color(frame, :u, x, y) == picture.color(source, :u, job.column(x), y)
+          and picture.color(frame, :v, x, y) == picture.color(source, :v, job.column(x), y)
+      }
+    } by {
+      picture.color_is_exact(source, job.mirrored, sharing, :u, x, y)
+      picture.color_is_exact(source, job.mirrored, sharing, :v, x, y)
+    }
+  }
 }
 
 internal proof fn copy_has_only_pixels(job: Job, frame: Frame) {

@@ -201,13 +201,34 @@ internal spec fn is_repacked(frame: Frame, source: Frame, crop: Crop, mirrored: 
 
 // Whether the pixels that share each of a copy's samples are a pair that starts on an even column
 // of the crop. In the mirror image of an odd width, each such pair starts on an odd one.
-spec fn keeps_pairs(sharing: Sharing, width: Int, mirrored: Bool) -> Bool {
+internal spec fn keeps_pairs(sharing: Sharing, width: Int, mirrored: Bool) -> Bool {
   not mirrored or sharing.across == 1 or width % 2 == 0 or width == 1
 }
 
 // Whether a copy's color samples are each no larger than its source's.
-spec fn has_room_for(sharing: Sharing, source: Sharing) -> Bool {
+internal spec fn has_room_for(sharing: Sharing, source: Sharing) -> Bool {
   sharing.across <= source.across and sharing.down <= source.down
+}
+
+// If a copy's sample only covers pixels that shared one in the source, it has their color.
+internal proof fn color_is_exact(
+  source: Frame,
+  mirrored: Bool,
+  sharing: Sharing,
+  which: Color,
+  x: Int,
+  y: Int,
+) {
+  require has_room_for(sharing, source.layout.sharing), keeps_pairs(sharing, source.width, mirrored)
+  require 0 <= x < source.width, 0 <= y < source.height
+  claim copied_color(
+    source,
+    mirrored,
+    sharing,
+    which,
+    sample_of(x, sharing.across),
+    sample_of(y, sharing.down),
+  ) == color(source, which, column_of(x, source.width, mirrored), y)
 }
 
 // `part` is a crop of `source`, and `view` has the same pixels and sharing.

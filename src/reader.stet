@@ -178,8 +178,7 @@ internal inline fn prefetch(row: [u8], at: Int, size: Size) {
 
 // Fills `out` with the brightness of the pixels from x on.
 internal inline fn Row.read_brightness(self, x: Size, edit out: [u8]) {
-  require x + out.size <= @width
-  require out.size <= 64
+  require x + out.size <= @width, out.size <= 64
   claim every i in 0..out.size { out[i] == @job.brightness(x + i, @y) }
 
   if @mirrored {
@@ -203,6 +202,7 @@ inline fn Row.read_source_brightness(self, x: Size, edit out: [u8]) {
 }
 
 // The color of a strip, which becomes at most `most` samples. Each pair is a top and a bottom row.
+// Shifting is kept apart from `scale`, so that `scale` is a constant in each loop.
 internal type Colors<step, a, b, most> {
   scale: Scale,
   is_shifted: Bool,

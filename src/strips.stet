@@ -167,8 +167,9 @@ fn write_as<step, a, b, span, weave, across, down, mirror>(
       edit third,
     )
   } else if mirror == 1 and done >= 2 {
-    write_rows<step, a, b, span, weave, across, down, mirror, 2>(
+    write_rows<step, a, b, span, weave, across, down, 2>(
       job,
+      mirror == 1,
       :full_strips(done),
       edit first,
       edit second,
@@ -180,8 +181,9 @@ fn write_as<step, a, b, span, weave, across, down, mirror>(
   // only the column, since a strip that's reversed has to have whole pairs of pixels.
   if done < width {
     spec between = (first, second, third)
-    write_rows<step, a, b, span, weave, across, down, mirror, 16 - 14 * mirror>(
+    write_rows<step, a, b, span, weave, across, down, 16>(
       job,
+      mirror == 1,
       :one_strip(done, width),
       edit first,
       edit second,
@@ -206,8 +208,9 @@ simd fn write_strips<step, a, b, span, weave, across, down, mirror, n>(
   claim job.has_columns(first, second, third, width)
   claim job.keeps_all_gaps((old first, old second, old third), (first, second, third))
 
-  write_rows<step, a, b, span, weave, across, down, mirror, n>(
+  write_rows<step, a, b, span, weave, across, down, n>(
     job,
+    mirror == 1,
     :full_strips(width),
     edit first,
     edit second,
@@ -277,17 +280,19 @@ inline fn holds_last_rows<weave, across, down>(
     and (weave == semi_planar or i128(job.third_stride) * (last / down) + samples <= third)
 }
 
-inline fn write_rows<step, a, b, span, weave, across, down, mirror, n>(
+// As a size parameter, `mirrored` would double the time that this takes to prove.
+inline fn write_rows<step, a, b, span, weave, across, down, n>(
   job: Job,
+  mirrored: Bool,
   columns: Columns,
   edit first: [u8],
   edit second: [u8],
   edit third: [u8],
 ) {
   require is_kind<step, a, b, span, weave, across, down>(job)
-  proved require job.fits(first.size, second.size, third.size), job.mirrored == (mirror == 1)
+  proved require job.fits(first.size, second.size, third.size)
   require columns.fit<n>(job.source.width)
-  proved require columns.suit(job)
+  proved require mirrored == job.mirrored, columns.suit(job)
   require holds_last_rows<weave, across, down>(
     job,
     columns.end(),
@@ -299,7 +304,7 @@ inline fn write_rows<step, a, b, span, weave, across, down, mirror, n>(
   claim job.has_columns(first, second, third, columns.end())
   claim job.keeps_all_gaps((old first, old second, old third), (first, second, third))
 
-  reader = Reader<step, a, b, span>.new(job, mirror == 1)
+  reader = Reader<step, a, b, span>.new(job, mirrored)
   (width, height) = (columns.end(), job.source.height)
   samples = (width + across - 1) / across
   spec start = columns.start()
