@@ -1,6 +1,8 @@
 // What picture a frame's bytes stand for. The claims about pixels are all stated in these terms,
 // and none of this is compiled.
 
+part mirror_laws
+
 import ./crop { Crop, is_valid }
 import ./frame { Frame }
 import ./layout { Layout, Sharing }
