@@ -154,20 +154,21 @@ Mirroring is done in the same pass. A mirrored 1080p `nv12` picture takes about 
 
 The last takes about 12 s on those four cores, and 5 s of that is the benchmark's own reading. Its peak is 204 MiB, of which the cameras' buffers are 167 and the results are 34.
 
-Each kind of conversion is compiled into a loop of its own. So `stet add` takes about 15 s on four cores, the first build after it takes some seconds, and a program grows by about 2 MB.
+Each kind of conversion is compiled into a loop of its own, and another for its mirror. So `stet add` takes about 35 s on four cores, the first build after it takes about 15 s, and a program grows by about 3 MB.
 
 ## What's proved, and what's tested
-Proved, for every layout, size, stride, crop, target and place, and whatever a buffer held before:
+Proved, for every layout, size, stride, crop, target and place, with or without a mirror, and whatever a buffer held before:
 - **Brightness.** Each pixel from `convert` or `OwnedFrame` has the brightness that it had in the source.
-- **Color.** If the target's samples are no larger than the source's, each pixel has its exact color. Otherwise it has the mean of just those pixels of the crop that now share its sample, to the nearest value and with a half rounded up.
+- **Color.** If the target's samples are no larger than the source's, each pixel has its exact color, unless it's a mirrored odd width and the target isn't 4:4:4. Otherwise it has the mean of just those pixels of the crop that now share its sample, to the nearest value and with a half rounded up.
+- **Mirrors.** In a mirrored result or write, each pixel comes from the same row of the crop, as far from its right edge as the pixel is from the result's left. Its color stays within the range of the crop's. At an even width, mirroring twice with no change of sharing gives back the crop's pixels.
 - **Padding.** Every byte of a copy is settled by the crop's pixels, and its padding is zero. So nothing shows of the source's padding, of what's outside the crop, or of an earlier frame. This goes through every vector loop, strip and band.
 - **Crops.** A crop is accepted exactly when it has pixels, is inside the frame and splits no shared sample, and the result has exactly its pixels. One that's inside the frame and splits a sample is offered a valid crop that holds it, and no valid crop has a nearer edge.
-- **Views.** You get a view exactly when the frame's planes already meet the target, as Views above and NOTES.md describe. A view or a copy has the target's layout and spacing, and `tight_bytes` is the picture's samples and nothing else.
+- **Views.** You get a view exactly when the frame's planes already meet the target, and the crop isn't mirrored or is one pixel wide, as Views above and NOTES.md describe. A view or a copy has the target's layout and spacing, and `tight_bytes` is the picture's samples and nothing else.
 - **Descriptions.** `Frame` and `Frame.from_planes` accept a description exactly when its rows fit in the bytes without overlapping, and for `Frame`, no more than the last row's padding is left over. Each plane is then where the description puts it. Nothing can tell a wrong description that happens to fit.
 - **A `Repacker`** lends one such result for a valid crop, and for any other it fails as `convert` does.
 - **Writes and fills.** Read as a frame, a written rectangle has the brightness and color that are given above for a copy of the crop. A filled one has your brightness and color in every pixel. In both, a spare byte repeats its row's last brightness. No other byte of your buffers changes, and no other pixel's brightness or color. A call that's refused changes nothing.
 - **Places.** A surface accepts exactly the descriptions that a frame does. A write is accepted exactly when the buffers meet the description, the crop is valid, and the rectangle is inside the surface and splits none of its samples. The refusals come in the order above, and an offer is the one that's described there and is accepted. A fill is accepted exactly when the buffers meet the description and its rectangle is a valid crop of the surface, and a refused rectangle gets that crop's error and offer.
-- **Panics.** Making, cropping, viewing, converting and reading a frame never panic, apart from the checks listed last. Nor do describing, writing and filling a surface. `stet add` still counts about 45 unproved guards, because it doesn't run the proofs that rule them out. `stet prove deps` does, and takes some minutes.
+- **Panics.** Making, cropping, viewing, converting and reading a frame never panic, apart from the checks listed last. Nor do describing, writing and filling a surface. `stet add` still counts about 50 unproved guards, because it doesn't run the proofs that rule them out. `stet prove deps` does, and takes some minutes.
 
 Where the proofs stop:
 - They take the layouts' definitions as given. Those are the table in src/layout.stet, and the positions of the samples in src/picture.stet.
@@ -177,7 +178,7 @@ Where the proofs stop:
 
 Only tested:
 - That those definitions are the real layouts. Each is read from an example that was worked out by hand, and all 256 pairs are compared with a plain model that takes only the layouts' names from the package.
-- The optimized vector code, with and without AVX-512. It's compared with a plain version at every width up to 520, on a frame that's large enough for several cores, and for three of the pairs on an 8K frame. Each of those is also copied into a used buffer, both tight and aligned, and written into a used surface. A 4K wall is written in every order, on one core and on several, and then filled.
+- The optimized vector code, with and without AVX-512. It's compared with a plain version, with and without a mirror, at every width up to 520, on a frame that's large enough for several cores, and for three of the pairs on an 8K frame. Each of those is also copied into a used buffer, both tight and aligned, and written into a used surface. A 4K wall is written in every order, on one core and on several, and then filled. A 1080p frame is mirrored twice, on one core and on several.
 - That a write makes no copy of the picture.
 - Which `FrameError` or `BufferError` you get, that a surface's `FrameError` is a frame's, whether a crop is called `empty` or `outside_frame`, and the wording of any error.
 - That a `Repacker` keeps its buffer, even if your closure fails, and that `lend` gives the closure the result and returns its answer.
