@@ -143,7 +143,7 @@ A copy or a write of 1 MiB or more is done by all the cores that the program may
 
 On a Xeon with AVX-512, a `Repacker` turns a 1920x1080 frame from `yuyv` to `nv12` in 0.3 ms on one core, which is as long as it takes to copy the source. On four it takes 0.05 ms if the frame is in their caches, and 0.2 ms if it has just arrived. Writing four such cameras to a 4K wall takes 0.35 ms on four cores, where converting them into reused buffers takes 0.32 ms.
 
-Mirroring is done in the same pass. A mirrored 1080p `nv12` picture takes about as long as a plain one, or up to a third longer, where reversing it by hand adds 0.3 ms or more. From one packed layout to another it takes up to twice as long, and at an odd width up to four times.
+Mirroring is done in the same pass. At 1080p it typically adds about a tenth, where reversing `nv12` by hand adds 0.3 ms or more. The slowest pairs, which have a packed source, take twice as long as without it. An odd width or a narrow crop can take several times as long, and a crop that's under 16 pixels wide is mirrored without SIMD.
 
 | To time | Run |
 |-|-|
