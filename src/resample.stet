@@ -181,8 +181,6 @@ inline fn average_neighbors<step, a, b>(top: [u8], bottom: [u8], edit out: [u8])
   claim is_resampled<step, a, b>(out, out.size / colors(step), :average_neighbors, top, bottom)
 
   for i in 0..out.size / colors(step) {
-    invariant is_resampled<step, a, b>(out, i, :average_neighbors, top, bottom)
-
     store<step, a, b>(edit out, i, at => {
       left = step * i + at
       mean_of_four(top[left], top[left + step], bottom[left], bottom[left + step])

@@ -19,6 +19,8 @@ internal proof fn window_fits(
   // Each plane of the window is inside the same plane of the surface, and those are apart.
   spans_plane(window, buffers, whole, part, area, 0)
   if part.planes.size > 1 { spans_plane(window, buffers, whole, part, area, 1) }
+
+  // The prover can find this one by itself, but the third plane is inside for the same reason.
   if part.planes.size > 2 { spans_plane(window, buffers, whole, part, area, 2) }
 }
 
