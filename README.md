@@ -159,21 +159,21 @@ Each kind of conversion is compiled into a loop of its own, and another for its 
 ## What's proved, and what's tested
 Proved, for every layout, size, stride, crop, target and place, with or without a mirror, and whatever a buffer held before:
 - **Brightness.** Each pixel from `convert` or `OwnedFrame` has the brightness that it had in the source.
-- **Color.** If the target's samples are no larger than the source's, each pixel has its exact color, unless it's a mirrored odd width and the target isn't 4:4:4. Otherwise it has the mean of just those pixels of the crop that now share its sample, to the nearest value and with a half rounded up.
-- **Mirrors.** In a mirrored result or write, each pixel comes from the same row of the crop, as far from its right edge as the pixel is from the result's left. Its color stays within the range of the crop's. At an even width, mirroring twice with no change of sharing gives back the crop's pixels.
-- **Padding.** Every byte of a copy is settled by the crop's pixels, and its padding is zero. So nothing shows of the source's padding, of what's outside the crop, or of an earlier frame. This goes through every vector loop, strip and band.
+- **Color.** Each pixel has the mean color of just those pixels of the crop that now share its sample, to the nearest value and with a half rounded up. That's its exact color if the target's samples cover no more pixels than the source's. The exception is a mirrored crop of odd width, where it's only sure to be exact if the target is 4:4:4.
+- **Mirrors.** In a mirrored result or write, each pixel is as far from the left edge as it was from the crop's right edge, and the rows keep their order. No U or V is below the crop's lowest or above its highest. At an even width, mirroring twice gives back the crop's pixels, if all three layouts share color alike, as `nv12` and `i420` do.
+- **Padding.** Every byte of a copy is settled by the crop's pixels, and its padding is zero. So a copy shows nothing of the source's padding, of what's outside the crop, or of an earlier frame. A view can, as noted below.
 - **Crops.** A crop is accepted exactly when it has pixels, is inside the frame and splits no shared sample, and the result has exactly its pixels. One that's inside the frame and splits a sample is offered a valid crop that holds it, and no valid crop has a nearer edge.
-- **Views.** You get a view exactly when the frame's planes already meet the target, and the crop isn't mirrored or is one pixel wide, as Views above and NOTES.md describe. A view or a copy has the target's layout and spacing, and `tight_bytes` is the picture's samples and nothing else.
-- **Descriptions.** `Frame` and `Frame.from_planes` accept a description exactly when its rows fit in the bytes without overlapping, and for `Frame`, no more than the last row's padding is left over. Each plane is then where the description puts it. Nothing can tell a wrong description that happens to fit.
-- **A `Repacker`** lends one such result for a valid crop, and for any other it fails as `convert` does.
+- **Views.** You get a view exactly when Views above says that you can. For a tight target, a frame that's described by several planes is always copied, and so is a camera's packed frame of odd width. A view or a copy has the target's layout and spacing, and `tight_bytes` is the picture's samples and nothing else.
+- **Descriptions.** `Frame.from_planes` accepts a description exactly when each plane's rows fit in its bytes, one after another. It doesn't check that the planes are apart from each other. `Frame` accepts one exactly when the planes fit in its buffer in order, and no more than the last row's padding is left over. Each plane is then where the description puts it. Nothing can tell a wrong description that happens to fit.
+- **Streams.** For a valid crop, a `Repacker` makes one result to lend you, and the rules above hold for it. For any other crop, it fails as `convert` does.
 - **Writes and fills.** Read as a frame, a written rectangle has the brightness and color that are given above for a copy of the crop. A filled one has your brightness and color in every pixel. In both, a spare byte repeats its row's last brightness. No other byte of your buffers changes, and no other pixel's brightness or color. A call that's refused changes nothing.
 - **Places.** A surface accepts exactly the descriptions that a frame does. A write is accepted exactly when the buffers meet the description, the crop is valid, and the rectangle is inside the surface and splits none of its samples. The refusals come in the order above, and an offer is the one that's described there and is accepted. A fill is accepted exactly when the buffers meet the description and its rectangle is a valid crop of the surface, and a refused rectangle gets that crop's error and offer.
-- **Panics.** Making, cropping, viewing, converting and reading a frame never panic, apart from the checks listed last. Nor do describing, writing and filling a surface. `stet add` still counts about 50 unproved guards, because it doesn't run the proofs that rule them out. `stet prove deps` does, and takes some minutes.
+- **Panics.** Making, cropping, viewing, converting and reading a frame never panic, apart from the run-time checks at the end of this page. Nor do describing, writing and filling a surface. `stet add` still counts about 50 unproved guards, because it doesn't run the proofs that rule them out. `stet prove deps` does, and takes some minutes.
 
 Where the proofs stop:
 - They take the layouts' definitions as given. Those are the table in src/layout.stet, and the positions of the samples in src/picture.stet.
 - A view is the camera's own bytes. Its pixels are proved, but `strided_bytes` includes what's between its rows, even pixels that were cropped off, and `row` includes the spare byte of an odd packed row. To pass on nothing but the picture, use a tight target or an `OwnedFrame`.
-- A `Repacker`'s few lines around the conversion are proved for the closures that this project gives it, and a claim can't see a call of the closure that goes around its helper `lend`. Those lines have no claim about panics, since it would cover your closure too.
+- A `Repacker`'s conversion is proved, but handing the result to your closure is only tested. Its own few lines around the conversion are proved only with this project's closures, and aren't proved never to panic.
 - They're about the source code, and not the machine code. They suppose that memory doesn't run out.
 
 Only tested:
@@ -181,7 +181,7 @@ Only tested:
 - The optimized vector code, with and without AVX-512. It's compared with a plain version, with and without a mirror, at every width up to 520, on a frame that's large enough for several cores, and for three of the pairs on an 8K frame. Each of those is also copied into a used buffer, both tight and aligned, and written into a used surface. A 4K wall is written in every order, on one core and on several, and then filled. A 1080p frame is mirrored twice, on one core and on several.
 - That a write makes no copy of the picture.
 - Which `FrameError` or `BufferError` you get, that a surface's `FrameError` is a frame's, whether a crop is called `empty` or `outside_frame`, and the wording of any error.
-- That a `Repacker` keeps its buffer, even if your closure fails, and that `lend` gives the closure the result and returns its answer.
+- That a `Repacker` keeps its buffer even if your closure fails, and that it returns your closure's answer.
 
 Checked at run time, by a panic:
 - That a copy takes at most 2^48 bytes. It's proved that only a huge frame or alignment fails this check. A smaller copy can still run the program out of memory.
