@@ -23,3 +23,25 @@ README.md or NOTES.md names each of these gaps. They were all seen, and could hu
 5. **A huge alignment uses up memory.** A 2x2 frame as nv12 with `:aligned(1 << 30)` took 3 GiB and 3.5 s. That matters if the alignment comes from outside the program.
 6. **A surface's offer ignores the mirror.** A mirrored 3x1 i444 crop with the brightness `1 2 3` is refused at (0, 0) of an 8x1 yuyv surface. Taking the offer writes `2 1`, and not `3 2`. So the picture loses its left column and moves left, where one without a mirror loses its right column and stays put.
 7. **A mirror under 16 pixels wide has no SIMD,** though the ticket asks for it. At 9x4000, packed to packed took about 25 times as long as without a mirror, which is still under 0.1 ms.
+
+## 2027-01-07, a second look at what that review left out
+**No bug was found.**
+
+### What was tried
+All of it was done from separate programs that added the package, on an AMD processor.
+- Fills, writes and their refusals, called from C through a small wrapper, against a new model. 600,000 random cases over all 256 pairs ran with and without AVX-512, from four threads at once. Each plane began or ended at a page that can't be touched, and the source was read-only. Another 20,000 ran under Valgrind, and some large ones after a fork. No byte was wrong, and nothing faulted.
+- 100,000 chains of eight conversions, each from the last one's view or copy, with random crops, offers, spacings and mirrors. They ran in a plain build, and with `--min` and `--dev`. Each copy's bytes were also described again with `Frame`, which read them rightly or refused them.
+- A large mirror in a canceled task, after a deadline, in `tasks.isolated` and from `cores.map`. Each gave the whole picture.
+- One `Repacker` for 500,000 crops of changing size, among refused crops and closures that fail. Its program peaked at 21 MiB, as it did for 10,000.
+- A closure that fails with a `CropError` of its own. Catching `:splits_color` around that `Repacker` call doesn't compile, so the closure's offer isn't taken for the camera's. An importer with such a closure still proves and releases.
+- A mirror beside reversing by hand, for all 256 pairs, and not just for nv12 targets. The bytes were the same at 1080p and 640x480. For the times, see 9.
+- ARM still wasn't tried, since this toolchain couldn't build for it.
+
+### For the owner to decide
+These were all seen. Their numbers go on from the list above.
+
+8. **A large copy doesn't always use several cores,** though README.md gives no exception. Mirroring 1080p yuyv to nv12 took 0.03 ms from `main`, and 0.09 ms inside `tasks.isolated`, as it does with `STET_CORES=1`. That's Stet's rule for parallel loops, and `stet doc CORES` says that it holds in a server's request too.
+9. **On one core, some mirrors aren't "well ahead" of reversing by hand.** At 1080p, yuyv to i420 took 0.10 ms, and converting and then reversing each row in a `simd fn` took 0.12. Without AVX-512, nv12 to i444 took 0.19 ms beside 0.21. Every pair was ahead at that size, and by more than twice on four cores. A crop under 16 pixels wide can be behind: 14x20000 yuyv to nv12 took 0.44 ms beside 0.28.
+10. **A fill's offer paints over its neighbors.** It grows outward as a crop's does, which loses nothing for a read but does for a fill. On an 8x1 yuyv surface with the brightness `1 2 3 4 5 6 7 8`, filling 2x1 at (3, 0) with 16 is refused. Taking the offer gives `1 2 16 16 16 16 7 8`.
+11. **A surface of several planes accepts buffers with a wider stride,** which is 3 again, for writes. Describe 2x2 nv16 with strides of 2, and then lend it two 8-byte buffers of 77s whose stride is 4. Writing the brightness `1 2, 3 4` succeeds and gives `1 2 3 4 77 77 77 77`, so the second row lands in the padding. A surface in one buffer refuses the like.
+12. **An aligned copy's color stride may not be in proportion to its first.** 800x200 as i420 with `:aligned(64)` has the strides 832, 448 and 448, where a frame in one buffer has 832, 416 and 416. `Frame` refuses its `into_bytes()`, and an encoder that takes one stride and halves it would read the wrong colors.
