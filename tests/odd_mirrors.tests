@@ -1,0 +1,89 @@
+import repack {
+  Crop, CropError, Frame, Layout, Offer, Place, PlaceError, Repacker, Surface, Target,
+}
+
+const bytes_a: List<u8> = [1, 2, 3, 10, 20, 200, 220]
+const bytes_b: List<u8> = [1, 2, 3, 10, 21, 30, 40, 50, 60]
+
+fn frame_a() -> Frame { Frame(bytes_a, :nv12, 3, 1) }
+fn frame_b() -> Frame { Frame(bytes_b, :i444, 3, 1) }
+
+fn blank(size: Int) -> List<u8> { List.filled(size, u8(77)) }
+fn crop(x: Int, y: Int, width: Int, height: Int) -> Crop { Crop { x, y, width, height } }
+fn at(x: Int, y: Int) -> Place { Place { x, y } }
+
+fn offered(area: Crop, place: Place) -> PlaceError {
+  :splits_surface_color(Offer { crop: area, place })
+}
+
+test "a mirror that would blend colors is offered the crop without its last column" {
+  (source, target) = (frame_a(), Target { layout: each(Layout.nv12, :yuyv) })
+  (whole, expected) = (source.whole(), CropError.splits_color(crop(0, 0, 2, 1)))
+  expect repack.convert(source, whole, target, mirrored: true) fails CropError(reason)
+    and reason == expected
+
+  var repacker = Repacker(target, mirrored: true)
+  expect repacker.convert(source, whole, _ => {}) fails CropError(reason) and reason == expected
+}
+
+// What's offered for the last two columns of frame A.
+fn offer_for_last_two(layout: Layout, mirrored: Bool) -> Crop? {
+  (area, target) = (crop(1, 0, 2, 1), Target { layout })
+  _ = repack.convert(frame_a(), area, target, mirrored) catch :splits_color(offer) { return offer }
+  none
+}
+
+test offer_for_last_two {
+  :nv12, true  => crop(0, 0, 2, 1)
+  :i444, true  => crop(0, 0, 3, 1)
+  :nv12, false => crop(0, 0, 3, 1)
+}
+
+fn mirrored_bytes(source: Frame, area: Crop, layout: Layout) -> List<u8>? {
+  repacked = repack.convert(source, area, Target { layout }, mirrored: true)
+  copy try repacked.frame().tight_bytes()
+}
+
+test mirrored_bytes {
+  frame_a(), crop(0, 0, 2, 1), :nv12 => [2, 1, 10, 20]
+  frame_a(), crop(0, 0, 3, 1), :i444 => [3, 2, 1, 200, 10, 10, 220, 20, 20]
+  frame_a(), crop(2, 0, 1, 1), :nv12 => [3, 200, 220]
+  frame_b(), crop(0, 0, 3, 1), :nv12 => [3, 2, 1, 26, 55, 10, 40]
+}
+
+test "a write that would blend colors loses its last column, even at the surface's odd edge" {
+  var bytes = blank(12)
+  (surface, source, whole) = (Surface(bytes, :yuyv, 5, 1), frame_a(), frame_a().whole())
+  expect surface.write(edit bytes, source, whole, at(2, 0), mirrored: true) fails PlaceError(reason)
+    and reason == offered(crop(0, 0, 2, 1), at(2, 0))
+  expect surface.write(
+    edit bytes,
+    source,
+    whole,
+    at(4, 0),
+    mirrored: true,
+  ) fails PlaceError.outside_surface
+  expect bytes == blank(12)
+
+  surface.write(edit bytes, source, crop(0, 0, 2, 1), at(2, 0), mirrored: true)
+  expect bytes == [77, 77, 77, 77, 2, 10, 1, 20, 77, 77, 77, 77]
+
+  surface.write(edit bytes, source, whole, at(2, 0))
+  expect bytes == [77, 77, 77, 77, 1, 10, 2, 20, 3, 200, 3, 220]
+}
+
+test "one offer mends both a mirrored write's place and its width" {
+  var bytes = blank(20)
+  capture = blank(10)
+  (surface, source) = (Surface(bytes, :nv12, 3, 4), Frame(capture, :nv12, 3, 2))
+  whole = source.whole()
+  expect surface.write(edit bytes, source, whole, at(0, 1), mirrored: true) fails PlaceError(reason)
+    and reason == offered(crop(0, 0, 2, 2), at(0, 0))
+}
+
+test "a mirrored write checks its crop against the frame alone" {
+  var bytes = blank(12)
+  (surface, source, split) = (Surface(bytes, :yuyv, 5, 1), frame_a(), crop(1, 0, 2, 1))
+  expect surface.write(edit bytes, source, split, at(2, 0), mirrored: true) fails CropError(reason)
+    and reason == :splits_color(crop(0, 0, 3, 1))
+}
