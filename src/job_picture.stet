@@ -59,8 +59,7 @@ internal proof fn copy_has_picture(job: Job, frame: Frame) {
   }
 
   // Without this step, the search takes minutes.
-  if picture.has_room_for(sharing, source.layout.sharing)
-      and picture.keeps_pairs(sharing, source.width, job.mirrored) {
+  if picture.has_room_for(sharing, source.layout.sharing) {
     prove every y in 0..source.height {
       every x in 0..source.width {
         picture.color(frame, :u, x, y) == picture.color(source, :u, job.column(x), y)

@@ -195,16 +195,9 @@ internal spec fn is_repacked(frame: Frame, source: Frame, crop: Crop, mirrored: 
   keeps_brightness(frame, source, crop, mirrored)
     and averages_color(frame, source, crop, mirrored, :u)
     and averages_color(frame, source, crop, mirrored, :v)
-    and if has_room_for(sharing, source.layout.sharing)
-        and keeps_pairs(sharing, crop.width, mirrored) {
-          has_pixels_of(frame, source, crop, mirrored)
-        }
-}
-
-// Whether the pixels that share each of a copy's samples are a pair that starts on an even column
-// of the crop. In the mirror image of an odd width, each such pair starts on an odd one.
-internal spec fn keeps_pairs(sharing: Sharing, width: Int, mirrored: Bool) -> Bool {
-  not mirrored or sharing.across == 1 or width % 2 == 0 or width == 1
+    and if has_room_for(sharing, source.layout.sharing) {
+      has_pixels_of(frame, source, crop, mirrored)
+    }
 }
 
 // Whether a copy's color samples are each no larger than its source's.
@@ -221,7 +214,7 @@ internal proof fn color_is_exact(
   x: Int,
   y: Int,
 ) {
-  require has_room_for(sharing, source.layout.sharing), keeps_pairs(sharing, source.width, mirrored)
+  require has_room_for(sharing, source.layout.sharing)
   require 0 <= x < source.width, 0 <= y < source.height
   claim copied_color(
     source,
