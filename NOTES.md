@@ -1,26 +1,26 @@
 # Notes
 
 ## Open questions about the spec
-1. Is an average right for a mirrored crop of odd width, if the source and the target both share color across? Its pixels pair up differently, so no result has every pixel's exact color. Three pixels colored A A B become B A A, and the target gives the first two one sample. For now that sample is the rounded mean of B and A, by rule 2. Refusing the crop would break rule 3, and reversing the samples would give the middle pixel a color that isn't its own.
+1. Which offer is right for a mirrored crop of odd width that also splits one of the source's samples? Take 3x1 at (0, 0) of a 4x1 nv12 frame, mirrored to nv12. For now it's offered 4x1, as it is without a mirror, and not 2x1. That keeps every pixel that was asked for, and just dropping a column wouldn't mend a crop that starts at (1, 0).
 
 ## Rules that must always hold
 1. Every pixel keeps its brightness.
-2. When only the order of the samples changes, every pixel keeps its exact color. A repeated sample is exact too, and an averaged one is the rounded mean of just the samples that it replaces.
-3. A crop that would split a shared color sample is refused, and I'm offered the nearest one that wouldn't. No other crop inside the frame is refused.
+2. Mirrored or not, every pixel keeps its exact color if the target's samples cover no more pixels than the source's. An averaged sample is the rounded mean of just the samples that it replaces.
+3. A crop that would split a shared color sample is refused, and I'm offered the nearest one that wouldn't. So is a mirrored crop whose width is odd and 3 or more, if both layouts share color across. No other crop inside the frame is refused, and a conversion accepts the crop that it offered.
 4. Row padding, and whatever is outside my crop, never shows up in my picture.
 5. I get a view when the existing bytes will do, and a view always has the layout and spacing that I asked for.
 6. Bytes that are too few for their description are refused, and not read as a wrong picture. So are too many, in a frame or a surface that's described as one buffer.
 7. A write or a fill changes no byte outside its rectangle, apart from the spare byte of an odd packed row that it ends, and no other pixel's color. One that's refused changes nothing.
 8. The written pixels are exactly those of a copy of the crop, whatever the surface held before.
-9. A place that would split a shared color sample is refused, and any offer is accepted. No other place inside the surface is refused.
+9. A place that would split a shared color sample is refused, and so is a mirrored width that rule 3 refuses. No other place inside the surface is refused, and a write accepts the place and crop that it offered together.
 10. A mirrored picture shows just the pixels of my crop, with left and right exchanged.
 11. A call that doesn't ask for a mirror has the answer and the speed that it would have if there were no mirrors.
 
 ## Other rules that a user would notice
 - The layouts are the sixteen usual 8-bit ones. A sample that four pixels share covers a 2x2 block, so there's no 4:1:1.
 - A shared sample covers its pixels evenly. Resampling is a plain repeat or a plain average, with no filter for color siting or interlacing.
-- Only the source's sharing limits a crop. The target's samples are laid out from the crop's corner.
-- The nearest valid crop has each splitting edge moved outward, so it holds every pixel that was asked for.
+- Without a mirror, only the source's sharing limits a crop. The target's samples are laid out from the crop's corner.
+- The nearest valid crop has each splitting edge moved outward, so it holds every pixel that was asked for. A mirror's offer may then lose its last column.
 - A crop may end on an odd column or row if the frame ends there too.
 - A crop that's empty or reaches outside the frame is refused with no offer.
 - At an odd right or bottom edge, an average is of just the samples that are there.
@@ -39,5 +39,5 @@
 - A write or a fill that reaches the right edge of a packed surface of odd width repeats each row's last brightness in its spare byte.
 - A fill's rectangle is checked as a crop of the surface, with the same errors and offer. It changes just the bytes that a write of that rectangle would.
 - A crop is in the camera's columns, and is cut before it's mirrored. The target's samples are laid out after that, from the result's left edge.
-- A mirror changes no refusal and no offer. So the column that a surface's offer drops is the crop's last, which would have been the result's first.
+- The column that an offer drops is the crop's last, which in a mirror would have been the result's first.
 - A mirrored crop is always copied, unless it's one pixel wide. That's its own mirror image, so it gets a view whenever it would without a mirror.

@@ -70,14 +70,14 @@ A write or a fill changes only its rectangle's samples. If it reaches the right 
 | It fails with | If | Offer |
 |-|-|-|
 | `BufferError` | The buffers don't meet the surface's description. They needn't be the ones that it was described with | None |
-| `CropError` | The frame can't be cropped so | As for `convert` |
+| `CropError` | The frame can't be cropped so | As for `frame.cropped`, with or without a mirror |
 | `PlaceError.outside_surface` | Any of the crop would land outside the surface | None |
-| `PlaceError.splits_surface_color(offer)` | The rectangle would split one of the surface's color samples. It may end on an odd column or row if the surface does | An `Offer { crop, place }` that will be accepted. The place moves left and up to its sample's corner, and the crop may lose its last column or row. It's none if no pixel would be left |
+| `PlaceError.splits_surface_color(offer)` | The rectangle would split one of the surface's color samples. It may end on an odd column or row if the surface does, unless a mirror would blend that width | An `Offer { crop, place }` that will be accepted. The place moves left and up to its sample's corner, and the crop may lose its last column or row. It's none if no pixel would be left |
 
 A fill checks the buffers too, and then checks its rectangle as a crop of the surface, with a `CropError`.
 
 ## Mirrors
-Pass `mirrored: true` to exchange a picture's left and right. `convert`, `Repacker`, `OwnedFrame` and each of a surface's writes take it. This is a video call's self view.
+Pass `mirrored: true` to exchange a picture's left and right. `convert`, `Repacker` and each of a surface's writes take it, and `OwnedFrame.mirrored` makes a copy to keep. This is a video call's self view.
 
 ```stet
 import camera/repack { Frame, Repacker, Target }
@@ -96,9 +96,15 @@ fn main() {
 
 `stet run demo/self_view.stet` prints that picture beside the one that the other caller sees.
 
-The crop is in the camera's own columns, and is cut first. Then its last column becomes the result's first. On a surface, the place is still the top left corner of the covered rectangle. A mirror changes no refusal and no offer.
+The crop is in the camera's own columns, and is cut first. Then its last column becomes the result's first. On a surface, the place is still the top left corner of the covered rectangle.
 
-**Use an even width if you need exact color.** A target's samples start at the result's left edge, so the mirror image of an odd width pairs its pixels differently than the camera did. Unless the target is 4:4:4, each new pair gets the mean of its pixels' colors, even in the camera's own layout.
+**A mirror refuses an odd width of 3 or more, unless one of the layouts is 4:4:4.** A target's samples start at the result's left edge, so such a mirror image would pair its pixels differently than the camera did, and blend their colors. You're offered the crop without its last column.
+
+| Call | It fails with | Offer |
+|-|-|-|
+| `convert`, `Repacker` | `CropError.splits_color` | A crop that splits one of the camera's samples grows outward first, as it does without a mirror. It only loses a column if it then has such a width |
+| `OwnedFrame.mirrored` | `CropError.splits_color` | Its crop is the whole frame. To take the offer, pass `frame.cropped(offer)` |
+| A write | `PlaceError.splits_surface_color` | The column is dropped even at the surface's odd right edge |
 
 ## Layouts
 Every sample is 8 bits. Any layout converts to any other, and widths and heights may be odd.
@@ -109,7 +115,7 @@ Every sample is 8 bits. Any layout converts to any other, and widths and heights
 | 2x1 pixels (4:2:2) | `yuyv` `yvyu` `uyvy` `vyuy` | `nv16` `nv61` | `i422` `yv16` |
 | one pixel (4:4:4) | | `nv24` `nv42` | `i444` `yv24` |
 
-Brightness never changes. Color is exact if the target shares it among as many pixels as the source, and is repeated if among fewer. If among more, it's averaged to the nearest value, with a half rounded up. The one exception is a mirrored odd width, as above.
+Brightness never changes. Color is exact if the target shares it among as many pixels as the source, and is repeated if among fewer. If among more, it's averaged to the nearest value, with a half rounded up.
 
 ## Views
 A view needs the source's own layout, or a planar one with its color planes swapped, such as `yv12` for `i420`. A mirrored crop has no view, unless it's one pixel wide. The bytes also have to have the target's `spacing` already:
@@ -129,13 +135,14 @@ A view needs the source's own layout, or a planar one with its color planes swap
 | `Repacker(target).convert(frame, crop, use)` | The same, but lends the frame to `use`, and returns what that does |
 | `frame.cropped(crop)`, `frame.view_as(target)` | The two steps that never copy. `view_as` returns none if a view won't do |
 | `OwnedFrame(frame, target)` | Always copies, so the result can outlive the camera's buffer. It has `frame()` and `into_bytes()` |
+| `OwnedFrame.mirrored(frame, target)` | The same, with left and right exchanged. It fails with a `CropError` |
 | `frame.pixel(x, y)`, `frame.planes[i].row(y)` | Read the picture, without the padding between rows |
 | `frame.tight_bytes()` | Gives the whole picture as one run of bytes, or none if it isn't stored that way. A tight target's result always is |
 | `plane.strided_bytes()`, `plane.stride` | Give a plane to code that steps over the padding itself |
 | `Surface(bytes, layout, width, height, stride)`, `Surface.from_planes(planes, layout, width, height)` | Describe your own memory, just as for a frame and with the same errors |
 | `surface.write(edit bytes, frame, crop, place)` | Writes the crop with its top left pixel at the place, even if a view would do |
 | `surface.fill(edit bytes, rectangle, pixel)` | Gives a rectangle one brightness, U and V |
-| `mirrored: true` | Goes last in `convert`, `Repacker(target)`, `OwnedFrame` or any write, and exchanges left and right |
+| `mirrored: true` | Goes last in `convert`, `Repacker(target)` or any write, and exchanges left and right |
 | `write_two_planes`, `write_three_planes`, `fill_two_planes`, `fill_three_planes` | The same, for a surface that was described by two or three planes. They take a buffer for each, in the layout's order |
 
 ## Speed
@@ -159,15 +166,15 @@ Each kind of conversion is compiled into a loop of its own, and another for its 
 ## What's proved, and what's tested
 Proved, for every layout, size, stride, crop, target and place, with or without a mirror, and whatever a buffer held before:
 - **Brightness.** Each pixel from `convert` or `OwnedFrame` has the brightness that it had in the source.
-- **Color.** Each pixel has the mean color of just those pixels of the crop that now share its sample, to the nearest value and with a half rounded up. That's its exact color if the target's samples cover no more pixels than the source's. The exception is a mirrored crop of odd width, where it's only sure to be exact if the target is 4:4:4.
-- **Mirrors.** In a mirrored result or write, each pixel is as far from the left edge as it was from the crop's right edge, and the rows keep their order. No U or V is below the crop's lowest or above its highest. At an even width, mirroring twice gives back the crop's pixels, if all three layouts share color alike, as `nv12` and `i420` do.
+- **Color.** Each pixel has the mean color of just those pixels of the crop that now share its sample, to the nearest value and with a half rounded up. That's its exact color if the target's samples cover no more pixels than the source's.
+- **Mirrors.** In a mirrored result or write, each pixel is as far from the left edge as it was from the crop's right edge, and the rows keep their order. No U or V is below the crop's lowest or above its highest. Mirroring twice gives back the crop's pixels, if all three layouts share color alike, as `nv12` and `i420` do.
 - **Padding.** Every byte of a copy is settled by the crop's pixels, and its padding is zero. So a copy shows nothing of the source's padding, of what's outside the crop, or of an earlier frame. A view can, as noted below.
-- **Crops.** A crop is accepted exactly when it has pixels, is inside the frame and splits no shared sample, and the result has exactly its pixels. One that's inside the frame and splits a sample is offered a valid crop that holds it, and no valid crop has a nearer edge.
+- **Crops.** A crop is accepted exactly when it has pixels, is inside the frame and splits no shared sample, and the result has exactly its pixels. One that's inside the frame and splits a sample is offered a valid crop that holds it, and no valid crop has a nearer edge. A mirror also refuses just the widths that Mirrors above gives, and an offer of such a width loses its last column. A conversion accepts any crop that it offers.
 - **Views.** You get a view exactly when Views above says that you can. For a tight target, a frame that's described by several planes is always copied, and so is a camera's packed frame of odd width. A view or a copy has the target's layout and spacing, and `tight_bytes` is the picture's samples and nothing else.
 - **Descriptions.** `Frame.from_planes` accepts a description exactly when each plane's rows fit in its bytes, one after another. It doesn't check that the planes are apart from each other. `Frame` accepts one exactly when the planes fit in its buffer in order, and no more than the last row's padding is left over. Each plane is then where the description puts it. Nothing can tell a wrong description that happens to fit.
-- **Streams.** For a valid crop, a `Repacker` makes one result to lend you, and the rules above hold for it. For any other crop, it fails as `convert` does.
+- **Streams.** For a crop that `convert` accepts, a `Repacker` makes one result to lend you, and the rules above hold for it. For any other crop, it fails as `convert` does.
 - **Writes and fills.** Read as a frame, a written rectangle has the brightness and color that are given above for a copy of the crop. A filled one has your brightness and color in every pixel. In both, a spare byte repeats its row's last brightness. No other byte of your buffers changes, and no other pixel's brightness or color. A call that's refused changes nothing.
-- **Places.** A surface accepts exactly the descriptions that a frame does. A write is accepted exactly when the buffers meet the description, the crop is valid, and the rectangle is inside the surface and splits none of its samples. The refusals come in the order above, and an offer is the one that's described there and is accepted. A fill is accepted exactly when the buffers meet the description and its rectangle is a valid crop of the surface, and a refused rectangle gets that crop's error and offer.
+- **Places.** A surface accepts exactly the descriptions that a frame does. A write is accepted exactly when the buffers meet the description, the crop is valid, the rectangle is inside the surface and splits none of its samples, and no mirror would blend its width. The refusals come in the order above, and an offer is the one that's described there and is accepted. A fill is accepted exactly when the buffers meet the description and its rectangle is a valid crop of the surface, and a refused rectangle gets that crop's error and offer.
 - **Panics.** Making, cropping, viewing, converting and reading a frame never panic, apart from the run-time checks at the end of this page. Nor do describing, writing and filling a surface. `stet add` still counts about 50 unproved guards, because it doesn't run the proofs that rule them out. `stet prove deps` does, and takes some minutes.
 
 Where the proofs stop:

@@ -9,7 +9,7 @@ import ./src/layout
 import ./src/owned
 import ./src/place
 import ./src/plane
-import ./src/repacked { can_crop, convert_into, is_converted, refusal }
+import ./src/repacked { can_convert, convert_into, is_converted, is_refusal }
 import ./src/surface
 import ./src/target
 
@@ -44,12 +44,13 @@ pub type Offer = place.Offer
 
 // Gives part of a frame in the target's layout: as a view of the same bytes if that will do, and
 // otherwise as a copy. To keep every pixel, pass `source.whole()`. If `mirrored`, the crop is cut
-// first, and then its left and right are exchanged.
+// first, and then its left and right are exchanged. A mirror refuses an odd width of 3 or more if
+// both layouts share color across.
 pub fn convert(source: Frame, area: Crop, wanted: Target, mirrored: Bool = false) -> Repacked
     fails CropError {
   claim never panics except [job.too_large]
-  claim succeeds == can_crop(source, area)
-  claim if fails reason { refusal(source, area) == reason }
+  claim succeeds == can_convert(source, area, wanted, mirrored)
+  claim if fails reason { is_refusal(reason, source, area, wanted, mirrored) }
   claim if succeeds { is_converted(result, source, area, wanted, mirrored) }
 
   var no_buffer = List<u8>()
@@ -73,10 +74,12 @@ pub fn Repacker.convert<R: Owned, E>(
   area: Crop,
   use: fn(Frame) -> R fails E,
 ) -> R fails CropError | E {
+  spec is_accepted = can_convert(source, area, old @wanted, old @mirrored)
+
   claim @wanted == old @wanted, @mirrored == old @mirrored
-  claim if not can_crop(source, area) { fails CropError }
-  claim if fails CropError(reason) { refusal(source, area) == reason }
-  claim lend.calls.size == if can_crop(source, area) { 1 } else { 0 }
+  claim if not is_accepted { fails CropError }
+  claim if fails CropError(reason) { is_refusal(reason, source, area, old @wanted, old @mirrored) }
+  claim lend.calls.size == if is_accepted { 1 } else { 0 }
   claim before lend(lent, _) { is_converted(lent, source, area, old @wanted, old @mirrored) }
 
   made = convert_into(source, area, @wanted, @mirrored, edit @buffer)

@@ -38,7 +38,14 @@ fn main() {
     var bytes = List<u8>(), line = layout.name.pad_end(10)
     for (mirrored, is_by_hand) in [(false, false), (true, false), (false, true)] {
       time = best_time(() => {
-        bytes = OwnedFrame(camera.frame(), target, replace(edit bytes, []), mirrored).into_bytes()
+        used = replace(edit bytes, [])
+        made = if mirrored {
+          OwnedFrame.mirrored(camera.frame(), target, used) catch e { panic("{e}") }
+        } else {
+          OwnedFrame(camera.frame(), target, used)
+        }
+
+        bytes = made.into_bytes()
         if is_by_hand { reverse_nv12(edit bytes) }
       })
 

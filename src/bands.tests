@@ -56,7 +56,7 @@ test "bands of a mirrored copy agree with the model" {
   (source, width) = (each(Layout.all), each(19, 66))
   picture = model.random_picture(source, width, 7, width)
   (capture, mirrored) = (picture.captured(source, 3, 0xee), picture.mirrored())
-  for layout in Layout.all {
+  for layout in Layout.all.filter(layout => model.mirrorable(width, source, layout) == width) {
     expected = mirrored.resampled(layout).aligned_bytes(layout, 32)
     (frame, target) = (capture.frame(), Target { layout, spacing: :aligned(32) })
     var banded = List.filled(expected.size, u8(0xdd))

@@ -2,7 +2,7 @@
 
 part job_bytes, job_picture, job_progress
 
-import ./crop { Crop }
+import ./crop { Crop, mirror_blends }
 import ./frame { Frame }
 import ./gaps { Rows, pair_keeps_gaps, part_keeps_gaps }
 import ./layout { Layout, sample_count }
@@ -30,7 +30,13 @@ internal data Job {
     layout.weave.is_packed
       or is_addressable(second_stride, sample_count(source.height, layout.sharing.down)),
     layout.weave.is_packed
-      or is_addressable(third_stride, sample_count(source.height, layout.sharing.down))
+      or is_addressable(third_stride, sample_count(source.height, layout.sharing.down)),
+    not blends(source, source.width, layout, mirrored)
+
+// Whether a picture of this many of a frame's columns has to be refused, to keep its colors apart.
+internal inline fn blends(source: Frame, width: Int, layout: Layout, mirrored: Bool) -> Bool {
+  mirrored and mirror_blends(width, source.layout.sharing, layout.sharing)
+}
 
 internal inline fn is_addressable(stride: Size, row_count: Size) -> Bool {
   i128(stride) * row_count <= Size.largest()
@@ -42,6 +48,7 @@ internal fn copy_size(layout: Layout, height: Size, stride: Size, color_stride: 
 }
 
 internal fn Job.new(source: Frame, target: Target, mirrored: Bool = false) -> Job {
+  require not blends(source, source.width, target.layout, mirrored)
   claim result.is_for(source, target),
     result.mirrored == mirrored,
     result.size() <= Size.max_items()

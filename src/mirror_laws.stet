@@ -34,7 +34,7 @@ internal proof fn mirror_adds_no_color(
   }
 }
 
-// At an even width, a mirror loses nothing that the layout has room for.
+// A mirror loses nothing that the layout has room for.
 internal proof fn two_mirrors_give_the_crop_back(
   twice: Frame,
   once: Frame,
@@ -42,6 +42,6 @@ internal proof fn two_mirrors_give_the_crop_back(
   crop: Crop,
 ) {
   require is_repacked(once, source, crop, true), is_repacked(twice, once, once.whole(), true)
-  require twice.layout.sharing == once.layout.sharing == source.layout.sharing, crop.width % 2 == 0
+  require twice.layout.sharing == once.layout.sharing == source.layout.sharing
   claim shows(twice, source, crop)
 }

@@ -1,11 +1,13 @@
 // Copies a frame into another layout.
 
 import ./bands
+import ./crop { CropError }
 import ./frame { Frame }
-import ./job { Job, copy_has_picture, copy_size, is_huge, too_large }
+import ./job { Job, blends, copy_has_picture, copy_size, is_huge, too_large }
 import ./layout { Layout }
 import ./picture { is_repacked, sample_of }
 import ./plane { rows_are_aligned, stays_aligned }
+import ./repacked
 import ./target { Target }
 
 // A frame that has its own bytes.
@@ -69,12 +71,14 @@ internal spec fn OwnedFrame.is_copy_of(
   mirrored: Bool,
 ) -> Bool {
   (@layout, @width, @height) == (target.layout, source.width, source.height)
+    and not blends(source, @width, @layout, mirrored)
     and @job(source, mirrored).is_for(source, target)
     and @job(source, mirrored).is_copy(@bytes)
 }
 
 spec fn OwnedFrame.job(self, source: Frame, mirrored: Bool) -> Job {
   require source.width == @width, source.height == @height
+  require not blends(source, @width, @layout, mirrored)
 
   Job {
     source,
@@ -88,14 +92,47 @@ spec fn OwnedFrame.job(self, source: Frame, mirrored: Bool) -> Job {
 }
 
 // Copies a frame into the target's layout, even if a view would do. Any padding in the copy is
-// zero. To save an allocation, pass the bytes of an earlier one as `buffer`. If `mirrored`, the
-// copy has left and right exchanged.
-pub fn OwnedFrame.new(
+// zero. To save an allocation, pass the bytes of an earlier one as `buffer`.
+pub fn OwnedFrame.new(source: Frame, target: Target, take buffer: List<u8> = []) -> OwnedFrame {
+  claim never panics except [too_large]
+  claim before too_large() { is_huge(source, target) }
+  claim result.is_copy_of(source, target, false)
+  claim result.frame().meets(target), is_repacked(result.frame(), source, source.whole(), false)
+
+  OwnedFrame.copy_of(source, target, buffer, false)
+}
+
+// Like `new`, but the copy has left and right exchanged. It refuses an odd width of 3 or more if
+// both layouts share color across, and offers the frame without its last column.
+pub fn OwnedFrame.mirrored(source: Frame, target: Target, take buffer: List<u8> = []) -> OwnedFrame
+    fails CropError {
+  claim never panics except [too_large]
+  claim before too_large() { is_huge(source, target) }
+  claim fails == blends(source, source.width, target.layout, true)
+  claim if fails reason {
+    repacked.is_refusal(reason, source, source.whole(), target, true)
+  }
+
+  claim if succeeds {
+    result.is_copy_of(source, target, true)
+      and result.frame().meets(target)
+      and is_repacked(result.frame(), source, source.whole(), true)
+  }
+
+  if blends(source, source.width, target.layout, true) {
+    fail :splits_color(source.whole().without_last_column())
+  }
+
+  OwnedFrame.copy_of(source, target, buffer, true)
+}
+
+internal fn OwnedFrame.copy_of(
   source: Frame,
   target: Target,
-  take buffer: List<u8> = [],
-  mirrored: Bool = false,
+  take buffer: List<u8>,
+  mirrored: Bool,
 ) -> OwnedFrame {
+  require not blends(source, source.width, target.layout, mirrored)
   claim never panics except [too_large]
   claim before too_large() { is_huge(source, target) }
   claim result.is_copy_of(source, target, mirrored)

@@ -3,7 +3,7 @@
 
 part mirror_laws
 
-import ./crop { Crop, is_valid }
+import ./crop { Crop, is_valid, mirror_blends }
 import ./frame { Frame }
 import ./layout { Layout, Sharing }
 import ./plane { Plane }
@@ -215,6 +215,7 @@ internal proof fn color_is_exact(
   y: Int,
 ) {
   require has_room_for(sharing, source.layout.sharing)
+  require not (mirrored and mirror_blends(source.width, source.layout.sharing, sharing))
   require 0 <= x < source.width, 0 <= y < source.height
   claim copied_color(
     source,

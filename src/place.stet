@@ -29,22 +29,29 @@ PlaceError is Shown {
 // The rectangle of a surface that a crop covers from here.
 internal fn Place.covered_by(self, crop: Crop) -> Crop { Crop { ..crop, x: @x, y: @y } }
 
-// Why a surface of this size and sharing can't take a crop here, or none if it can.
+// Why a surface of this size and sharing can't take a crop here, or none if it can. `blends` says
+// that the crop is to be mirrored, and that its odd width would blend colors.
 internal fn Place.refusal(
   self,
   crop: Crop,
   width: Size,
   height: Size,
   sharing: Sharing,
+  blends: Bool,
 ) -> PlaceError? {
   require crop.width >= 1, crop.height >= 1
+  require if blends {
+    sharing.across == 2 and crop.width >= 3 and crop.width % 2 == 1
+  }
+
   spec covered = @covered_by(crop)
 
-  claim (result is none) == is_valid(covered, width, height, sharing)
+  claim (result is none) == (is_valid(covered, width, height, sharing) and not blends)
   claim (result is some(:outside_surface)) == not is_inside(covered, width, height)
   claim if result is some(:splits_surface_color(offered)) {
     (x, y) = (@x / sharing.across * sharing.across, @y / sharing.down * sharing.down)
-    columns = crop.width - if splits(x + crop.width, width, sharing.across) { 1 } else { 0 }
+    columns = crop.width
+      - if blends or splits(x + crop.width, width, sharing.across) { 1 } else { 0 }
     rows = crop.height - if splits(y + crop.height, height, sharing.down) { 1 } else { 0 }
     (offered is none) == (columns == 0 or rows == 0)
       and if offered is some(offer) {
@@ -61,7 +68,8 @@ internal fn Place.refusal(
     return :outside_surface
   }
 
-  (x, columns) = settled(@x, crop.width, width, sharing.across)
+  (x, columns) =
+    settled(@x, if blends { crop.width - 1 } else { crop.width }, width, sharing.across)
   (y, rows) = settled(@y, crop.height, height, sharing.down)
   offer = Offer { crop: Crop { ..crop, width: columns, height: rows }, place: Place { x, y } }
   if offer.place == self and offer.crop == crop { return none }

@@ -2,7 +2,7 @@
 
 import ./crop { Crop, CropError, is_valid }
 import ./frame { Frame }
-import ./job { too_large }
+import ./job { blends, too_large }
 import ./owned { OwnedFrame }
 import ./picture
 import ./target { Target }
@@ -27,11 +27,18 @@ pub fn convert_into(
 ) -> Repacked fails CropError {
   from source
   claim never panics except [too_large]
-  claim succeeds == can_crop(source, area)
-  claim if fails reason { refusal(source, area) == reason }
+  claim succeeds == can_convert(source, area, wanted, mirrored)
+  claim if fails reason { is_refusal(reason, source, area, wanted, mirrored) }
   claim if succeeds { is_converted(result, source, area, wanted, mirrored) }
 
-  part = source.cropped(area)
+  part = source.cropped(area) catch :splits_color(nearest) {
+    is_too_wide = blends(source, nearest.width, wanted.layout, mirrored)
+    fail :splits_color(if is_too_wide { nearest.without_last_column() } else { nearest })
+  }
+
+  if blends(source, area.width, wanted.layout, mirrored) {
+    fail :splits_color(area.without_last_column())
+  }
 
   // A single column is its own mirror image.
   if (not mirrored or part.width == 1) and part.view_as(wanted) is some(view) {
@@ -39,17 +46,44 @@ pub fn convert_into(
     return :view(view)
   }
 
-  copied = OwnedFrame(part, wanted, replace(edit buffer, []), mirrored)
+  copied = OwnedFrame.copy_of(part, wanted, replace(edit buffer, []), mirrored)
   proof picture.copy_is_repacked(copied.frame(), part, source, area, mirrored)
   :copied(copied)
 }
 
-pub spec fn can_crop(source: Frame, area: Crop) -> Bool {
+internal spec fn can_crop(source: Frame, area: Crop) -> Bool {
   is_valid(area, source.width, source.height, source.layout.sharing)
 }
 
-pub spec fn refusal(source: Frame, area: Crop) -> CropError? {
+internal spec fn refusal(source: Frame, area: Crop) -> CropError? {
   area.refusal(source.width, source.height, source.layout.sharing)
+}
+
+pub spec fn can_convert(source: Frame, area: Crop, wanted: Target, mirrored: Bool) -> Bool {
+  can_crop(source, area) and not blends(source, area.width, wanted.layout, mirrored)
+}
+
+// Whether this is why a crop can't be converted. Any offer is one that's accepted. It's the nearest
+// crop that the frame allows, without its last column if a mirror would blend it.
+pub spec fn is_refusal(
+  reason: CropError,
+  source: Frame,
+  area: Crop,
+  wanted: Target,
+  mirrored: Bool,
+) -> Bool {
+  nearest = match refusal(source, area) {
+    none => area
+    some(:splits_color(wider)) => wider
+    some(other) => return reason == other
+  }
+
+  dropped = if blends(source, nearest.width, wanted.layout, mirrored) { 1 } else { 0 }
+  not can_convert(source, area, wanted, mirrored)
+    and reason is :splits_color(offer)
+    and (offer.x, offer.y, offer.height) == (nearest.x, nearest.y, nearest.height)
+    and offer.width == nearest.width - dropped
+    and can_convert(source, offer, wanted, mirrored)
 }
 
 // All that a conversion promises: the crop's pixels in the target's layout and spacing, as a view

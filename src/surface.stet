@@ -8,6 +8,7 @@ import ./frame {
   Frame, FrameError, Pixel, PlaneBytes, described_start, described_stride, describes,
   planes_describe,
 }
+import ./job { blends }
 import ./layout { Layout }
 import ./painted
 import ./picture
@@ -100,7 +101,8 @@ fn Surface.frame(self, buffers: Buffers) -> Frame fails BufferError {
 
 // Writes part of a frame with its top left pixel at `place`, and changes no other pixel. To write
 // every pixel, pass `source.whole()`. If `mirrored`, the crop covers the same rectangle, with its
-// left and right exchanged.
+// left and right exchanged. A mirror refuses an odd width of 3 or more if both layouts share color
+// across.
 pub fn Surface.write(
   self,
   edit bytes: [u8],
@@ -112,7 +114,7 @@ pub fn Surface.write(
   spec before = Buffers(1, old bytes)
 
   claim never panics
-  claim succeeds == (@fits(before) and @accepts(source, area, place))
+  claim succeeds == (@fits(before) and @accepts(source, area, place, mirrored))
   claim if succeeds {
     @is_written(before, Buffers(1, bytes), source, area, place, mirrored)
   }
@@ -120,7 +122,7 @@ pub fn Surface.write(
   claim if fails { bytes == old bytes }
   claim (fails BufferError) == not @fits(before)
   claim if fails CropError(reason) { repacked.refusal(source, area) == reason }
-  claim if fails PlaceError(reason) { @is_refusal(reason, source, area, place) }
+  claim if fails PlaceError(reason) { @is_refusal(reason, source, area, place, mirrored) }
 
   var no_second = List<u8>(), no_third = List<u8>()
   @write_buffers(1, edit bytes, edit no_second, edit no_third, source, area, place, mirrored)
@@ -139,7 +141,7 @@ pub fn Surface.write_two_planes(
   spec before = Buffers(2, old first, old second)
 
   claim never panics
-  claim succeeds == (@fits(before) and @accepts(source, area, place))
+  claim succeeds == (@fits(before) and @accepts(source, area, place, mirrored))
   claim if succeeds {
     @is_written(before, Buffers(2, first, second), source, area, place, mirrored)
   }
@@ -147,7 +149,7 @@ pub fn Surface.write_two_planes(
   claim if fails { first == old first and second == old second }
   claim (fails BufferError) == not @fits(before)
   claim if fails CropError(reason) { repacked.refusal(source, area) == reason }
-  claim if fails PlaceError(reason) { @is_refusal(reason, source, area, place) }
+  claim if fails PlaceError(reason) { @is_refusal(reason, source, area, place, mirrored) }
 
   var no_third = List<u8>()
   @write_buffers(2, edit first, edit second, edit no_third, source, area, place, mirrored)
@@ -167,7 +169,7 @@ pub fn Surface.write_three_planes(
   spec before = Buffers(3, old first, old second, old third)
 
   claim never panics
-  claim succeeds == (@fits(before) and @accepts(source, area, place))
+  claim succeeds == (@fits(before) and @accepts(source, area, place, mirrored))
   claim if succeeds {
     @is_written(before, Buffers(3, first, second, third), source, area, place, mirrored)
   }
@@ -178,7 +180,7 @@ pub fn Surface.write_three_planes(
 
   claim (fails BufferError) == not @fits(before)
   claim if fails CropError(reason) { repacked.refusal(source, area) == reason }
-  claim if fails PlaceError(reason) { @is_refusal(reason, source, area, place) }
+  claim if fails PlaceError(reason) { @is_refusal(reason, source, area, place, mirrored) }
 
   @write_buffers(3, edit first, edit second, edit third, source, area, place, mirrored)
 }
@@ -199,7 +201,7 @@ fn Surface.write_buffers(
 
   proved require before.has_no_extras()
   claim never panics
-  claim succeeds == (@fits(before) and @accepts(source, area, place))
+  claim succeeds == (@fits(before) and @accepts(source, area, place, mirrored))
   claim if succeeds {
     @is_written(before, Buffers(count, first, second, third), source, area, place, mirrored)
   }
@@ -210,11 +212,14 @@ fn Surface.write_buffers(
 
   claim (fails BufferError) == not @fits(before)
   claim if fails CropError(reason) { repacked.refusal(source, area) == reason }
-  claim if fails PlaceError(reason) { @is_refusal(reason, source, area, place) }
+  claim if fails PlaceError(reason) { @is_refusal(reason, source, area, place, mirrored) }
 
   whole = @frame(Buffers(count, first, second, third))
   part = source.cropped(area)
-  if place.refusal(area, @width, @height, @layout.sharing) is some(reason) { fail reason }
+  would_blend = blends(source, area.width, @layout, mirrored)
+  if place.refusal(area, @width, @height, @layout.sharing, would_blend) is some(reason) {
+    fail reason
+  }
 
   covered = place.covered_by(area)
   window = Window(whole.cropped(covered), count)

@@ -37,8 +37,10 @@ spec fn Surface.can_cover(self, area: Crop) -> Bool {
   is_valid(area, @width, @height, @layout.sharing)
 }
 
-spec fn Surface.accepts(self, source: Frame, area: Crop, place: Place) -> Bool {
-  can_crop(source, area) and @can_cover(place.covered_by(area))
+spec fn Surface.accepts(self, source: Frame, area: Crop, place: Place, mirrored: Bool) -> Bool {
+  can_crop(source, area)
+    and @can_cover(place.covered_by(area))
+    and not blends(source, area.width, @layout, mirrored)
 }
 
 // Whether this is why a valid crop can't go at a place. Any offer is one that's accepted.
@@ -48,11 +50,13 @@ spec fn Surface.is_refusal(
   source: Frame,
   area: Crop,
   place: Place,
+  mirrored: Bool,
 ) -> Bool {
+  would_blend = blends(source, area.width, @layout, mirrored)
   can_crop(source, area)
-    and place.refusal(area, @width, @height, @layout.sharing) == reason
+    and place.refusal(area, @width, @height, @layout.sharing, would_blend) == reason
     and if reason is :splits_surface_color(some(offer)) {
-      @accepts(source, offer.crop, offer.place)
+      @accepts(source, offer.crop, offer.place, mirrored)
     }
 }
 

@@ -7,7 +7,7 @@ import ./buffers { BufferCount, Buffers }
 import ./crop { Crop }
 import ./frame { Frame, Pixel }
 import ./gaps { Rows }
-import ./job { Job, copy_has_only_pixels, copy_has_picture }
+import ./job { Job, blends, copy_has_only_pixels, copy_has_picture }
 import ./layout { Layout }
 import ./painted
 import ./picture
@@ -92,6 +92,7 @@ fn Window.write_planes(self, paint: Paint, edit first: [u8], edit second: [u8], 
 
 fn Window.job(self, source: Frame, mirrored: Bool) -> Job {
   require source.width == @width, source.height == @height
+  require not blends(source, @width, @layout, mirrored)
   claim never panics
 
   [stride, second_stride, third_stride] = @strides

@@ -36,7 +36,11 @@ internal spec fn Window.is_of(self, part: Frame, buffer_count: Int) -> Bool {
 }
 
 internal spec fn Window.takes(self, paint: Paint) -> Bool {
-  if paint is :picture(source, _) { source.width == @width and source.height == @height }
+  if paint is :picture(source, mirrored) {
+    source.width == @width
+      and source.height == @height
+      and not blends(source, @width, @layout, mirrored)
+  }
 }
 
 // Whether `size` bytes have room for a plane's rows. One that the layout lacks has to be empty.

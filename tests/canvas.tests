@@ -109,21 +109,30 @@ pub fn Canvas.with_picture(self, picture: Picture, place: Place) -> Canvas {
 }
 
 // Why a crop can't go at a place.
-pub fn Canvas.refusal(self, area: Crop, place: Place) -> PlaceError? {
+pub fn Canvas.refusal(
+  self,
+  source: Layout,
+  area: Crop,
+  place: Place,
+  mirrored: Bool,
+) -> PlaceError? {
   if not (0 <= place.x <= @width - area.width and 0 <= place.y <= @height - area.height) {
     return :outside_surface
   }
 
   samples = model.random_picture(@layout, @width, @height, 0)
-  if not samples.is_split_by(Crop { ..area, x: place.x, y: place.y }) { return none }
+  var crop = area
+  if mirrored { crop.width = model.mirrorable(area.width, source, @layout) }
+  if crop == area and not samples.is_split_by(Crop { ..area, x: place.x, y: place.y }) {
+    return none
+  }
 
   corner = Place {
     x: place.x / samples.across * samples.across,
     y: place.y / samples.down * samples.down,
   }
 
-  var crop = area
-  if samples.is_split_by(Crop { x: corner.x, y: 0, width: area.width, height: @height }) {
+  if samples.is_split_by(Crop { x: corner.x, y: 0, width: crop.width, height: @height }) {
     crop.width -= 1
   }
 

@@ -1,4 +1,6 @@
-import repack { Crop, Frame, Layout, OwnedFrame, Place, Repacker, Spacing, Surface, Target }
+import repack {
+  Crop, CropError, Frame, Layout, OwnedFrame, Place, Repacker, Spacing, Surface, Target,
+}
 import sim
 import ./model
 
@@ -26,7 +28,7 @@ test "a picture is mirrored even where a view would have done without the mirror
 
 test "a stream and a kept copy give the bytes that a single conversion does" {
   (target, expected) = (Target { layout: :nv12 }, try mirrored_a(:nv12))
-  expect OwnedFrame(frame_a(), target, mirrored: true).into_bytes() == expected
+  expect OwnedFrame.mirrored(frame_a(), target).into_bytes() == expected
 
   var repacker = Repacker(target, mirrored: true)
   for _ in 0..2 {
@@ -64,7 +66,7 @@ test "a mirrored write's place is still the top left corner of its rectangle" {
   expect bytes[20..] == [77, 77, 61, 51, 40, 30, 77, 77, 77, 77]
 }
 
-test "every valid crop of a small frame is mirrored, and is a view only if it's one column" {
+test "every valid crop of a small frame is mirrored or refused, and only a column is a view" {
   source = each(Layout.all)
   picture = model.random_picture(source, 5, 3, 5)
   capture = picture.captured(source, 2, 0xee)
@@ -74,6 +76,13 @@ test "every valid crop of a small frame is mirrored, and is a view only if it's 
     for layout in Layout.all {
       for spacing in [Spacing.tight, :strided] {
         target = Target { layout, spacing }
+        width = model.mirrorable(area.width, source, layout)
+        if width < area.width {
+          expect repack.convert(frame, area, target, mirrored: true) fails CropError(reason)
+            and reason == :splits_color(Crop { ..area, width })
+          continue
+        }
+
         repacked = repack.convert(frame, area, target, mirrored: true)
         expect model.shows(repacked.frame(), mirrored.resampled(layout))
         expect (repacked is :view(_))
@@ -84,16 +93,16 @@ test "every valid crop of a small frame is mirrored, and is a view only if it's 
 }
 
 test "a mirrored stream reuses its buffer" {
-  width = each(512, 511)
+  (width, layout) = each((512, Layout.yuyv), (511, Layout.nv24))
   bytes = List.filled(1024 * 8, u8(0))
   frame = Frame(bytes, :yuyv, width, 8)
-  var repacker = Repacker(Target { layout: :yuyv }, mirrored: true)
+  var repacker = Repacker(Target { layout }, mirrored: true)
   repacker.convert(frame, frame.whole(), _ => {})
   expect sim.bytes_allocated(() => repacker.convert(frame, frame.whole(), _ => {})) < 512
 }
 
 fn mirrored_row(bytes: [u8], layout: Layout, width: Int, to: Layout) -> List<u8> {
-  OwnedFrame(Frame(bytes, layout, width, 1), Target { layout: to }, mirrored: true).into_bytes()
+  OwnedFrame.mirrored(Frame(bytes, layout, width, 1), Target { layout: to }).into_bytes()
 }
 
 // These were worked out by hand. An odd width pairs its pixels from the mirror image's left edge.
@@ -101,9 +110,12 @@ test mirrored_row {
   [1, 10, 2, 20], :yuyv, 2, :yuyv                    => [2, 10, 1, 20]
   [1, 10, 99, 20], :yuyv, 1, :uyvy                   => [10, 1, 20, 1]
   [1, 10, 2, 20, 3, 31, 99, 40], :yuyv, 3, :i444     => [3, 2, 1, 31, 10, 10, 40, 20, 20]
-  [1, 10, 2, 20, 3, 31, 99, 40], :yuyv, 3, :yuyv     => [3, 21, 2, 30, 1, 10, 1, 20]
   [1, 2, 3, 10, 11, 50, 20, 30, 60], :i444, 3, :nv12 => [3, 2, 1, 31, 45, 10, 20]
 }
+
+expect mirrored_row([1, 10, 2, 20, 3, 31, 99, 40], :yuyv, 3, :yuyv) fails CropError.splits_color(
+  Crop { width: 2, .. }
+)
 
 test "every pair agrees with the model, at odd and even widths on each side of a strip's" {
   (source, width) = (each(Layout.all), each(1, 2, 3, 14, 15, 16, 17, 62, 63, 64, 65, 66, 67))
@@ -113,6 +125,11 @@ test "every pair agrees with the model, at odd and even widths on each side of a
     expected = mirrored.resampled(layout).aligned_bytes(layout, 8)
     used = List.filled(expected.size, u8(0xdd))
     target = Target { layout, spacing: :aligned(8) }
-    expect OwnedFrame(capture.frame(), target, used, mirrored: true).into_bytes() == expected
+    if model.mirrorable(width, source, layout) == width {
+      expect OwnedFrame.mirrored(capture.frame(), target, used).into_bytes() == expected
+    } else {
+      expect OwnedFrame.mirrored(capture.frame(), target, used) fails CropError(reason)
+        and reason == :splits_color(Crop { x: 0, y: 0, width: width - 1, height: 3 })
+    }
   }
 }

@@ -84,6 +84,12 @@ pub fn Picture.mirrored(self) -> Picture {
 
 fn mirrored_grid(grid: Grid) -> Grid { grid.map(row => row.reversed()) }
 
+// How many of a crop's columns can be mirrored from one layout to another.
+pub fn mirrorable(width: Int, source: Layout, target: Layout) -> Int {
+  both_share = definition(source).0 > 1 and definition(target).0 > 1
+  if both_share and width > 1 { width / 2 * 2 } else { width }
+}
+
 // Every rectangle inside a frame of this size.
 pub fn all_crops(width: Int, height: Int) -> List<Crop> {
   var crops = List<Crop>()

@@ -1,5 +1,5 @@
 import repack {
-  Crop, CropError, Frame, Layout, Offer, Place, PlaceError, Repacker, Surface, Target,
+  Crop, CropError, Frame, Layout, Offer, OwnedFrame, Place, PlaceError, Repacker, Surface, Target,
 }
 
 const bytes_a: List<u8> = [1, 2, 3, 10, 20, 200, 220]
@@ -24,6 +24,7 @@ test "a mirror that would blend colors is offered the crop without its last colu
 
   var repacker = Repacker(target, mirrored: true)
   expect repacker.convert(source, whole, _ => {}) fails CropError(reason) and reason == expected
+  expect OwnedFrame.mirrored(source, target) fails CropError(reason) and reason == expected
 }
 
 // What's offered for the last two columns of frame A.
@@ -37,6 +38,14 @@ test offer_for_last_two {
   :nv12, true  => crop(0, 0, 2, 1)
   :i444, true  => crop(0, 0, 3, 1)
   :nv12, false => crop(0, 0, 3, 1)
+}
+
+test "an odd crop that splits one of the camera's samples is still offered the crop that holds it" {
+  capture = blank(8)
+  (source, target) = (Frame(capture, :nv12, 4, 1), Target { layout: :nv12 })
+  expect repack.convert(source, crop(each(0, 1), 0, 3, 1), target, mirrored: true) fails CropError(
+    reason
+  ) and reason == :splits_color(source.whole())
 }
 
 fn mirrored_bytes(source: Frame, area: Crop, layout: Layout) -> List<u8>? {

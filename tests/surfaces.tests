@@ -14,7 +14,7 @@ fn write_and_check(
 ) {
   before = memory
   memory.write(source, area, place, mirrored) catch PlaceError(reason) {
-    expect before.refusal(area, place) == reason
+    expect before.refusal(source.layout, area, place, mirrored) == reason
     expect memory == before
     if reason is :splits_surface_color(some(offer)) {
       memory.write(source, offer.crop, offer.place, mirrored)
@@ -24,7 +24,7 @@ fn write_and_check(
     return
   }
 
-  expect before.refusal(area, place) is none
+  expect before.refusal(source.layout, area, place, mirrored) is none
   expect memory == before.with_picture(seen(picture, area, mirrored), place)
 }
 

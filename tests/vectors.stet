@@ -60,8 +60,14 @@ fn overwrites_all(source: Frame, mirrored: Bool, expected: Frame) -> Bool {
   [(Spacing.tight, 1), (:aligned(7), 7), (:aligned(64), 64)].all(((spacing, alignment)) => {
     wanted = padded_rows(expected, alignment)
     used = List.filled(wanted.size + 9, u8(0xdd))
-    OwnedFrame(source, Target { layout: expected.layout, spacing }, used, mirrored).into_bytes()
-      == wanted
+    target = Target { layout: expected.layout, spacing }
+    made = if mirrored {
+      OwnedFrame.mirrored(source, target, used)
+    } else {
+      OwnedFrame(source, target, used)
+    }
+
+    made.into_bytes() == wanted
   })
 }
 
@@ -108,14 +114,23 @@ fn writes_only_rows(source: Frame, mirrored: Bool, expected: Frame) -> Bool {
   buffers == wanted
 }
 
-// Converts all but the first two rows and columns of a frame.
+// Converts all but the first two rows and columns of a frame, or the offer if that has to be
+// refused.
 fn compare(noise: [u8], source: Layout, target: Layout, width: Size, height: Size, mirrored: Bool) {
   frame = noisy_frame(noise, source, width + 2, height + 2)
-  area = Crop { x: 2, y: 2, width, height }
+  var area = Crop { x: 2, y: 2, width, height }
   var repacker = Repacker(Target { layout: target }, mirrored)
+  both_share = source.sharing.across > 1 and target.sharing.across > 1
+  if mirrored and both_share and width > 1 and width % 2 == 1 {
+    repacker.convert(frame, area, _ => {}) catch :splits_color(offer) { area = offer }
+    if area != (Crop { x: 2, y: 2, width: width - 1, height }) {
+      panic("{source.name} to {target.name} didn't lose its last column at {width}x{height}")
+    }
+  }
+
   agrees = repacker.convert(frame, area, result => {
     has_pixels = every y in 0..height {
-      every x in 0..width {
+      every x in 0..area.width {
         result.pixel(x, y) == plain_pixel(frame, area, mirrored, target, x, y)
       }
     }
