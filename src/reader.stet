@@ -212,7 +212,7 @@ internal type Colors<step, a, b, most> {
 }
 
 spec fn Colors.true_scale(self) -> Scale {
-  if @is_shifted { @scale.shifted() } else { @scale }
+  if @is_shifted { :repeat_shifted } else { @scale }
 }
 
 // The nth color of sample i of the strip's `size`.
@@ -274,8 +274,8 @@ internal inline fn Row.colors<step, a, b, span, most>(
   )
 
   // In the mirror image of an odd width, a strip begins and ends in the middle of a source's
-  // sample.
-  is_shifted = @mirrored and span == 2 and count % 2 == 0 and @extent % 2 == 1
+  // sample. A job only has that if it repeats the samples.
+  is_shifted = @mirrored and scale is :repeat_across and count % 2 == 0 and @extent % 2 == 1
   start = @left(x, count) / span * step
   end = start + (count + span - 1) / span * step + if is_shifted { step } else { 0 }
   Colors {
@@ -313,7 +313,7 @@ inline fn Colors.read_source_pairs(self, edit pairs: [u8]) {
     @read_planes(edit first[..count], edit second[..count])
     shuffle.weave(first[..count], second[..count], edit pairs)
   } else if @is_shifted {
-    resample<step, a, b>(@scale.shifted(), @first.0, @first.1, edit pairs)
+    resample<step, a, b>(:repeat_shifted, @first.0, @first.1, edit pairs)
   } else {
     resample<step, a, b>(@scale, @first.0, @first.1, edit pairs)
   }
@@ -343,8 +343,8 @@ internal inline fn Colors.read_apart(self, edit first: [u8], edit second: [u8]) 
 
 inline fn Colors.read_planes(self, edit first: [u8], edit second: [u8]) {
   if @is_shifted {
-    resample<1, 0, 0>(@scale.shifted(), @first.0, @first.1, edit first)
-    resample<1, 0, 0>(@scale.shifted(), @second.0, @second.1, edit second)
+    resample<1, 0, 0>(:repeat_shifted, @first.0, @first.1, edit first)
+    resample<1, 0, 0>(:repeat_shifted, @second.0, @second.1, edit second)
   } else {
     resample<1, 0, 0>(@scale, @first.0, @first.1, edit first)
     resample<1, 0, 0>(@scale, @second.0, @second.1, edit second)

@@ -12,8 +12,7 @@ internal type Scale =
   | repeat_across
   | average_down
   | average_blocks
-  | repeat_shifted  // These two are for an even number of pixels that begin in mid-sample.
-  | average_neighbors
+  | repeat_shifted  // This is for an even number of pixels that begin in mid-sample.
 
 // The scale from samples that are `from` pixels wide to ones that are `across` by `down`. If the
 // source's rows share a sample too, it's averaged with itself, which leaves it as it is.
@@ -21,12 +20,6 @@ internal inline fn Scale.between(from: Size, across: Size, down: Size) -> Scale 
   if across < from { return :repeat_across }
   if across > from { return :average_blocks }
   if down == 2 { :average_down } else { :keep }
-}
-
-// The scale to use instead if the source's samples are two pixels wide, and the first and the last
-// have only one of their pixels in the strip.
-internal inline fn Scale.shifted(self) -> Scale {
-  if self is :repeat_across { :repeat_shifted } else { :average_neighbors }
 }
 
 // Makes one row of color. `bottom` is the row under `top` if the two are averaged, and otherwise
@@ -42,7 +35,6 @@ internal inline fn resample<step, a, b>(scale: Scale, top: [u8], bottom: [u8], e
     :average_down => average_down<step, a, b>(top, bottom, edit out)
     :average_blocks => average_blocks<step, a, b>(top, bottom, edit out)
     :repeat_shifted => repeat_shifted<step, a, b>(top, edit out)
-    :average_neighbors => average_neighbors<step, a, b>(top, bottom, edit out)
   }
 }
 
@@ -71,7 +63,6 @@ internal spec fn resampled<step>(scale: Scale, top: [u8], bottom: [u8], i: Int, 
     :repeat_across => (i / 2, i / 2)
     :average_blocks => (2 * i, if step * (2 * i + 2) <= top.size { 2 * i + 1 } else { 2 * i })
     :repeat_shifted => ((i + 1) / 2, (i + 1) / 2)
-    :average_neighbors => (i, i + 1)
   }
 
   if scale is :keep | :repeat_across | :repeat_shifted { return top.get(step * left + at) else 0 }
@@ -106,7 +97,6 @@ internal inline fn suits(scale: Scale, source: Size, target: Size) -> Bool {
     :repeat_across => source == (target + 1) / 2
     :average_blocks => target == (source + 1) / 2
     :repeat_shifted => target == 2 * (source - 1)
-    :average_neighbors => target == source - 1
   }
 }
 
@@ -172,19 +162,6 @@ inline fn repeat_shifted<step, a, b>(row: [u8], edit out: [u8]) {
   for i in 0..out.size / colors(step) / 2 {
     store<step, a, b>(edit out, 2 * i, at => row[step * i + at])
     store<step, a, b>(edit out, 2 * i + 1, at => row[step * (i + 1) + at])
-  }
-}
-
-// Averages each sample with the next one, and with the two below them.
-inline fn average_neighbors<step, a, b>(top: [u8], bottom: [u8], edit out: [u8]) {
-  require is_group(step, a, b), top.size == bottom.size, out.size / colors(step) < top.size / step
-  claim is_resampled<step, a, b>(out, out.size / colors(step), :average_neighbors, top, bottom)
-
-  for i in 0..out.size / colors(step) {
-    store<step, a, b>(edit out, i, at => {
-      left = step * i + at
-      mean_of_four(top[left], top[left + step], bottom[left], bottom[left + step])
-    })
   }
 }
 

@@ -13,8 +13,6 @@ test from_plane {
   :average_blocks, [0, 1, 9], [0, 1, 9], 2               => [1, 9]
   :average_blocks, [10, 20, 7], [30, 40, 10], 2          => [25, 9]
   :repeat_shifted, [1, 2, 3], [1, 2, 3], 4               => [1, 2, 2, 3]
-  :average_neighbors, [0, 1, 255], [0, 1, 255], 2        => [1, 128]
-  :average_neighbors, [0, 1, 255], [0, 0, 255], 2        => [0, 128]
 }
 
 test "both colors are read from their places in each group" {
