@@ -62,6 +62,36 @@ test "a copy's padding is zero, whatever was in the buffer" {
   expect owned.into_bytes() == expected.aligned_bytes(layout, alignment)
 }
 
+test "an aligned copy's bytes are a frame with its first stride" {
+  bytes: List<u8> = [1, 10, 2, 20, 3, 30, 4, 40]
+  i420: List<u8> = [1, 2, 0, 0, 0, 0, 0, 0, 3, 4, 0, 0, 0, 0, 0, 0, 20, 0, 0, 0, 30, 0, 0, 0]
+  nv24: List<u8> = [1, 2, 0, 0, 3, 4, 0, 0, 10, 20, 10, 20, 0, 0, 0, 0, 30, 40, 30, 40, 0, 0, 0, 0]
+  (layout, stride, expected) = each((Layout.i420, 8, i420), (Layout.nv24, 4, nv24))
+
+  owned = OwnedFrame(Frame(bytes, :yuyv, 2, 2), Target { layout, spacing: :aligned(4) })
+  expect owned.into_bytes() == expected
+
+  described = Frame(expected, layout, 2, 2, stride)
+  (x, y) = (each(0, 1), each(0, 1))
+  expect described.pixel(x, y) == owned.frame().pixel(x, y)
+}
+
+fn aligned_strides(layout: Layout, width: Int, alignment: u32) -> List<Int> {
+  bytes = List.filled(3 * width, u8(0))
+  owned = OwnedFrame(Frame(bytes, :i444, width, 1), Target { layout, spacing: :aligned(alignment) })
+  owned.frame().planes.map(plane => Int(plane.stride))
+}
+
+test aligned_strides {
+  :i420, 800, 64  => [896, 448, 448]
+  :nv12, 800, 64  => [832, 832]
+  :nv24, 800, 64  => [832, 1664]
+  :i420, 1920, 64 => [1920, 960, 960]
+  :nv12, 3, 3     => [6, 6]
+  :nv12, 3, 1     => [3, 4]
+  :i420, 3, 1     => [3, 2, 2]
+}
+
 test "a layout with at least as much color gives the original back" {
   (source, layout) = (each(Layout.all), each(Layout.all))
   if layout.sharing.across > source.sharing.across or layout.sharing.down > source.sharing.down {
