@@ -2,7 +2,7 @@
 
 import ./bands
 import ./crop { CropError }
-import ./frame { Frame }
+import ./frame { Frame, described_stride }
 import ./job { Job, blends, copy_has_picture, copy_size, is_huge, too_large }
 import ./layout { Layout }
 import ./picture { is_repacked, sample_of }
@@ -21,6 +21,7 @@ pub type OwnedFrame {
 } where width >= 1, height >= 1
   claim @stride >= @layout.row_size(0, @width)
   claim @color_stride >= @layout.row_size(@layout.weave.plane_count - 1, @width)
+  claim @color_stride == described_stride(@layout, @layout.weave.plane_count - 1, @width, @stride)
   claim @bytes.size == @start_of(@layout.weave.plane_count)
   claim copy_size(@layout, @height, @stride, @color_stride) <= Size.max_items()
   claim repeats_last_brightness(@bytes, @layout, @width, @height, @stride)
@@ -172,11 +173,30 @@ pub fn OwnedFrame.frame(self) -> Frame {
   Frame.stacked(@bytes, @layout, @width, @height, strides[..@layout.weave.plane_count]).as_copy()
 }
 
-// Every row of every plane, in order.
+// Every row of every plane, in order. `Frame.new` reads them again, given the first plane's stride.
 pub fn OwnedFrame.into_bytes(take self) -> List<u8> {
   claim result == @bytes
 
   take @bytes
+}
+
+// Any copy's bytes, described as one buffer with its first stride, give the same picture.
+internal proof fn bytes_give_the_picture_back(owned: OwnedFrame) {
+  claim reads_as(owned.into_bytes(), owned.frame())
+}
+
+spec fn reads_as(bytes: [u8], copied: Frame) -> Bool {
+  again = Frame(
+    bytes,
+    copied.layout,
+    copied.width,
+    copied.height,
+    copied.planes[0].stride,
+  ) catch _ {
+    return false
+  }
+
+  again.planes == copied.planes and picture.shows(again, copied, copied.whole())
 }
 
 proof fn copy_repeats_last_brightness(job: Job, bytes: [u8]) {
