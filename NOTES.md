@@ -15,6 +15,7 @@
 9. A place that would split a shared color sample is refused, and so is a mirrored width that rule 3 refuses. No other place inside the surface is refused, and a write accepts the place and crop that it offered together.
 10. A mirrored picture shows just the pixels of my crop, with left and right exchanged.
 11. A call that doesn't ask for a mirror has the answer and the speed that it would have if there were no mirrors.
+12. Any copy's bytes, described as one buffer with its first stride, give the same picture.
 
 ## Other rules that a user would notice
 - The layouts are the sixteen usual 8-bit ones. A sample that four pixels share covers a 2x2 block, so there's no 4:1:1.

@@ -126,6 +126,8 @@ A view needs the source's own layout, or a planar one with its color planes swap
 | `:strided` | Nothing. Each plane says what its stride is |
 | `:aligned(n)` | Each row starts a multiple of n bytes into its buffer. The buffer's own address isn't aligned for you, and in a view, a plane of one row may have any stride |
 
+An aligned copy has the color strides that a frame in one buffer has for its first stride, so `Frame` can read its bytes again. That first stride is the least that holds a row and makes every plane's stride a multiple of n. Aligned to 64, 800 pixels of `i420` have the strides 896, 448 and 448. A view keeps the camera's strides, which needn't be in proportion.
+
 ## Calls
 | Call | What it does |
 |-|-|
@@ -169,6 +171,7 @@ Proved, for every layout, size, stride, crop, target and place, with or without 
 - **Color.** Each pixel has the mean color of just those pixels of the crop that now share its sample, to the nearest value and with a half rounded up. That's its exact color if the target's samples cover no more pixels than the source's.
 - **Mirrors.** In a mirrored result or write, each pixel is as far from the left edge as it was from the crop's right edge, and the rows keep their order. No U or V is below the crop's lowest or above its highest. Mirroring twice gives back the crop's pixels, if all three layouts share color alike, as `nv12` and `i420` do.
 - **Padding.** Every byte of a copy is settled by the crop's pixels, and its padding is zero. So a copy shows nothing of the source's padding, of what's outside the crop, or of an earlier frame. A view can, as noted below.
+- **Strides.** Any copy's bytes, described as one buffer with its first stride, give the same picture. An aligned copy has the least first stride that holds a row and aligns every plane's stride.
 - **Crops.** A crop is accepted exactly when it has pixels, is inside the frame and splits no shared sample, and the result has exactly its pixels. One that's inside the frame and splits a sample is offered a valid crop that holds it, and no valid crop has a nearer edge. A mirror also refuses just the widths that Mirrors above gives, and an offer of such a width loses its last column. A conversion accepts any crop that it offers.
 - **Views.** You get a view exactly when Views above says that you can. For a tight target, a frame that's described by several planes is always copied, and so is a camera's packed frame of odd width. A view or a copy has the target's layout and spacing, and `tight_bytes` is the picture's samples and nothing else.
 - **Descriptions.** `Frame.from_planes` accepts a description exactly when each plane's rows fit in its bytes, one after another. It doesn't check that the planes are apart from each other. `Frame` accepts one exactly when the planes fit in its buffer in order, and no more than the last row's padding is left over. Each plane is then where the description puts it. Nothing can tell a wrong description that happens to fit.

@@ -294,7 +294,8 @@ fn checked_stride(stride: Int, plane: Int, row_size: Int) -> Size fails FrameErr
 }
 
 // A plane's stride in a frame that only gives the first plane's.
-fn plane_stride(layout: Layout, plane: Size, width: Size, first: Size) -> Size fails FrameError {
+internal fn plane_stride(layout: Layout, plane: Size, width: Size, first: Size) -> Size
+    fails FrameError {
   require plane < layout.weave.plane_count
 
   if plane == 0 { return first }

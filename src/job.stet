@@ -3,11 +3,11 @@
 part job_bytes, job_picture, job_progress
 
 import ./crop { Crop, mirror_blends }
-import ./frame { Frame }
+import ./frame { Frame, described_stride, plane_stride }
 import ./gaps { Rows, pair_keeps_gaps, part_keeps_gaps }
 import ./layout { Layout, sample_count }
 import ./picture { sample_of }
-import ./target { Spacing, Target }
+import ./target { Alignment, Target }
 
 // What becomes of the bytes between a copy's rows. In a caller's memory they may be other pixels.
 internal type Padding = zeroed | kept
@@ -55,8 +55,11 @@ internal fn Job.new(source: Frame, target: Target, mirrored: Bool = false) -> Jo
   claim before too_large() { is_huge(source, target) }
 
   layout = target.layout
-  stride = stride_for(target, 0, source.width)
-  color_stride = stride_for(target, layout.weave.plane_count - 1, source.width)
+  stride = first_stride(target, source.width)
+  color_stride = plane_stride(layout, layout.weave.plane_count - 1, source.width, stride) catch _ {
+    too_large()
+  }
+
   spec widest = most_stride(source, target)
   prove stride <= widest, color_stride <= widest
   prove copy_size(layout, source.height, stride, color_stride) <= 3 * source.height * widest
@@ -79,18 +82,27 @@ internal spec fn is_huge(source: Frame, target: Target) -> Bool {
 }
 
 spec fn most_stride(source: Frame, target: Target) -> Int {
-  2 * source.width + 2 + if target.spacing is :aligned(alignment) { Int(alignment) } else { 0 }
+  2 * source.width + 2 + if target.spacing is :aligned(alignment) { 2 * Int(alignment) } else { 0 }
 }
 
 pub fn too_large() -> never { panic("the copy would be too large for any memory") }
 
-fn stride_for(target: Target, plane: Size, width: Size) -> Size {
-  require plane < target.layout.weave.plane_count
+// The least stride for a copy's first plane that gives every plane the target's spacing.
+fn first_stride(target: Target, width: Size) -> Size {
+  require width >= 1
+  claim is_least_stride(result, target, width)
 
-  row_size = target.layout.row_size(plane, width)
+  layout = target.layout
+  row_size = layout.row_size(0, width)
   stride = match target.spacing {
-    :aligned(bytes) => row_size.round_up(Int(bytes))
-    :tight | :strided => row_size
+    :tight | :strided | :aligned(1) => row_size
+    :aligned(bytes) => match (layout.weave, layout.sharing.across) {
+      // The color planes get half of this stride.
+      (:planar, 2) => row_size.round_up(2 * Int(bytes))
+      // The color plane gets the same stride, and at an odd width its rows are a byte longer.
+      (:semi_planar, 2) => layout.row_size(1, width).round_up(Int(bytes))
+      else => row_size.round_up(Int(bytes))
+    }
   }
 
   Size.of(stride) else too_large()

@@ -122,18 +122,25 @@ internal spec fn Job.bytes_for(self, plane: Int, columns: Int) -> Int {
 internal spec fn Job.is_for(self, source: Frame, target: Target) -> Bool {
   identical(@source, source)
     and (@layout, @padding) == (target.layout, :zeroed)
-    and is_least_stride(@stride, @bytes_for(0, source.width), target.spacing)
-    and is_least_stride(
-      @second_stride,
-      @bytes_for(@layout.weave.plane_count - 1, source.width),
-      target.spacing,
-    )
+    and is_least_stride(@stride, target, source.width)
+    and @second_stride
+      == described_stride(@layout, @layout.weave.plane_count - 1, source.width, @stride)
     and @third_stride == @second_stride
 }
 
-spec fn is_least_stride(stride: Int, row_size: Int, spacing: Spacing) -> Bool {
-  match spacing {
-    :aligned(alignment) => stride % alignment == 0 and row_size <= stride < row_size + alignment
+// Whether it's the least first stride that holds a row, and gives every plane the target's spacing.
+spec fn is_least_stride(stride: Size, target: Target, width: Size) -> Bool {
+  row_size = target.layout.row_size(0, width)
+  match target.spacing {
+    :aligned(alignment) => row_size <= stride
+      and aligns_planes(stride, target.layout, width, alignment)
+      and every less in row_size..stride {
+        not aligns_planes(less, target.layout, width, alignment)
+      }
     :tight | :strided => stride == row_size
   }
+}
+
+spec fn aligns_planes(first: Size, layout: Layout, width: Size, alignment: Alignment) -> Bool {
+  first % alignment == 0 and described_stride(layout, 1, width, first) % alignment == 0
 }

@@ -76,6 +76,18 @@ test "an aligned copy's bytes are a frame with its first stride" {
   expect described.pixel(x, y) == owned.frame().pixel(x, y)
 }
 
+test "any aligned copy has the model's strides, and its bytes give the picture back" {
+  (layout, width) = (each(Layout.all), each(1..=9))
+  picture = model.random_picture(layout, width, 3, width)
+  capture = picture.captured(layout, 3, 0xee)
+  for alignment in 1..=9 {
+    owned = OwnedFrame(capture.frame(), Target { layout, spacing: :aligned(u32(alignment)) })
+    (stride, bytes) = (owned.frame().planes[0].stride, owned.into_bytes())
+    expect bytes == picture.aligned_bytes(layout, alignment)
+    expect model.shows(Frame(bytes, layout, width, 3, stride), picture)
+  }
+}
+
 fn aligned_strides(layout: Layout, width: Int, alignment: u32) -> List<Int> {
   bytes = List.filled(3 * width, u8(0))
   owned = OwnedFrame(Frame(bytes, :i444, width, 1), Target { layout, spacing: :aligned(alignment) })

@@ -45,8 +45,10 @@ test "a crop is in the camera's columns, and is cut or refused before it's mirro
   area = Crop { x: 2, y: 0, width: 2, height: 2 }
   :copied(copied) =
     repack.convert(frame_a(), area, target, mirrored: true) else panic("it's a view")
-  expect copied.into_bytes()
-    == [4, 3, 0, 0, 8, 7, 0, 0, 30, 0, 0, 0, 71, 0, 0, 0, 40, 0, 0, 0, 81, 0, 0, 0]
+  expect copied.into_bytes() == [
+    4, 3, 0, 0, 0, 0, 0, 0, 8, 7, 0, 0, 0, 0, 0, 0, 30, 0, 0, 0, 71, 0, 0, 0, 40, 0, 0, 0, 81, 0, 0,
+    0,
+  ]
 
   split = Crop { x: 1, y: 0, width: 1, height: 2 }
   expect repack.convert(frame_a(), split, target, mirrored: true) fails :splits_color(Crop {

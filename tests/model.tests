@@ -155,17 +155,30 @@ pub fn Picture.planes(self, layout: Layout) -> List<Grid> {
 
 pub fn Picture.tight_bytes(self, layout: Layout) -> List<u8> { @aligned_bytes(layout, 1) }
 
-// Every row of every plane, with zeros up to the next multiple of `alignment`.
+// Every row of every plane, with zeros up to the least strides that are multiples of `alignment`.
 pub fn Picture.aligned_bytes(self, layout: Layout, alignment: Int) -> List<u8> {
+  planes = @planes(layout)
+  var first = planes[0][0].size
+  while strides(planes, layout, first).any(stride => stride % alignment != 0) { first += 1 }
+
   var bytes = List<u8>()
-  for rows in @planes(layout) {
-    for row in rows {
+  for index, stride in strides(planes, layout, first) {
+    for row in planes[index] {
       bytes.extend(row)
-      while bytes.size % alignment != 0 { bytes.push(0) }
+      bytes.grow_by(stride - row.size, 0)
     }
   }
 
   bytes
+}
+
+// In one buffer, a color plane's stride is in proportion to the first plane's, but holds its row.
+fn strides(planes: [Grid], layout: Layout, first: Int) -> List<Int> {
+  (across, _, patterns) = definition(layout)
+  List.filled_by(planes.size, index => {
+    if index == 0 { return first }
+    max((first * patterns.words().list()[index].size).ceil_div(across), planes[index][0].size)
+  })
 }
 
 // A picture as a camera would hand it over, with a buffer for each plane.

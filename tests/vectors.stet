@@ -42,13 +42,25 @@ fn source_pixel(source: Frame, area: Crop, mirrored: Bool, x: Int, y: Int) -> Pi
   source.pixel(area.x + column, area.y + y) else panic("the crop is inside the frame")
 }
 
-// Every row of every plane, with zeros up to the next multiple of `alignment`.
+// The strides that a frame's planes would have in one buffer.
+fn strides_from(first: Int, frame: Frame) -> List<Int> {
+  List.filled_by(frame.planes.size, plane => {
+    in_proportion = (first * frame.layout.row_size(plane, 2)).ceil_div(frame.layout.row_size(0, 2))
+    max(in_proportion, frame.planes[plane].row_size)
+  })
+}
+
+// Every row of every plane, with zeros up to the least strides that are multiples of `alignment`.
 fn padded_rows(frame: Frame, alignment: Int) -> List<u8> {
+  var first = Int(frame.planes[0].row_size).round_up(alignment)
+  while strides_from(first, frame).any(stride => stride % alignment != 0) { first += alignment }
+
   var bytes = List<u8>()
-  for plane in frame.planes {
+  for index, stride in strides_from(first, frame) {
+    plane = frame.planes[index]
     for y in 0..plane.row_count {
       bytes.extend(plane.row(y))
-      bytes.grow_to(bytes.size.round_up(alignment), 0)
+      bytes.grow_by(stride - plane.row_size, 0)
     }
   }
 
