@@ -51,7 +51,7 @@ pub fn Canvas.frame(self) -> Frame {
   Frame.from_planes(@planes(), @layout, @width, @height)
 }
 
-fn Canvas.surface(self) -> Surface {
+pub fn Canvas.surface(self) -> Surface {
   if @is_stacked() {
     return Surface(@buffers[0], @layout, @width, @height, @strides[0])
   }
@@ -61,7 +61,20 @@ fn Canvas.surface(self) -> Surface {
 
 // Has the package write to the canvas.
 pub fn Canvas.write(edit self, source: Frame, area: Crop, place: Place, mirrored: Bool = false) {
-  surface = @surface()
+  @write_as(@surface(), source, area, place, mirrored)
+}
+
+pub fn Canvas.fill(edit self, area: Crop, color: Pixel) { @fill_as(@surface(), area, color) }
+
+// These two lend the canvas's buffers to a surface, which others may have described.
+pub fn Canvas.write_as(
+  edit self,
+  surface: Surface,
+  source: Frame,
+  area: Crop,
+  place: Place,
+  mirrored: Bool = false,
+) {
   edit all = @buffers
   match all.size {
     1 => surface.write(edit all[0], source, area, place, mirrored)
@@ -78,8 +91,7 @@ pub fn Canvas.write(edit self, source: Frame, area: Crop, place: Place, mirrored
   }
 }
 
-pub fn Canvas.fill(edit self, area: Crop, color: Pixel) {
-  surface = @surface()
+pub fn Canvas.fill_as(edit self, surface: Surface, area: Crop, color: Pixel) {
   edit all = @buffers
   match all.size {
     1 => surface.fill(edit all[0], area, color)
