@@ -9,7 +9,7 @@
 3. A crop that would split a shared color sample is refused, and I'm offered the nearest one that wouldn't. So is a mirrored crop whose width is odd and 3 or more, if both layouts share color across. No other crop inside the frame is refused, and a conversion accepts the crop that it offered.
 4. Row padding, and whatever is outside my crop, never shows up in my picture.
 5. I get a view when the existing bytes will do, and a view always has the layout and spacing that I asked for.
-6. Bytes that are too few for their description are refused, and not read as a wrong picture. So are too many, in a frame or a surface that's described as one buffer.
+6. Bytes that are too few for their description are refused, and not read as a wrong picture. So are too many, in a frame or a surface that's described as one buffer. On a surface that's described plane by plane, a write or a fill refuses a buffer that's longer than both the one that described its plane, and that plane's stride times its rows.
 7. A write or a fill changes no byte outside its rectangle, apart from the spare byte of an odd packed row that it ends, and no other pixel's color. One that's refused changes nothing.
 8. The written pixels are exactly those of a copy of the crop, whatever the surface held before.
 9. A place that would split a shared color sample is refused, and so is a mirrored width that rule 3 refuses. No other place inside the surface is refused, and a write accepts the place and crop that it offered together.
@@ -35,6 +35,7 @@
 - An alignment may be any u32 above 0, so a huge one can make a small frame use up memory. A copy of more than 2^48 bytes panics, and isn't a `CropError`.
 - Strides can't be negative, so a bottom-up frame is refused.
 - A surface is described as a frame is, with the same errors. It doesn't hold its memory, so each write or fill is given the buffers. Ones that don't meet the description are refused before anything else is checked.
+- If one plane's buffer is too short and another's is too long, the refusal names the short one.
 - A write checks its crop against the frame, then that it lands inside the surface, and then that it splits none of the surface's samples. Nothing is clipped or scaled, and it may end on an odd column or row if the surface ends there too.
 - A place that splits a sample is offered that sample's corner. If the right or bottom edge would still split one, the offered crop loses its last column or row, and if no pixel would be left, there's no offer.
 - A write or a fill that reaches the right edge of a packed surface of odd width repeats each row's last brightness in its spare byte.

@@ -76,6 +76,8 @@ A write or a fill changes only its rectangle's samples. If it reaches the right 
 
 A fill checks the buffers too, and then checks its rectangle as a crop of the surface, with a `CropError`.
 
+If a surface was described plane by plane, a buffer doesn't fit if it's longer than both the one that described its plane, and that plane's stride times its rows. The error is `misfit(wrong_size(least, most))`, with the sizes that the plane takes. **Only a buffer's length can be checked, so a wrong stride in a buffer of an accepted length goes unnoticed.** Describe a new surface whenever your stride changes.
+
 ## Mirrors
 Pass `mirrored: true` to exchange a picture's left and right. `convert`, `Repacker` and each of a surface's writes take it, and `OwnedFrame.mirrored` makes a copy to keep. This is a video call's self view.
 
@@ -177,7 +179,7 @@ Proved, for every layout, size, stride, crop, target and place, with or without 
 - **Descriptions.** `Frame.from_planes` accepts a description exactly when each plane's rows fit in its bytes, one after another. It doesn't check that the planes are apart from each other. `Frame` accepts one exactly when the planes fit in its buffer in order, and no more than the last row's padding is left over. Each plane is then where the description puts it. Nothing can tell a wrong description that happens to fit.
 - **Streams.** For a crop that `convert` accepts, a `Repacker` makes one result to lend you, and the rules above hold for it. For any other crop, it fails as `convert` does.
 - **Writes and fills.** Read as a frame, a written rectangle has the brightness and color that are given above for a copy of the crop. A filled one has your brightness and color in every pixel. In both, a spare byte repeats its row's last brightness. No other byte of your buffers changes, and no other pixel's brightness or color. A call that's refused changes nothing.
-- **Places.** A surface accepts exactly the descriptions that a frame does. A write is accepted exactly when the buffers meet the description, the crop is valid, the rectangle is inside the surface and splits none of its samples, and no mirror would blend its width. The refusals come in the order above, and an offer is the one that's described there and is accepted. A fill is accepted exactly when the buffers meet the description and its rectangle is a valid crop of the surface, and a refused rectangle gets that crop's error and offer.
+- **Places.** A surface accepts exactly the descriptions that a frame does. A write is accepted exactly when the buffers meet the description, the crop is valid, the rectangle is inside the surface and splits none of its samples, and no mirror would blend its width. The refusals come in the order above, and an offer is the one that's described there and is accepted. A fill is accepted exactly when the buffers meet the description and its rectangle is a valid crop of the surface, and a refused rectangle gets that crop's error and offer. For both, a plane's buffer that's too long, as Surfaces above says, doesn't meet the description.
 - **Panics.** Making, cropping, viewing, converting and reading a frame never panic, apart from the run-time checks at the end of this page. Nor do describing, writing and filling a surface. `stet add` still counts about 50 unproved guards, because it doesn't run the proofs that rule them out. `stet prove deps` does, and takes some minutes.
 
 Where the proofs stop:

@@ -26,9 +26,13 @@ pub type Surface {
 }
   claim @width >= 1, @height >= 1
 
-type Strides = one_buffer(Int?) | each_plane(List<Int>)
+type Strides = one_buffer(Int?) | each_plane(List<DescribedPlane>)
 
-// Why the buffers that a write or a fill was given can't be the surface's.
+// A plane's stride, and the size of the buffer that described it.
+data DescribedPlane { stride: Int, size: Size }
+
+// Why the buffers that a write or a fill was given can't be the surface's. If one plane's buffer is
+// too long, the misfit is a `wrong_size` with the sizes that it may have.
 pub type BufferError = wrong_buffer_count(expected: Int) | misfit(FrameError)
 
 BufferError is Shown {
@@ -69,11 +73,13 @@ pub fn Surface.from_planes(given: [PlaneBytes], layout: Layout, width: Int, heig
     result.has_shape(layout, width, height)
       and result.strides is :each_plane(kept)
       and kept.size == given.size
-      and every index, each in given { kept[index] == each.stride }
+      and every index, each in given {
+        kept[index].stride == each.stride and kept[index].size == each.bytes.size
+      }
   }
 
   whole = Frame.from_planes(given, layout, width, height)
-  strides = given.map(plane => plane.stride)
+  strides = given.map(plane => DescribedPlane { stride: plane.stride, size: plane.bytes.size })
   Surface { layout, width: whole.width, height: whole.height, strides: :each_plane(strides) }
 }
 
@@ -92,9 +98,24 @@ fn Surface.frame(self, buffers: Buffers) -> Frame fails BufferError {
       fail :misfit(reason)
     }
     :each_plane(strides) => {
-      given =
-        List.filled_by(expected, i => PlaneBytes { bytes: buffers.nth(i), stride: strides[i] })
-      Frame.from_planes(given, @layout, @width, @height) catch reason { fail :misfit(reason) }
+      given = List.filled_by(expected, i => PlaneBytes {
+        bytes: buffers.nth(i),
+        stride: strides[i].stride,
+      })
+
+      whole = Frame.from_planes(given, @layout, @width, @height) catch reason {
+        fail :misfit(reason)
+      }
+
+      // A longer buffer probably has a wider stride, so rows would be written into its padding.
+      for index, plane in whole.planes {
+        most = max(strides[index].size, plane.stride * plane.row_count)
+        if buffers.nth(index).size > most {
+          fail :misfit(:wrong_size(plane.strided_bytes().size, most))
+        }
+      }
+
+      whole
     }
   }
 }

@@ -6,14 +6,18 @@ spec fn Surface.has_shape(self, layout: Layout, width: Int, height: Int) -> Bool
   @layout == layout and @width == width and @height == height
 }
 
-// Whether the buffers meet the surface's description, as they would have to for a frame.
+// Whether the buffers meet the surface's description, as they would have to for a frame. Nor may a
+// plane's buffer be longer than both the one that described it, and its rows with their padding.
 spec fn Surface.fits(self, buffers: Buffers) -> Bool {
   match @strides {
     :one_buffer(stride) =>
       buffers.count == 1 and describes(buffers.first.size, @layout, @width, @height, stride)
     :each_plane(strides) => buffers.count == strides.size == @layout.weave.plane_count
-      and every index, stride in strides {
-        PlaneBytes { bytes: buffers.nth(index), stride }.holds(@layout, index, @width, @height)
+      and every index, described in strides {
+        (bytes, stride) = (buffers.nth(index), described.stride)
+        PlaneBytes { bytes, stride }.holds(@layout, index, @width, @height)
+          and (bytes.size <= described.size
+            or bytes.size <= stride * @layout.row_count(index, @height))
       }
   }
 }
@@ -27,7 +31,7 @@ spec fn Surface.is_read_by(self, frame: Frame, buffers: Buffers) -> Bool {
         :one_buffer(stride) => plane.start
             == described_start(@layout, index, @width, @height, stride)
           and plane.stride == described_stride(@layout, index, @width, stride)
-        :each_plane(strides) => plane.start == 0 and strides.get(index) == plane.stride
+        :each_plane(strides) => plane.start == 0 and strides.get(index)?.stride == plane.stride
       }
     }
 }
