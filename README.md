@@ -76,6 +76,8 @@ A write or a fill changes only its rectangle's samples. If it reaches the right 
 
 A fill checks the buffers too, and then checks its rectangle as a crop of the surface, with a `CropError`.
 
+**Taking a fill's offer paints over neighboring pixels.** The offer grows outward to whole color samples, since a mask has to cover all that you asked for. On a `yuyv` surface, a fill of columns 3 and 4 is offered columns 2 to 5. So fill bars before you write the picture beside them.
+
 If a surface was described plane by plane, a buffer doesn't fit if it's longer than both the one that described its plane, and that plane's stride times its rows. The error is `misfit(wrong_size(least, most))`, with the sizes that the plane takes. **Only a buffer's length can be checked, so a wrong stride in a buffer of an accepted length goes unnoticed.** Describe a new surface whenever your stride changes.
 
 ## Mirrors

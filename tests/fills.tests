@@ -36,6 +36,17 @@ test "a refused fill changes nothing" {
   expect bytes == sevens(18)
 }
 
+test "a fill's offer covers all that was asked for, and the neighbors that share its color" {
+  var bytes = sevens(16)
+  surface = Surface(bytes, :yuyv, 8, 1)
+  asked = Crop { x: 3, y: 0, width: 2, height: 1 }
+  surface.fill(edit bytes, asked, color) catch CropError.splits_color(offer) {
+    surface.fill(edit bytes, offer, color)
+  }
+
+  expect bytes == sevens(4) + [16, 100, 16, 200, 16, 100, 16, 200] + sevens(4)
+}
+
 test "a fill that ends an odd packed row fills its spare byte" {
   var bytes = sevens(12)
   Surface(bytes, :yuyv, 5, 1).fill(edit bytes, Crop { x: 4, y: 0, width: 1, height: 1 }, color)
