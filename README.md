@@ -152,7 +152,9 @@ An aligned copy has the color strides that a frame in one buffer has for its fir
 | `write_two_planes`, `write_three_planes`, `fill_two_planes`, `fill_three_planes` | The same, for a surface that was described by two or three planes. They take a buffer for each, in the layout's order |
 
 ## Speed
-A copy or a write of 1 MiB or more is done by all the cores that the program may use, which `STET_CORES` limits. A smaller one stays on the caller's core, and so does any fill. The bytes are the same either way.
+A copy or a write of 1 MiB or more is usually shared among the cores that the program may use, which `STET_CORES` limits. A smaller one stays on the caller's core, and so does any fill. The bytes are the same either way.
+
+**A large one also stays on one core wherever Stet runs a parallel loop in order,** and then takes as long as with `STET_CORES=1`. That's inside `tasks.isolated`, a server's request or background work, an item of `tasks.workers`, `cores.compute` or `stet test`, and whenever no other core is idle. JavaScript and Wasm have only one core, and a picture of one or two rows is never divided. `stet doc CORES.rule` has Stet's rule.
 
 On a Xeon with AVX-512, a `Repacker` turns a 1920x1080 frame from `yuyv` to `nv12` in 0.3 ms on one core, which is as long as it takes to copy the source. On four it takes 0.05 ms if the frame is in their caches, and 0.2 ms if it has just arrived. Writing four such cameras to a 4K wall takes 0.35 ms on four cores, where converting them into reused buffers takes 0.32 ms.
 
@@ -192,7 +194,7 @@ Where the proofs stop:
 
 Only tested:
 - That those definitions are the real layouts. Each is read from an example that was worked out by hand, and all 256 pairs are compared with a plain model that takes only the layouts' names from the package.
-- The optimized vector code, with and without AVX-512. It's compared with a plain version, with and without a mirror, at every width up to 520, on a frame that's large enough for several cores, and for three of the pairs on an 8K frame. Each of those is also copied into a used buffer, both tight and aligned, and written into a used surface. A 4K wall is written in every order, on one core and on several, and then filled. A 1080p frame is mirrored twice, on one core and on several.
+- The optimized vector code, with and without AVX-512. It's compared with a plain version, with and without a mirror, at every width up to 520, on a frame that's large enough for several cores, and for three of the pairs on an 8K frame. Where a mirror refuses the width, its offer is compared. Each of those is also copied into a used buffer, both tight and aligned, and written into a used surface. A 4K wall is written in every order, on one core and on several, and then filled. A 1080p frame is mirrored twice, on one core and on several.
 - That a write makes no copy of the picture.
 - Which `FrameError` or `BufferError` you get, that a surface's `FrameError` is a frame's, whether a crop is called `empty` or `outside_frame`, and the wording of any error.
 - That a `Repacker` keeps its buffer even if your closure fails, and that it returns your closure's answer.
