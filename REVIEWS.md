@@ -45,3 +45,6 @@ These were all seen. Their numbers go on from the list above.
 10. **A fill's offer paints over its neighbors.** It grows outward as a crop's does, which loses nothing for a read but does for a fill. On an 8x1 yuyv surface with the brightness `1 2 3 4 5 6 7 8`, filling 2x1 at (3, 0) with 16 is refused. Taking the offer gives `1 2 16 16 16 16 7 8`.
 11. **A surface of several planes accepts buffers with a wider stride,** which is 3 again, for writes. Describe 2x2 nv16 with strides of 2, and then lend it two 8-byte buffers of 77s whose stride is 4. Writing the brightness `1 2, 3 4` succeeds and gives `1 2 3 4 77 77 77 77`, so the second row lands in the padding. A surface in one buffer refuses the like.
 12. **An aligned copy's color stride may not be in proportion to its first.** 800x200 as i420 with `:aligned(64)` has the strides 832, 448 and 448, where a frame in one buffer has 832, 416 and 416. `Frame` refuses its `into_bytes()`, and an encoder that takes one stride and halves it would read the wrong colors.
+
+## 2027-01-07, what the owner decided
+Gaps 1, 11 and 12 are mended, though a wrong stride in a buffer of an accepted length still goes unnoticed. Gaps 8 and 10 stay, and README.md warns of them.
