@@ -30,7 +30,7 @@ fn main() {
     asked = Crop { x: 101, y: 50, width: 300, height: 200 }
     part = frame.cropped(asked) catch :splits_color(nearest) { frame.cropped(nearest) }
     repacker.convert(part, part.whole(), picture => {
-      Console.print("{picture.width} wide, stride {picture.planes[0].stride}")  // 302 wide, stride 320
+      Console.print("{picture.width} wide, stride {picture.planes[0].stride}")  // 302 wide, stride 384
     })
   }
 }
