@@ -178,7 +178,7 @@ Proved, for every layout, size, stride, crop, target and place, with or without 
 - **Mirrors.** In a mirrored result or write, each pixel is as far from the left edge as it was from the crop's right edge, and the rows keep their order. No U or V is below the crop's lowest or above its highest. Mirroring twice gives back the crop's pixels, if all three layouts share color alike, as `nv12` and `i420` do.
 - **Padding.** Every byte of a copy is settled by the crop's pixels, and its padding is zero. So a copy shows nothing of the source's padding, of what's outside the crop, or of an earlier frame. A view can, as noted below.
 - **Strides.** Any copy's bytes, described as one buffer with its first stride, give the same picture. An aligned copy has the least first stride that holds a row and aligns every plane's stride.
-- **Crops.** A crop is accepted exactly when it has pixels, is inside the frame and splits no shared sample, and the result has exactly its pixels. One that's inside the frame and splits a sample is offered a valid crop that holds it, and no valid crop has a nearer edge. A mirror also refuses just the widths that Mirrors above gives, and an offer of such a width loses its last column. A conversion accepts any crop that it offers.
+- **Crops.** Without a mirror, a crop is accepted exactly when it has pixels, is inside the frame and splits no shared sample, and the result has exactly its pixels. One that's inside the frame and splits a sample is offered a valid crop that holds it, and no valid crop has a nearer edge. A mirror also refuses just the widths that Mirrors above gives, and an offer of such a width loses its last column. A conversion accepts any crop that it offers.
 - **Views.** You get a view exactly when Views above says that you can. For a tight target, a frame that's described by several planes is always copied, and so is a camera's packed frame of odd width. A view or a copy has the target's layout and spacing, and `tight_bytes` is the picture's samples and nothing else.
 - **Descriptions.** `Frame.from_planes` accepts a description exactly when each plane's rows fit in its bytes, one after another. It doesn't check that the planes are apart from each other. `Frame` accepts one exactly when the planes fit in its buffer in order, and no more than the last row's padding is left over. Each plane is then where the description puts it. Nothing can tell a wrong description that happens to fit.
 - **Streams.** For a crop that `convert` accepts, a `Repacker` makes one result to lend you, and the rules above hold for it. For any other crop, it fails as `convert` does.
