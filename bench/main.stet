@@ -2,6 +2,7 @@
 // Its arguments are the frame's width and height, and the default is 1920 1080.
 
 import repack { Frame, Layout, Repacker, Target }
+import ./timing { best_time }
 
 const rounds = 15
 
@@ -12,17 +13,6 @@ fn frame_size(layout: Layout, width: Size, height: Size) -> Int {
   }
 
   size
-}
-
-fn best_time(work: fn()) -> Duration {
-  var best = 1h
-  for _ in 0..rounds {
-    start = Clock.monotonic()
-    work()
-    best = min(best, Clock.monotonic() - start)
-  }
-
-  best
 }
 
 fn main() -> u8 {
@@ -45,7 +35,7 @@ fn main() -> u8 {
     var line = "{source.name}"
     for layout in Layout.all {
       var repacker = Repacker(Target { layout })
-      time = best_time(() => {
+      time = best_time(rounds, () => {
         _ = repacker.convert(frame, frame.whole(), result => result.pixel(0, 0)) catch e {
           panic("{e}")
         }
@@ -55,7 +45,7 @@ fn main() -> u8 {
     }
 
     var plain = List.filled(bytes.size, u8(0))
-    time = best_time(() => plain.copy_from(bytes))
+    time = best_time(rounds, () => plain.copy_from(bytes))
     Console.print(line + "{time.micros()}".pad_start(7))
   }
 

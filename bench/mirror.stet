@@ -1,21 +1,11 @@
 // Times a mirrored 1080p nv12 picture from each layout, beside a plain one that's reversed by hand.
 
 import repack { Frame, Layout, OwnedFrame, Target }
+import ./timing { best_time }
 
 const rounds = 100
 const width = 1920
 const height = 1080
-
-fn best_time(work: fn()) -> Duration {
-  var best = 1h
-  for _ in 0..rounds {
-    start = Clock.monotonic()
-    work()
-    best = min(best, Clock.monotonic() - start)
-  }
-
-  best
-}
 
 // Reversing a row of color swaps each U with its V, so they're swapped back.
 simd fn reverse_nv12(edit bytes: [u8]) {
@@ -37,7 +27,7 @@ fn main() {
     camera = OwnedFrame(full, Target { layout })
     var bytes = List<u8>(), line = layout.name.pad_end(10)
     for (mirrored, is_by_hand) in [(false, false), (true, false), (false, true)] {
-      time = best_time(() => {
+      time = best_time(rounds, () => {
         used = replace(edit bytes, [])
         made = if mirrored {
           OwnedFrame.mirrored(camera.frame(), target, used) catch e { panic("{e}") }

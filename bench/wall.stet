@@ -1,19 +1,9 @@
 // Times four 1080p cameras going into one 4K picture, beside converting them into reused buffers.
 
 import repack { Frame, Layout, Pixel, Place, Repacker, Surface, Target }
+import ./timing { best_time }
 
 const rounds = 200
-
-fn best_time<E>(work: fn() fails E) -> Duration fails E {
-  var best = 1h
-  for _ in 0..rounds {
-    start = Clock.monotonic()
-    work()
-    best = min(best, Clock.monotonic() - start)
-  }
-
-  best
-}
 
 fn main() {
   layouts = [Layout.yuyv, :uyvy, :nv21, :i420]
@@ -24,7 +14,7 @@ fn main() {
 
   frames = List.filled_by(4, i => Frame(cameras[i], layouts[i], 1920, 1080))
   var repackers = List.filled(4, Repacker(Target { layout: :nv12 }))
-  converting = best_time(() => {
+  converting = best_time(rounds, () => {
     for i, frame in frames {
       repackers[i].convert(frame, frame.whole(), _ => {})
     }
@@ -32,13 +22,13 @@ fn main() {
 
   var bytes = List.filled(4096 * 2176 * 3 / 2, u8(0))
   wall = Surface(bytes, :nv12, 3840, 2176, stride: 4096)
-  writing = best_time(() => {
+  writing = best_time(rounds, () => {
     for i, frame in frames {
       wall.write(edit bytes, frame, frame.whole(), Place { x: i % 2 * 1920, y: i / 2 * 1080 })
     }
   })
 
-  filling = best_time(() => {
+  filling = best_time(rounds, () => {
     wall.fill(
       edit bytes,
       repack.Crop { x: 0, y: 0, width: 3840, height: 2160 },

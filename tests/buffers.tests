@@ -1,13 +1,9 @@
 import repack { BufferError, Frame, Layout, Pixel, Place, PlaneBytes, Surface }
 import ./canvas { Canvas, noisy_canvas }
+import ./helpers { fill_color, sevens, yuyv_2x2 }
 import ./model
 
-const bytes_c: List<u8> = [1, 10, 2, 20, 3, 30, 4, 40]
 const corner = Place { x: 0, y: 0 }
-const color = Pixel { y: 16, u: 100, v: 200 }
-
-fn frame_c() -> Frame { Frame(bytes_c, :yuyv, 2, 2) }
-fn sevens(size: Int) -> List<u8> { List.filled(size, u8(7)) }
 
 // A 2x2 nv16 surface that's described by planes of these sizes.
 fn two_planes(first: Int, second: Int, stride: Int) -> Surface {
@@ -21,12 +17,12 @@ fn two_planes(first: Int, second: Int, stride: Int) -> Surface {
 }
 
 test "buffers from a pool with a wider stride are refused" {
-  (surface, source, whole) = (two_planes(4, 4, stride: 2), frame_c(), frame_c().whole())
+  (surface, source, whole) = (two_planes(4, 4, stride: 2), yuyv_2x2(), yuyv_2x2().whole())
   var y = sevens(8), uv = sevens(8)
   expect surface.write_two_planes(edit y, edit uv, source, whole, corner) fails BufferError.misfit(
     :wrong_size(4, 4)
   )
-  expect surface.fill_two_planes(edit y, edit uv, whole, color) fails BufferError.misfit(
+  expect surface.fill_two_planes(edit y, edit uv, whole, fill_color) fails BufferError.misfit(
     :wrong_size(4, 4)
   )
   expect y + uv == sevens(16)
@@ -37,7 +33,7 @@ test "buffers from a pool with a wider stride are refused" {
 
 // Why a surface with planes of 6 and 10 bytes and strides of 4 refuses buffers of these sizes.
 fn refusal(first: Int, second: Int) -> BufferError? {
-  (surface, source) = (two_planes(6, 10, stride: 4), frame_c())
+  (surface, source) = (two_planes(6, 10, stride: 4), yuyv_2x2())
   var y = sevens(first), uv = sevens(second)
   surface.write_two_planes(
     edit y,
@@ -68,15 +64,15 @@ fn takes(surface: Surface, lent: Canvas) -> Bool {
   whole = capture.frame().whole()
   var memory = copy lent
   memory.write_as(surface, capture.frame(), whole, corner) catch BufferError.misfit(_) {
-    expect memory.fill_as(surface, whole, color) fails BufferError.misfit(_)
+    expect memory.fill_as(surface, whole, fill_color) fails BufferError.misfit(_)
     expect memory == lent
     return false
   }
 
   var expected = lent.with_picture(picture, corner)
   expect memory == expected
-  memory.fill_as(surface, whole, color)
-  expected.fill(whole, color)
+  memory.fill_as(surface, whole, fill_color)
+  expected.fill(whole, fill_color)
   expect memory == expected
   true
 }

@@ -1,7 +1,6 @@
 import repack { Crop, CropError, Frame, Layout }
+import ./helpers { crop }
 import ./model
-
-fn crop(x: Int, y: Int, width: Int, height: Int) -> Crop { Crop { x, y, width, height } }
 
 // Why a 7x5 frame refuses a crop.
 fn refusal(layout: Layout, asked: Crop) -> CropError? {

@@ -2,18 +2,16 @@ import repack {
   Crop, CropError, Frame, Layout, OwnedFrame, Place, Repacker, Spacing, Surface, Target,
 }
 import sim
+import ./helpers { padded_yuyv_4x2, seventy_sevens }
 import ./model
 
-const bytes_a: List<u8> = [1, 10, 2, 20, 3, 30, 4, 40, 99, 99, 5, 50, 6, 60, 7, 71, 8, 81, 99, 99]
-
-fn frame_a() -> Frame { Frame(bytes_a, :yuyv, 4, 2, stride: 10) }
-
-fn mirrored_a(layout: Layout) -> List<u8>? {
-  repacked = repack.convert(frame_a(), frame_a().whole(), Target { layout }, mirrored: true)
+fn mirrored_4x2(layout: Layout) -> List<u8>? {
+  repacked =
+    repack.convert(padded_yuyv_4x2(), padded_yuyv_4x2().whole(), Target { layout }, mirrored: true)
   copy try repacked.frame().tight_bytes()
 }
 
-test mirrored_a {
+test mirrored_4x2 {
   :yuyv => [4, 30, 3, 40, 2, 10, 1, 20, 8, 71, 7, 81, 6, 50, 5, 60]
   :nv12 => [4, 3, 2, 1, 8, 7, 6, 5, 51, 61, 30, 40]
   :i444 => [4, 3, 2, 1, 8, 7, 6, 5, 30, 30, 10, 10, 71, 71, 50, 50, 40, 40, 20, 20, 81, 81, 60, 60]
@@ -21,20 +19,20 @@ test mirrored_a {
 
 test "a picture is mirrored even where a view would have done without the mirror" {
   target = Target { layout: :yuyv, spacing: :strided }
-  repacked = repack.convert(frame_a(), frame_a().whole(), target, mirrored: true)
+  repacked = repack.convert(padded_yuyv_4x2(), padded_yuyv_4x2().whole(), target, mirrored: true)
   expect repacked.frame().planes[0].row(0) == [4, 30, 3, 40, 2, 10, 1, 20]
   expect repacked.frame().planes[0].row(1) == [8, 71, 7, 81, 6, 50, 5, 60]
 }
 
 test "a stream and a kept copy give the bytes that a single conversion does" {
-  (target, expected) = (Target { layout: :nv12 }, try mirrored_a(:nv12))
-  expect OwnedFrame.mirrored(frame_a(), target).into_bytes() == expected
+  (target, expected) = (Target { layout: :nv12 }, try mirrored_4x2(:nv12))
+  expect OwnedFrame.mirrored(padded_yuyv_4x2(), target).into_bytes() == expected
 
   var repacker = Repacker(target, mirrored: true)
   for _ in 0..2 {
     expect repacker.convert(
-      frame_a(),
-      frame_a().whole(),
+      padded_yuyv_4x2(),
+      padded_yuyv_4x2().whole(),
       made => made.tight_bytes() == expected[..],
     )
   }
@@ -44,14 +42,14 @@ test "a crop is in the camera's columns, and is cut or refused before it's mirro
   target = Target { layout: :i422, spacing: :aligned(4) }
   area = Crop { x: 2, y: 0, width: 2, height: 2 }
   :copied(copied) =
-    repack.convert(frame_a(), area, target, mirrored: true) else panic("it's a view")
+    repack.convert(padded_yuyv_4x2(), area, target, mirrored: true) else panic("it's a view")
   expect copied.into_bytes() == [
     4, 3, 0, 0, 0, 0, 0, 0, 8, 7, 0, 0, 0, 0, 0, 0, 30, 0, 0, 0, 71, 0, 0, 0, 40, 0, 0, 0, 81, 0, 0,
     0,
   ]
 
   split = Crop { x: 1, y: 0, width: 1, height: 2 }
-  expect repack.convert(frame_a(), split, target, mirrored: true) fails :splits_color(Crop {
+  expect repack.convert(padded_yuyv_4x2(), split, target, mirrored: true) fails :splits_color(Crop {
     x: 0,
     y: 0,
     width: 2,
@@ -60,9 +58,15 @@ test "a crop is in the camera's columns, and is cut or refused before it's mirro
 }
 
 test "a mirrored write's place is still the top left corner of its rectangle" {
-  var bytes = List.filled(30, u8(77))
+  var bytes = seventy_sevens(30)
   surface = Surface(bytes, :nv21, 8, 2, stride: 10)
-  surface.write(edit bytes, frame_a(), frame_a().whole(), Place { x: 2, y: 0 }, mirrored: true)
+  surface.write(
+    edit bytes,
+    padded_yuyv_4x2(),
+    padded_yuyv_4x2().whole(),
+    Place { x: 2, y: 0 },
+    mirrored: true,
+  )
   expect bytes[..10] == [77, 77, 4, 3, 2, 1, 77, 77, 77, 77]
   expect bytes[10..20] == [77, 77, 8, 7, 6, 5, 77, 77, 77, 77]
   expect bytes[20..] == [77, 77, 61, 51, 40, 30, 77, 77, 77, 77]

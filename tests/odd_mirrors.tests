@@ -1,23 +1,10 @@
 import repack {
   Crop, CropError, Frame, Layout, Offer, OwnedFrame, Place, PlaceError, Repacker, Surface, Target,
 }
-
-const bytes_a: List<u8> = [1, 2, 3, 10, 20, 200, 220]
-const bytes_b: List<u8> = [1, 2, 3, 10, 21, 30, 40, 50, 60]
-
-fn frame_a() -> Frame { Frame(bytes_a, :nv12, 3, 1) }
-fn frame_b() -> Frame { Frame(bytes_b, :i444, 3, 1) }
-
-fn blank(size: Int) -> List<u8> { List.filled(size, u8(77)) }
-fn crop(x: Int, y: Int, width: Int, height: Int) -> Crop { Crop { x, y, width, height } }
-fn at(x: Int, y: Int) -> Place { Place { x, y } }
-
-fn offered(area: Crop, place: Place) -> PlaceError {
-  :splits_surface_color(Offer { crop: area, place })
-}
+import ./helpers { at, crop, i444_3x1, nv12_3x1, offered, seventy_sevens }
 
 test "a mirror that would blend colors is offered the crop without its last column" {
-  (source, target) = (frame_a(), Target { layout: each(Layout.nv12, :yuyv) })
+  (source, target) = (nv12_3x1(), Target { layout: each(Layout.nv12, :yuyv) })
   (whole, expected) = (source.whole(), CropError.splits_color(crop(0, 0, 2, 1)))
   expect repack.convert(source, whole, target, mirrored: true) fails CropError(reason)
     and reason == expected
@@ -27,10 +14,10 @@ test "a mirror that would blend colors is offered the crop without its last colu
   expect OwnedFrame.mirrored(source, target) fails CropError(reason) and reason == expected
 }
 
-// What's offered for the last two columns of frame A.
+// What's offered for the last two columns of the 3x1 nv12 frame.
 fn offer_for_last_two(layout: Layout, mirrored: Bool) -> Crop? {
   (area, target) = (crop(1, 0, 2, 1), Target { layout })
-  _ = repack.convert(frame_a(), area, target, mirrored) catch :splits_color(offer) { return offer }
+  _ = repack.convert(nv12_3x1(), area, target, mirrored) catch :splits_color(offer) { return offer }
   none
 }
 
@@ -41,7 +28,7 @@ test offer_for_last_two {
 }
 
 test "an odd crop that splits one of the camera's samples is still offered the crop that holds it" {
-  capture = blank(8)
+  capture = seventy_sevens(8)
   (source, target) = (Frame(capture, :nv12, 4, 1), Target { layout: :nv12 })
   expect repack.convert(source, crop(each(0, 1), 0, 3, 1), target, mirrored: true) fails CropError(
     reason
@@ -54,15 +41,15 @@ fn mirrored_bytes(source: Frame, area: Crop, layout: Layout) -> List<u8>? {
 }
 
 test mirrored_bytes {
-  frame_a(), crop(0, 0, 2, 1), :nv12 => [2, 1, 10, 20]
-  frame_a(), crop(0, 0, 3, 1), :i444 => [3, 2, 1, 200, 10, 10, 220, 20, 20]
-  frame_a(), crop(2, 0, 1, 1), :nv12 => [3, 200, 220]
-  frame_b(), crop(0, 0, 3, 1), :nv12 => [3, 2, 1, 26, 55, 10, 40]
+  nv12_3x1(), crop(0, 0, 2, 1), :nv12 => [2, 1, 10, 20]
+  nv12_3x1(), crop(0, 0, 3, 1), :i444 => [3, 2, 1, 200, 10, 10, 220, 20, 20]
+  nv12_3x1(), crop(2, 0, 1, 1), :nv12 => [3, 200, 220]
+  i444_3x1(), crop(0, 0, 3, 1), :nv12 => [3, 2, 1, 26, 55, 10, 40]
 }
 
 test "a write that would blend colors loses its last column, even at the surface's odd edge" {
-  var bytes = blank(12)
-  (surface, source, whole) = (Surface(bytes, :yuyv, 5, 1), frame_a(), frame_a().whole())
+  var bytes = seventy_sevens(12)
+  (surface, source, whole) = (Surface(bytes, :yuyv, 5, 1), nv12_3x1(), nv12_3x1().whole())
   expect surface.write(edit bytes, source, whole, at(2, 0), mirrored: true) fails PlaceError(reason)
     and reason == offered(crop(0, 0, 2, 1), at(2, 0))
   expect surface.write(
@@ -72,7 +59,7 @@ test "a write that would blend colors loses its last column, even at the surface
     at(4, 0),
     mirrored: true,
   ) fails PlaceError.outside_surface
-  expect bytes == blank(12)
+  expect bytes == seventy_sevens(12)
 
   surface.write(edit bytes, source, crop(0, 0, 2, 1), at(2, 0), mirrored: true)
   expect bytes == [77, 77, 77, 77, 2, 10, 1, 20, 77, 77, 77, 77]
@@ -82,8 +69,8 @@ test "a write that would blend colors loses its last column, even at the surface
 }
 
 test "one offer mends both a mirrored write's place and its width" {
-  var bytes = blank(20)
-  capture = blank(10)
+  var bytes = seventy_sevens(20)
+  capture = seventy_sevens(10)
   (surface, source) = (Surface(bytes, :nv12, 3, 4), Frame(capture, :nv12, 3, 2))
   whole = source.whole()
   expect surface.write(edit bytes, source, whole, at(0, 1), mirrored: true) fails PlaceError(reason)
@@ -91,8 +78,8 @@ test "one offer mends both a mirrored write's place and its width" {
 }
 
 test "a mirrored write checks its crop against the frame alone" {
-  var bytes = blank(12)
-  (surface, source, split) = (Surface(bytes, :yuyv, 5, 1), frame_a(), crop(1, 0, 2, 1))
+  var bytes = seventy_sevens(12)
+  (surface, source, split) = (Surface(bytes, :yuyv, 5, 1), nv12_3x1(), crop(1, 0, 2, 1))
   expect surface.write(edit bytes, source, split, at(2, 0), mirrored: true) fails CropError(reason)
     and reason == :splits_color(crop(0, 0, 3, 1))
 }

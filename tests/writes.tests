@@ -1,24 +1,12 @@
 import repack {
   BufferError, Crop, CropError, Frame, Layout, Offer, Place, PlaceError, PlaneBytes, Surface,
 }
-
-const bytes_a: List<u8> = [1, 10, 2, 20, 99, 99, 3, 30, 4, 40, 99, 99]
-const bytes_b: List<u8> = [1, 2, 3, 10, 21, 30, 40, 50, 60]
-
-fn frame_a() -> Frame { Frame(bytes_a, :yuyv, 2, 2, stride: 6) }
-fn frame_b() -> Frame { Frame(bytes_b, :i444, 3, 1) }
-
-fn sevens(size: Int) -> List<u8> { List.filled(size, u8(7)) }
-fn crop(x: Int, y: Int, width: Int, height: Int) -> Crop { Crop { x, y, width, height } }
-fn at(x: Int, y: Int) -> Place { Place { x, y } }
-
-fn offered(area: Crop, place: Place) -> PlaceError {
-  :splits_surface_color(Offer { crop: area, place })
-}
+import ./helpers { at, crop, i444_3x1, offered, padded_yuyv_2x2, sevens }
 
 test "a write leaves the padding, which the last row needn't have" {
   var bytes = sevens(each(10, 12))
-  Surface(bytes, :nv12, 2, 2, stride: 4).write(edit bytes, frame_a(), frame_a().whole(), at(0, 0))
+  Surface(bytes, :nv12, 2, 2, stride: 4)
+    .write(edit bytes, padded_yuyv_2x2(), padded_yuyv_2x2().whole(), at(0, 0))
   expected: List<u8> = [1, 2, 7, 7, 3, 4, 7, 7, 20, 30, 7, 7]
   expect bytes == expected[..bytes.size]
 }
@@ -38,8 +26,14 @@ fn three_planes(y: [u8], u: [u8], v: [u8]) -> Surface {
 
 test "each plane may have its own buffer and stride" {
   var y = sevens(20), u = sevens(6), v = sevens(6)
-  three_planes(y, u, v)
-    .write_three_planes(edit y, edit u, edit v, frame_a(), frame_a().whole(), at(2, 2))
+  three_planes(y, u, v).write_three_planes(
+    edit y,
+    edit u,
+    edit v,
+    padded_yuyv_2x2(),
+    padded_yuyv_2x2().whole(),
+    at(2, 2),
+  )
   expect y == sevens(12) + [1, 2, 7, 7, 7, 3, 4, 7]
   expect u == [7, 7, 7, 7, 20, 7]
   expect v == [7, 7, 7, 30, 7, 7]
@@ -47,7 +41,7 @@ test "each plane may have its own buffer and stride" {
 
 test "a refused place changes nothing" {
   var y = sevens(20), u = sevens(6), v = sevens(6)
-  (surface, whole) = (three_planes(y, u, v), frame_a().whole())
+  (surface, whole) = (three_planes(y, u, v), padded_yuyv_2x2().whole())
   (place, expected) = each(
     (at(1, 1), offered(whole, at(0, 0))),
     (at(2, 1), offered(whole, at(2, 0))),
@@ -61,7 +55,7 @@ test "a refused place changes nothing" {
     edit y,
     edit u,
     edit v,
-    frame_a(),
+    padded_yuyv_2x2(),
     whole,
     place,
   ) fails PlaceError(reason) and reason == expected
@@ -75,7 +69,7 @@ test "the crop is checked before the place" {
     edit y,
     edit u,
     edit v,
-    frame_a(),
+    padded_yuyv_2x2(),
     crop(1, 0, 1, 2),
     at(9, 9),
   ) fails CropError.splits_color(Crop { x: 0, y: 0, width: 2, height: 2 })
@@ -84,13 +78,13 @@ test "the crop is checked before the place" {
 
 test "a surface that shares no samples takes any place inside it" {
   var bytes = sevens(9)
-  Surface(bytes, :i444, 3, 1).write(edit bytes, frame_a(), crop(0, 1, 2, 1), at(1, 0))
+  Surface(bytes, :i444, 3, 1).write(edit bytes, padded_yuyv_2x2(), crop(0, 1, 2, 1), at(1, 0))
   expect bytes == [7, 3, 4, 7, 30, 30, 7, 40, 40]
 }
 
 test "a write that ends an odd packed row repeats its last brightness" {
   var bytes = sevens(12)
-  Surface(bytes, :yuyv, 5, 1).write(edit bytes, frame_b(), frame_b().whole(), at(2, 0))
+  Surface(bytes, :yuyv, 5, 1).write(edit bytes, i444_3x1(), i444_3x1().whole(), at(2, 0))
   expect bytes == [7, 7, 7, 7, 1, 16, 2, 45, 3, 30, 3, 60]
 }
 
@@ -99,13 +93,13 @@ test "an odd crop that ends inside a row is offered without its last column" {
   surface = Surface(bytes, :yuyv, 5, 1)
   expect surface.write(
     edit bytes,
-    frame_b(),
-    frame_b().whole(),
+    i444_3x1(),
+    i444_3x1().whole(),
     at(each(0, 1), 0),
   ) fails PlaceError(reason) and reason == offered(crop(0, 0, 2, 1), at(0, 0))
   expect surface.write(
     edit bytes,
-    frame_b(),
+    i444_3x1(),
     crop(0, 0, 1, 1),
     at(0, 0),
   ) fails PlaceError.splits_surface_color(none)
@@ -114,7 +108,7 @@ test "an odd crop that ends inside a row is offered without its last column" {
 
 test "buffers that don't meet the surface's description are refused, and left alone" {
   var bytes = sevens(13), u = sevens(4), v = sevens(6)
-  (source, area) = (frame_a(), frame_a().whole())
+  (source, area) = (padded_yuyv_2x2(), padded_yuyv_2x2().whole())
   stacked = Surface(bytes[..12], :nv12, 2, 2, stride: 4)
   expect stacked.write(edit bytes, source, area, at(0, 0)) fails BufferError.misfit(
     :wrong_size(10, 12)
@@ -157,8 +151,8 @@ test "the memory may be an array, or part of something larger" {
   surface.write_two_planes(
     edit memory[1..5],
     edit memory[6..],
-    frame_a(),
-    frame_a().whole(),
+    padded_yuyv_2x2(),
+    padded_yuyv_2x2().whole(),
     at(0, 0),
   )
   expect memory == [7, 1, 2, 3, 4, 7, 30, 20, 7, 7]
