@@ -1,4 +1,5 @@
 import random
+import /tests/canvas { captured }
 import /tests/model
 import ./frame { Frame, PlaneBytes }
 import ./layout { Layout }
@@ -42,7 +43,7 @@ test "a frame that's written in bands is the same as one that's written whole" {
 test "bands of strips agree with the model, and leave nothing of what was in the buffer" {
   (source, width) = (each(Layout.all), each(19, 67))
   picture = model.random_picture(source, width, 7, width)
-  capture = picture.captured(source, 3, 0xee)
+  capture = captured(picture, source, 3, 0xee)
   for layout in Layout.all {
     expected = picture.resampled(layout).aligned_bytes(layout, 32)
     frame = capture.frame()
@@ -55,7 +56,7 @@ test "bands of strips agree with the model, and leave nothing of what was in the
 test "bands of a mirrored copy agree with the model" {
   (source, width) = (each(Layout.all), each(19, 66))
   picture = model.random_picture(source, width, 7, width)
-  (capture, mirrored) = (picture.captured(source, 3, 0xee), picture.mirrored())
+  (capture, mirrored) = (captured(picture, source, 3, 0xee), picture.mirrored())
   for layout in Layout.all.filter(layout => model.mirrorable(width, source, layout) == width) {
     expected = mirrored.resampled(layout).aligned_bytes(layout, 32)
     (frame, target) = (capture.frame(), Target { layout, spacing: :aligned(32) })
@@ -68,7 +69,7 @@ test "bands of a mirrored copy agree with the model" {
 test "bands that keep their padding write just the rows, with a stride for each plane" {
   (source, width) = (each(Layout.all), each(5, 19, 67))
   picture = model.random_picture(source, width, 7, width)
-  capture = picture.captured(source, 3, 0xee)
+  capture = captured(picture, source, 3, 0xee)
   for layout in Layout.all {
     // The first plane's last row has no padding, and the others are followed by more than a band.
     var expected: List<List<u8>> = [[], [], []], strides: List<Size> = []

@@ -1,5 +1,5 @@
 import repack { BufferError, Frame, Layout, Pixel, Place, PlaneBytes, Surface }
-import ./canvas { Canvas, noisy_canvas }
+import ./canvas { Canvas, captured, noisy_canvas }
 import ./helpers { fill_color, sevens, yuyv_2x2 }
 import ./model
 
@@ -60,7 +60,7 @@ test refusal {
 // canvas has its pixels. If not, both have to change nothing.
 fn takes(surface: Surface, lent: Canvas) -> Bool {
   picture = model.random_picture(:i444, lent.width, lent.height, 1)
-  capture = picture.captured(:i444, 0, 0)
+  capture = captured(picture, :i444, 0, 0)
   whole = capture.frame().whole()
   var memory = copy lent
   memory.write_as(surface, capture.frame(), whole, corner) catch BufferError.misfit(_) {

@@ -1,4 +1,5 @@
-// A caller's memory, and a slow, plain model of what a write does to it.
+// The memory that holds a camera's frame or a caller's surface, and a slow, plain model of what a
+// write does to it.
 
 import random
 import repack { Crop, Frame, Layout, Offer, Pixel, Place, PlaceError, PlaneBytes, Surface }
@@ -6,6 +7,24 @@ import ./model { Grid, Picture }
 
 // It has one buffer, or one for each plane. `strides` has the stride of each buffer's first plane.
 pub data Canvas { layout: Layout, width: Int, height: Int, buffers: Grid, strides: List<Int> }
+
+// A picture as a camera would hand it over, with a buffer for each plane. There are `padding` bytes
+// of `filler` between the rows, and one in an odd packed row's spare place.
+pub fn captured(picture: Picture, layout: Layout, padding: Int, filler: u8) -> Canvas {
+  var planes = picture.planes(layout)
+  if planes.size == 1 and picture.width() % 2 == 1 {
+    spare = model.definition(layout).2.find_last('Y') else panic("a packed layout has brightness")
+    for edit row in planes[0] { row[row.size - 4 + spare] = filler }
+  }
+
+  Canvas {
+    layout,
+    width: picture.width(),
+    height: picture.height(),
+    buffers: planes.map(rows => rows.join(List.filled(padding, filler))),
+    strides: planes.map(rows => rows[0].size + padding),
+  }
+}
 
 // Every byte is noise. Separate planes each have their own padding, and bytes after the last row.
 pub fn noisy_canvas(

@@ -1,5 +1,6 @@
 import repack { Crop, Frame, Layout, Repacker, Spacing, Target }
 import sim
+import ./canvas { captured }
 import ./model { Picture }
 
 // Checks all that a result promises: its layout, its pixels and its spacing.
@@ -28,13 +29,13 @@ test "a view is used if it will do, and a copy if it won't" {
 
 test "only the source's sharing limits a crop" {
   area = Crop { x: 1, y: 1, width: 3, height: 3 }
-  shared_color = model.random_picture(:nv12, 6, 6, 1).captured(:nv12, 0, 0)
+  shared_color = captured(model.random_picture(:nv12, 6, 6, 1), :nv12, 0, 0)
   expect repack.convert(shared_color.frame(), area, Target { layout: :i444 }) fails :splits_color(
     Crop { x: 0, y: 0, width: 4, height: 4 }
   )
 
   picture = model.random_picture(:i444, 6, 6, 1)
-  full_color = picture.captured(:i444, 0, 0)
+  full_color = captured(picture, :i444, 0, 0)
   target = Target { layout: :nv12 }
   repacked = repack.convert(full_color.frame(), area, target)
   expect meets(repacked.frame(), target, picture.cropped(area).resampled(:nv12))
@@ -85,7 +86,7 @@ test "a Repacker agrees with the model, whatever it converted before" (
 
     width = area.x + area.width + right
     picture = model.random_picture(shot.layout, width, area.y + area.height + bottom, shot.seed)
-    capture = picture.captured(shot.layout, shot.padding, 0xee)
+    capture = captured(picture, shot.layout, shot.padding, 0xee)
     expected = picture.cropped(area).resampled(layout)
     expect repacker.convert(capture.frame(), area, frame => meets(frame, target, expected))
   }
@@ -95,7 +96,7 @@ type Busy {}
 
 test "a Repacker carries on after a refused crop, or a failure in its caller" {
   picture = model.random_picture(:yuyv, 4, 2, 1)
-  capture = picture.captured(:yuyv, 0, 0)
+  capture = captured(picture, :yuyv, 0, 0)
   frame = capture.frame()
   target = Target { layout: :i420 }
   var repacker = Repacker(target)
@@ -113,7 +114,7 @@ test "a Repacker carries on after a refused crop, or a failure in its caller" {
 test "whichever way a frame was made, its tight bytes are those of its picture" {
   (source, padding) = (each(Layout.all), each(0, 2))
   picture = model.random_picture(source, 3, 2, 1)
-  capture = picture.captured(source, padding, 0xee)
+  capture = captured(picture, source, padding, 0xee)
   for area in model.all_crops(3, 2).filter(area => not picture.is_split_by(area)) {
     expect has_no_stray_bytes(capture.frame().cropped(area), picture.cropped(area))
     for layout in Layout.all {

@@ -1,6 +1,7 @@
 import repack { Frame, Layout, OwnedFrame, Target }
 import sim
 import tasks
+import ./canvas { Canvas, captured }
 import ./model
 
 fn copied(bytes: [u8], layout: Layout, width: Int, height: Int, to: Layout) -> List<u8> {
@@ -22,7 +23,7 @@ test "every pair of layouts agrees with the model" {
   source = each(Layout.all)
   (width, height) = each((1, 1), (2, 2), (3, 3), (4, 5), (7, 2))
   picture = model.random_picture(source, width, height, width)
-  capture = picture.captured(source, 3, 0xee)
+  capture = captured(picture, source, 3, 0xee)
   for layout in Layout.all {
     expected = picture.resampled(layout)
     owned = OwnedFrame(capture.frame(), Target { layout })
@@ -34,7 +35,7 @@ test "every pair of layouts agrees with the model" {
 test "every pair agrees with the model on each side of a strip's width" {
   (source, width) = (each(Layout.all), each(15, 16, 19, 63, 64, 67))
   picture = model.random_picture(source, width, 3, width)
-  capture = picture.captured(source, 3, 0xee)
+  capture = captured(picture, source, 3, 0xee)
   for layout in Layout.all {
     owned = OwnedFrame(capture.frame(), Target { layout, spacing: :aligned(32) })
     expect owned.into_bytes() == picture.resampled(layout).aligned_bytes(layout, 32)
@@ -43,7 +44,7 @@ test "every pair agrees with the model on each side of a strip's width" {
 
 test "a single row may have any stride, though rows that far on are prefetched" {
   picture = model.random_picture(:nv16, 67, 1, 1)
-  capture = model.Capture { ..picture.captured(:nv16, 0, 0), strides: [1 << 56, 1 << 56] }
+  capture = Canvas { ..captured(picture, :nv16, 0, 0), strides: [1 << 56, 1 << 56] }
   layout = each(Layout.all)
   expect OwnedFrame(capture.frame(), Target { layout }).into_bytes()
     == picture.resampled(layout).tight_bytes(layout)
@@ -53,7 +54,7 @@ test "a copy's padding is zero, whatever was in the buffer" {
   (source, layout) = (each(Layout.yuyv, :nv12, :i444), each(Layout.all))
   alignment: u32 = each(3, 16)
   picture = model.random_picture(source, 5, 3, 1)
-  capture = picture.captured(source, 11, 0xee)
+  capture = captured(picture, source, 11, 0xee)
   used = List.filled(each(20, 500), u8(0xdd))
 
   owned = OwnedFrame(capture.frame(), Target { layout, spacing: :aligned(alignment) }, used)
@@ -79,7 +80,7 @@ test "an aligned copy's bytes are a frame with its first stride" {
 test "any aligned copy has the model's strides, and its bytes give the picture back" {
   (layout, width) = (each(Layout.all), each(1..=9))
   picture = model.random_picture(layout, width, 3, width)
-  capture = picture.captured(layout, 3, 0xee)
+  capture = captured(picture, layout, 3, 0xee)
   for alignment in 1..=9 {
     owned = OwnedFrame(capture.frame(), Target { layout, spacing: :aligned(u32(alignment)) })
     (stride, bytes) = (owned.frame().planes[0].stride, owned.into_bytes())

@@ -1,10 +1,11 @@
 import repack { Crop, CropError, Frame, Layout }
+import ./canvas { captured }
 import ./helpers { crop }
 import ./model
 
 // Why a 7x5 frame refuses a crop.
 fn refusal(layout: Layout, asked: Crop) -> CropError? {
-  capture = model.random_picture(layout, 7, 5, 1).captured(layout, 0, 0)
+  capture = captured(model.random_picture(layout, 7, 5, 1), layout, 0, 0)
   frame = capture.frame()
   _ = frame.cropped(asked) catch reason { return reason }
   none
@@ -38,7 +39,7 @@ test "every crop shows its own pixels, or splits a sample and is offered one tha
   layout = each(Layout.all)
   (width, height) = each((4, 4), (5, 3))
   picture = model.random_picture(layout, width, height, 2)
-  capture = picture.captured(layout, 3, 0xee)
+  capture = captured(picture, layout, 3, 0xee)
   frame = capture.frame()
   for asked in model.all_crops(width, height) {
     view = frame.cropped(asked) catch reason {
@@ -56,7 +57,7 @@ test "every crop shows its own pixels, or splits a sample and is offered one tha
 test "a crop of a crop counts from the first one's corner" {
   layout = each(Layout.all)
   picture = model.random_picture(layout, 9, 7, 3)
-  capture = picture.captured(layout, 1, 0xee)
+  capture = captured(picture, layout, 1, 0xee)
   inner = capture.frame().cropped(crop(2, 2, 7, 5)).cropped(crop(4, 2, 3, 2))
   expect model.shows(inner, picture.cropped(crop(6, 4, 3, 2)))
 }

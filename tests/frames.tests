@@ -1,4 +1,5 @@
 import repack { Frame, FrameError, Layout, Pixel, PlaneBytes }
+import ./canvas { captured }
 import ./model
 
 fn counting(size: Int) -> List<u8> { List.filled_by(size, i => u8.wrap(i)) }
@@ -38,7 +39,7 @@ test "every layout is read as the model wrote it" {
   bytes = picture.tight_bytes(layout)
   expect model.shows(Frame.new(bytes, layout, width, height), picture)
 
-  capture = picture.captured(layout, 3, 0xee)
+  capture = captured(picture, layout, 3, 0xee)
   expect model.shows(capture.frame(), picture)
 }
 

@@ -2,6 +2,7 @@ import repack {
   Crop, CropError, Frame, Layout, OwnedFrame, Place, Repacker, Spacing, Surface, Target,
 }
 import sim
+import ./canvas { captured }
 import ./helpers { padded_yuyv_4x2, seventy_sevens }
 import ./model
 
@@ -75,7 +76,7 @@ test "a mirrored write's place is still the top left corner of its rectangle" {
 test "every valid crop of a small frame is mirrored or refused, and only a column is a view" {
   source = each(Layout.all)
   picture = model.random_picture(source, 5, 3, 5)
-  capture = picture.captured(source, 2, 0xee)
+  capture = captured(picture, source, 2, 0xee)
   frame = capture.frame()
   for area in model.all_crops(5, 3).filter(area => not picture.is_split_by(area)) {
     mirrored = picture.cropped(area).mirrored()
@@ -126,7 +127,7 @@ expect mirrored_row([1, 10, 2, 20, 3, 31, 99, 40], :yuyv, 3, :yuyv) fails CropEr
 test "every pair agrees with the model, at odd and even widths on each side of a strip's" {
   (source, width) = (each(Layout.all), each(1, 2, 3, 14, 15, 16, 17, 62, 63, 64, 65, 66, 67))
   picture = model.random_picture(source, width, 3, width)
-  (capture, mirrored) = (picture.captured(source, 3, 0xee), picture.mirrored())
+  (capture, mirrored) = (captured(picture, source, 3, 0xee), picture.mirrored())
   for layout in Layout.all {
     expected = mirrored.resampled(layout).aligned_bytes(layout, 8)
     used = List.filled(expected.size, u8(0xdd))

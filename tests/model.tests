@@ -1,7 +1,7 @@
 // A slow, plain model of pictures and layouts. It takes only the layouts' names from the package.
 
 import random
-import repack { Crop, Frame, Layout, Pixel, PlaneBytes }
+import repack { Crop, Frame, Layout, Pixel }
 
 // A grid of samples for each of Y, U and V. One color sample covers `across` by `down` pixels.
 pub data Picture { across: Int, down: Int, y: Grid, u: Grid, v: Grid }
@@ -179,32 +179,6 @@ fn strides(planes: [Grid], layout: Layout, first: Int) -> List<Int> {
     if index == 0 { return first }
     max((first * patterns.words().list()[index].size).ceil_div(across), planes[index][0].size)
   })
-}
-
-// A picture as a camera would hand it over, with a buffer for each plane.
-pub data Capture { layout: Layout, width: Int, height: Int, buffers: Grid, strides: List<Int> }
-
-// Puts `padding` bytes of `filler` between the rows, and one in an odd packed row's spare place.
-pub fn Picture.captured(self, layout: Layout, padding: Int, filler: u8) -> Capture {
-  var planes = @planes(layout)
-  if planes.size == 1 and @width() % 2 == 1 {
-    spare = definition(layout).2.find_last('Y') else panic("a packed layout has brightness")
-    for edit row in planes[0] { row[row.size - 4 + spare] = filler }
-  }
-
-  Capture {
-    layout,
-    width: @width(),
-    height: @height(),
-    buffers: planes.map(rows => rows.join(List.filled(padding, filler))),
-    strides: planes.map(rows => rows[0].size + padding),
-  }
-}
-
-pub fn Capture.frame(self) -> Frame {
-  var planes = List<PlaneBytes>()
-  for index, bytes in @buffers { planes.push(PlaneBytes { bytes, stride: @strides[index] }) }
-  Frame.from_planes(planes, @layout, @width, @height)
 }
 
 // Whether the frame has the picture's size, and every one of its pixels.

@@ -1,6 +1,6 @@
 import repack { Crop, Frame, FrameError, Layout, Place, PlaceError, PlaneBytes, Surface }
 import sim
-import ./canvas { Canvas, noisy_canvas }
+import ./canvas { Canvas, captured, noisy_canvas }
 import ./model { Picture }
 
 // Writes a valid crop, and then any offer that's made, and compares each step with the model.
@@ -38,7 +38,7 @@ test "every small picture at every place is written or refused as the model says
   for source in [Layout.uyvy, :nv12, :i444] {
     for size in model.all_crops(4, 3).filter(area => area.x == 0 and area.y == 0) {
       picture = model.random_picture(source, size.width, size.height, 1)
-      capture = picture.captured(source, 1, 0xee)
+      capture = captured(picture, source, 1, 0xee)
       for y in -1..=3 {
         for x in -1..=5 {
           var memory = copy blank
@@ -52,7 +52,7 @@ test "every small picture at every place is written or refused as the model says
 test "every pair is written as the model says, on each side of a strip's width" {
   (source, width, mirrored) = (each(Layout.all), each(15, 16, 19, 64, 67), each(false, true))
   picture = model.random_picture(source, width + 2, 5, width)
-  capture = picture.captured(source, 3, 0xee)
+  capture = captured(picture, source, 3, 0xee)
   for layout in Layout.all {
     // An odd crop has to end where the surface does.
     var memory = noisy_canvas(layout, width + if width % 2 == 0 { 7 } else { 4 }, 5, 1, width < 19)
@@ -78,7 +78,7 @@ test "any run of writes to one surface agrees with the model" (
     noisy_canvas(layout, max(width + margins.0, 1), max(height + margins.1, 1), padding, is_stacked)
   for shot in shots {
     picture = model.random_picture(shot.layout, Int(shot.width) + 1, shot.height + 1, shot.seed)
-    capture = picture.captured(shot.layout, padding, 0xee)
+    capture = captured(picture, shot.layout, padding, 0xee)
     frame = capture.frame()
     place = Place { x: shot.x, y: shot.y }
     write_and_check(edit memory, frame, picture, frame.whole(), place, shot.mirrored)
@@ -93,7 +93,7 @@ test "a plane of one row may have any stride" {
   }
 
   picture = model.random_picture(:yuyv, 66, height, 1)
-  capture = picture.captured(:yuyv, 0, 0)
+  capture = captured(picture, :yuyv, 0, 0)
   write_and_check(edit memory, capture.frame(), picture, capture.frame().whole(), Place {
     x: 2,
     y: 0,

@@ -1,4 +1,5 @@
 import repack { Crop, Frame, Layout, OwnedFrame, PlaneBytes, Spacing, Target }
+import ./canvas { captured }
 import ./model
 
 const whole = Crop { x: 0, y: 0, width: 8, height: 4 }
@@ -40,7 +41,7 @@ test has_view {
 test "with any stride, a view does for the same layout or for swapped color planes" {
   (source, wanted) = (each(Layout.all), each(Layout.all))
   picture = model.random_picture(source, 5, 3, 1)
-  capture = picture.captured(source, 2, 0xee)
+  capture = captured(picture, source, 2, 0xee)
   swaps = [(Layout.i420, Layout.yv12), (:i422, :yv16), (:i444, :yv24)]
 
   view = capture.frame().view_as(Target { layout: wanted, spacing: :strided })
