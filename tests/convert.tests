@@ -1,3 +1,5 @@
+// `convert` and `Repacker`, without a mirror.
+
 import repack { Crop, Frame, Layout, Repacker, Spacing, Target }
 import sim
 import ./canvas { captured }

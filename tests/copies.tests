@@ -1,3 +1,5 @@
+// The bytes and strides of an `OwnedFrame`, without a mirror.
+
 import repack { Frame, Layout, OwnedFrame, Target }
 import sim
 import tasks

@@ -1,3 +1,5 @@
+// Which crops a frame accepts, and what it offers for the others.
+
 import repack { Crop, CropError, Frame, Layout }
 import ./canvas { captured }
 import ./helpers { crop }

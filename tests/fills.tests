@@ -1,3 +1,5 @@
+// What a fill puts on a surface, and which rectangles it refuses.
+
 import repack { BufferError, Crop, CropError, Layout, Pixel, Place, Surface }
 import ./canvas { Canvas, noisy_canvas }
 import ./helpers { fill_color, sevens }

@@ -1,3 +1,5 @@
+// Describing a frame, and reading its pixels and rows.
+
 import repack { Frame, FrameError, Layout, Pixel, PlaneBytes }
 import ./canvas { captured }
 import ./model

@@ -1,7 +1,7 @@
 // Shorthand that several test files use, and the small frames of the examples that were worked out
 // by hand. Each frame is named for its layout and size, and its brightness counts up from 1.
 
-import repack { Crop, Frame, Offer, Pixel, Place, PlaceError }
+import repack { Crop, Frame, Offer, Pixel, Place, PlaceError, PlaneBytes, Surface }
 
 pub fn crop(x: Int, y: Int, width: Int, height: Int) -> Crop { Crop { x, y, width, height } }
 pub fn at(x: Int, y: Int) -> Place { Place { x, y } }
@@ -34,3 +34,13 @@ pub fn nv12_3x1() -> Frame { Frame(nv12_3x1_bytes, :nv12, 3, 1) }
 
 const i444_3x1_bytes: List<u8> = [1, 2, 3, 10, 21, 30, 40, 50, 60]
 pub fn i444_3x1() -> Frame { Frame(i444_3x1_bytes, :i444, 3, 1) }
+
+// A 4x4 i420 surface whose planes have the strides 5, 3 and 2.
+pub fn three_planes(y: [u8], u: [u8], v: [u8]) -> Surface {
+  planes = [
+    PlaneBytes { bytes: y, stride: 5 },
+    PlaneBytes { bytes: u, stride: 3 },
+    PlaneBytes { bytes: v, stride: 2 },
+  ]
+  Surface.from_planes(planes, :i420, 4, 4)
+}

@@ -1,9 +1,10 @@
-import repack {
-  Crop, CropError, Frame, Layout, OwnedFrame, Place, Repacker, Spacing, Surface, Target,
-}
+// Mirrored conversions, streams and kept copies, and the widths that they refuse. Mirrored writes
+// are in writes.tests.
+
+import repack { Crop, CropError, Frame, Layout, OwnedFrame, Repacker, Spacing, Target }
 import sim
 import ./canvas { captured }
-import ./helpers { padded_yuyv_4x2, seventy_sevens }
+import ./helpers { crop, i444_3x1, nv12_3x1, padded_yuyv_4x2, seventy_sevens }
 import ./model
 
 fn mirrored_4x2(layout: Layout) -> List<u8>? {
@@ -56,21 +57,6 @@ test "a crop is in the camera's columns, and is cut or refused before it's mirro
     width: 2,
     height: 2,
   })
-}
-
-test "a mirrored write's place is still the top left corner of its rectangle" {
-  var bytes = seventy_sevens(30)
-  surface = Surface(bytes, :nv21, 8, 2, stride: 10)
-  surface.write(
-    edit bytes,
-    padded_yuyv_4x2(),
-    padded_yuyv_4x2().whole(),
-    Place { x: 2, y: 0 },
-    mirrored: true,
-  )
-  expect bytes[..10] == [77, 77, 4, 3, 2, 1, 77, 77, 77, 77]
-  expect bytes[10..20] == [77, 77, 8, 7, 6, 5, 77, 77, 77, 77]
-  expect bytes[20..] == [77, 77, 61, 51, 40, 30, 77, 77, 77, 77]
 }
 
 test "every valid crop of a small frame is mirrored or refused, and only a column is a view" {
@@ -139,4 +125,48 @@ test "every pair agrees with the model, at odd and even widths on each side of a
         and reason == :splits_color(Crop { x: 0, y: 0, width: width - 1, height: 3 })
     }
   }
+}
+
+test "a mirror that would blend colors is offered the crop without its last column" {
+  (source, target) = (nv12_3x1(), Target { layout: each(Layout.nv12, :yuyv) })
+  (whole, expected) = (source.whole(), CropError.splits_color(crop(0, 0, 2, 1)))
+  expect repack.convert(source, whole, target, mirrored: true) fails CropError(reason)
+    and reason == expected
+
+  var repacker = Repacker(target, mirrored: true)
+  expect repacker.convert(source, whole, _ => {}) fails CropError(reason) and reason == expected
+  expect OwnedFrame.mirrored(source, target) fails CropError(reason) and reason == expected
+}
+
+// What's offered for the last two columns of the 3x1 nv12 frame.
+fn offer_for_last_two(layout: Layout, mirrored: Bool) -> Crop? {
+  (area, target) = (crop(1, 0, 2, 1), Target { layout })
+  _ = repack.convert(nv12_3x1(), area, target, mirrored) catch :splits_color(offer) { return offer }
+  none
+}
+
+test offer_for_last_two {
+  :nv12, true  => crop(0, 0, 2, 1)
+  :i444, true  => crop(0, 0, 3, 1)
+  :nv12, false => crop(0, 0, 3, 1)
+}
+
+test "an odd crop that splits one of the camera's samples is still offered the crop that holds it" {
+  capture = seventy_sevens(8)
+  (source, target) = (Frame(capture, :nv12, 4, 1), Target { layout: :nv12 })
+  expect repack.convert(source, crop(each(0, 1), 0, 3, 1), target, mirrored: true) fails CropError(
+    reason
+  ) and reason == :splits_color(source.whole())
+}
+
+fn mirrored_bytes(source: Frame, area: Crop, layout: Layout) -> List<u8>? {
+  repacked = repack.convert(source, area, Target { layout }, mirrored: true)
+  copy try repacked.frame().tight_bytes()
+}
+
+test mirrored_bytes {
+  nv12_3x1(), crop(0, 0, 2, 1), :nv12 => [2, 1, 10, 20]
+  nv12_3x1(), crop(0, 0, 3, 1), :i444 => [3, 2, 1, 200, 10, 10, 220, 20, 20]
+  nv12_3x1(), crop(2, 0, 1, 1), :nv12 => [3, 200, 220]
+  i444_3x1(), crop(0, 0, 3, 1), :nv12 => [3, 2, 1, 26, 55, 10, 40]
 }

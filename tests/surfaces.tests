@@ -1,103 +1,12 @@
-import repack { Crop, Frame, FrameError, Layout, Place, PlaceError, PlaneBytes, Surface }
-import sim
+// Describing a surface, and which buffers a write or a fill may then lend it.
+
+import repack { BufferError, Frame, FrameError, Layout, PlaneBytes, Surface }
 import ./canvas { Canvas, captured, noisy_canvas }
-import ./model { Picture }
+import ./helpers { at, fill_color, padded_yuyv_2x2, sevens, three_planes, yuyv_2x2 }
+import ./model
 
-// Writes a valid crop, and then any offer that's made, and compares each step with the model.
-fn write_and_check(
-  edit memory: Canvas,
-  source: Frame,
-  picture: Picture,
-  area: Crop,
-  place: Place,
-  mirrored: Bool = false,
-) {
-  before = memory
-  memory.write(source, area, place, mirrored) catch PlaceError(reason) {
-    expect before.refusal(source.layout, area, place, mirrored) == reason
-    expect memory == before
-    if reason is :splits_surface_color(some(offer)) {
-      memory.write(source, offer.crop, offer.place, mirrored)
-      expect memory == before.with_picture(seen(picture, offer.crop, mirrored), offer.place)
-    }
-
-    return
-  }
-
-  expect before.refusal(source.layout, area, place, mirrored) is none
-  expect memory == before.with_picture(seen(picture, area, mirrored), place)
-}
-
-fn seen(picture: Picture, area: Crop, mirrored: Bool) -> Picture {
-  if mirrored { picture.cropped(area).mirrored() } else { picture.cropped(area) }
-}
-
-test "every small picture at every place is written or refused as the model says" {
-  (layout, is_stacked, mirrored) = (each(Layout.all), each(true, false), each(false, true))
-  blank = noisy_canvas(layout, 5, 3, 3, is_stacked)
-  for source in [Layout.uyvy, :nv12, :i444] {
-    for size in model.all_crops(4, 3).filter(area => area.x == 0 and area.y == 0) {
-      picture = model.random_picture(source, size.width, size.height, 1)
-      capture = captured(picture, source, 1, 0xee)
-      for y in -1..=3 {
-        for x in -1..=5 {
-          var memory = copy blank
-          write_and_check(edit memory, capture.frame(), picture, size, Place { x, y }, mirrored)
-        }
-      }
-    }
-  }
-}
-
-test "every pair is written as the model says, on each side of a strip's width" {
-  (source, width, mirrored) = (each(Layout.all), each(15, 16, 19, 64, 67), each(false, true))
-  picture = model.random_picture(source, width + 2, 5, width)
-  capture = captured(picture, source, 3, 0xee)
-  for layout in Layout.all {
-    // An odd crop has to end where the surface does.
-    var memory = noisy_canvas(layout, width + if width % 2 == 0 { 7 } else { 4 }, 5, 1, width < 19)
-    area = Crop { x: 2, y: 2, width, height: 3 }
-    write_and_check(edit memory, capture.frame(), picture, area, Place { x: 4, y: 2 }, mirrored)
-  }
-}
-
-type Small = Int where 0 <= it <= 5
-data Shot { layout: Layout, width: u8, height: Small, x: u8, y: Small, seed: u8, mirrored: Bool }
-
-test "any run of writes to one surface agrees with the model" (
-  shots: List<Shot>,
-  layout: Layout,
-  margins: (Small, Small),
-  padding: Small,
-  is_stacked: Bool,
-) {
-  // It's sized for its largest picture, so that most land inside and some reach its edges.
-  width = shots.map(shot => Int(shot.x) + shot.width).max() else 0
-  height = shots.map(shot => shot.y + shot.height).max() else 0
-  var memory =
-    noisy_canvas(layout, max(width + margins.0, 1), max(height + margins.1, 1), padding, is_stacked)
-  for shot in shots {
-    picture = model.random_picture(shot.layout, Int(shot.width) + 1, shot.height + 1, shot.seed)
-    capture = captured(picture, shot.layout, padding, 0xee)
-    frame = capture.frame()
-    place = Place { x: shot.x, y: shot.y }
-    write_and_check(edit memory, frame, picture, frame.whole(), place, shot.mirrored)
-  }
-}
-
-test "a plane of one row may have any stride" {
-  (layout, height) = (each(Layout.all), each(1, 2))
-  var memory = noisy_canvas(layout, 70, height, 0, false)
-  for plane, edit stride in memory.strides {
-    if layout.row_count(plane, height) == 1 { stride = 1 << 56 }
-  }
-
-  picture = model.random_picture(:yuyv, 66, height, 1)
-  capture = captured(picture, :yuyv, 0, 0)
-  write_and_check(edit memory, capture.frame(), picture, capture.frame().whole(), Place {
-    x: 2,
-    y: 0,
-  })
+test "a buffer of the wrong size is refused" {
+  expect Surface(sevens(each(9, 13)), :nv12, 2, 2, stride: 4) fails :wrong_size(10, 12)
 }
 
 fn error_of(describe: fn() fails FrameError) -> FrameError? {
@@ -126,13 +35,163 @@ test "a surface is refused just as a frame is" (
     == error_of(() => { _ = Frame.from_planes(planes, layout, width, height) })
 }
 
-test "a write makes no copy of the picture" {
-  bytes = List.filled(128 * 64 * 2, u8(0))
-  frame = Frame(bytes, :yuyv, 128, 64)
-  var memory = List.filled(256 * 64 * 3 / 2, u8(0))
-  surface = Surface(memory, :nv12, 256, 64)
-  (place, mirrored) = (Place { x: 64, y: 0 }, each(false, true))
-  expect sim.bytes_allocated(() => {
-    surface.write(edit memory, frame, frame.whole(), place, mirrored)
-  }) < 1024
+test "the memory may be an array, or part of something larger" {
+  var memory = [u8(7); 10]
+  planes = [
+    PlaneBytes { bytes: memory[1..5], stride: 2 },
+    PlaneBytes { bytes: memory[6..], stride: 2 },
+  ]
+  surface = Surface.from_planes(planes, :nv21, 2, 2)
+  surface.write_two_planes(
+    edit memory[1..5],
+    edit memory[6..],
+    padded_yuyv_2x2(),
+    padded_yuyv_2x2().whole(),
+    at(0, 0),
+  )
+  expect memory == [7, 1, 2, 3, 4, 7, 30, 20, 7, 7]
+}
+
+test "buffers that don't meet the surface's description are refused, and left alone" {
+  var bytes = sevens(13), u = sevens(4), v = sevens(6)
+  (source, area) = (padded_yuyv_2x2(), padded_yuyv_2x2().whole())
+  stacked = Surface(bytes[..12], :nv12, 2, 2, stride: 4)
+  expect stacked.write(edit bytes, source, area, at(0, 0)) fails BufferError.misfit(
+    :wrong_size(10, 12)
+  )
+  expect stacked.write_two_planes(
+    edit bytes[..12],
+    edit v,
+    source,
+    area,
+    at(0, 0),
+  ) fails BufferError.wrong_buffer_count(1)
+
+  var y = sevens(20)
+  apart = three_planes(y, v, v)
+  expect apart.write(edit y, source, area, at(0, 0)) fails BufferError.wrong_buffer_count(3)
+  expect apart.write_three_planes(
+    edit y,
+    edit u,
+    edit v,
+    source,
+    area,
+    at(0, 0),
+  ) fails BufferError.misfit(:plane_too_short(1))
+  expect bytes + y + u + v == sevens(43)
+}
+
+test "a refusal of the buffers says what the surface takes" {
+  expect "{BufferError.wrong_buffer_count(1)}" == "that surface has 1 buffer"
+  expect "{BufferError.misfit(:wrong_size(10, 12))}"
+    == "those buffers don't fit the surface: that frame takes from 10 to 12 bytes"
+}
+
+// A 2x2 nv16 surface that's described by planes of these sizes.
+fn two_planes(first: Int, second: Int, stride: Int) -> Surface {
+  (y, uv) = (sevens(first), sevens(second))
+  Surface.from_planes(
+    [PlaneBytes { bytes: y, stride }, PlaneBytes { bytes: uv, stride }],
+    :nv16,
+    2,
+    2,
+  )
+}
+
+test "buffers from a pool with a wider stride are refused" {
+  (surface, source, whole) = (two_planes(4, 4, stride: 2), yuyv_2x2(), yuyv_2x2().whole())
+  var y = sevens(8), uv = sevens(8)
+  expect surface.write_two_planes(
+    edit y,
+    edit uv,
+    source,
+    whole,
+    at(0, 0),
+  ) fails BufferError.misfit(:wrong_size(4, 4))
+  expect surface.fill_two_planes(edit y, edit uv, whole, fill_color) fails BufferError.misfit(
+    :wrong_size(4, 4)
+  )
+  expect y + uv == sevens(16)
+
+  surface.write_two_planes(edit y[..4], edit uv[..4], source, whole, at(0, 0))
+  expect y[..4] == [1, 2, 3, 4] and uv[..4] == [10, 20, 30, 40]
+}
+
+// Why a surface with planes of 6 and 10 bytes and strides of 4 refuses buffers of these sizes.
+fn refusal(first: Int, second: Int) -> BufferError? {
+  (surface, source) = (two_planes(6, 10, stride: 4), yuyv_2x2())
+  var y = sevens(first), uv = sevens(second)
+  surface.write_two_planes(
+    edit y,
+    edit uv,
+    source,
+    source.whole(),
+    at(0, 0),
+  ) catch BufferError(reason) {
+    return reason
+  }
+
+  none
+}
+
+test refusal {
+  6, 10 => none
+  8, 6  => none
+  9, 10 => :misfit(:wrong_size(6, 8))
+  8, 11 => :misfit(:wrong_size(6, 10))
+  9, 5  => :misfit(:plane_too_short(1))
+}
+
+// Whether a surface takes a canvas's buffers. If so, a write and a fill have to land where the
+// canvas has its pixels. If not, both have to change nothing.
+fn takes(surface: Surface, lent: Canvas) -> Bool {
+  picture = model.random_picture(:i444, lent.width, lent.height, 1)
+  capture = captured(picture, :i444, 0, 0)
+  whole = capture.frame().whole()
+  var memory = copy lent
+  memory.write_as(surface, capture.frame(), whole, at(0, 0)) catch BufferError.misfit(_) {
+    expect memory.fill_as(surface, whole, fill_color) fails BufferError.misfit(_)
+    expect memory == lent
+    return false
+  }
+
+  var expected = lent.with_picture(picture, at(0, 0))
+  expect memory == expected
+  memory.fill_as(surface, whole, fill_color)
+  expected.fill(whole, fill_color)
+  expect memory == expected
+  true
+}
+
+// It has a buffer for each plane, in which every row has its padding.
+fn from_pool(layout: Layout, width: Int, height: Int, padding: Int) -> Canvas {
+  var memory = noisy_canvas(layout, width, height, padding, is_stacked: false)
+  for plane, edit buffer in memory.buffers {
+    buffer = sevens(memory.strides[plane] * layout.row_count(plane, height))
+  }
+
+  memory
+}
+
+test "a pool's buffers are written where its rows are, or are refused for their wider stride" {
+  (layout, (width, height)) = (each(Layout.all), each((1, 1), (2, 2), (5, 3), (4, 6)))
+  (padding, more) = (each(0, 1, 3), each(0, 1, 8))
+  surface = from_pool(layout, width, height, padding).surface()
+  expect takes(surface, from_pool(layout, width, height, padding + more)) == (more == 0)
+}
+
+test "each plane takes buffers as long as the one that described it, or as its padded rows" {
+  (layout, extra) = (each(Layout.all), each(-2, 0, 3))
+  pool = from_pool(layout, 5, 3, 2)
+  for plane, padded in pool.buffers {
+    var memory = copy pool
+    memory.buffers[plane] = sevens(padded.size + extra)
+    surface = memory.surface()
+    least = padded.size - pool.strides[plane] + layout.row_size(plane, 5)
+    for size in least - 1..=padded.size + 4 {
+      memory.buffers[plane] = sevens(size)
+      is_too_long = size > padded.size + extra and size > padded.size
+      expect takes(surface, memory) == (size >= least and not is_too_long)
+    }
+  }
 }

@@ -1,3 +1,5 @@
+// When a view will do, and which bytes it gives out.
+
 import repack { Crop, Frame, Layout, OwnedFrame, PlaneBytes, Spacing, Target }
 import ./canvas { captured }
 import ./model

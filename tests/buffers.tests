@@ -1,111 +1,0 @@
-import repack { BufferError, Frame, Layout, Pixel, Place, PlaneBytes, Surface }
-import ./canvas { Canvas, captured, noisy_canvas }
-import ./helpers { fill_color, sevens, yuyv_2x2 }
-import ./model
-
-const corner = Place { x: 0, y: 0 }
-
-// A 2x2 nv16 surface that's described by planes of these sizes.
-fn two_planes(first: Int, second: Int, stride: Int) -> Surface {
-  (y, uv) = (sevens(first), sevens(second))
-  Surface.from_planes(
-    [PlaneBytes { bytes: y, stride }, PlaneBytes { bytes: uv, stride }],
-    :nv16,
-    2,
-    2,
-  )
-}
-
-test "buffers from a pool with a wider stride are refused" {
-  (surface, source, whole) = (two_planes(4, 4, stride: 2), yuyv_2x2(), yuyv_2x2().whole())
-  var y = sevens(8), uv = sevens(8)
-  expect surface.write_two_planes(edit y, edit uv, source, whole, corner) fails BufferError.misfit(
-    :wrong_size(4, 4)
-  )
-  expect surface.fill_two_planes(edit y, edit uv, whole, fill_color) fails BufferError.misfit(
-    :wrong_size(4, 4)
-  )
-  expect y + uv == sevens(16)
-
-  surface.write_two_planes(edit y[..4], edit uv[..4], source, whole, corner)
-  expect y[..4] == [1, 2, 3, 4] and uv[..4] == [10, 20, 30, 40]
-}
-
-// Why a surface with planes of 6 and 10 bytes and strides of 4 refuses buffers of these sizes.
-fn refusal(first: Int, second: Int) -> BufferError? {
-  (surface, source) = (two_planes(6, 10, stride: 4), yuyv_2x2())
-  var y = sevens(first), uv = sevens(second)
-  surface.write_two_planes(
-    edit y,
-    edit uv,
-    source,
-    source.whole(),
-    corner,
-  ) catch BufferError(reason) {
-    return reason
-  }
-
-  none
-}
-
-test refusal {
-  6, 10 => none
-  8, 6  => none
-  9, 10 => :misfit(:wrong_size(6, 8))
-  8, 11 => :misfit(:wrong_size(6, 10))
-  9, 5  => :misfit(:plane_too_short(1))
-}
-
-// Whether a surface takes a canvas's buffers. If so, a write and a fill have to land where the
-// canvas has its pixels. If not, both have to change nothing.
-fn takes(surface: Surface, lent: Canvas) -> Bool {
-  picture = model.random_picture(:i444, lent.width, lent.height, 1)
-  capture = captured(picture, :i444, 0, 0)
-  whole = capture.frame().whole()
-  var memory = copy lent
-  memory.write_as(surface, capture.frame(), whole, corner) catch BufferError.misfit(_) {
-    expect memory.fill_as(surface, whole, fill_color) fails BufferError.misfit(_)
-    expect memory == lent
-    return false
-  }
-
-  var expected = lent.with_picture(picture, corner)
-  expect memory == expected
-  memory.fill_as(surface, whole, fill_color)
-  expected.fill(whole, fill_color)
-  expect memory == expected
-  true
-}
-
-// It has a buffer for each plane, in which every row has its padding.
-fn from_pool(layout: Layout, width: Int, height: Int, padding: Int) -> Canvas {
-  var memory = noisy_canvas(layout, width, height, padding, is_stacked: false)
-  for plane, edit buffer in memory.buffers {
-    buffer = sevens(memory.strides[plane] * layout.row_count(plane, height))
-  }
-
-  memory
-}
-
-test "a pool's buffers are written where its rows are, or are refused for their wider stride" {
-  (layout, (width, height)) = (each(Layout.all), each((1, 1), (2, 2), (5, 3), (4, 6)))
-  (padding, more) = (each(0, 1, 3), each(0, 1, 8))
-  surface = from_pool(layout, width, height, padding).surface()
-  expect takes(surface, from_pool(layout, width, height, padding + more)) == (more == 0)
-}
-
-test "each plane takes buffers as long as the one that described it, or as its padded rows" {
-  (layout, extra) = (each(Layout.all), each(-2, 0, 3))
-  pool = from_pool(layout, 5, 3, 2)
-  for plane, padded in pool.buffers {
-    var memory = copy pool
-    memory.buffers[plane] = sevens(padded.size + extra)
-    surface = memory.surface()
-    least = padded.size - pool.strides[plane] + layout.row_size(plane, 5)
-    for size in least - 1..=padded.size + 4 {
-      memory.buffers[plane] = sevens(size)
-      is_too_long = size > padded.size + extra and size > padded.size
-      expect takes(surface, memory) == (size >= least and not is_too_long)
-    }
-  }
-}
