@@ -2,7 +2,7 @@
 
 import repack { Crop, CropError, Frame, Layout }
 import ./canvas { captured }
-import ./helpers { crop }
+import ./helpers { crop, yuyv_2x2 }
 import ./model
 
 // Why a 7x5 frame refuses a crop.
@@ -35,6 +35,13 @@ test refusal {
 test "a refusal names the nearest crop" {
   expect "{try refusal(:nv12, crop(3, 1, 2, 2))}"
     == "the crop splits a shared color sample; the nearest valid one is 4x4 at (2, 0)"
+}
+
+test "a refusal with no offer says what's wrong" {
+  expect yuyv_2x2().cropped(crop(0, 0, 0, 1)) fails CropError(reason)
+    and "{reason}" == "a crop's width and height must be at least 1"
+  expect yuyv_2x2().cropped(crop(0, 0, 4, 1)) fails CropError(reason)
+    and "{reason}" == "the crop reaches outside the frame"
 }
 
 test "every crop shows its own pixels, or splits a sample and is offered one that doesn't" {

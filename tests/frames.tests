@@ -1,7 +1,10 @@
 // Describing a frame, and reading its pixels and rows.
 
 import repack { Frame, FrameError, Layout, Pixel, PlaneBytes }
+import sim
+import tasks
 import ./canvas { captured }
+import ./helpers { sevens, yuyv_2x2 }
 import ./model
 
 fn counting(size: Int) -> List<u8> { List.filled_by(size, i => u8.wrap(i)) }
@@ -80,6 +83,14 @@ test "padding that wasn't declared is refused" {
   expect Frame.new(bytes, :nv12, 4, 2, stride: 8) fails :wrong_size(20, 24)
 }
 
+test "padding that wasn't declared is read as picture if the frame is described plane by plane" {
+  bytes: List<u8> = [1, 10, 2, 20, 99, 99, 99, 99, 3, 30, 4, 40, 99, 99, 99, 99]
+  apart = Frame.from_planes([PlaneBytes { bytes, stride: 4 }], :yuyv, 2, 2)
+  expect apart.planes[0].row(1) == [99, 99, 99, 99]
+  expect Frame(bytes, :yuyv, 2, 2, stride: 4) fails FrameError(reason)
+    and "{reason}" == "that frame takes exactly 8 bytes"
+}
+
 test "a description that the bytes can't meet is refused" {
   bytes = counting(12)
   huge = Int.max_value()
@@ -129,4 +140,42 @@ test "a refusal says what would have been accepted" {
   expect "{FrameError.wrong_size(20, 24)}" == "that frame takes from 20 to 24 bytes"
   expect "{FrameError.stride_too_small(1, 4)}" == "plane 1 needs a stride of at least 4"
   expect "{FrameError.wrong_plane_count(1)}" == "that layout has 1 plane"
+}
+
+test "a frame with no pixels, or a plane that's too short, is refused in words" {
+  bytes = try yuyv_2x2().tight_bytes()
+  expect Frame(bytes, :yuyv, 0, 2) fails FrameError(reason)
+    and "{reason}" == "a frame's width and height must be at least 1"
+
+  short = PlaneBytes { bytes: bytes[..7], stride: 4 }
+  expect Frame.from_planes([short], :yuyv, 2, 2) fails FrameError(reason)
+    and "{reason}" == "plane 0 ends before its last row does"
+}
+
+// Each of these says whether the call panics. Rows and planes count from 0.
+fn color_row_panics(y: Size) -> Bool {
+  sim.allow_panics(1)
+  tasks.isolated(() => {
+    bytes = sevens(6)
+    frame = Frame(bytes, :nv12, 2, 2) catch _ { return }
+    _ = frame.planes[1].row(y)
+  }) catch tasks.StopReport(_) {
+    return true
+  }
+
+  false
+}
+
+fn row_size_panics(plane: Size) -> Bool {
+  sim.allow_panics(1)
+  tasks.isolated(() => { _ = Layout.nv12.row_size(plane, 2) }) catch tasks.StopReport(_) {
+    return true
+  }
+
+  false
+}
+
+test "asking for a row or a plane that isn't there panics" {
+  expect not color_row_panics(0) and color_row_panics(1)
+  expect not row_size_panics(1) and row_size_panics(2)
 }

@@ -32,6 +32,9 @@ pub fn padded_yuyv_4x2() -> Frame { Frame(padded_yuyv_4x2_bytes, :yuyv, 4, 2, st
 const nv12_3x1_bytes: List<u8> = [1, 2, 3, 10, 20, 200, 220]
 pub fn nv12_3x1() -> Frame { Frame(nv12_3x1_bytes, :nv12, 3, 1) }
 
+const nv12_5x1_bytes: List<u8> = [1, 2, 3, 4, 5, 10, 20, 30, 40, 50, 60]
+pub fn nv12_5x1() -> Frame { Frame(nv12_5x1_bytes, :nv12, 5, 1) }
+
 const i444_3x1_bytes: List<u8> = [1, 2, 3, 10, 21, 30, 40, 50, 60]
 pub fn i444_3x1() -> Frame { Frame(i444_3x1_bytes, :i444, 3, 1) }
 

@@ -4,7 +4,7 @@
 import repack { Crop, CropError, Frame, Layout, OwnedFrame, Repacker, Spacing, Target }
 import sim
 import ./canvas { captured }
-import ./helpers { crop, i444_3x1, nv12_3x1, padded_yuyv_4x2, seventy_sevens }
+import ./helpers { crop, i444_3x1, nv12_3x1, nv12_5x1, padded_yuyv_4x2, seventy_sevens }
 import ./model
 
 fn mirrored_4x2(layout: Layout) -> List<u8>? {
@@ -136,6 +136,17 @@ test "a mirror that would blend colors is offered the crop without its last colu
   var repacker = Repacker(target, mirrored: true)
   expect repacker.convert(source, whole, _ => {}) fails CropError(reason) and reason == expected
   expect OwnedFrame.mirrored(source, target) fails CropError(reason) and reason == expected
+}
+
+test "a kept copy's offer is in the columns of the frame that it was given" {
+  (area, target) = (crop(2, 0, 3, 1), Target { layout: :nv12 })
+  expect repack.convert(nv12_5x1(), area, target, mirrored: true) fails CropError(reason)
+    and reason == :splits_color(crop(2, 0, 2, 1))
+
+  (part, offer) = (nv12_5x1().cropped(area), crop(0, 0, 2, 1))
+  expect OwnedFrame.mirrored(part, target) fails CropError(reason)
+    and reason == :splits_color(offer)
+  expect OwnedFrame.mirrored(part.cropped(offer), target).into_bytes() == [4, 3, 30, 40]
 }
 
 // What's offered for the last two columns of the 3x1 nv12 frame.

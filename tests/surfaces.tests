@@ -1,8 +1,8 @@
 // Describing a surface, and which buffers a write or a fill may then lend it.
 
-import repack { BufferError, Frame, FrameError, Layout, PlaneBytes, Surface }
+import repack { BufferError, Frame, FrameError, Layout, PlaceError, PlaneBytes, Surface }
 import ./canvas { Canvas, captured, noisy_canvas }
-import ./helpers { at, fill_color, padded_yuyv_2x2, sevens, three_planes, yuyv_2x2 }
+import ./helpers { at, crop, fill_color, padded_yuyv_2x2, sevens, three_planes, yuyv_2x2 }
 import ./model
 
 test "a buffer of the wrong size is refused" {
@@ -115,6 +115,27 @@ test "buffers from a pool with a wider stride are refused" {
 
   surface.write_two_planes(edit y[..4], edit uv[..4], source, whole, at(0, 0))
   expect y[..4] == [1, 2, 3, 4] and uv[..4] == [10, 20, 30, 40]
+}
+
+test "the buffers are checked before a crop, a rectangle or a place" {
+  (surface, source, empty) = (two_planes(4, 4, stride: 2), yuyv_2x2(), crop(0, 0, 0, 0))
+  var y = sevens(4), uv = sevens(8)
+  too_long = "those buffers don't fit the surface: that frame takes exactly 4 bytes"
+  expect surface.write_two_planes(edit y, edit uv, source, empty, at(9, 9)) fails BufferError(
+    reason
+  ) and "{reason}" == too_long
+  expect surface.fill_two_planes(edit y, edit uv, empty, fill_color) fails BufferError(reason)
+    and "{reason}" == too_long
+  expect surface.fill(edit y, crop(0, 0, 2, 2), fill_color) fails BufferError(reason)
+    and "{reason}" == "that surface has 2 buffers"
+  expect y + uv == sevens(12)
+}
+
+test "with buffers that fit, a place outside the surface is refused in words" {
+  (surface, source, whole) = (two_planes(4, 4, stride: 2), yuyv_2x2(), crop(0, 0, 2, 2))
+  var y = sevens(4), uv = sevens(4)
+  expect surface.write_two_planes(edit y, edit uv, source, whole, at(2, 0)) fails PlaceError(reason)
+    and "{reason}" == "the picture would reach outside the surface"
 }
 
 // Why a surface with planes of 6 and 10 bytes and strides of 4 refuses buffers of these sizes.

@@ -2,6 +2,7 @@
 
 import repack { Crop, Frame, Layout, OwnedFrame, PlaneBytes, Spacing, Target }
 import ./canvas { captured }
+import ./helpers { crop, sevens }
 import ./model
 
 const whole = Crop { x: 0, y: 0, width: 8, height: 4 }
@@ -14,13 +15,13 @@ fn has_view(
   layout: Layout,
   stride: Int,
   size: Int,
-  crop: Crop,
+  area: Crop,
   to: Layout,
   spacing: Spacing,
 ) -> Bool {
   bytes = List.filled(size, u8(0))
   frame = Frame.new(bytes, layout, 8, 4, stride)
-  frame.cropped(crop).view_as(Target { layout: to, spacing }) is not none
+  frame.cropped(area).view_as(Target { layout: to, spacing }) is not none
 }
 
 test has_view {
@@ -92,4 +93,31 @@ test "a copy's odd packed rows have no padding, so they're tight, and so is a cr
   second_row = owned.frame().cropped(Crop { x: 0, y: 1, width: 1, height: 1 })
   view = try second_row.view_as(Target { layout: :yuyv })
   expect (try view.tight_bytes()) == [2, 30, 2, 40]
+}
+
+fn strides_of(frame: Frame) -> List<Int> { frame.planes.map(plane => Int(plane.stride)) }
+
+test "a strided view has what was cropped off between its rows, and a kept copy of it doesn't" {
+  bytes: List<u8> = [1, 2, 201, 202, 3, 4, 203, 204, 10, 20, 30, 40]
+  (frame, target) = (Frame(bytes, :nv12, 4, 2), Target { layout: :nv12, spacing: :strided })
+  :view(view) = repack.convert(frame, crop(0, 0, 2, 2), target) else panic("it's a copy")
+  expect strides_of(view) == [4, 4]
+  expect view.planes[0].strided_bytes() == [1, 2, 201, 202, 3, 4]
+
+  kept = OwnedFrame(view, target)
+  expect strides_of(kept.frame()) == [2, 2]
+  expect kept.into_bytes() == [1, 2, 3, 4, 10, 20]
+}
+
+test "an aligned view's plane of one row keeps its stride, and a mirrored copy's is aligned" {
+  (y, uv) = (sevens(16), sevens(6))
+  planes = [PlaneBytes { bytes: y, stride: 8 }, PlaneBytes { bytes: uv, stride: 6 }]
+  frame = Frame.from_planes(planes, :nv12, 6, 2)
+  target = Target { layout: :nv12, spacing: :aligned(8) }
+
+  plain = repack.convert(frame, frame.whole(), target)
+  expect plain is :view(_) and strides_of(plain.frame()) == [8, 6]
+
+  mirrored = repack.convert(frame, frame.whole(), target, mirrored: true)
+  expect mirrored is :copied(_) and strides_of(mirrored.frame()) == [8, 8]
 }

@@ -4,8 +4,8 @@ import repack { Crop, CropError, Frame, Layout, Place, PlaceError, Surface }
 import sim
 import ./canvas { Canvas, captured, noisy_canvas }
 import ./helpers {
-  at, crop, i444_3x1, nv12_3x1, offered, padded_yuyv_2x2, padded_yuyv_4x2, sevens, seventy_sevens,
-  three_planes,
+  at, crop, i444_3x1, nv12_3x1, nv12_5x1, offered, padded_yuyv_2x2, padded_yuyv_4x2, sevens,
+  seventy_sevens, three_planes,
 }
 import ./model { Picture }
 
@@ -149,6 +149,21 @@ test "a mirrored write checks its crop against the frame alone" {
   (surface, source, split) = (Surface(bytes, :yuyv, 5, 1), nv12_3x1(), crop(1, 0, 2, 1))
   expect surface.write(edit bytes, source, split, at(2, 0), mirrored: true) fails CropError(reason)
     and reason == :splits_color(crop(0, 0, 3, 1))
+}
+
+test "a mirrored write may take two offers, for its crop and then for its place" {
+  var bytes = seventy_sevens(12)
+  (surface, source) = (Surface(bytes, :yuyv, 5, 1), nv12_5x1())
+  (asked, wider, narrower) = (crop(3, 0, 2, 1), crop(2, 0, 3, 1), crop(2, 0, 2, 1))
+  expect surface.write(edit bytes, source, asked, at(1, 0), mirrored: true) fails CropError(reason)
+    and reason == :splits_color(wider)
+  expect bytes == seventy_sevens(12)
+  expect surface.write(edit bytes, source, wider, at(1, 0), mirrored: true) fails PlaceError(reason)
+    and reason == offered(narrower, at(0, 0))
+  expect bytes == seventy_sevens(12)
+
+  surface.write(edit bytes, source, narrower, at(0, 0), mirrored: true)
+  expect bytes[..4] == [4, 30, 3, 40] and bytes[4..] == seventy_sevens(8)
 }
 
 // Writes a valid crop, and then any offer that's made, and compares each step with the model.
