@@ -58,24 +58,6 @@ fn widened(start: Size, end: Size, size: Size, span: Span) -> (Size, Size) {
   (start - start % span, min(end + end % span, size))
 }
 
-// Whether mirroring this many columns would blend colors that the source shares across. Three
-// pixels colored A A B become B A A, and the target would give the first two one sample.
-internal inline fn mirror_blends(width: Int, source: Sharing, target: Sharing) -> Bool {
-  // It's so just when two neighbors would share a sample, and didn't in the source.
-  claim result
-    == (source.across == 2 and any x in 1..width {
-      splits(x, width, target.across) and not splits(width - x, width, source.across)
-    })
-
-  source.across == 2 and target.across == 2 and width >= 3 and width % 2 == 1
-}
-
-internal fn Crop.without_last_column(self) -> Crop {
-  require @width >= 2
-
-  Crop { ..self, width: @width - 1 }
-}
-
 internal spec fn is_inside(crop: Crop, width: Int, height: Int) -> Bool {
   0 <= crop.x < crop.x + crop.width <= width and 0 <= crop.y < crop.y + crop.height <= height
 }

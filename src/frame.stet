@@ -154,6 +154,10 @@ internal spec fn Frame.has_shape(self, layout: Layout, width: Int, height: Int) 
   @layout == layout and @width == width and @height == height
 }
 
+internal spec fn Frame.can_crop(self, area: Crop) -> Bool {
+  is_valid(area, @width, @height, @layout.sharing)
+}
+
 // A frame with a buffer and a stride for each plane, given in the layout's order. Any bytes after
 // a plane's last row are ignored.
 pub fn Frame.from_planes(given: [PlaneBytes], layout: Layout, width: Int, height: Int) -> Frame

@@ -2,7 +2,8 @@
 
 part job_bytes, job_picture, job_progress
 
-import ./crop { Crop, mirror_blends }
+import ./blending { blends }
+import ./crop { Crop }
 import ./frame { Frame, described_stride, plane_stride }
 import ./gaps { Rows, pair_keeps_gaps, part_keeps_gaps }
 import ./layout { Layout, sample_count }
@@ -32,11 +33,6 @@ internal data Job {
     layout.weave.is_packed
       or is_addressable(third_stride, sample_count(source.height, layout.sharing.down)),
     not blends(source, source.width, layout, mirrored)
-
-// Whether a picture of this many of a frame's columns has to be refused, to keep its colors apart.
-internal inline fn blends(source: Frame, width: Int, layout: Layout, mirrored: Bool) -> Bool {
-  mirrored and mirror_blends(width, source.layout.sharing, layout.sharing)
-}
 
 internal inline fn is_addressable(stride: Size, row_count: Size) -> Bool {
   i128(stride) * row_count <= Size.largest()

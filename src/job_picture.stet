@@ -66,8 +66,8 @@ internal proof fn copy_has_picture(job: Job, frame: Frame) {
           and picture.color(frame, :v, x, y) == picture.color(source, :v, job.column(x), y)
       }
     } by {
-      picture.color_is_exact(source, job.mirrored, sharing, :u, x, y)
-      picture.color_is_exact(source, job.mirrored, sharing, :v, x, y)
+      picture.color_is_exact(source, job.mirrored, job.layout, :u, x, y)
+      picture.color_is_exact(source, job.mirrored, job.layout, :v, x, y)
     }
   }
 }

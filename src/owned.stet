@@ -1,13 +1,13 @@
 // Copies a frame into another layout.
 
 import ./bands
+import ./blending { blends, is_unblended, refuse_blending }
 import ./crop { CropError }
 import ./frame { Frame, described_stride }
-import ./job { Job, blends, copy_has_picture, copy_size, is_huge, too_large }
+import ./job { Job, copy_has_picture, copy_size, is_huge, too_large }
 import ./layout { Layout }
 import ./picture { is_repacked, sample_of }
 import ./plane { rows_are_aligned, stays_aligned }
-import ./repacked
 import ./target { Target }
 
 // A frame that has its own bytes.
@@ -111,7 +111,8 @@ pub fn OwnedFrame.mirrored(source: Frame, target: Target, take buffer: List<u8> 
   claim before too_large() { is_huge(source, target) }
   claim fails == blends(source, source.width, target.layout, true)
   claim if fails reason {
-    repacked.is_refusal(reason, source, source.whole(), target, true)
+    reason is :splits_color(offer)
+      and is_unblended(offer, source, source.whole(), target.layout, true)
   }
 
   claim if succeeds {
@@ -120,10 +121,7 @@ pub fn OwnedFrame.mirrored(source: Frame, target: Target, take buffer: List<u8> 
       and is_repacked(result.frame(), source, source.whole(), true)
   }
 
-  if blends(source, source.width, target.layout, true) {
-    fail :splits_color(source.whole().without_last_column())
-  }
-
+  refuse_blending(source, source.whole(), target.layout, true)
   OwnedFrame.copy_of(source, target, buffer, true)
 }
 

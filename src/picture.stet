@@ -3,7 +3,8 @@
 
 part mirror_laws
 
-import ./crop { Crop, is_valid, mirror_blends }
+import ./blending { blends }
+import ./crop { Crop, is_valid }
 import ./frame { Frame }
 import ./layout { Layout, Sharing }
 import ./plane { Plane }
@@ -209,14 +210,17 @@ internal spec fn has_room_for(sharing: Sharing, source: Sharing) -> Bool {
 internal proof fn color_is_exact(
   source: Frame,
   mirrored: Bool,
-  sharing: Sharing,
+  layout: Layout,
   which: Color,
   x: Int,
   y: Int,
 ) {
+  sharing = layout.sharing
+
   require has_room_for(sharing, source.layout.sharing)
-  require not (mirrored and mirror_blends(source.width, source.layout.sharing, sharing))
+  require not blends(source, source.width, layout, mirrored)
   require 0 <= x < source.width, 0 <= y < source.height
+
   claim copied_color(
     source,
     mirrored,

@@ -29,51 +29,42 @@ PlaceError is Shown {
 // The rectangle of a surface that a crop covers from here.
 internal fn Place.covered_by(self, crop: Crop) -> Crop { Crop { ..crop, x: @x, y: @y } }
 
-// Why a surface of this size and sharing can't take a crop here, or none if it can. `blends` says
-// that the crop is to be mirrored, and that its odd width would blend colors.
+// Why a surface of this size and sharing can't take a crop here, or none if it can.
 internal fn Place.refusal(
   self,
   crop: Crop,
   width: Size,
   height: Size,
   sharing: Sharing,
-  blends: Bool,
 ) -> PlaceError? {
   require crop.width >= 1, crop.height >= 1
-  require if blends {
-    sharing.across == 2 and crop.width >= 3 and crop.width % 2 == 1
-  }
 
   spec covered = @covered_by(crop)
 
-  claim (result is none) == (is_valid(covered, width, height, sharing) and not blends)
+  claim (result is none) == is_valid(covered, width, height, sharing)
   claim (result is some(:outside_surface)) == not is_inside(covered, width, height)
   claim if result is some(:splits_surface_color(offered)) {
-    (x, y) = (@x / sharing.across * sharing.across, @y / sharing.down * sharing.down)
-    columns = crop.width
-      - if blends or splits(x + crop.width, width, sharing.across) { 1 } else { 0 }
-    rows = crop.height - if splits(y + crop.height, height, sharing.down) { 1 } else { 0 }
-    (offered is none) == (columns == 0 or rows == 0)
-      and if offered is some(offer) {
-        (offer.place.x, offer.place.y, offer.crop.x, offer.crop.y) == (x, y, crop.x, crop.y)
-          and (offer.crop.width, offer.crop.height) == (columns, rows)
-      }
-  }
-
-  claim if result is some(:splits_surface_color(some(offer))) {
-    is_valid(offer.place.covered_by(offer.crop), width, height, sharing)
+    @is_offer(offered, crop, width, height, sharing)
   }
 
   if @x < 0 or @y < 0 or crop.width > width - @x or crop.height > height - @y {
     return :outside_surface
   }
 
-  (x, columns) =
-    settled(@x, if blends { crop.width - 1 } else { crop.width }, width, sharing.across)
+  offered = @offer(crop, width, height, sharing)
+  if offered == Offer { crop, place: self } { none } else { :splits_surface_color(offered) }
+}
+
+// What can be written of a crop that's inside the surface, or none if no pixel would be left.
+internal fn Place.offer(self, crop: Crop, width: Size, height: Size, sharing: Sharing) -> Offer? {
+  require @x >= 0, 1 <= crop.width <= width - @x
+  require @y >= 0, 1 <= crop.height <= height - @y
+  claim @is_offer(result, crop, width, height, sharing)
+
+  (x, columns) = settled(@x, crop.width, width, sharing.across)
   (y, rows) = settled(@y, crop.height, height, sharing.down)
-  offer = Offer { crop: Crop { ..crop, width: columns, height: rows }, place: Place { x, y } }
-  if offer.place == self and offer.crop == crop { return none }
-  :splits_surface_color(if columns > 0 and rows > 0 { offer } else { none })
+  if columns == 0 or rows == 0 { return none }
+  Offer { crop: Crop { ..crop, width: columns, height: rows }, place: Place { x, y } }
 }
 
 // Moves a run of pixels back to the start of a color sample, and then drops its last pixel if the
@@ -83,4 +74,25 @@ fn settled(start: Size, count: Size, size: Size, span: Span) -> (Size, Size) {
 
   corner = start - start % span
   (corner, if corner + count == size { count } else { count - count % span })
+}
+
+// Whether the place has moved to its sample's corner, and the crop has lost just a last column or
+// row that would split a sample from there. What's left, if anything, splits none.
+internal spec fn Place.is_offer(
+  self,
+  offered: Offer?,
+  crop: Crop,
+  width: Size,
+  height: Size,
+  sharing: Sharing,
+) -> Bool {
+  (x, y) = (@x / sharing.across * sharing.across, @y / sharing.down * sharing.down)
+  columns = crop.width - if splits(x + crop.width, width, sharing.across) { 1 } else { 0 }
+  rows = crop.height - if splits(y + crop.height, height, sharing.down) { 1 } else { 0 }
+  (offered is none) == (columns == 0 or rows == 0)
+    and if offered is some(offer) {
+      (offer.place.x, offer.place.y, offer.crop.x, offer.crop.y) == (x, y, crop.x, crop.y)
+        and (offer.crop.width, offer.crop.height) == (columns, rows)
+        and is_valid(offer.place.covered_by(offer.crop), width, height, sharing)
+    }
 }

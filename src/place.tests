@@ -6,7 +6,7 @@ fn offered(x: Int, y: Int, width: Int, height: Int) -> PlaceError {
 
 // Why a 7x5 surface refuses a crop of some size at a place.
 fn refusal(sharing: Sharing, x: Int, y: Int, width: Int, height: Int) -> PlaceError? {
-  Place { x, y }.refusal(sized(width, height), 7, 5, sharing, blends: false)
+  Place { x, y }.refusal(sized(width, height), 7, 5, sharing)
 }
 
 test refusal {

@@ -1,8 +1,9 @@
 // Chooses between a view and a copy, and says what either one promises.
 
-import ./crop { Crop, CropError, is_valid }
+import ./blending { blends, is_unblended, refuse_blending, unblended }
+import ./crop { Crop, CropError }
 import ./frame { Frame }
-import ./job { blends, too_large }
+import ./job { too_large }
 import ./owned { OwnedFrame }
 import ./picture
 import ./target { Target }
@@ -32,13 +33,10 @@ pub fn convert_into(
   claim if succeeds { is_converted(result, source, area, wanted, mirrored) }
 
   part = source.cropped(area) catch :splits_color(nearest) {
-    is_too_wide = blends(source, nearest.width, wanted.layout, mirrored)
-    fail :splits_color(if is_too_wide { nearest.without_last_column() } else { nearest })
+    fail :splits_color(unblended(source, nearest, wanted.layout, mirrored))
   }
 
-  if blends(source, area.width, wanted.layout, mirrored) {
-    fail :splits_color(area.without_last_column())
-  }
+  refuse_blending(source, area, wanted.layout, mirrored)
 
   // A single column is its own mirror image.
   if (not mirrored or part.width == 1) and part.view_as(wanted) is some(view) {
@@ -51,16 +49,12 @@ pub fn convert_into(
   :copied(copied)
 }
 
-internal spec fn can_crop(source: Frame, area: Crop) -> Bool {
-  is_valid(area, source.width, source.height, source.layout.sharing)
-}
-
 internal spec fn refusal(source: Frame, area: Crop) -> CropError? {
   area.refusal(source.width, source.height, source.layout.sharing)
 }
 
 pub spec fn can_convert(source: Frame, area: Crop, wanted: Target, mirrored: Bool) -> Bool {
-  can_crop(source, area) and not blends(source, area.width, wanted.layout, mirrored)
+  source.can_crop(area) and not blends(source, area.width, wanted.layout, mirrored)
 }
 
 // Whether this is why a crop can't be converted. Any offer is one that's accepted. It's the nearest
@@ -78,11 +72,9 @@ pub spec fn is_refusal(
     some(other) => return reason == other
   }
 
-  dropped = if blends(source, nearest.width, wanted.layout, mirrored) { 1 } else { 0 }
   not can_convert(source, area, wanted, mirrored)
     and reason is :splits_color(offer)
-    and (offer.x, offer.y, offer.height) == (nearest.x, nearest.y, nearest.height)
-    and offer.width == nearest.width - dropped
+    and is_unblended(offer, source, nearest, wanted.layout, mirrored)
     and can_convert(source, offer, wanted, mirrored)
 }
 

@@ -2,18 +2,18 @@
 
 part surface_rules
 
+import ./blending { blends, write_refusal }
 import ./buffers { BufferCount, Buffers }
 import ./crop { Crop, CropError, is_valid }
 import ./frame {
   Frame, FrameError, Pixel, PlaneBytes, described_start, described_stride, describes,
   planes_describe,
 }
-import ./job { blends }
 import ./layout { Layout }
 import ./painted
 import ./picture
 import ./place { Place, PlaceError }
-import ./repacked { can_crop }
+import ./repacked
 import ./window { Paint, Window, other_bytes_are_kept, paint_is_shown, window_fits }
 
 // This only describes the memory. Each call that writes is lent the buffers, so one surface can
@@ -237,8 +237,7 @@ fn Surface.write_buffers(
 
   whole = @frame(Buffers(count, first, second, third))
   part = source.cropped(area)
-  would_blend = blends(source, area.width, @layout, mirrored)
-  if place.refusal(area, @width, @height, @layout.sharing, would_blend) is some(reason) {
+  if write_refusal(source, area, place, @layout, @width, @height, mirrored) is some(reason) {
     fail reason
   }
 

@@ -42,7 +42,7 @@ spec fn Surface.can_cover(self, area: Crop) -> Bool {
 }
 
 spec fn Surface.accepts(self, source: Frame, area: Crop, place: Place, mirrored: Bool) -> Bool {
-  can_crop(source, area)
+  source.can_crop(area)
     and @can_cover(place.covered_by(area))
     and not blends(source, area.width, @layout, mirrored)
 }
@@ -56,9 +56,8 @@ spec fn Surface.is_refusal(
   place: Place,
   mirrored: Bool,
 ) -> Bool {
-  would_blend = blends(source, area.width, @layout, mirrored)
-  can_crop(source, area)
-    and place.refusal(area, @width, @height, @layout.sharing, would_blend) == reason
+  source.can_crop(area)
+    and write_refusal(source, area, place, @layout, @width, @height, mirrored) == reason
     and if reason is :splits_surface_color(some(offer)) {
       @accepts(source, offer.crop, offer.place, mirrored)
     }

@@ -3,11 +3,12 @@
 part window_bytes, window_pixels
 
 import ./bands
+import ./blending { blends }
 import ./buffers { BufferCount, Buffers }
 import ./crop { Crop }
 import ./frame { Frame, Pixel }
 import ./gaps { Rows }
-import ./job { Job, blends, copy_has_only_pixels, copy_has_picture }
+import ./job { Job, copy_has_only_pixels, copy_has_picture }
 import ./layout { Layout }
 import ./painted
 import ./picture
