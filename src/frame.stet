@@ -4,6 +4,7 @@ import ./crop { Crop, CropError, is_valid }
 import ./layout { Layout }
 import ./picture { fills_spare, has_only_pixels, shows }
 import ./plane { Plane, is_all_samples, is_unbroken, unbroken_bytes }
+import ./strides { described_start, described_stride, plane_stride }
 import ./target { Spacing, Target }
 
 pub type Frame {
@@ -78,7 +79,8 @@ pub fn Frame.new(bytes: [u8], layout: Layout, width: Int, height: Int, stride: I
   (columns, rows) = dimensions(width, height)
   first_row_size = layout.row_size(0, columns)
   first_stride = checked_stride(stride else first_row_size, 0, first_row_size)
-  color_stride = plane_stride(layout, layout.weave.plane_count - 1, columns, first_stride)
+  color_stride =
+    plane_stride(layout, layout.weave.plane_count - 1, columns, first_stride) else fail :too_large
   all_strides: [Size; 3] = [first_stride, color_stride, color_stride]
   strides = all_strides[..layout.weave.plane_count]
 
@@ -116,37 +118,6 @@ internal spec fn describes(
 }
 
 spec fn is_dimension(n: Int) -> Bool { 1 <= n <= Size.largest() }
-
-internal spec fn described_stride(layout: Layout, plane: Int, width: Size, given: Int?) -> Int {
-  first = given else layout.row_size(0, width)
-  if plane == 0 or layout.weave.is_packed { return first }
-
-  in_proportion = match (layout.weave, layout.sharing) {
-    (:planar, :one_pixel) => first
-    (:planar, _) => (first + 1) / 2
-    (_, :one_pixel) => 2 * first
-    else => first
-  }
-
-  max(in_proportion, layout.row_size(1, width))
-}
-
-// How many bytes the planes before this one take.
-internal spec fn described_start(
-  layout: Layout,
-  plane: Int,
-  width: Size,
-  height: Size,
-  given: Int?,
-) -> Int {
-  if plane == 0 { return 0 }
-
-  first = described_stride(layout, 0, width, given) * height
-  if plane == 1 or layout.weave.is_packed { return first }
-
-  color = described_stride(layout, 1, width, given) * layout.row_count(1, height)
-  if plane == 2 { first + color } else { first + 2 * color }
-}
 
 internal spec fn Frame.is_copy_in_one_buffer(self) -> Bool { @is_copy and @is_one_buffer }
 
@@ -295,20 +266,6 @@ fn dimensions(width: Int, height: Int) -> (Size, Size) fails FrameError {
 fn checked_stride(stride: Int, plane: Int, row_size: Int) -> Size fails FrameError {
   if stride < row_size { fail :stride_too_small(plane, row_size) }
   Size.of(stride) else fail :too_large
-}
-
-// A plane's stride in a frame that only gives the first plane's.
-internal fn plane_stride(layout: Layout, plane: Size, width: Size, first: Size) -> Size
-    fails FrameError {
-  require plane < layout.weave.plane_count
-
-  if plane == 0 { return first }
-
-  colors_per_sample = if layout.weave is :semi_planar { 2 } else { 1 }
-  in_proportion = (first * colors_per_sample).ceil_div(layout.sharing.across)
-
-  // With an odd width, a row of color pairs is a byte longer than a row of brightness.
-  Size.of(max(in_proportion, layout.row_size(plane, width))) else fail :too_large
 }
 
 // One pixel's brightness and color, or none if it's outside the frame. To read many, use the

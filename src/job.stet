@@ -4,10 +4,11 @@ part job_bytes, job_picture, job_progress
 
 import ./blending { blends }
 import ./crop { Crop }
-import ./frame { Frame, described_stride, plane_stride }
+import ./frame { Frame }
 import ./gaps { Rows, pair_keeps_gaps, part_keeps_gaps }
 import ./layout { Layout, sample_count }
 import ./picture { sample_of }
+import ./strides { described_stride, plane_stride }
 import ./target { Alignment, Target }
 
 // What becomes of the bytes between a copy's rows. In a caller's memory they may be other pixels.
@@ -52,9 +53,8 @@ internal fn Job.new(source: Frame, target: Target, mirrored: Bool = false) -> Jo
 
   layout = target.layout
   stride = first_stride(target, source.width)
-  color_stride = plane_stride(layout, layout.weave.plane_count - 1, source.width, stride) catch _ {
-    too_large()
-  }
+  color_stride =
+    plane_stride(layout, layout.weave.plane_count - 1, source.width, stride) else too_large()
 
   spec widest = most_stride(source, target)
   prove stride <= widest, color_stride <= widest

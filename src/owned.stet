@@ -3,11 +3,12 @@
 import ./bands
 import ./blending { blends, is_unblended, refuse_blending }
 import ./crop { CropError }
-import ./frame { Frame, described_stride }
+import ./frame { Frame }
 import ./job { Job, copy_has_picture, copy_size, is_huge, too_large }
 import ./layout { Layout }
 import ./picture { is_repacked, sample_of }
 import ./plane { rows_are_aligned, stays_aligned }
+import ./strides { described_stride }
 import ./target { Target }
 
 // A frame that has its own bytes.

@@ -5,15 +5,13 @@ part surface_rules
 import ./blending { blends, write_refusal }
 import ./buffers { BufferCount, Buffers }
 import ./crop { Crop, CropError, is_valid }
-import ./frame {
-  Frame, FrameError, Pixel, PlaneBytes, described_start, described_stride, describes,
-  planes_describe,
-}
+import ./frame { Frame, FrameError, Pixel, PlaneBytes, describes, planes_describe }
 import ./layout { Layout }
 import ./painted
 import ./picture
 import ./place { Place, PlaceError }
 import ./repacked
+import ./strides { described_start, described_stride }
 import ./window { Paint, Window, other_bytes_are_kept, paint_is_shown, window_fits }
 
 // This only describes the memory. Each call that writes is lent the buffers, so one surface can
