@@ -1,4 +1,5 @@
-// Writes every byte of a copy.
+// Writes a job's rows, to a copy or to a rectangle of a surface. The gaps between the rows are
+// zeroed in a copy. On a surface they're padding or other pixels, and are kept as they were.
 //
 // A large frame is cut into bands, since one core can't use all of the memory's bandwidth.
 // strips.stet writes each band.
@@ -34,7 +35,7 @@ internal fn write(job: Job, edit first: [u8], edit second: [u8], edit third: [u8
 
   (size, height) = (job.size(), job.source.height)
   if size < least_shared_size or height == 1 {
-    write_planes(job, edit first, edit second, edit third)
+    write_on_one_core(job, edit first, edit second, edit third)
   } else {
     write_bands(job, band_height(height, size), edit first, edit second, edit third)
   }
@@ -170,10 +171,11 @@ fn write_band(
   claim band.keeps_all_gaps((old first, old second, old third), (first, second, third))
 
   part = job.source.band(number, height)
-  write_planes(Job { ..job, source: part }, edit first, edit second, edit third)
+  write_on_one_core(Job { ..job, source: part }, edit first, edit second, edit third)
 }
 
-fn write_planes(job: Job, edit first: [u8], edit second: [u8], edit third: [u8]) {
+// Writes all of a job, which is a small picture or one band of a large one.
+fn write_on_one_core(job: Job, edit first: [u8], edit second: [u8], edit third: [u8]) {
   proved require job.fits(first.size, second.size, third.size)
   claim job.is_plane(0, first), job.is_plane(1, second), job.is_plane(2, third)
   claim job.keeps_all_gaps((old first, old second, old third), (first, second, third))

@@ -59,7 +59,7 @@ internal proof fn copy_has_picture(job: Job, frame: Frame) {
   }
 
   // Without this step, the search takes minutes.
-  if picture.has_room_for(sharing, source.layout.sharing) {
+  if picture.has_as_much_color(sharing, source.layout.sharing) {
     prove every y in 0..source.height {
       every x in 0..source.width {
         picture.color(frame, :u, x, y) == picture.color(source, :u, job.column(x), y)

@@ -14,8 +14,8 @@ internal proof fn mirror_exchanges_the_sides(frame: Frame, source: Frame, crop: 
   }
 }
 
-// Even at an odd width, nothing outside the crop tints a pixel. Its color stays in any range that
-// holds all of the crop's.
+// Nothing outside the crop tints a pixel, even where the target averages colors. Each pixel's color
+// stays in any range that holds all of the crop's.
 internal proof fn mirror_adds_no_color(
   frame: Frame,
   source: Frame,
@@ -34,7 +34,7 @@ internal proof fn mirror_adds_no_color(
   }
 }
 
-// A mirror loses nothing that the layout has room for.
+// A mirror loses nothing, so long as the layouts share color alike.
 internal proof fn two_mirrors_give_the_crop_back(
   twice: Frame,
   once: Frame,

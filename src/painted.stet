@@ -61,7 +61,7 @@ internal spec fn are_alike(was: Frame, now: Frame) -> Bool {
 }
 
 // `part` is the window of `whole` that's `left` bytes across and `top` rows down.
-internal spec fn is_inside(part: Plane, whole: Plane, left: Int, top: Int) -> Bool {
+internal spec fn has_rows_within(part: Plane, whole: Plane, left: Int, top: Int) -> Bool {
   part.start == whole.start + top * whole.stride + left
     and part.stride == whole.stride
     and 0 <= left <= whole.row_size - part.row_size
@@ -72,7 +72,7 @@ internal spec fn has_planes_inside(part: Frame, whole: Frame, area: Crop) -> Boo
   part.has_shape(whole.layout, area.width, area.height)
     and crop.is_valid(area, whole.width, whole.height, whole.layout.sharing)
     and every index, plane in part.planes {
-      is_inside(
+      has_rows_within(
         plane,
         whole.planes[index],
         whole.layout.row_size(index, area.x),
@@ -88,7 +88,7 @@ internal proof fn crop_is_inside(part: Frame, whole: Frame, area: Crop) {
   claim has_planes_inside(part, whole, area)
 
   prove every index, plane in part.planes {
-    is_inside(
+    has_rows_within(
       plane,
       whole.planes[index],
       whole.layout.row_size(index, area.x),
@@ -107,7 +107,7 @@ internal proof fn crop_is_inside(part: Frame, whole: Frame, area: Crop) {
 }
 
 proof fn ends_inside(part: Plane, whole: Plane, left: Int, top: Int) {
-  require is_inside(part, whole, left, top)
+  require has_rows_within(part, whole, left, top)
   claim whole.start <= part.start, part.end() <= whole.end()
 }
 
@@ -115,7 +115,9 @@ proof fn ends_inside(part: Plane, whole: Plane, left: Int, top: Int) {
 proof fn covers_only_its_own(part: Plane, whole: Plane, left: Int, top: Int, at: Int, y: Int) {
   i = whole.start + y * whole.stride + at
 
-  require is_inside(part, whole, left, top), 0 <= at < whole.row_size, 0 <= y < whole.row_count
+  require has_rows_within(part, whole, left, top),
+    0 <= at < whole.row_size,
+    0 <= y < whole.row_count
 
   claim whole.start <= i < whole.end()
   claim if covers(part, i) {

@@ -196,13 +196,13 @@ internal spec fn is_repacked(frame: Frame, source: Frame, crop: Crop, mirrored: 
   keeps_brightness(frame, source, crop, mirrored)
     and averages_color(frame, source, crop, mirrored, :u)
     and averages_color(frame, source, crop, mirrored, :v)
-    and if has_room_for(sharing, source.layout.sharing) {
+    and if has_as_much_color(sharing, source.layout.sharing) {
       has_pixels_of(frame, source, crop, mirrored)
     }
 }
 
 // Whether a copy's color samples are each no larger than its source's.
-internal spec fn has_room_for(sharing: Sharing, source: Sharing) -> Bool {
+internal spec fn has_as_much_color(sharing: Sharing, source: Sharing) -> Bool {
   sharing.across <= source.across and sharing.down <= source.down
 }
 
@@ -217,7 +217,7 @@ internal proof fn color_is_exact(
 ) {
   sharing = layout.sharing
 
-  require has_room_for(sharing, source.layout.sharing)
+  require has_as_much_color(sharing, source.layout.sharing)
   require not blends(source, source.width, layout, mirrored)
   require 0 <= x < source.width, 0 <= y < source.height
 

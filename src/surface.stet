@@ -20,11 +20,12 @@ pub type Surface {
   pub readonly layout: Layout,
   pub readonly width: Size,
   pub readonly height: Size,
-  strides: Strides,
+  description: Description,
 }
   claim @width >= 1, @height >= 1
 
-type Strides = one_buffer(Int?) | each_plane(List<DescribedPlane>)
+// How the caller described the memory: as one buffer, perhaps with a stride, or plane by plane.
+type Description = one_buffer(stride: Int?) | each_plane(List<DescribedPlane>)
 
 // A plane's stride, and the size of the buffer that described it.
 data DescribedPlane { stride: Int, size: Size }
@@ -54,12 +55,12 @@ pub fn Surface.new(
   claim succeeds == describes(bytes.size, layout, width, height, stride)
   claim if succeeds {
     result.has_shape(layout, width, height)
-      and result.strides == :one_buffer(stride)
+      and result.description == :one_buffer(stride)
       and result.fits(Buffers(1, bytes))
   }
 
   whole = Frame(bytes, layout, width, height, stride)
-  Surface { layout, width: whole.width, height: whole.height, strides: :one_buffer(stride) }
+  Surface { layout, width: whole.width, height: whole.height, description: :one_buffer(stride) }
 }
 
 // A surface with a buffer and a stride for each plane. It's described as for `Frame.from_planes`.
@@ -69,7 +70,7 @@ pub fn Surface.from_planes(given: [PlaneBytes], layout: Layout, width: Int, heig
   claim succeeds == planes_describe(given, layout, width, height)
   claim if succeeds {
     result.has_shape(layout, width, height)
-      and result.strides is :each_plane(kept)
+      and result.description is :each_plane(kept)
       and kept.size == given.size
       and every index, each in given {
         kept[index].stride == each.stride and kept[index].size == each.bytes.size
@@ -77,8 +78,8 @@ pub fn Surface.from_planes(given: [PlaneBytes], layout: Layout, width: Int, heig
   }
 
   whole = Frame.from_planes(given, layout, width, height)
-  strides = given.map(plane => DescribedPlane { stride: plane.stride, size: plane.bytes.size })
-  Surface { layout, width: whole.width, height: whole.height, strides: :each_plane(strides) }
+  described = given.map(plane => DescribedPlane { stride: plane.stride, size: plane.bytes.size })
+  Surface { layout, width: whole.width, height: whole.height, description: :each_plane(described) }
 }
 
 // The picture that these buffers hold, if they meet the surface's description.
@@ -88,17 +89,17 @@ fn Surface.frame(self, buffers: Buffers) -> Frame fails BufferError {
   claim succeeds == @fits(buffers)
   claim if succeeds { @is_read_by(result, buffers) }
 
-  expected = if @strides is :each_plane(strides) { strides.size } else { 1 }
+  expected = if @description is :each_plane(described) { described.size } else { 1 }
   if buffers.count != expected { fail :wrong_buffer_count(expected) }
 
-  match @strides {
+  match @description {
     :one_buffer(stride) => Frame(buffers.first, @layout, @width, @height, stride) catch reason {
       fail :misfit(reason)
     }
-    :each_plane(strides) => {
+    :each_plane(described) => {
       given = List.filled_by(expected, i => PlaneBytes {
         bytes: buffers.nth(i),
-        stride: strides[i].stride,
+        stride: described[i].stride,
       })
 
       whole = Frame.from_planes(given, @layout, @width, @height) catch reason {
@@ -107,7 +108,7 @@ fn Surface.frame(self, buffers: Buffers) -> Frame fails BufferError {
 
       // A longer buffer probably has a wider stride, so rows would be written into its padding.
       for index, plane in whole.planes {
-        most = max(strides[index].size, plane.stride * plane.row_count)
+        most = max(described[index].size, plane.stride * plane.row_count)
         if buffers.nth(index).size > most {
           fail :misfit(:wrong_size(plane.strided_bytes().size, most))
         }

@@ -9,11 +9,11 @@ spec fn Surface.has_shape(self, layout: Layout, width: Int, height: Int) -> Bool
 // Whether the buffers meet the surface's description, as they would have to for a frame. Nor may a
 // plane's buffer be longer than both the one that described it, and its rows with their padding.
 spec fn Surface.fits(self, buffers: Buffers) -> Bool {
-  match @strides {
+  match @description {
     :one_buffer(stride) =>
       buffers.count == 1 and describes(buffers.first.size, @layout, @width, @height, stride)
-    :each_plane(strides) => buffers.count == strides.size == @layout.weave.plane_count
-      and every index, described in strides {
+    :each_plane(planes) => buffers.count == planes.size == @layout.weave.plane_count
+      and every index, described in planes {
         (bytes, stride) = (buffers.nth(index), described.stride)
         PlaneBytes { bytes, stride }.holds(@layout, index, @width, @height)
           and (bytes.size <= described.size
@@ -27,11 +27,11 @@ spec fn Surface.is_read_by(self, frame: Frame, buffers: Buffers) -> Bool {
   frame.has_shape(@layout, @width, @height)
     and buffers.hold(frame)
     and every index, plane in frame.planes {
-      match @strides {
+      match @description {
         :one_buffer(stride) => plane.start
             == described_start(@layout, index, @width, @height, stride)
           and plane.stride == described_stride(@layout, index, @width, stride)
-        :each_plane(strides) => plane.start == 0 and strides.get(index)?.stride == plane.stride
+        :each_plane(planes) => plane.start == 0 and planes.get(index)?.stride == plane.stride
       }
     }
 }

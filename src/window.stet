@@ -63,14 +63,14 @@ internal fn Window.write(
 
   [a, b, c] = @starts
   match (@layout.weave, @buffer_count) {
-    (:semi_planar, 1) => @write_planes(paint, edit first[a..b], edit first[b..], edit third)
-    (:planar, 1) => @write_planes(paint, edit first[a..b], edit first[b..c], edit first[c..])
-    else => @write_planes(paint, edit first[a..], edit second[b..], edit third[c..])
+    (:semi_planar, 1) => @paint_planes(paint, edit first[a..b], edit first[b..], edit third)
+    (:planar, 1) => @paint_planes(paint, edit first[a..b], edit first[b..c], edit first[c..])
+    else => @paint_planes(paint, edit first[a..], edit second[b..], edit third[c..])
   }
 }
 
 // Each plane begins at the rectangle's first sample.
-fn Window.write_planes(self, paint: Paint, edit first: [u8], edit second: [u8], edit third: [u8]) {
+fn Window.paint_planes(self, paint: Paint, edit first: [u8], edit second: [u8], edit third: [u8]) {
   proved require @takes(paint),
     @has_room(0, first.size),
     @has_room(1, second.size),
