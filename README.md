@@ -187,7 +187,7 @@ Proved, for every layout, size, stride, crop, target and place, with or without 
 - **Panics.** Making, cropping, viewing, converting and reading a frame never panic, apart from the run-time checks at the end of this page. Nor do describing, writing and filling a surface. `stet add` still counts about 50 unproved guards, because it doesn't run the proofs that rule them out. `stet prove deps` does, and takes some minutes.
 
 Where the proofs stop:
-- They take the layouts' definitions as given. Those are the table in src/layout.stet, and the positions of the samples in src/picture.stet.
+- They take the layouts' definitions as given. Those are the table in src/layout.stet, and the positions of the samples in src/proof_only/picture.stet.
 - A view is the camera's own bytes. Its pixels are proved, but `strided_bytes` includes what's between its rows, even pixels that were cropped off, and `row` includes the spare byte of an odd packed row. To pass on nothing but the picture, use a tight target or an `OwnedFrame`.
 - A `Repacker`'s conversion is proved, but handing the result to your closure is only tested. Its own few lines around the conversion are proved only with this project's closures, and aren't proved never to panic.
 - They're about the source code, and not the machine code. They suppose that memory doesn't run out.

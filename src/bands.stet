@@ -5,9 +5,9 @@
 // strips.stet writes each band.
 
 import parallel
-import ./gaps { Rows, part_keeps_gaps }
 import ./job { Job }
-import ./picture { sample_of }
+import ./proof_only/gaps { Rows, part_keeps_gaps }
+import ./proof_only/picture { sample_of }
 import ./strips
 
 // A copy smaller than this fits in one core's cache along with its source. Other cores would make

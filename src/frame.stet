@@ -1,11 +1,11 @@
 // A picture in bytes that someone else owns, and how its pixels are read.
 
-part frame_describe, frame_crop, frame_view, frame_rules
+part frame_describe, frame_crop, frame_view, proof_only/frame_rules
 
 import ./crop { Crop, CropError, is_valid }
 import ./layout { Layout }
-import ./picture { fills_spare, has_only_pixels, shows }
 import ./plane { Plane, is_all_samples, is_unbroken, unbroken_bytes }
+import ./proof_only/picture { fills_spare, has_only_pixels, shows }
 import ./strides { described_start, described_stride, plane_stride }
 import ./target { Spacing, Target }
 

@@ -1,13 +1,13 @@
 // What a copy is made from, and how its rows are laid out.
 
-part job_bytes, job_picture, job_progress
+part proof_only/job_bytes, proof_only/job_picture, proof_only/job_progress
 
 import ./blending { blends }
 import ./crop { Crop }
 import ./frame { Frame }
-import ./gaps { Rows, pair_keeps_gaps, part_keeps_gaps }
 import ./layout { Layout, sample_count }
-import ./picture { sample_of }
+import ./proof_only/gaps { Rows, pair_keeps_gaps, part_keeps_gaps }
+import ./proof_only/picture { sample_of }
 import ./strides { described_stride, plane_stride }
 import ./target { Alignment, Target }
 

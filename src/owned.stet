@@ -6,8 +6,8 @@ import ./crop { CropError }
 import ./frame { Frame }
 import ./job { Job, copy_has_picture, copy_size, is_huge, too_large }
 import ./layout { Layout }
-import ./picture { is_repacked, sample_of }
 import ./plane { rows_are_aligned, stays_aligned }
+import ./proof_only/picture { is_repacked, sample_of }
 import ./strides { described_stride }
 import ./target { Target }
 

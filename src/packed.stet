@@ -2,7 +2,7 @@
 // bytes. A mirror takes more, and strips.stet does that.
 
 import ./job { Job, rows_keep_gaps }
-import ./picture { brightness_at, color_at, nth_color, position }
+import ./proof_only/picture { brightness_at, color_at, nth_color, position }
 import ./shuffle
 
 internal fn reorder_packed(job: Job, edit out: [u8]) {

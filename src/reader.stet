@@ -8,8 +8,8 @@
 // resampled as it lies there, and then reversed.
 
 import ./job { Job }
-import ./picture { nth_color, sample_of }
 import ./plane { Plane }
+import ./proof_only/picture { nth_color, sample_of }
 import ./resample { Scale, is_group, resample, resampled, suits }
 import ./shuffle
 

@@ -5,7 +5,7 @@ import ./crop { Crop, CropError }
 import ./frame { Frame }
 import ./job { too_large }
 import ./owned { OwnedFrame }
-import ./picture
+import ./proof_only/picture
 import ./target { Target }
 
 pub type Repacked = view(Frame) | copied(OwnedFrame)

@@ -1,8 +1,8 @@
 // Fills a rectangle's rows with one brightness and color.
 
 import ./frame { Pixel }
-import ./gaps { Rows, pair_keeps_gaps, part_keeps_gaps }
 import ./layout { Layout }
+import ./proof_only/gaps { Rows, pair_keeps_gaps, part_keeps_gaps }
 
 // A rectangle in which every pixel is the same.
 internal data Solid { color: Pixel, layout: Layout, width: Size, height: Size }

@@ -2,7 +2,7 @@
 // the others' are in proportion to it, as in Video4Linux. Frames and surfaces are read by this
 // rule, and copies are laid out by it, which is why a copy's bytes can be read as a frame.
 
-part stride_rules
+part proof_only/stride_rules
 
 import ./layout { Layout }
 

@@ -12,7 +12,7 @@ import ./job {
 }
 import ./layout { Weave }
 import ./packed { reorder_packed }
-import ./picture
+import ./proof_only/picture
 import ./reader { Colors, Reader, Row, StripWidth, is_source, prefetch }
 import ./resample { Scale }
 import ./shuffle

@@ -1,15 +1,15 @@
 // A picture in memory that a caller owns, and that this package writes parts of.
 
-part surface_rules
+part proof_only/surface_rules
 
 import ./blending { blends, write_refusal }
 import ./buffers { BufferCount, Buffers }
 import ./crop { Crop, CropError, is_valid }
 import ./frame { Frame, FrameError, Pixel, PlaneBytes, describes, planes_describe }
 import ./layout { Layout }
-import ./painted
-import ./picture
 import ./place { Place, PlaceError }
+import ./proof_only/painted
+import ./proof_only/picture
 import ./repacked
 import ./strides { described_start, described_stride }
 import ./window { Paint, Window, other_bytes_are_kept, paint_is_shown, window_fits }

@@ -1,17 +1,17 @@
 // Writes one rectangle of a caller's memory.
 
-part window_bytes, window_pixels
+part proof_only/window_bytes, proof_only/window_pixels
 
 import ./bands
 import ./blending { blends }
 import ./buffers { BufferCount, Buffers }
 import ./crop { Crop }
 import ./frame { Frame, Pixel }
-import ./gaps { Rows }
 import ./job { Job, copy_has_only_pixels, copy_has_picture }
 import ./layout { Layout }
-import ./painted
-import ./picture
+import ./proof_only/gaps { Rows }
+import ./proof_only/painted
+import ./proof_only/picture
 import ./solid { Solid }
 
 // What goes in a rectangle. A picture has the rectangle's size.

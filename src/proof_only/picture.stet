@@ -3,23 +3,23 @@
 
 part mirror_laws
 
-import ./blending { blends }
-import ./crop { Crop, is_valid }
-import ./frame { Frame }
-import ./layout { Layout, Sharing }
-import ./plane { Plane }
-import ./resample { is_rounded_mean, mean }
+import ../blending { blends }
+import ../crop { Crop, is_valid }
+import ../frame { Frame }
+import ../layout { Layout, Sharing }
+import ../plane { Plane }
+import ../resample { is_rounded_mean, mean }
 
-internal spec type Color = u | v
+pub spec type Color = u | v
 
-internal spec fn brightness(frame: Frame, x: Int, y: Int) -> u8 {
+pub spec fn brightness(frame: Frame, x: Int, y: Int) -> u8 {
   opaque
 
   frame.planes[0].byte(brightness_at(frame.layout, x), y)
 }
 
 // One of the two colors of pixel (x, y), which it may share with its neighbors.
-internal spec fn color(frame: Frame, which: Color, x: Int, y: Int) -> u8 {
+pub spec fn color(frame: Frame, which: Color, x: Int, y: Int) -> u8 {
   opaque
 
   (layout, nth) = (frame.layout, position(frame.layout, which))
@@ -28,21 +28,21 @@ internal spec fn color(frame: Frame, which: Color, x: Int, y: Int) -> u8 {
 }
 
 // Which color sample a column or a row of pixels has, if each is `span` pixels long.
-internal spec fn sample_of(pixel: Int, span: Int) -> Int {
+pub spec fn sample_of(pixel: Int, span: Int) -> Int {
   if span == 2 { pixel / 2 } else { pixel }
 }
 
 // Whether a color is the first in memory, 0, or the second, 1.
-internal spec fn position(layout: Layout, which: Color) -> Int {
+pub spec fn position(layout: Layout, which: Color) -> Int {
   if (which is :u) == (layout.order is :uv) { 0 } else { 1 }
 }
 
-internal spec fn nth_color(layout: Layout, nth: Int) -> Color {
+pub spec fn nth_color(layout: Layout, nth: Int) -> Color {
   if position(layout, :u) == nth { :u } else { :v }
 }
 
 // Where column x has its brightness, in a row of the first plane.
-internal spec fn brightness_at(layout: Layout, x: Int) -> Int {
+pub spec fn brightness_at(layout: Layout, x: Int) -> Int {
   match layout.weave {
     :planar | :semi_planar => x
     :brightness_first => 2 * x
@@ -50,7 +50,7 @@ internal spec fn brightness_at(layout: Layout, x: Int) -> Int {
   }
 }
 
-internal spec fn color_plane(layout: Layout, nth: Int) -> Int {
+pub spec fn color_plane(layout: Layout, nth: Int) -> Int {
   match layout.weave {
     :planar => 1 + nth
     :semi_planar => 1
@@ -59,7 +59,7 @@ internal spec fn color_plane(layout: Layout, nth: Int) -> Int {
 }
 
 // Where a sample has its nth color, in a row of that color's plane.
-internal spec fn color_at(layout: Layout, nth: Int, sample: Int) -> Int {
+pub spec fn color_at(layout: Layout, nth: Int, sample: Int) -> Int {
   match layout.weave {
     :planar => sample
     :semi_planar => 2 * sample + nth
@@ -70,7 +70,7 @@ internal spec fn color_at(layout: Layout, nth: Int, sample: Int) -> Int {
 
 // Whether the rows hold nothing but the picture. A packed row of odd width has a place for one more
 // brightness, and if that isn't the last pixel's again, it's padding.
-internal spec fn has_only_pixels(frame: Frame) -> Bool {
+pub spec fn has_only_pixels(frame: Frame) -> Bool {
   places = if frame.layout.weave.is_packed { frame.planes[0].row_size / 2 } else { frame.width }
   every y in 0..frame.height {
     every x in 0..places {
@@ -80,7 +80,7 @@ internal spec fn has_only_pixels(frame: Frame) -> Bool {
 }
 
 // Whether a frame's first plane has its last pixel's brightness in each spare place, if it has any.
-internal spec fn fills_spare(plane: Plane, layout: Layout, width: Int) -> Bool {
+pub spec fn fills_spare(plane: Plane, layout: Layout, width: Int) -> Bool {
   opaque
 
   (spare, last) = (brightness_at(layout, width), brightness_at(layout, width - 1))
@@ -90,7 +90,7 @@ internal spec fn fills_spare(plane: Plane, layout: Layout, width: Int) -> Bool {
 }
 
 // A packed crop only has an odd width if it ends where the frame does.
-internal proof fn window_fills_spare(
+pub proof fn window_fills_spare(
   part: Plane,
   whole: Plane,
   layout: Layout,
@@ -104,12 +104,12 @@ internal proof fn window_fills_spare(
 }
 
 // Which column of a crop is column x of a picture that's made from it.
-internal spec fn column_of(x: Int, width: Int, mirrored: Bool) -> Int {
+pub spec fn column_of(x: Int, width: Int, mirrored: Bool) -> Int {
   if mirrored { width - 1 - x } else { x }
 }
 
 // Whether `part` has the size of a crop of `whole`, and exactly its pixels.
-internal spec fn shows(part: Frame, whole: Frame, crop: Crop) -> Bool {
+pub spec fn shows(part: Frame, whole: Frame, crop: Crop) -> Bool {
   has_pixels_of(part, whole, crop, false)
 }
 
@@ -126,7 +126,7 @@ spec fn has_pixels_of(part: Frame, whole: Frame, crop: Crop, mirrored: Bool) -> 
 
 // The color that one sample of a copy has, if its samples have this sharing. It's the mean of the
 // source's pixels in the four corners of the sample, which may well be the same pixels.
-internal spec fn copied_color(
+pub spec fn copied_color(
   source: Frame,
   mirrored: Bool,
   sharing: Sharing,
@@ -147,7 +147,7 @@ internal spec fn copied_color(
 }
 
 // The first and the last of a sample's pixels, in a row or a column of `size` pixels.
-internal spec fn ends_of(sample: Int, span: Int, size: Int) -> (Int, Int) {
+pub spec fn ends_of(sample: Int, span: Int, size: Int) -> (Int, Int) {
   if span == 2 { (2 * sample, min(2 * sample + 1, size - 1)) } else { (sample, sample) }
 }
 
@@ -158,7 +158,7 @@ spec fn columns_of(sample: Int, span: Int, width: Int, mirrored: Bool) -> (Int, 
 }
 
 // Whether `frame` has the size of a crop of `source`, and each of its pixels' brightness.
-internal spec fn keeps_brightness(frame: Frame, source: Frame, crop: Crop, mirrored: Bool) -> Bool {
+pub spec fn keeps_brightness(frame: Frame, source: Frame, crop: Crop, mirrored: Bool) -> Bool {
   frame.width == crop.width and frame.height == crop.height and every y in 0..crop.height {
     every x in 0..crop.width {
       brightness(frame, x, y)
@@ -169,7 +169,7 @@ internal spec fn keeps_brightness(frame: Frame, source: Frame, crop: Crop, mirro
 
 // Whether each pixel has the rounded mean of the colors of those pixels of the crop that now share
 // its sample. There are one, two or four of them, so the corners count each of them equally often.
-internal spec fn averages_color(
+pub spec fn averages_color(
   frame: Frame,
   source: Frame,
   crop: Crop,
@@ -191,7 +191,7 @@ internal spec fn averages_color(
 }
 
 // Whether `frame` is a crop of `source`, with whatever loss of color its layout calls for.
-internal spec fn is_repacked(frame: Frame, source: Frame, crop: Crop, mirrored: Bool) -> Bool {
+pub spec fn is_repacked(frame: Frame, source: Frame, crop: Crop, mirrored: Bool) -> Bool {
   sharing = frame.layout.sharing
   keeps_brightness(frame, source, crop, mirrored)
     and averages_color(frame, source, crop, mirrored, :u)
@@ -202,12 +202,12 @@ internal spec fn is_repacked(frame: Frame, source: Frame, crop: Crop, mirrored: 
 }
 
 // Whether a copy's color samples are each no larger than its source's.
-internal spec fn has_as_much_color(sharing: Sharing, source: Sharing) -> Bool {
+pub spec fn has_as_much_color(sharing: Sharing, source: Sharing) -> Bool {
   sharing.across <= source.across and sharing.down <= source.down
 }
 
 // If a copy's sample only covers pixels that shared one in the source, it has their color.
-internal proof fn color_is_exact(
+pub proof fn color_is_exact(
   source: Frame,
   mirrored: Bool,
   layout: Layout,
@@ -232,13 +232,7 @@ internal proof fn color_is_exact(
 }
 
 // `part` is a crop of `source`, and `view` has the same pixels and sharing.
-internal proof fn view_is_repacked(
-  view: Frame,
-  part: Frame,
-  source: Frame,
-  crop: Crop,
-  mirrored: Bool,
-) {
+pub proof fn view_is_repacked(view: Frame, part: Frame, source: Frame, crop: Crop, mirrored: Bool) {
   require shows(part, source, crop), shows(view, part, part.whole())
   require part.layout == source.layout, view.layout.sharing == part.layout.sharing
   require not mirrored or crop.width == 1
@@ -247,7 +241,7 @@ internal proof fn view_is_repacked(
   copy_is_repacked(view, part, source, crop, mirrored)
 }
 
-internal proof fn copy_is_repacked(
+pub proof fn copy_is_repacked(
   frame: Frame,
   part: Frame,
   source: Frame,

@@ -5,7 +5,7 @@ part of picture
 
 // No pixel is lost, doubled or off by a column: each is as far from the right edge as it was from
 // the crop's left.
-internal proof fn mirror_exchanges_the_sides(frame: Frame, source: Frame, crop: Crop) {
+pub proof fn mirror_exchanges_the_sides(frame: Frame, source: Frame, crop: Crop) {
   require is_repacked(frame, source, crop, true)
   claim every y in 0..crop.height {
     every x in 0..crop.width {
@@ -16,7 +16,7 @@ internal proof fn mirror_exchanges_the_sides(frame: Frame, source: Frame, crop: 
 
 // Nothing outside the crop tints a pixel, even where the target averages colors. Each pixel's color
 // stays in any range that holds all of the crop's.
-internal proof fn mirror_adds_no_color(
+pub proof fn mirror_adds_no_color(
   frame: Frame,
   source: Frame,
   crop: Crop,
@@ -35,12 +35,7 @@ internal proof fn mirror_adds_no_color(
 }
 
 // A mirror loses nothing, so long as the layouts share color alike.
-internal proof fn two_mirrors_give_the_crop_back(
-  twice: Frame,
-  once: Frame,
-  source: Frame,
-  crop: Crop,
-) {
+pub proof fn two_mirrors_give_the_crop_back(twice: Frame, once: Frame, source: Frame, crop: Crop) {
   require is_repacked(once, source, crop, true), is_repacked(twice, once, once.whole(), true)
   require twice.layout.sharing == once.layout.sharing == source.layout.sharing
   claim shows(twice, source, crop)

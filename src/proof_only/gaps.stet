@@ -1,12 +1,12 @@
 // How the proofs say that a write stays inside its rows. None of this is compiled.
 
-import ./layout { Layout }
+import ../layout { Layout }
 
 // Rows of `size` bytes, each `stride` bytes after the one before.
-internal spec data Rows { stride: Int, size: Int, count: Int }
+pub spec data Rows { stride: Int, size: Int, count: Int }
 
 // The rows that a rectangle has in a plane. There are none if the layout has fewer planes.
-internal spec fn Rows.of_plane(
+pub spec fn Rows.of_plane(
   layout: Layout,
   plane: Size,
   width: Size,
@@ -18,29 +18,29 @@ internal spec fn Rows.of_plane(
 }
 
 // Whether the byte that's i bytes after the start of the first row is in one of the rows.
-internal spec fn Rows.cover(self, i: Int) -> Bool {
+pub spec fn Rows.cover(self, i: Int) -> Bool {
   opaque
 
   i >= 0 and @stride >= 1 and i / @stride < @count and i % @stride < @size
 }
 
 // How many bytes there are from the start of the first row to the end of the last.
-internal spec fn Rows.span(self) -> Int { (@count - 1) * @stride + @size }
+pub spec fn Rows.span(self) -> Int { (@count - 1) * @stride + @size }
 
 // Whether only the rows have changed, in bytes that begin with the first of them.
-internal spec fn Rows.keep_gaps(self, before: [u8], after: [u8]) -> Bool {
+pub spec fn Rows.keep_gaps(self, before: [u8], after: [u8]) -> Bool {
   opaque
 
   after.size == before.size and every i in 0..before.size { @cover(i) or after[i] == before[i] }
 }
 
-internal proof fn covered_at(rows: Rows, y: Int, at: Int) {
+pub proof fn covered_at(rows: Rows, y: Int, at: Int) {
   require 0 <= y, 0 <= at < rows.stride
   claim rows.cover(y * rows.stride + at) == (y < rows.count and at < rows.size)
 }
 
 // `part` replaces some bytes from the start of row `top` on. It has `count` of the rows.
-internal proof fn part_keeps_gaps(
+pub proof fn part_keeps_gaps(
   rows: Rows,
   top: Int,
   count: Int,
@@ -61,7 +61,7 @@ internal proof fn part_keeps_gaps(
 
 // `part` is the first `size` bytes of one row, or goes from the start of one row to that far into
 // the next.
-internal proof fn pair_keeps_gaps(rows: Rows, size: Int, before: [u8], part: [u8]) {
+pub proof fn pair_keeps_gaps(rows: Rows, size: Int, before: [u8], part: [u8]) {
   require 0 <= size <= rows.size <= rows.stride, 1 <= rows.count <= 2, rows.stride >= 1
   require part.size == before.size,
     part.size == (if rows.count == 2 { rows.stride } else { 0 }) + size

@@ -1,14 +1,14 @@
 // What a write or a fill promises, in terms of frames and their pixels. None of this is compiled.
 
-import ./buffers { Buffers }
-import ./crop { Crop }
-import ./frame { Frame, Pixel }
+import ../buffers { Buffers }
+import ../crop { Crop }
+import ../frame { Frame, Pixel }
+import ../plane { Plane }
 import ./gaps { Rows, covered_at }
 import ./picture { brightness, color }
-import ./plane { Plane }
 
 // Whether the only bytes that differ are in the rows of `part`, which is a crop of the surface.
-internal spec fn keeps_other_bytes(before: Buffers, after: Buffers, part: Frame) -> Bool {
+pub spec fn keeps_other_bytes(before: Buffers, after: Buffers, part: Frame) -> Bool {
   every number in 0..3 {
     (was, now) = (before.nth(number), after.nth(number))
     now.size == was.size and every i in 0..was.size {
@@ -20,30 +20,30 @@ internal spec fn keeps_other_bytes(before: Buffers, after: Buffers, part: Frame)
 }
 
 // Whether byte i of a plane's buffer is in one of its rows.
-internal spec fn covers(plane: Plane, i: Int) -> Bool { rows_of(plane).cover(i - plane.start) }
+pub spec fn covers(plane: Plane, i: Int) -> Bool { rows_of(plane).cover(i - plane.start) }
 
-internal spec fn rows_of(plane: Plane) -> Rows {
+pub spec fn rows_of(plane: Plane) -> Rows {
   Rows { stride: plane.stride, size: plane.row_size, count: plane.row_count }
 }
 
 // Whether each pixel outside `area` has the brightness and the color that it had.
-internal spec fn keeps_other_pixels(was: Frame, now: Frame, area: Crop) -> Bool {
+pub spec fn keeps_other_pixels(was: Frame, now: Frame, area: Crop) -> Bool {
   every y in 0..was.height {
     every x in 0..was.width { has_pixel(area, x, y) or is_same_pixel(was, now, x, y) }
   }
 }
 
-internal spec fn has_pixel(area: Crop, x: Int, y: Int) -> Bool {
+pub spec fn has_pixel(area: Crop, x: Int, y: Int) -> Bool {
   area.x <= x < area.x + area.width and area.y <= y < area.y + area.height
 }
 
-internal spec fn is_same_pixel(was: Frame, now: Frame, x: Int, y: Int) -> Bool {
+pub spec fn is_same_pixel(was: Frame, now: Frame, x: Int, y: Int) -> Bool {
   brightness(now, x, y) == brightness(was, x, y)
     and color(now, :u, x, y) == color(was, :u, x, y)
     and color(now, :v, x, y) == color(was, :v, x, y)
 }
 
-internal spec fn is_solid(frame: Frame, pixel: Pixel) -> Bool {
+pub spec fn is_solid(frame: Frame, pixel: Pixel) -> Bool {
   every y in 0..frame.height {
     every x in 0..frame.width {
       brightness(frame, x, y) == pixel.y
@@ -54,21 +54,21 @@ internal spec fn is_solid(frame: Frame, pixel: Pixel) -> Bool {
 }
 
 // Whether two frames have the same description, though their bytes may differ.
-internal spec fn are_alike(was: Frame, now: Frame) -> Bool {
+pub spec fn are_alike(was: Frame, now: Frame) -> Bool {
   now.has_shape(was.layout, was.width, was.height) and every index, plane in was.planes {
     now.planes[index].start == plane.start and now.planes[index].stride == plane.stride
   }
 }
 
 // `part` is the window of `whole` that's `left` bytes across and `top` rows down.
-internal spec fn has_rows_within(part: Plane, whole: Plane, left: Int, top: Int) -> Bool {
+pub spec fn has_rows_within(part: Plane, whole: Plane, left: Int, top: Int) -> Bool {
   part.start == whole.start + top * whole.stride + left
     and part.stride == whole.stride
     and 0 <= left <= whole.row_size - part.row_size
     and 0 <= top <= whole.row_count - part.row_count
 }
 
-internal spec fn has_planes_inside(part: Frame, whole: Frame, area: Crop) -> Bool {
+pub spec fn has_planes_inside(part: Frame, whole: Frame, area: Crop) -> Bool {
   part.has_shape(whole.layout, area.width, area.height)
     and crop.is_valid(area, whole.width, whole.height, whole.layout.sharing)
     and every index, plane in part.planes {
@@ -83,7 +83,7 @@ internal spec fn has_planes_inside(part: Frame, whole: Frame, area: Crop) -> Boo
     }
 }
 
-internal proof fn crop_is_inside(part: Frame, whole: Frame, area: Crop) {
+pub proof fn crop_is_inside(part: Frame, whole: Frame, area: Crop) {
   require part.is_window_of(whole, area)
   claim has_planes_inside(part, whole, area)
 
@@ -132,7 +132,7 @@ proof fn covers_only_its_own(part: Plane, whole: Plane, left: Int, top: Int, at:
 }
 
 // Whether `was` and `now` are one surface, before and after a change to just the rows of `part`.
-internal spec fn is_change(
+pub spec fn is_change(
   before: Buffers,
   after: Buffers,
   was: Frame,
@@ -208,7 +208,7 @@ proof fn color_is_kept(
   )
 }
 
-internal proof fn other_pixels_are_kept(
+pub proof fn other_pixels_are_kept(
   before: Buffers,
   after: Buffers,
   was: Frame,
