@@ -1,4 +1,7 @@
 // A picture in memory that a caller owns, and that this package writes parts of.
+//
+// What a write or a fill promises is said once, by `Write` and `Fill` in surface_rules.stet. Each
+// call here only claims that it keeps those promises, in each of the ways that it can end.
 
 part proof_only/surface_rules
 
@@ -132,17 +135,13 @@ pub fn Surface.write(
   mirrored: Bool = false,
 ) fails BufferError | CropError | PlaceError {
   spec before = Buffers(1, old bytes)
+  spec call = Write { surface: self, before, source, area, place, mirrored }
 
   claim never panics
-  claim succeeds == (@fits(before) and @accepts(source, area, place, mirrored))
-  claim if succeeds {
-    @is_written(before, Buffers(1, bytes), source, area, place, mirrored)
-  }
-
-  claim if fails { bytes == old bytes }
-  claim (fails BufferError) == not @fits(before)
-  claim if fails CropError(reason) { repacked.refusal(source, area) == reason }
-  claim if fails PlaceError(reason) { @is_refusal(reason, source, area, place, mirrored) }
+  claim if succeeds { call.is_done(Buffers(1, bytes)) }
+  claim if fails BufferError(_) { call.refuses_buffers(Buffers(1, bytes)) }
+  claim if fails CropError(why) { call.refuses_crop(why, Buffers(1, bytes)) }
+  claim if fails PlaceError(why) { call.refuses_place(why, Buffers(1, bytes)) }
 
   var no_second = List<u8>(), no_third = List<u8>()
   @write_buffers(1, edit bytes, edit no_second, edit no_third, source, area, place, mirrored)
@@ -159,17 +158,13 @@ pub fn Surface.write_two_planes(
   mirrored: Bool = false,
 ) fails BufferError | CropError | PlaceError {
   spec before = Buffers(2, old first, old second)
+  spec call = Write { surface: self, before, source, area, place, mirrored }
 
   claim never panics
-  claim succeeds == (@fits(before) and @accepts(source, area, place, mirrored))
-  claim if succeeds {
-    @is_written(before, Buffers(2, first, second), source, area, place, mirrored)
-  }
-
-  claim if fails { first == old first and second == old second }
-  claim (fails BufferError) == not @fits(before)
-  claim if fails CropError(reason) { repacked.refusal(source, area) == reason }
-  claim if fails PlaceError(reason) { @is_refusal(reason, source, area, place, mirrored) }
+  claim if succeeds { call.is_done(Buffers(2, first, second)) }
+  claim if fails BufferError(_) { call.refuses_buffers(Buffers(2, first, second)) }
+  claim if fails CropError(why) { call.refuses_crop(why, Buffers(2, first, second)) }
+  claim if fails PlaceError(why) { call.refuses_place(why, Buffers(2, first, second)) }
 
   var no_third = List<u8>()
   @write_buffers(2, edit first, edit second, edit no_third, source, area, place, mirrored)
@@ -187,20 +182,13 @@ pub fn Surface.write_three_planes(
   mirrored: Bool = false,
 ) fails BufferError | CropError | PlaceError {
   spec before = Buffers(3, old first, old second, old third)
+  spec call = Write { surface: self, before, source, area, place, mirrored }
 
   claim never panics
-  claim succeeds == (@fits(before) and @accepts(source, area, place, mirrored))
-  claim if succeeds {
-    @is_written(before, Buffers(3, first, second, third), source, area, place, mirrored)
-  }
-
-  claim if fails {
-    first == old first and second == old second and third == old third
-  }
-
-  claim (fails BufferError) == not @fits(before)
-  claim if fails CropError(reason) { repacked.refusal(source, area) == reason }
-  claim if fails PlaceError(reason) { @is_refusal(reason, source, area, place, mirrored) }
+  claim if succeeds { call.is_done(Buffers(3, first, second, third)) }
+  claim if fails BufferError(_) { call.refuses_buffers(Buffers(3, first, second, third)) }
+  claim if fails CropError(why) { call.refuses_crop(why, Buffers(3, first, second, third)) }
+  claim if fails PlaceError(why) { call.refuses_place(why, Buffers(3, first, second, third)) }
 
   @write_buffers(3, edit first, edit second, edit third, source, area, place, mirrored)
 }
@@ -218,21 +206,16 @@ fn Surface.write_buffers(
   mirrored: Bool,
 ) fails BufferError | CropError | PlaceError {
   spec before = Buffers(count, old first, old second, old third)
+  spec call = Write { surface: self, before, source, area, place, mirrored }
 
   proved require before.has_no_extras()
   claim never panics
-  claim succeeds == (@fits(before) and @accepts(source, area, place, mirrored))
-  claim if succeeds {
-    @is_written(before, Buffers(count, first, second, third), source, area, place, mirrored)
+  claim if succeeds { call.is_done(Buffers(count, first, second, third)) }
+  claim if fails BufferError(_) { call.refuses_buffers(Buffers(count, first, second, third)) }
+  claim if fails CropError(why) { call.refuses_crop(why, Buffers(count, first, second, third)) }
+  claim if fails PlaceError(why) {
+    call.refuses_place(why, Buffers(count, first, second, third))
   }
-
-  claim if fails {
-    first == old first and second == old second and third == old third
-  }
-
-  claim (fails BufferError) == not @fits(before)
-  claim if fails CropError(reason) { repacked.refusal(source, area) == reason }
-  claim if fails PlaceError(reason) { @is_refusal(reason, source, area, place, mirrored) }
 
   whole = @frame(Buffers(count, first, second, third))
   part = source.cropped(area)
@@ -245,17 +228,7 @@ fn Surface.write_buffers(
   proof surface_has_window(self, window, before, covered)
   spec written = part
   window.write(:picture(part, mirrored), edit first, edit second, edit third)
-  proof crop_is_written(
-    self,
-    window,
-    before,
-    Buffers(count, first, second, third),
-    written,
-    source,
-    area,
-    place,
-    mirrored,
-  )
+  proof crop_is_written(call, window, Buffers(count, first, second, third), written)
 }
 
 // Gives every pixel of a rectangle one brightness and color, and changes no other pixel. The
@@ -263,13 +236,12 @@ fn Surface.write_buffers(
 pub fn Surface.fill(self, edit bytes: [u8], area: Crop, color: Pixel)
     fails BufferError | CropError {
   spec before = Buffers(1, old bytes)
+  spec call = Fill { surface: self, before, area, color }
 
   claim never panics
-  claim succeeds == (@fits(before) and @can_cover(area))
-  claim if succeeds { @is_filled(before, Buffers(1, bytes), area, color) }
-  claim if fails { bytes == old bytes }
-  claim (fails BufferError) == not @fits(before)
-  claim if fails CropError(reason) { area.refusal(@width, @height, @layout.sharing) == reason }
+  claim if succeeds { call.is_done(Buffers(1, bytes)) }
+  claim if fails BufferError(_) { call.refuses_buffers(Buffers(1, bytes)) }
+  claim if fails CropError(why) { call.refuses_crop(why, Buffers(1, bytes)) }
 
   var no_second = List<u8>(), no_third = List<u8>()
   @fill_buffers(1, edit bytes, edit no_second, edit no_third, area, color)
@@ -279,13 +251,12 @@ pub fn Surface.fill(self, edit bytes: [u8], area: Crop, color: Pixel)
 pub fn Surface.fill_two_planes(self, edit first: [u8], edit second: [u8], area: Crop, color: Pixel)
     fails BufferError | CropError {
   spec before = Buffers(2, old first, old second)
+  spec call = Fill { surface: self, before, area, color }
 
   claim never panics
-  claim succeeds == (@fits(before) and @can_cover(area))
-  claim if succeeds { @is_filled(before, Buffers(2, first, second), area, color) }
-  claim if fails { first == old first and second == old second }
-  claim (fails BufferError) == not @fits(before)
-  claim if fails CropError(reason) { area.refusal(@width, @height, @layout.sharing) == reason }
+  claim if succeeds { call.is_done(Buffers(2, first, second)) }
+  claim if fails BufferError(_) { call.refuses_buffers(Buffers(2, first, second)) }
+  claim if fails CropError(why) { call.refuses_crop(why, Buffers(2, first, second)) }
 
   var no_third = List<u8>()
   @fill_buffers(2, edit first, edit second, edit no_third, area, color)
@@ -301,19 +272,12 @@ pub fn Surface.fill_three_planes(
   color: Pixel,
 ) fails BufferError | CropError {
   spec before = Buffers(3, old first, old second, old third)
+  spec call = Fill { surface: self, before, area, color }
 
   claim never panics
-  claim succeeds == (@fits(before) and @can_cover(area))
-  claim if succeeds {
-    @is_filled(before, Buffers(3, first, second, third), area, color)
-  }
-
-  claim if fails {
-    first == old first and second == old second and third == old third
-  }
-
-  claim (fails BufferError) == not @fits(before)
-  claim if fails CropError(reason) { area.refusal(@width, @height, @layout.sharing) == reason }
+  claim if succeeds { call.is_done(Buffers(3, first, second, third)) }
+  claim if fails BufferError(_) { call.refuses_buffers(Buffers(3, first, second, third)) }
+  claim if fails CropError(why) { call.refuses_crop(why, Buffers(3, first, second, third)) }
 
   @fill_buffers(3, edit first, edit second, edit third, area, color)
 }
@@ -328,20 +292,13 @@ fn Surface.fill_buffers(
   color: Pixel,
 ) fails BufferError | CropError {
   spec before = Buffers(count, old first, old second, old third)
+  spec call = Fill { surface: self, before, area, color }
 
   proved require before.has_no_extras()
   claim never panics
-  claim succeeds == (@fits(before) and @can_cover(area))
-  claim if succeeds {
-    @is_filled(before, Buffers(count, first, second, third), area, color)
-  }
-
-  claim if fails {
-    first == old first and second == old second and third == old third
-  }
-
-  claim (fails BufferError) == not @fits(before)
-  claim if fails CropError(reason) { area.refusal(@width, @height, @layout.sharing) == reason }
+  claim if succeeds { call.is_done(Buffers(count, first, second, third)) }
+  claim if fails BufferError(_) { call.refuses_buffers(Buffers(count, first, second, third)) }
+  claim if fails CropError(why) { call.refuses_crop(why, Buffers(count, first, second, third)) }
 
   whole = @frame(Buffers(count, first, second, third))
   window = Window(whole.cropped(area), count)

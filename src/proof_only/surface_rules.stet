@@ -2,6 +2,79 @@
 
 part of surface
 
+// A call of `write`, `write_two_planes` or `write_three_planes`, with the buffers as they were
+// lent. It promises one of the four things below, whichever way it ends. Only one of them can be
+// true, so they also say when it's accepted, and that the buffers, the crop and the place are
+// checked in order.
+spec data Write {
+  surface: Surface,
+  before: Buffers,
+  source: Frame,
+  area: Crop,
+  place: Place,
+  mirrored: Bool,
+}
+
+// Read as a frame, the rectangle has the pixels of a copy of the crop, and nothing else has
+// changed.
+spec fn Write.is_done(self, after: Buffers) -> Bool {
+  covered = @place.covered_by(@area)
+  part = @surface.part(after, covered) else return false
+  @surface.fits(@before)
+    and @surface.accepts(@source, @area, @place, @mirrored)
+    and picture.is_repacked(part, @source, @area, @mirrored)
+    and picture.has_only_pixels(part)
+    and @surface.changes_only(@before, after, covered)
+}
+
+spec fn Write.refuses_buffers(self, after: Buffers) -> Bool {
+  after == @before and not @surface.fits(@before)
+}
+
+spec fn Write.refuses_crop(self, reason: CropError, after: Buffers) -> Bool {
+  after == @before
+    and @surface.fits(@before)
+    and not @source.can_crop(@area)
+    and repacked.refusal(@source, @area) == reason
+}
+
+// Any offer is one that's accepted.
+spec fn Write.refuses_place(self, reason: PlaceError, after: Buffers) -> Bool {
+  (layout, width, height) = (@surface.layout, @surface.width, @surface.height)
+  after == @before
+    and @surface.fits(@before)
+    and @source.can_crop(@area)
+    and not @surface.accepts(@source, @area, @place, @mirrored)
+    and write_refusal(@source, @area, @place, layout, width, height, @mirrored) == reason
+    and if reason is :splits_surface_color(some(offer)) {
+      @surface.accepts(@source, offer.crop, offer.place, @mirrored)
+    }
+}
+
+// The same for a call of `fill`, `fill_two_planes` or `fill_three_planes`, which has three endings.
+spec data Fill { surface: Surface, before: Buffers, area: Crop, color: Pixel }
+
+// Read as a frame, the rectangle has the color in every pixel, and nothing else has changed.
+spec fn Fill.is_done(self, after: Buffers) -> Bool {
+  part = @surface.part(after, @area) else return false
+  @surface.fits(@before)
+    and @surface.can_cover(@area)
+    and painted.is_solid(part, @color)
+    and picture.has_only_pixels(part)
+    and @surface.changes_only(@before, after, @area)
+}
+
+spec fn Fill.refuses_buffers(self, after: Buffers) -> Bool {
+  after == @before and not @surface.fits(@before)
+}
+
+spec fn Fill.refuses_crop(self, reason: CropError, after: Buffers) -> Bool {
+  after == @before
+    and @surface.fits(@before)
+    and not @surface.can_cover(@area)
+    and @area.refusal(@surface.width, @surface.height, @surface.layout.sharing) == reason
+}
+
 spec fn Surface.has_shape(self, layout: Layout, width: Int, height: Int) -> Bool {
   @layout == layout and @width == width and @height == height
 }
@@ -45,45 +118,6 @@ spec fn Surface.accepts(self, source: Frame, area: Crop, place: Place, mirrored:
   source.can_crop(area)
     and @can_cover(place.covered_by(area))
     and not blends(source, area.width, @layout, mirrored)
-}
-
-// Whether this is why a valid crop can't go at a place. Any offer is one that's accepted.
-spec fn Surface.is_refusal(
-  self,
-  reason: PlaceError,
-  source: Frame,
-  area: Crop,
-  place: Place,
-  mirrored: Bool,
-) -> Bool {
-  source.can_crop(area)
-    and write_refusal(source, area, place, @layout, @width, @height, mirrored) == reason
-    and if reason is :splits_surface_color(some(offer)) {
-      @accepts(source, offer.crop, offer.place, mirrored)
-    }
-}
-
-// All that a write promises. Read as a frame, its rectangle has the pixels of a copy of the crop.
-spec fn Surface.is_written(
-  self,
-  before: Buffers,
-  after: Buffers,
-  source: Frame,
-  area: Crop,
-  place: Place,
-  mirrored: Bool,
-) -> Bool {
-  part = @part(after, place.covered_by(area)) else return false
-  picture.is_repacked(part, source, area, mirrored)
-    and picture.has_only_pixels(part)
-    and @changes_only(before, after, place.covered_by(area))
-}
-
-spec fn Surface.is_filled(self, before: Buffers, after: Buffers, area: Crop, color: Pixel) -> Bool {
-  part = @part(after, area) else return false
-  painted.is_solid(part, color)
-    and picture.has_only_pixels(part)
-    and @changes_only(before, after, area)
 }
 
 // Whether every byte and every pixel outside a rectangle is as it was.
@@ -141,27 +175,20 @@ proof fn area_is_painted(
   paint_is_shown(window, paint, after, now, new_part, area)
 }
 
-// `part` is the crop of `source` that was written.
-proof fn crop_is_written(
-  surface: Surface,
-  window: Window,
-  before: Buffers,
-  after: Buffers,
-  part: Frame,
-  source: Frame,
-  area: Crop,
-  place: Place,
-  mirrored: Bool,
-) {
-  require surface.has_window(window, before, place.covered_by(area)), after.count == before.count
-  require window.takes(:picture(part, mirrored)),
-    window.has_paint(:picture(part, mirrored), after),
-    window.keeps_rest(before, after)
-  require picture.shows(part, source, area), part.layout == source.layout
-  claim surface.is_written(before, after, source, area, place, mirrored)
+// `part` is the crop of the source that was written.
+proof fn crop_is_written(call: Write, window: Window, after: Buffers, part: Frame) {
+  (surface, before, covered) = (call.surface, call.before, call.place.covered_by(call.area))
+  paint = Paint.picture(part, call.mirrored)
 
-  area_is_painted(surface, window, before, after, place.covered_by(area), :picture(part, mirrored))
-  if surface.part(after, place.covered_by(area)) is some(shown) {
-    picture.copy_is_repacked(shown, part, source, area, mirrored)
+  require surface.accepts(call.source, call.area, call.place, call.mirrored)
+  require surface.has_window(window, before, covered), after.count == before.count
+  require window.takes(paint), window.has_paint(paint, after), window.keeps_rest(before, after)
+  require picture.shows(part, call.source, call.area), part.layout == call.source.layout
+
+  claim call.is_done(after)
+
+  area_is_painted(surface, window, before, after, covered, paint)
+  if surface.part(after, covered) is some(shown) {
+    picture.copy_is_repacked(shown, part, call.source, call.area, call.mirrored)
   }
 }
