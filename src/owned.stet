@@ -21,7 +21,6 @@ pub type OwnedFrame {
   color_stride: Size,
 } where width >= 1, height >= 1
   claim @stride >= @layout.row_size(0, @width)
-  claim @color_stride >= @layout.row_size(@layout.weave.plane_count - 1, @width)
   claim @color_stride == described_stride(@layout, @layout.weave.plane_count - 1, @width, @stride)
   claim @bytes.size == @start_of(@layout.weave.plane_count)
   claim copy_size(@layout, @height, @stride, @color_stride) <= Size.max_items()

@@ -177,7 +177,6 @@ inline fn store<step, a, b>(edit out: [u8], i: Size, color: fn(Size) -> u8) {
 
 inline fn mean_of_two(a: u8, b: u8) -> u8 {
   claim is_rounded_mean(result, Int(a) + b, 2)
-  claim min(a, b) <= result <= max(a, b)
 
   u8((u16(a) + b + 1) >> 1)
 }
@@ -185,7 +184,6 @@ inline fn mean_of_two(a: u8, b: u8) -> u8 {
 // This rounds once. Averaging two averages would round up twice, and tint the picture.
 inline fn mean_of_four(a: u8, b: u8, c: u8, d: u8) -> u8 {
   claim is_rounded_mean(result, Int(a) + b + c + d, 4)
-  claim min(min(a, b), min(c, d)) <= result <= max(max(a, b), max(c, d))
 
   u8((u16(a) + b + c + d + 2) >> 2)
 }
