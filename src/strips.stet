@@ -2,9 +2,16 @@
 // stored. A strip's brightness and color are done together, so each byte is fetched once.
 //
 // The layouts are size parameters, so every kind of conversion has its own loop with no choices
-// left in it. `write` picks the loop. `step`, `a`, `b` and `span` describe the source, as in
-// reader.stet, and `weave`, `across` and `down` describe the target. `mirror` is 1 for a mirrored
-// copy, and otherwise 0.
+// left in it. This file picks the loop, and strip_loops.stet has it. Each step turns one more fact
+// about the job into size parameters, and passes them on:
+//
+//   write           `mirror`, which is 1 for a mirrored copy, and otherwise 0
+//   choose_source   `step`, `a`, `b` and `span`, which describe the source as in reader.stet
+//   choose_weave    the target's `weave`
+//   choose_sharing  the target's `across` and `down`
+//   choose_strip    `n`, which is how many pixels a strip has
+
+part strip_loops
 
 import ./job {
   Job, gaps_stay_kept, no_columns_at_first, pass_begins, pass_ends, rows_are_begun, rows_are_done,
@@ -16,6 +23,11 @@ import ./proof_only/picture
 import ./reader { Colors, Reader, Row, StripWidth, is_source, prefetch }
 import ./resample { Scale }
 import ./shuffle
+
+// How many pixels a strip has. A row is cut into the widest strips that it can hold.
+const wide_strip = 64
+const narrow_strip = 16
+const pair_strip = 2  // Only a mirror has these.
 
 // The target's weave, as a number that can be a size parameter.
 const planar = 0
@@ -45,41 +57,42 @@ internal fn write(job: Job, edit first: [u8], edit second: [u8], edit third: [u8
   claim job.keeps_all_gaps((old first, old second, old third), (first, second, third))
 
   if job.mirrored {
-    write_facing<1>(job, edit first, edit second, edit third)
+    choose_source<1>(job, edit first, edit second, edit third)
   } else {
-    write_facing<0>(job, edit first, edit second, edit third)
+    choose_source<0>(job, edit first, edit second, edit third)
   }
 }
 
-fn write_facing<mirror>(job: Job, edit first: [u8], edit second: [u8], edit third: [u8]) {
+fn choose_source<mirror>(job: Job, edit first: [u8], edit second: [u8], edit third: [u8]) {
   proved require job.fits(first.size, second.size, third.size), job.mirrored == (mirror == 1)
   claim job.has_columns(first, second, third, job.source.width)
   claim job.keeps_all_gaps((old first, old second, old third), (first, second, third))
 
   source = job.source.layout
   match (source.weave, source.order != job.layout.order, source.sharing.across == 2) {
-    (:planar, _, false) => write_from<1, 0, 0, 1, mirror>(job, edit first, edit second, edit third)
-    (:planar, _, true) => write_from<1, 0, 0, 2, mirror>(job, edit first, edit second, edit third)
+    (:planar, _, false) =>
+      choose_weave<1, 0, 0, 1, mirror>(job, edit first, edit second, edit third)
+    (:planar, _, true) => choose_weave<1, 0, 0, 2, mirror>(job, edit first, edit second, edit third)
     (:semi_planar, false, false) =>
-      write_from<2, 0, 1, 1, mirror>(job, edit first, edit second, edit third)
+      choose_weave<2, 0, 1, 1, mirror>(job, edit first, edit second, edit third)
     (:semi_planar, false, true) =>
-      write_from<2, 0, 1, 2, mirror>(job, edit first, edit second, edit third)
+      choose_weave<2, 0, 1, 2, mirror>(job, edit first, edit second, edit third)
     (:semi_planar, true, false) =>
-      write_from<2, 1, 0, 1, mirror>(job, edit first, edit second, edit third)
+      choose_weave<2, 1, 0, 1, mirror>(job, edit first, edit second, edit third)
     (:semi_planar, true, true) =>
-      write_from<2, 1, 0, 2, mirror>(job, edit first, edit second, edit third)
+      choose_weave<2, 1, 0, 2, mirror>(job, edit first, edit second, edit third)
     (:brightness_first, false, _) =>
-      write_from<4, 1, 3, 2, mirror>(job, edit first, edit second, edit third)
+      choose_weave<4, 1, 3, 2, mirror>(job, edit first, edit second, edit third)
     (:brightness_first, true, _) =>
-      write_from<4, 3, 1, 2, mirror>(job, edit first, edit second, edit third)
+      choose_weave<4, 3, 1, 2, mirror>(job, edit first, edit second, edit third)
     (:color_first, false, _) =>
-      write_from<4, 0, 2, 2, mirror>(job, edit first, edit second, edit third)
+      choose_weave<4, 0, 2, 2, mirror>(job, edit first, edit second, edit third)
     (:color_first, true, _) =>
-      write_from<4, 2, 0, 2, mirror>(job, edit first, edit second, edit third)
+      choose_weave<4, 2, 0, 2, mirror>(job, edit first, edit second, edit third)
   }
 }
 
-fn write_from<step, a, b, span, mirror>(
+fn choose_weave<step, a, b, span, mirror>(
   job: Job,
   edit first: [u8],
   edit second: [u8],
@@ -92,20 +105,25 @@ fn write_from<step, a, b, span, mirror>(
 
   match job.layout.weave {
     :planar =>
-      write_planes<step, a, b, span, planar, mirror>(job, edit first, edit second, edit third)
-    :semi_planar =>
-      write_planes<step, a, b, span, semi_planar, mirror>(job, edit first, edit second, edit third)
+      choose_sharing<step, a, b, span, planar, mirror>(job, edit first, edit second, edit third)
+    :semi_planar => choose_sharing<step, a, b, span, semi_planar, mirror>(
+      job,
+      edit first,
+      edit second,
+      edit third,
+    )
+    // A packed target always has two pixels to a sample, and a packed source has a step of 4.
     :brightness_first | :color_first => if step == 4 and mirror == 0 {
       reorder_packed(job, edit first)
     } else if job.layout.weave is :brightness_first {
-      write_as<step, a, b, span, brightness_first, 2, 1, mirror>(
+      choose_strip<step, a, b, span, brightness_first, 2, 1, mirror>(
         job,
         edit first,
         edit second,
         edit third,
       )
     } else {
-      write_as<step, a, b, span, color_first, 2, 1, mirror>(
+      choose_strip<step, a, b, span, color_first, 2, 1, mirror>(
         job,
         edit first,
         edit second,
@@ -115,7 +133,7 @@ fn write_from<step, a, b, span, mirror>(
   }
 }
 
-fn write_planes<step, a, b, span, weave, mirror>(
+fn choose_sharing<step, a, b, span, weave, mirror>(
   job: Job,
   edit first: [u8],
   edit second: [u8],
@@ -128,15 +146,15 @@ fn write_planes<step, a, b, span, weave, mirror>(
 
   match job.layout.sharing {
     :one_pixel =>
-      write_as<step, a, b, span, weave, 1, 1, mirror>(job, edit first, edit second, edit third)
+      choose_strip<step, a, b, span, weave, 1, 1, mirror>(job, edit first, edit second, edit third)
     :two_pixels =>
-      write_as<step, a, b, span, weave, 2, 1, mirror>(job, edit first, edit second, edit third)
+      choose_strip<step, a, b, span, weave, 2, 1, mirror>(job, edit first, edit second, edit third)
     :four_pixels =>
-      write_as<step, a, b, span, weave, 2, 2, mirror>(job, edit first, edit second, edit third)
+      choose_strip<step, a, b, span, weave, 2, 2, mirror>(job, edit first, edit second, edit third)
   }
 }
 
-fn write_as<step, a, b, span, weave, across, down, mirror>(
+fn choose_strip<step, a, b, span, weave, across, down, mirror>(
   job: Job,
   edit first: [u8],
   edit second: [u8],
@@ -149,25 +167,26 @@ fn write_as<step, a, b, span, weave, across, down, mirror>(
 
   proof no_columns_at_first(job, first, second, third)
   width = job.source.width
-  done = if width < 16 and mirror == 0 { 0 } else { width - width % 2 }
-  if done >= 64 {
-    write_strips<step, a, b, span, weave, across, down, mirror, 64>(
+  done = columns_in_full_strips(width, mirror == 1)
+  if done >= wide_strip {
+    write_strips<step, a, b, span, weave, across, down, mirror, wide_strip>(
       job,
       done,
       edit first,
       edit second,
       edit third,
     )
-  } else if done >= 16 {
-    write_strips<step, a, b, span, weave, across, down, mirror, 16>(
+  } else if done >= narrow_strip {
+    write_strips<step, a, b, span, weave, across, down, mirror, narrow_strip>(
       job,
       done,
       edit first,
       edit second,
       edit third,
     )
-  } else if mirror == 1 and done >= 2 {
-    write_rows<step, a, b, span, weave, across, down, 2>(
+  } else if mirror == 1 and done >= pair_strip {
+    // Only a mirror gets here, and saying so keeps this loop from being built for a plain copy.
+    write_rows<step, a, b, span, weave, across, down, pair_strip>(
       job,
       mirror == 1,
       :full_strips(done),
@@ -177,11 +196,9 @@ fn write_as<step, a, b, span, weave, across, down, mirror>(
     )
   }
 
-  // What's left is either an odd last column, or the whole of a very narrow frame. A mirror leaves
-  // only the column, since a strip that's reversed has to have whole pairs of pixels.
   if done < width {
     spec between = (first, second, third)
-    write_rows<step, a, b, span, weave, across, down, 16>(
+    write_rows<step, a, b, span, weave, across, down, narrow_strip>(
       job,
       mirror == 1,
       :one_strip(done, width),
@@ -193,396 +210,10 @@ fn write_as<step, a, b, span, weave, across, down, mirror>(
   }
 }
 
-// Writes the first `width` columns, in strips of n pixels.
-simd fn write_strips<step, a, b, span, weave, across, down, mirror, n>(
-  job: Job,
-  width: Size,
-  edit first: [u8],
-  edit second: [u8],
-  edit third: [u8],
-) {
-  require is_kind<step, a, b, span, weave, across, down>(job)
-  proved require job.fits(first.size, second.size, third.size), job.mirrored == (mirror == 1)
-  require n <= width <= job.source.width, width % 2 == 0
-  require holds_last_rows<weave, across, down>(job, width, first.size, second.size, third.size)
-  claim job.has_columns(first, second, third, width)
-  claim job.keeps_all_gaps((old first, old second, old third), (first, second, third))
-
-  write_rows<step, a, b, span, weave, across, down, n>(
-    job,
-    mirror == 1,
-    :full_strips(width),
-    edit first,
-    edit second,
-    edit third,
-  )
-}
-
-// Which pixels of each row to write.
-type Columns = full_strips(end: Size) | one_strip(start: Size, end: Size)
-
-inline fn Columns.start(self) -> Size {
-  match self {
-    :full_strips(_) => 0
-    :one_strip(start, _) => start
-  }
-}
-
-inline fn Columns.end(self) -> Size {
-  match self {
-    :full_strips(end) | :one_strip(_, end) => end
-  }
-}
-
-// Whether these are strips of up to n pixels that split no color sample of a row of `width`.
-inline fn Columns.fit<n>(self, width: Size) -> Bool {
-  match self {
-    :full_strips(end) => n <= end <= width and end % 2 == 0
-    :one_strip(start, end) => start < end < start + n and start % 2 == 0 and end == width
-  }
-}
-
-// Whether the strips can be reversed, if the job calls for that.
-spec fn Columns.suit(self, job: Job) -> Bool {
-  if job.mirrored and self is :one_strip(start, end) { end == start + 1 }
-}
-
-inline fn Columns.strip_count<n>(self) -> Size { (@end() - @start() + n - 1) / n }
-
-// The first column and the width of a strip. The last overlaps the one before it, so that it's full
-// too.
-inline fn Columns.strip<n>(self, number: Size) -> (Size, Size) {
-  match self {
-    :full_strips(end) => (min(number * n, end - n), n)
-    :one_strip(start, end) => (start, end - start)
-  }
-}
-
-// How far along a row the strips before this one reach.
-spec fn Columns.reach<n>(self, number: Int) -> Int { min(@start() + number * n, @end()) }
-
-// Whether each plane has the first `width` columns of its last row. Testing this once saves the
-// guards on every row, which slow a narrow frame by a tenth.
-inline fn holds_last_rows<weave, across, down>(
-  job: Job,
-  width: Size,
-  first: Size,
-  second: Size,
-  third: Size,
-) -> Bool {
-  (last, samples) = (job.source.height - 1, (width + across - 1) / across)
-  if weave >= brightness_first { return i128(job.stride) * last + 4 * samples <= first }
-
-  i128(job.stride) * last + width <= first
-    and i128(job.second_stride) * (last / down)
-        + (if weave == planar { samples } else { 2 * samples })
-      <= second
-    and (weave == semi_planar or i128(job.third_stride) * (last / down) + samples <= third)
-}
-
-// As a size parameter, `mirrored` would double the time that this takes to prove.
-inline fn write_rows<step, a, b, span, weave, across, down, n>(
-  job: Job,
-  mirrored: Bool,
-  columns: Columns,
-  edit first: [u8],
-  edit second: [u8],
-  edit third: [u8],
-) {
-  require is_kind<step, a, b, span, weave, across, down>(job)
-  proved require job.fits(first.size, second.size, third.size)
-  require columns.fit<n>(job.source.width)
-  proved require mirrored == job.mirrored, columns.suit(job)
-  require holds_last_rows<weave, across, down>(
-    job,
-    columns.end(),
-    first.size,
-    second.size,
-    third.size,
-  )
-  proved require job.has_columns(first, second, third, columns.start())
-  claim job.has_columns(first, second, third, columns.end())
-  claim job.keeps_all_gaps((old first, old second, old third), (first, second, third))
-
-  reader = Reader<step, a, b, span>.new(job, mirrored)
-  (width, height) = (columns.end(), job.source.height)
-  samples = (width + across - 1) / across
-  spec start = columns.start()
-  proof {
-    pass_begins(job, 0, first, start, width)
-    pass_begins(job, 1, second, start, width)
-    pass_begins(job, 2, third, start, width)
-  }
-
-  for color_y in 0..(height + down - 1) / down {
-    invariant job.has_rows(0, first, min(color_y * down, height), start, width)
-    invariant weave > semi_planar or job.has_rows(1, second, color_y, start, width)
-    invariant weave > planar or job.has_rows(2, third, color_y, start, width)
-    invariant job.keeps_all_gaps((old first, old second, old third), (first, second, third))
-
-    // An odd last row has no neighbor, so it's done twice.
-    (y, y_below) = (color_y * down, min(color_y * down + down, height) - 1)
-    row = reader.row(y, width)
-    below = if down == 2 { reader.row(y_below, width) } else { row }
-
-    // A row may start anywhere in a cache line, so it can end in one that no strip prefetches.
-    prefetch_source<step, a, b, span, down>(row, below, width - 1, 1)
-
-    spec first_before = first
-    proof rows_are_begun(job, 0, first, y, y_below, start, width)
-    at = y * job.stride
-    if weave >= brightness_first {
-      edit out = first[at..][..4 * samples]
-      pack_row<step, a, b, span, weave, n>(job, row, columns, edit out)
-      spec written = out
-      proof {
-        rows_are_done(job, 0, first_before, written, first, y, y_below, start, width)
-        rows_keep_gaps(job, 0, old first, first_before, written, first, y, y_below, width)
-      }
-    } else {
-      spec (second_before, third_before) = (second, third)
-      proof {
-        rows_are_begun(job, 1, second, color_y, color_y, start, width)
-        if weave == planar {
-          rows_are_begun(job, 2, third, color_y, color_y, start, width)
-        }
-      }
-
-      (one_at, other_at) = (color_y * job.second_stride, color_y * job.third_stride)
-      below_at = if y_below > y { job.stride } else { 0 }
-      edit out = first[at..][..below_at + width]
-      edit one = second[one_at..][..if weave == planar { samples } else { 2 * samples }]
-      edit other = if weave == planar { third[other_at..][..samples] } else { third }
-      spread_rows<step, a, b, span, weave, across, down, n>(
-        job,
-        row,
-        below,
-        columns,
-        edit out,
-        edit one,
-        edit other,
-      )
-      spec written = (out, one, other)
-      proof {
-        rows_are_done(job, 0, first_before, written.0, first, y, y_below, start, width)
-        rows_are_done(job, 1, second_before, written.1, second, color_y, color_y, start, width)
-        rows_keep_gaps(job, 0, old first, first_before, written.0, first, y, y_below, width)
-        rows_keep_gaps(
-          job,
-          1,
-          old second,
-          second_before,
-          written.1,
-          second,
-          color_y,
-          color_y,
-          width,
-        )
-        if weave == planar {
-          rows_are_done(job, 2, third_before, written.2, third, color_y, color_y, start, width)
-          rows_keep_gaps(job, 2, old third, third_before, written.2, third, color_y, color_y, width)
-        }
-      }
-    }
-  }
-
-  proof {
-    pass_ends(job, 0, first, height, start, width)
-    pass_ends(job, 1, second, (height + down - 1) / down, start, width)
-    pass_ends(job, 2, third, (height + down - 1) / down, start, width)
-  }
-}
-
-// Writes one row of color, and the one or two rows of brightness that it covers. `out` goes from
-// the start of the first of those to the end of the last.
-inline fn spread_rows<step, a, b, span, weave, across, down, n>(
-  job: Job,
-  row: Row<step, a, b, span>,
-  below: Row<step, a, b, span>,
-  columns: Columns,
-  edit out: [u8],
-  edit one: [u8],
-  edit other: [u8],
-) {
-  spec width = columns.end()
-  spec color_y = row.y / down
-  spec last_at = old out.size - width
-
-  require columns.fit<n>(job.source.width), row.width == columns.end(), below.width == columns.end()
-  require out.size >= columns.end()
-  proved require columns.suit(job)
-  proved require is_kind<step, a, b, span, weave, across, down>(job)
-  proved require identical(row.job, job), identical(below.job, job)
-  proved require (row.y, below.y) == picture.ends_of(color_y, down, job.source.height)
-  proved require if below.y == row.y { last_at == 0 } else { last_at >= width }
-  proved require one.size == job.bytes_for(1, width), other.size == job.bytes_for(2, width)
-  proved require job.has_run(0, row.y, out, 0, columns.start())
-  proved require job.has_run(0, below.y, out, last_at, columns.start())
-  proved require job.has_run(1, color_y, one, 0, job.bytes_for(1, columns.start()))
-  proved require job.has_run(2, color_y, other, 0, job.bytes_for(2, columns.start()))
-  claim job.has_run(0, row.y, out, 0, width), job.has_run(0, below.y, out, last_at, width)
-  claim job.has_run(1, color_y, one, 0, one.size), job.has_run(2, color_y, other, 0, other.size)
-  claim every i in width..last_at { out[i] == (old out)[i] }
-
-  for strip in 0..columns.strip_count<n>() {
-    spec done = columns.reach<n>(strip)
-
-    invariant job.has_run(0, row.y, out, 0, done), job.has_run(0, below.y, out, last_at, done)
-    invariant job.has_run(1, color_y, one, 0, job.bytes_for(1, done))
-    invariant job.has_run(2, color_y, other, 0, job.bytes_for(2, done))
-
-    // What lies between the two rows is padding, or other pixels of a surface.
-    invariant every i in width..last_at { out[i] == (old out)[i] }
-
-    (x, count) = columns.strip<n>(strip)
-    prefetch_source<step, a, b, span, down>(row, below, x, count)
-    copy_brightness<step, a, b, span, down>(job, row, below, x, count, edit out)
-
-    colors = row.colors<n / across>(below, Scale.between(span, across, down), x, count)
-    (start, size) = (x / across, (count + across - 1) / across)
-    if weave == planar {
-      write_apart(job, colors, start, size, proof_only(color_y), edit one, edit other)
-    } else {
-      write_pairs(job, colors, start, size, proof_only(color_y), edit one)
-    }
-  }
-}
-
-inline fn prefetch_source<step, a, b, span, down>(
-  row: Row<step, a, b, span>,
-  below: Row<step, a, b, span>,
-  x: Size,
-  count: StripWidth,
-) {
-  proved require x + count <= row.width, below.width == row.width
-
-  row.prefetch_brightness(x, count)
-  row.prefetch_color(x, count)
-  if down == 2 {
-    below.prefetch_brightness(x, count)
-    below.prefetch_color(x, count)
-  }
-}
-
-// These three add a strip to rows that are written as far as where it starts. Each prefetches the
-// part of the copy that the next pass down will write.
-inline fn copy_brightness<step, a, b, span, down>(
-  job: Job,
-  row: Row<step, a, b, span>,
-  below: Row<step, a, b, span>,
-  x: Size,
-  count: Size,
-  edit out: [u8],
-) {
-  spec last_at = old out.size - row.width
-
-  require count <= 64, x + count <= row.width <= out.size, below.width == row.width
-  proved require not job.layout.weave.is_packed, identical(row.job, job), identical(below.job, job)
-  proved require if below.y == row.y { last_at == 0 } else { down == 2 and last_at >= row.width }
-  proved require job.has_run(0, row.y, out, 0, x), job.has_run(0, below.y, out, last_at, x)
-  claim job.has_run(0, row.y, out, 0, x + count), job.has_run(0, below.y, out, last_at, x + count)
-  claim every i in row.width..last_at { out[i] == (old out)[i] }
-
-  prefetch(out, x + down * job.stride, count)
-  row.read_brightness(x, edit out[x..x + count])
-  if down == 2 {
-    at = out.size - row.width + x
-    prefetch(out, at + down * job.stride, count)
-    below.read_brightness(x, edit out[at..at + count])
-  }
-}
-
-inline fn write_apart<step, a, b, most>(
-  job: Job,
-  colors: Colors<step, a, b, most>,
-  start: Size,
-  size: Size,
-  y: ProofOnly<Int>,
-  edit one: [u8],
-  edit other: [u8],
-) {
-  require start + size <= one.size, other.size == one.size
-  proved require job.layout.weave is :planar, colors.are_of(job, start, size, y)
-  proved require job.has_run(1, y, one, 0, start), job.has_run(2, y, other, 0, start)
-  claim job.has_run(1, y, one, 0, start + size), job.has_run(2, y, other, 0, start + size)
-
-  prefetch(one, start + job.second_stride, size)
-  prefetch(other, start + job.third_stride, size)
-  colors.read_apart(edit one[start..start + size], edit other[start..start + size])
-}
-
-inline fn write_pairs<step, a, b, most>(
-  job: Job,
-  colors: Colors<step, a, b, most>,
-  start: Size,
-  size: Size,
-  y: ProofOnly<Int>,
-  edit pairs: [u8],
-) {
-  require 2 * (start + size) <= pairs.size
-  proved require job.layout.weave is :semi_planar, colors.are_of(job, start, size, y)
-  proved require job.has_run(1, y, pairs, 0, 2 * start)
-  claim job.has_run(1, y, pairs, 0, 2 * (start + size))
-
-  prefetch(pairs, 2 * start + job.second_stride, 2 * size)
-
-  // Written as `2 * (start + size)`, the end would hide the strip's constant size, and halve the
-  // speed.
-  colors.read_pairs(edit pairs[2 * start..2 * start + 2 * size])
-}
-
-inline fn pack_row<step, a, b, span, weave, n>(
-  job: Job,
-  row: Row<step, a, b, span>,
-  columns: Columns,
-  edit out: [u8],
-) {
-  require columns.fit<n>(job.source.width), row.width == columns.end()
-  proved require is_kind<step, a, b, span, weave, 2, 1>(job), identical(row.job, job)
-  proved require columns.suit(job), out.size == job.bytes_for(0, columns.end())
-  proved require job.has_run(0, row.y, out, 0, 2 * columns.start())
-  claim job.has_run(0, row.y, out, 0, out.size)
-
-  for strip in 0..columns.strip_count<n>() {
-    invariant job.has_run(0, row.y, out, 0, job.bytes_for(0, columns.reach<n>(strip)))
-
-    (x, count) = columns.strip<n>(strip)
-    prefetch_source<step, a, b, span, 1>(row, row, x, count)
-    prefetch(out, 2 * x + job.stride, 2 * count)
-
-    var brightness = [u8(0); n], pairs = [u8(0); n]
-    row.read_brightness(x, edit brightness[..count])
-    if count % 2 == 1 { brightness[count] = brightness[count - 1] }
-
-    size = count + count % 2
-    row.colors<n / 2>(row, Scale.between(span, 2, 1), x, count).read_pairs(edit pairs[..size])
-    write_quads<weave>(job, brightness[..size], pairs[..size], x, row.y, edit out)
-  }
-}
-
-// Adds a strip from column x on to a packed row that's written that far.
-inline fn write_quads<weave>(
-  job: Job,
-  brightness: [u8],
-  pairs: [u8],
-  x: Size,
-  y: ProofOnly<Int>,
-  edit out: [u8],
-) {
-  require pairs.size == brightness.size, 2 * (x + pairs.size) <= out.size
-  proved require job.layout.weave.is_packed, weave == number_of(job.layout.weave), x % 2 == 0
-  proved require every i in 0..brightness.size {
-    brightness[i] == job.brightness(min(x + i, job.source.width - 1), y)
-  }
-
-  proved require every i in 0..pairs.size { pairs[i] == job.color(i % 2, x / 2 + i / 2, y) }
-  proved require job.has_run(0, y, out, 0, 2 * x)
-  claim job.has_run(0, y, out, 0, 2 * (x + pairs.size))
-
-  edit quads = out[2 * x..2 * x + 2 * pairs.size]
-  if weave == brightness_first {
-    shuffle.weave(brightness, pairs, edit quads)
-  } else {
-    shuffle.weave(pairs, brightness, edit quads)
-  }
+// How many of a row's columns go in full strips. The rest go in one short strip, which is either an
+// odd last column, or the whole of a row that can't hold a narrow strip. A mirror can only leave
+// the column, since a strip that's reversed has to have whole pairs of pixels. So it cuts such a
+// row into pairs.
+inline fn columns_in_full_strips(width: Size, mirrored: Bool) -> Size {
+  if width < narrow_strip and not mirrored { 0 } else { width - width % 2 }
 }
