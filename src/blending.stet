@@ -4,8 +4,6 @@
 // to B A A, so a target that shares color across would blend B with A. Such a crop is refused, and
 // is offered without its last column.
 
-must not panic
-
 import ./crop { Crop, CropError, is_inside, splits }
 import ./frame { Frame }
 import ./layout { Layout }
