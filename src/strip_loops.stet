@@ -84,7 +84,9 @@ inline fn holds_last_rows<weave, across, down>(
   third: Size,
 ) -> Bool {
   (last, samples) = (job.source.height - 1, (width + across - 1) / across)
-  if weave >= brightness_first { return i128(job.stride) * last + 4 * samples <= first }
+  if weave == brightness_first or weave == color_first {
+    return i128(job.stride) * last + 4 * samples <= first
+  }
 
   i128(job.stride) * last + width <= first
     and i128(job.second_stride) * (last / down)
@@ -93,7 +95,8 @@ inline fn holds_last_rows<weave, across, down>(
     and (weave == semi_planar or i128(job.third_stride) * (last / down) + samples <= third)
 }
 
-// As a size parameter, `mirrored` would double the time that this takes to prove.
+// Writes some columns of every row. As a size parameter, `mirrored` would double the time that the
+// loops take to prove.
 inline fn write_rows<step, a, b, span, weave, across, down, n>(
   job: Job,
   mirrored: Bool,
@@ -117,92 +120,141 @@ inline fn write_rows<step, a, b, span, weave, across, down, n>(
   claim job.has_columns(first, second, third, columns.end())
   claim job.keeps_all_gaps((old first, old second, old third), (first, second, third))
 
-  reader = Reader<step, a, b, span>.new(job, mirrored)
-  (width, height) = (columns.end(), job.source.height)
-  samples = (width + across - 1) / across
+  // The test is on the size itself, so that only one of the two loops is built and proved.
+  if weave == brightness_first or weave == color_first {
+    write_packed_rows<step, a, b, span, weave, n>(job, mirrored, columns, edit first)
+  } else {
+    write_planar_rows<step, a, b, span, weave, across, down, n>(
+      job,
+      mirrored,
+      columns,
+      edit first,
+      edit second,
+      edit third,
+    )
+  }
+}
+
+// A packed target has one plane, which is written a row at a time.
+inline fn write_packed_rows<step, a, b, span, weave, n>(
+  job: Job,
+  mirrored: Bool,
+  columns: Columns,
+  edit plane: [u8],
+) {
   spec start = columns.start()
+
+  require is_kind<step, a, b, span, weave, 2, 1>(job), columns.fit<n>(job.source.width)
+  require holds_last_rows<weave, 2, 1>(job, columns.end(), plane.size, 0, 0)
+  proved require job.fits(plane.size, 0, 0), mirrored == job.mirrored, columns.suit(job)
+  proved require job.has_columns(plane, [], [], start)
+  claim job.has_columns(plane, [], [], columns.end()), job.keeps_gaps(0, old plane, plane)
+
+  reader = Reader<step, a, b, span>.new(job, mirrored)
+  (end, height) = (columns.end(), job.source.height)
+  samples = (end + 1) / 2
+  proof pass_begins(job, 0, plane, start, end)
+
+  for y in 0..height {
+    invariant job.has_rows(0, plane, y, start, end), job.keeps_gaps(0, old plane, plane)
+
+    row = reader.row(y, end)
+    prefetch_row_end<step, a, b, span, 1>(row, row, end)
+
+    spec before = plane
+    proof rows_are_begun(job, 0, plane, y, y, start, end)
+    edit out = plane[y * job.stride..][..4 * samples]
+    pack_row<step, a, b, span, weave, n>(job, row, columns, edit out)
+    spec written = out
+    proof rows_are_done(job, 0, old plane, before, written, plane, y, y, start, end)
+  }
+
+  proof pass_ends(job, 0, plane, height, start, end)
+}
+
+// A planar or semi-planar target is written a row of color at a time, along with the one or two
+// rows of brightness that it covers. A semi-planar one has no third plane.
+inline fn write_planar_rows<step, a, b, span, weave, across, down, n>(
+  job: Job,
+  mirrored: Bool,
+  columns: Columns,
+  edit first: [u8],
+  edit second: [u8],
+  edit third: [u8],
+) {
+  spec start = columns.start()
+
+  require is_kind<step, a, b, span, weave, across, down>(job), columns.fit<n>(job.source.width)
+  require holds_last_rows<weave, across, down>(
+    job,
+    columns.end(),
+    first.size,
+    second.size,
+    third.size,
+  )
+  proved require job.fits(first.size, second.size, third.size)
+  proved require mirrored == job.mirrored, columns.suit(job)
+  proved require job.has_columns(first, second, third, start)
+  claim job.has_columns(first, second, third, columns.end())
+  claim job.keeps_all_gaps((old first, old second, old third), (first, second, third))
+
+  reader = Reader<step, a, b, span>.new(job, mirrored)
+  (end, height) = (columns.end(), job.source.height)
+  samples = (end + across - 1) / across
   proof {
-    pass_begins(job, 0, first, start, width)
-    pass_begins(job, 1, second, start, width)
-    pass_begins(job, 2, third, start, width)
+    pass_begins(job, 0, first, start, end)
+    pass_begins(job, 1, second, start, end)
+    pass_begins(job, 2, third, start, end)
   }
 
   for color_y in 0..(height + down - 1) / down {
-    invariant job.has_rows(0, first, min(color_y * down, height), start, width)
-    invariant weave > semi_planar or job.has_rows(1, second, color_y, start, width)
-    invariant weave > planar or job.has_rows(2, third, color_y, start, width)
+    invariant job.has_rows(0, first, min(color_y * down, height), start, end)
+    invariant job.has_rows(1, second, color_y, start, end)
+    invariant weave == semi_planar or job.has_rows(2, third, color_y, start, end)
     invariant job.keeps_all_gaps((old first, old second, old third), (first, second, third))
 
     // An odd last row has no neighbor, so it's done twice.
     (y, y_below) = (color_y * down, min(color_y * down + down, height) - 1)
-    row = reader.row(y, width)
-    below = if down == 2 { reader.row(y_below, width) } else { row }
+    row = reader.row(y, end)
+    below = if down == 2 { reader.row(y_below, end) } else { row }
+    prefetch_row_end<step, a, b, span, down>(row, below, end)
 
-    // A row may start anywhere in a cache line, so it can end in one that no strip prefetches.
-    prefetch_source<step, a, b, span, down>(row, below, width - 1, 1)
+    spec before = (first, second, third)
+    proof {
+      rows_are_begun(job, 0, first, y, y_below, start, end)
+      rows_are_begun(job, 1, second, color_y, color_y, start, end)
+      if weave == planar { rows_are_begun(job, 2, third, color_y, color_y, start, end) }
+    }
 
-    spec first_before = first
-    proof rows_are_begun(job, 0, first, y, y_below, start, width)
     at = y * job.stride
-    if weave >= brightness_first {
-      edit out = first[at..][..4 * samples]
-      pack_row<step, a, b, span, weave, n>(job, row, columns, edit out)
-      spec written = out
-      proof {
-        rows_are_done(job, 0, first_before, written, first, y, y_below, start, width)
-        rows_keep_gaps(job, 0, old first, first_before, written, first, y, y_below, width)
-      }
-    } else {
-      spec (second_before, third_before) = (second, third)
-      proof {
-        rows_are_begun(job, 1, second, color_y, color_y, start, width)
-        if weave == planar {
-          rows_are_begun(job, 2, third, color_y, color_y, start, width)
-        }
-      }
-
-      (one_at, other_at) = (color_y * job.second_stride, color_y * job.third_stride)
-      below_at = if y_below > y { job.stride } else { 0 }
-      edit out = first[at..][..below_at + width]
-      edit one = second[one_at..][..if weave == planar { samples } else { 2 * samples }]
-      edit other = if weave == planar { third[other_at..][..samples] } else { third }
-      spread_rows<step, a, b, span, weave, across, down, n>(
-        job,
-        row,
-        below,
-        columns,
-        edit out,
-        edit one,
-        edit other,
-      )
-      spec written = (out, one, other)
-      proof {
-        rows_are_done(job, 0, first_before, written.0, first, y, y_below, start, width)
-        rows_are_done(job, 1, second_before, written.1, second, color_y, color_y, start, width)
-        rows_keep_gaps(job, 0, old first, first_before, written.0, first, y, y_below, width)
-        rows_keep_gaps(
-          job,
-          1,
-          old second,
-          second_before,
-          written.1,
-          second,
-          color_y,
-          color_y,
-          width,
-        )
-        if weave == planar {
-          rows_are_done(job, 2, third_before, written.2, third, color_y, color_y, start, width)
-          rows_keep_gaps(job, 2, old third, third_before, written.2, third, color_y, color_y, width)
-        }
+    (one_at, other_at) = (color_y * job.second_stride, color_y * job.third_stride)
+    below_at = if y_below > y { job.stride } else { 0 }
+    edit out = first[at..][..below_at + end]
+    edit one = second[one_at..][..if weave == planar { samples } else { 2 * samples }]
+    edit other = if weave == planar { third[other_at..][..samples] } else { third }
+    spread_rows<step, a, b, span, weave, across, down, n>(
+      job,
+      row,
+      below,
+      columns,
+      edit out,
+      edit one,
+      edit other,
+    )
+    spec written = (out, one, other)
+    proof {
+      rows_are_done(job, 0, old first, before.0, written.0, first, y, y_below, start, end)
+      rows_are_done(job, 1, old second, before.1, written.1, second, color_y, color_y, start, end)
+      if weave == planar {
+        rows_are_done(job, 2, old third, before.2, written.2, third, color_y, color_y, start, end)
       }
     }
   }
 
   proof {
-    pass_ends(job, 0, first, height, start, width)
-    pass_ends(job, 1, second, (height + down - 1) / down, start, width)
-    pass_ends(job, 2, third, (height + down - 1) / down, start, width)
+    pass_ends(job, 0, first, height, start, end)
+    pass_ends(job, 1, second, (height + down - 1) / down, start, end)
+    pass_ends(job, 2, third, (height + down - 1) / down, start, end)
   }
 }
 
@@ -259,6 +311,18 @@ inline fn spread_rows<step, a, b, span, weave, across, down, n>(
       write_pairs(job, colors, start, size, proof_only(color_y), edit one)
     }
   }
+}
+
+// A row may start anywhere in a cache line, so it can end in one that no strip prefetches.
+inline fn prefetch_row_end<step, a, b, span, down>(
+  row: Row<step, a, b, span>,
+  below: Row<step, a, b, span>,
+  end: Size,
+) {
+  require end >= 1
+  proved require end == row.width, below.width == row.width
+
+  prefetch_source<step, a, b, span, down>(row, below, end - 1, 1)
 }
 
 inline fn prefetch_source<step, a, b, span, down>(
@@ -344,6 +408,7 @@ inline fn write_pairs<step, a, b, most>(
   colors.read_pairs(edit pairs[2 * start..2 * start + 2 * size])
 }
 
+// Writes one row of a packed target.
 inline fn pack_row<step, a, b, span, weave, n>(
   job: Job,
   row: Row<step, a, b, span>,

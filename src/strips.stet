@@ -15,7 +15,6 @@ part strip_loops
 
 import ./job {
   Job, gaps_stay_kept, no_columns_at_first, pass_begins, pass_ends, rows_are_begun, rows_are_done,
-  rows_keep_gaps,
 }
 import ./layout { Weave }
 import ./packed { reorder_packed }
@@ -29,7 +28,7 @@ const wide_strip = 64
 const narrow_strip = 16
 const pair_strip = 2  // Only a mirror has these.
 
-// The target's weave, as a number that can be a size parameter.
+// The target's weave, as a number that can be a size parameter. Their order means nothing.
 const planar = 0
 const semi_planar = 1
 const brightness_first = 2

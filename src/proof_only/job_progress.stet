@@ -100,10 +100,12 @@ internal proof fn rows_are_begun(
   claim job.has_run(plane, last, out[at..][..size], below, job.bytes_for(plane, start))
 }
 
-// Writing those two rows leaves the others as they were.
+// Writing those two rows leaves the others as they were, and the gaps too. The plane was `original`
+// when the pass began.
 internal proof fn rows_are_done(
   job: Job,
   plane: Int,
+  original: [u8],
   before: [u8],
   part: [u8],
   after: [u8],
@@ -120,11 +122,15 @@ internal proof fn rows_are_done(
   require after == before[..at] + part + before[at + part.size..]
   require job.has_run(plane, y, part, 0, job.bytes_for(plane, end))
   require job.has_run(plane, last, part, below, job.bytes_for(plane, end))
+  require every i in job.bytes_for(plane, end)..below { part[i] == before[at + i] }
+  require job.keeps_gaps(plane, original, before)
 
-  claim job.has_rows(plane, after, last + 1, start, end)
+  claim job.has_rows(plane, after, last + 1, start, end), job.keeps_gaps(plane, original, after)
+
+  rows_keep_gaps(job, plane, original, before, part, after, y, last, end)
 }
 
-// Nor does it change what's between them. The plane was `original` when the pass began.
+// The part of that about the gaps, which is all that packed.stet needs.
 internal proof fn rows_keep_gaps(
   job: Job,
   plane: Int,
