@@ -18,7 +18,7 @@
 - A copy repeats the last pixel's brightness in the spare byte of an odd packed row.
 - A copy for a strided target has no padding.
 - In one buffer, the color planes' strides are in proportion to the first plane's, rounded up, and are never less than their rows.
-- An alignment may be any u32 above 0, so a huge one can make a small frame use up memory.
+- An alignment may be any u32 above 0.
 - Strides can't be negative, so a bottom-up frame is refused.
 - If one plane's buffer is too short and another's is too long, the refusal names the short one.
 - The column that an offer drops is the crop's last, which in a mirror would have been the result's first.
