@@ -3,6 +3,10 @@
 // All but the first are inline, so that each kind of conversion becomes one function in which the
 // sizes are constants. They slow down easily, so time any change with bench/main.stet, on a narrow
 // frame as well as a wide one, and with bench/mirror.stet.
+//
+// Each loop cuts out just the bytes that the next one writes, so that one's proof is about a row
+// and not a plane. `spec before` and `spec written` keep those bytes for the lemmas, which put the
+// row back in its plane.
 
 part of strips
 
