@@ -1,7 +1,7 @@
 // Writes a packed target from a packed source, which only takes reordering each group of four
 // bytes. A mirror takes more, and strips.stet does that.
 
-import ./job { Job, rows_keep_gaps }
+import ./job { Job }
 import ./proof_only/picture { brightness_at, color_at, nth_color, position }
 import ./shuffle
 
@@ -15,12 +15,9 @@ internal fn reorder_packed(job: Job, edit out: [u8]) {
   for y in 0..job.source.height {
     invariant job.has_rows(0, out, y, 0, width), job.keeps_gaps(0, old out, out)
 
-    spec before = out
     quads = job.source.planes[0].row(y)
     edit row = out[y * job.stride..][..quads.size]
     reorder_row(job, quads, proof_only(y), edit row)
-    spec written = row
-    proof rows_keep_gaps(job, 0, old out, before, written, out, y, y, width)
   }
 }
 

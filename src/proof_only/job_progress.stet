@@ -130,8 +130,8 @@ internal proof fn rows_are_done(
   rows_keep_gaps(job, plane, original, before, part, after, y, last, end)
 }
 
-// The part of that about the gaps, which is all that packed.stet needs.
-internal proof fn rows_keep_gaps(
+// The part of that which is about the gaps.
+proof fn rows_keep_gaps(
   job: Job,
   plane: Int,
   original: [u8],
